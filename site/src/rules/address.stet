@@ -1,0 +1,92 @@
+// Reads a typed web address into the parts that matter to cookies. The port and the query don't.
+import addr
+import url
+import ./suffixes
+
+pub table Scheme | is_encrypted: Bool {
+  http           | false
+  https          | true
+  ws             | false
+  wss            | true
+}
+
+pub data Address {
+  scheme: Scheme,
+  host: Text,
+  port: u16? = none,
+  path: Text,
+  // The host's registrable domain. An IP address or a public suffix has none.
+  site: Text?,
+}
+
+pub table AddressError | message: Str {
+  empty                | "Type an address, such as https://example.com/login."
+  scheme               | "Cookies only travel over http, https, ws and wss."
+  host                 | "That doesn’t have a valid host name."
+  unicode_host         | "Write this host in its ASCII form, which has xn-- in it."
+  port                 | "The port has to be a number from 0 to 65535."
+}
+
+const after_path = ascii_set("?#")
+const escaped_in_path = ascii_set("\"<>`\{}^|")
+const plain_in_path = ascii_set_where(c => c is '!'..='~' and not escaped_in_path.has(c))
+
+// An address without a scheme is taken to be https.
+pub fn parse(typed: Str) -> Address fails AddressError {
+  if typed.is_blank() { fail AddressError.empty }
+  text = typed.trim().cut_in(after_path).0.replace("\\", "/")
+  (scheme, rest) = cut_scheme(text)
+  (authority, path) = rest.cut('/')
+  (host, port) = cut_port(authority.cut_last('@').1 else authority)
+  at(scheme, read_host(host), port, url.remove_dot_segments(escape_path("/{path else ""}")))
+}
+
+pub fn at(scheme: Scheme, host: Str, port: u16?, path: Str) -> Address {
+  Address { scheme, host, port, path, site: site_of(host) }
+}
+
+// Writes a path as a browser sends it.
+pub fn escape_path(path: Str) -> Text { path.percent_encode(keep: plain_in_path) }
+
+fn cut_scheme(text: Str) -> (Scheme, Str) fails AddressError {
+  (name, some(rest)) = text.cut_text(":/") else return (:https, text)
+  if name.has('/') { return (:https, text) }
+  scheme = Scheme.from_name(name.lower_ascii()) else fail AddressError.scheme
+  (scheme, rest.trim_prefix("/"))
+}
+
+fn cut_port(authority: Str) -> (Str, u16?) fails AddressError {
+  if authority.ends_with("]") { return (authority, none) }
+  (host, some(digits)) = authority.cut_last(':') else return (authority, none)
+  number = digits.parse_digits(10) else fail AddressError.port
+  (host, u16.of(number) else fail AddressError.port)
+}
+
+fn read_host(written: Str) -> Text fails AddressError {
+  match Url.host_kind(written) else fail AddressError.host {
+    :name | :v4(_) => written.lower_ascii()
+    :v6(high, low) if written.starts_with("[") => "[{addr.Addr.v6(high, low)}]"
+    :unicode => fail AddressError.unicode_host
+    else => fail AddressError.host
+  }
+}
+
+// A trailing dot makes a different host, which shares no cookies with the one without it.
+fn site_of(host: Str) -> Text? {
+  if Url.host_kind(host) is not some(:name) { return none }
+  site = try suffixes.registrable_domain(host.trim_suffix("."))
+  if host.ends_with(".") { "{site}." } else { site }
+}
+
+// Chrome and Firefox trust the machine that they run on, even without encryption.
+pub fn Address.is_secure(self) -> Bool { @scheme.is_encrypted or is_loopback(@host) }
+
+pub fn is_loopback(host: Str) -> Bool {
+  if host == "localhost" or host.ends_with(".localhost") or host == "[::1]" { return true }
+  host.starts_with("127.") and Url.host_kind(host) is some(:v4(_))
+}
+
+pub fn Address.text(self) -> Text {
+  port = @port.map(number => ":{number}") else ""
+  "{@scheme.name}://{@host}{port}{@path}"
+}
