@@ -33,6 +33,7 @@ pub data Header {
   is_secure: Bool = false,
   is_http_only: Bool = false,
   is_partitioned: Bool = false,
+  has_control_character: Bool = false,
   oddities: List<Oddity> = [],
 }
 
@@ -55,6 +56,7 @@ fn attribute_named(name: Str) -> Attribute? {
 pub fn parse(text: Str) -> Header {
   (pair, attributes) = text.cut(';')
   var header = read_pair(pair), seen = Set<Attribute>()
+  header.has_control_character = text.bytes.any(c => (c < ' ' and c != '\t') or c == 0x7f)
   if looks_joined(text) { header.note(:joined_by_comma) }
 
   for piece in (attributes else "").split(';') {
