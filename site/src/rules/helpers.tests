@@ -1,0 +1,18 @@
+import time
+import ./address
+import ./cookie { Cookie, Sender }
+import ./header
+
+pub const noon = time.parse("2027-01-08T12:00:00Z") else panic("that's a valid time")
+
+pub fn cookie_from(
+  text: Str,
+  number: Int = 1,
+  from: Str = "example.com",
+  is_embedded: Bool = false,
+) -> Cookie {
+  sender = Sender { address: address.parse(from), is_embedded }
+  :accepted(made) =
+    cookie.admit(number, header.parse(text), sender, noon) else panic("it was refused")
+  made
+}

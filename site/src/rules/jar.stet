@@ -1,0 +1,68 @@
+// The cookies that a browser holds, and what a new one does to them.
+import ./cookie { Cookie }
+import ./scope { is_under, is_within }
+
+// The cookies are in the order that they were first created.
+pub type Jar { pub readonly cookies: List<Cookie> }
+  claim every later in 0..@cookies.size {
+    every earlier in 0..later { not is_same_cookie(@cookies[earlier], @cookies[later]) }
+  }
+
+// Each `other` is the number of the cookie that was already in the jar.
+pub type Effect =
+  | added
+  | replaced(other: Int)
+  | deleted(other: Int)
+  | nothing_to_delete
+  | blocked_by_secure(other: Int)
+
+pub fn Jar.new() -> Jar { Jar { cookies: [] } }
+
+pub fn is_same_cookie(a: Cookie, b: Cookie) -> Bool {
+  a.name == b.name and a.scope == b.scope and a.partition == b.partition
+}
+
+pub fn Jar.store(edit self, new: Cookie, is_sender_secure: Bool) -> Effect {
+  // A cookie with another name, path or domain is left as it was.
+  claim every kept in old @cookies {
+    if kept.name != new.name or kept.scope != new.scope { @cookies.has(kept) }
+  }
+
+  claim if result is :added | :replaced(_) { @cookies.has(new) }
+
+  // Nothing is left of a cookie that was replaced or deleted.
+  claim if result is not :blocked_by_secure(_) {
+    every held in @cookies {
+      if is_same_cookie(held, new) { held == new and not new.lifetime.is_over_after(0) }
+    }
+  }
+
+  if not is_sender_secure and @cookies.first_where(held => protects(held, new)) is some(held) {
+    return :blocked_by_secure(held.number)
+  }
+
+  is_deletion = new.lifetime.is_over_after(0)
+  place = @cookies.find_where(held => is_same_cookie(held, new)) else {
+    if is_deletion { return :nothing_to_delete }
+    @cookies.push(new)
+    return :added
+  }
+
+  other = @cookies[place].number
+  if is_deletion {
+    _ = @cookies.remove(place)
+    return :deleted(other)
+  }
+
+  @cookies[place] = new
+  :replaced(other)
+}
+
+// A plain http response may not overwrite a Secure cookie, or put a namesake in front of it.
+fn protects(held: Cookie, new: Cookie) -> Bool {
+  (mine, theirs) = (held.scope, new.scope)
+  held.is_secure
+    and held.name == new.name
+    and is_under(theirs.path, mine.path)
+    and (is_within(mine.domain, theirs.domain) or is_within(theirs.domain, mine.domain))
+}
