@@ -1,0 +1,80 @@
+// Which cookies go with a request, and what stops the others (RFC 6265bis, section 5.8.3).
+import ./address { Address }
+import ./cookie { Cookie, Partition }
+import ./header { SameSite }
+import ./scope { is_under }
+
+// For this many seconds, Chrome lets a cookie with no SameSite go with another site's form.
+pub const grace_period = 120
+
+// What starts the request. All but the first are on another site's page.
+pub type Origin = same_site | link | form_post | embedded
+
+pub data Request {
+  address: Address,
+  origin: Origin = :same_site,
+  // Seconds since the cookies arrived.
+  elapsed: Int = 0,
+  is_after_restart: Bool = false,
+  blocks_third_parties: Bool = false,
+}
+
+pub type Obstacle =
+  | host
+  | path
+  | insecure
+  | expired
+  | session_ended
+  | same_site
+  | partition
+  | third_party
+
+// Returns the cookies in the order of the Cookie header: longer paths first, and then older ones.
+pub fn sent(cookies: [Cookie], asked: Request) -> List<Cookie> {
+  claim is_permutation(result, cookies.filter(held => obstacles(held, asked).is_empty()))
+  claim every i in 1..result.size { result[i - 1].scope.path.size >= result[i].scope.path.size }
+
+  var going = cookies.filter(held => obstacles(held, asked).is_empty())
+  going.sort_by(held => -held.scope.path.size)
+  going
+}
+
+pub fn obstacles(held: Cookie, asked: Request) -> List<Obstacle> {
+  Obstacle.all.filter(obstacle => stops(obstacle, held, asked))
+}
+
+fn stops(obstacle: Obstacle, held: Cookie, asked: Request) -> Bool {
+  match obstacle {
+    :host => not held.scope.covers_host(asked.address.host)
+    :path => not is_under(asked.address.path, held.scope.path)
+    :insecure => held.is_secure and not asked.address.is_secure()
+    :expired => held.lifetime.is_over_after(asked.elapsed)
+    :session_ended => held.lifetime == :session and asked.is_after_restart
+    :same_site => not same_site_allows(held.same_site, asked.origin, asked.elapsed < grace_period)
+    :partition => not partition_allows(held.partition, asked.origin)
+    :third_party =>
+      asked.blocks_third_parties and asked.origin == :embedded and held.partition == :shared
+  }
+}
+
+table same_site_allows(rule: SameSite, origin: Origin, is_new: Bool) -> Bool {
+  _              | :same_site | _    => true
+  :unrestricted  | _          | _    => true
+  :lax or :unset | :link      | _    => true
+  :unset         | :form_post | true => true
+  _              | _          | _    => false
+}
+
+table partition_allows(partition: Partition, origin: Origin) -> Bool {
+  :shared     | _         => true
+  :own_site   | :embedded => false
+  :own_site   | _         => true
+  :other_site | :embedded => true
+  :other_site | _         => false
+}
+
+pub fn header_value(going: [Cookie]) -> Text { going.map(held => pair(held)).join("; ") }
+
+pub fn pair(held: Cookie) -> Text {
+  if held.name.is_empty() { held.value } else { "{held.name}={held.value}" }
+}
