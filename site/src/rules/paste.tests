@@ -1,0 +1,39 @@
+fn values(lines: [Text]) -> List<Text> { read(lines.join("\n")).cookies.map(line => line.text) }
+
+test "labeled and bare lines can be mixed" {
+  expect values(["Set-Cookie: a=1; Path=/", "", "  b=2\r", "set-cookie:c=3", "Set-Cookie\td=4"])
+    == ["a=1; Path=/", "b=2", "c=3", "d=4"]
+  expect values(["app:session=1"]) == ["app:session=1"]
+  expect read("") == Paste {}
+}
+
+test "the rest of a response is skipped" {
+  lines: List<Text> = [
+    "> Cookie: old=1",
+    "< HTTP/2 200",
+    "< content-type: text/html; charset=utf-8",
+    "< Cache-Control:max-age=0",
+    "< set-cookie: a=1",
+    `<html lang="en">`,
+  ]
+  expect read(lines.join("\r\n")) == Paste {
+    cookies: [Line { number: 5, text: "a=1" }],
+    skipped: [1, 2, 3, 4, 6],
+    status_lines: 1,
+  }
+}
+
+test "a header isn't taken for a bare cookie" {
+  expect values(["Cache-Control: max-age=0", "Cookie: a=1", "https://a.com/?b=1", "hello"]) == []
+}
+
+test "a name may be on the line above its value" {
+  expect values([
+    "cache-control", "max-age=0", "server:", "nginx", "set-cookie", "a=1", "vary", "Set-Cookie:",
+    "b=2",
+  ]) == ["a=1", "b=2"]
+}
+
+test "a label that's still being typed doesn't swallow the next line's label" {
+  expect values(["Set-Cookie:", "Set-Cookie: a=1"]) == ["a=1"]
+}
