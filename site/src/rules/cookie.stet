@@ -39,7 +39,7 @@ pub type Refusal =
   | prefix_needs_http_only
   | prefix_forbids_domain
   | prefix_needs_root_path
-  | prefix_without_name
+  | value_poses_as_name
 
 pub type Admission = accepted(Cookie) | refused(List<Refusal>)
 
@@ -112,7 +112,8 @@ fn applies(refusal: Refusal, line: Header, sender: Sender) -> Bool {
     :prefix_needs_http_only => has_http_prefix(line.name) and not line.is_http_only
     :prefix_forbids_domain => has_host_prefix(line.name) and line.domain is not none
     :prefix_needs_root_path => has_host_prefix(line.name) and line.path != "/"
-    :prefix_without_name => line.name.is_empty() and has_any_prefix(line.value)
+    :value_poses_as_name =>
+      line.name.is_empty() and (line.value.has('=') or has_any_prefix(line.value))
   }
 }
 

@@ -71,7 +71,7 @@ test "a prefix is enforced in any case" {
     == [:prefix_forbids_domain, :prefix_needs_root_path]
   expect refusals("{each("__Http-", "__Host-Http-")}a=1; Secure; Path=/")
     == [:prefix_needs_http_only]
-  expect refusals("=__Host-a=1; Secure; Path=/") == [:prefix_without_name]
+  expect refusals(each("=__Host-a; Secure; Path=/", "=a=1")) == [:value_poses_as_name]
 }
 
 test "a cookie may not be empty, too large or hold a control character" {

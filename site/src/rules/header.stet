@@ -98,6 +98,7 @@ fn Header.note(edit self, take oddity: Oddity) {
   if not @oddities.has(oddity) { @oddities.push(oddity) }
 }
 
+// The last copy of an attribute decides, as it does in Chrome, even if its value can't be read.
 fn Header.apply(edit self, attribute: Attribute, value: Str) {
   if attribute.is_flag and not value.is_empty() {
     @note(:flag_with_value(attribute.spelling, value))
@@ -106,15 +107,13 @@ fn Header.apply(edit self, attribute: Attribute, value: Str) {
   match attribute {
     :domain => @domain = read_domain(value)
     :path => @set_path(value)
-    :max_age => if read_seconds(value) is some(age) {
-      @max_age = age
-    } else {
-      @note(:bad_max_age(value))
+    :max_age => {
+      @max_age = read_seconds(value)
+      if @max_age is none { @note(:bad_max_age(value)) }
     }
-    :expires => if cookie_date.parse(value) is some(date) {
-      @expires = date
-    } else {
-      @note(:bad_expires(value))
+    :expires => {
+      @expires = cookie_date.parse(value)
+      if @expires is none { @note(:bad_expires(value)) }
     }
     :same_site => {
       @same_site = read_same_site(value.lower_ascii())
@@ -131,7 +130,6 @@ fn read_domain(value: Str) -> Text? {
   if value.is_empty() { none } else { value.trim_prefix(".").lower_ascii() }
 }
 
-// A bad Path undoes an earlier good one, though a bad Max-Age or Expires doesn't.
 fn Header.set_path(edit self, value: Str) {
   @path = if value.starts_with("/") { value } else { none }
   if @path is none { @note(:bad_path(value)) } else if value.has('*') { @note(:star_in_path) }
@@ -139,7 +137,7 @@ fn Header.set_path(edit self, value: Str) {
 
 // A number that's too large for an Int is still a valid Max-Age, and is cut down to fit.
 fn read_seconds(value: Str) -> Int? {
-  digits = value.trim_prefix("-")
+  digits = value.strip_prefix("-") else value.trim_prefix("+")
   if digits.is_empty() or not digits.bytes.all(c => c.is_digit()) { return none }
   size = digits.parse_digits(10) else Int.max_value()
   if value.starts_with("-") { -size } else { size }

@@ -29,7 +29,7 @@ test "the last of a repeated attribute wins" {
   expect parse("a=1; Path=/x; Path=y").path is none
   expect parse("a=1; Domain=a.com; Domain=").domain is none
   expect parse("a=1; SameSite=Strict; SameSite=Always").same_site == :unset
-  expect parse("a=1; Max-Age=5; Max-Age=1h").max_age == 5
+  expect parse("a=1; Max-Age=5; Max-Age=1h").max_age is none
 }
 
 test "Max-Age is a whole number of any size" {

@@ -49,12 +49,15 @@ pub fn Jar.store(edit self, new: Cookie, is_sender_secure: Bool) -> Effect {
   }
 
   other = @cookies[place].number
-  if is_deletion {
-    _ = @cookies.remove(place)
-    return :deleted(other)
+  if not is_deletion and @cookies[place].value == new.value {
+    // Chrome lets a replacement keep the old cookie's age only if the value is the same.
+    @cookies[place] = new
+    return :replaced(other)
   }
 
-  @cookies[place] = new
+  _ = @cookies.remove(place)
+  if is_deletion { return :deleted(other) }
+  @cookies.push(new)
   :replaced(other)
 }
 
@@ -63,6 +66,7 @@ fn protects(held: Cookie, new: Cookie) -> Bool {
   (mine, theirs) = (held.scope, new.scope)
   held.is_secure
     and held.name == new.name
+    and held.partition == new.partition
     and is_under(theirs.path, mine.path)
     and (is_within(mine.domain, theirs.domain) or is_within(theirs.domain, mine.domain))
 }

@@ -10,9 +10,11 @@ fn store_all(lines: [Str]) -> (List<Effect>, List<Int>) {
   (effects, jar.cookies.map(held => held.number))
 }
 
-test "a replacement takes the old cookie's place in the order" {
-  expect store_all(["a=1; Secure", "b=1", "a=2; Max-Age=5"])
+test "a replacement keeps the old cookie's place only if it has the same value" {
+  expect store_all(["a=1; Secure", "b=1", "a=1; Max-Age=5"])
     == ([:added, :added, :replaced(1)], [3, 2])
+  expect store_all(["a=1; Secure", "b=1", "a=2; Max-Age=5"])
+    == ([:added, :added, :replaced(1)], [2, 3])
 }
 
 test "a different name, path, domain or partition makes a separate cookie" {

@@ -1,0 +1,30 @@
+import ./address
+import ./helpers { noon }
+import ./history { Response }
+import ./request { Origin, Request }
+
+const recorded: Str = embed "recorded.txt"
+
+fn header_for(question: Str, responses: [Response]) -> Text {
+  [origin, to] = question.words().list() else panic("a question has an origin and an address")
+  asked = Request {
+    address: address.parse(to),
+    origin: Origin.from_name(origin) else panic("that isn't an origin"),
+  }
+
+  request.header_value(request.sent(history.replay(responses, noon).jar.cookies, asked))
+}
+
+test "the rules give the Cookie headers that Chromium sent" {
+  cases = recorded.split_text("\n# ")
+  var responses = List<Response>(), sender = Response {}
+  for line in cases[each(1..cases.size)].lines() {
+    if line.strip_prefix("from ")?.cut(' ') is some((origin, some(from))) {
+      sender = Response { address: from, is_embedded: origin == "embedded" }
+    } else if line.strip_prefix("set ") is some(text) {
+      responses.push(Response { ..sender, lines: "Set-Cookie: {text}" })
+    } else if line.strip_prefix("ask ")?.cut_text(" =>") is some((question, some(answer))) {
+      expect (question, header_for(question, responses)[..]) == (question, answer.trim())
+    }
+  }
+}
