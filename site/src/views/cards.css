@@ -1,0 +1,39 @@
+.grid {
+  display: grid;
+  grid-template-columns: repeat(auto-fill, minmax(min(22rem, 100%), 1fr));
+  gap: 1rem;
+}
+
+.cookie {
+  display: flex;
+  flex-direction: column;
+  gap: 0.6rem;
+  padding: 1rem;
+  border: 1px solid var(--border);
+  border-radius: var(--panel-radius);
+  background: var(--card);
+  scroll-margin: 1rem;
+}
+.cookie:focus { outline: 2px solid var(--primary); }
+.cookie.gone { border: 1px dashed var(--input); background: none; }
+
+header { display: flex; align-items: center; gap: 0.5rem; }
+h3 {
+  flex: 1;
+  overflow: hidden;
+  font: 0.95rem var(--font-mono);
+  text-overflow: ellipsis;
+  white-space: nowrap;
+}
+h3 span { color: var(--muted-foreground); }
+
+dl { display: grid; grid-template-columns: auto minmax(0, 1fr); gap: 0.15rem 0.9rem; margin: 0; }
+dt { color: var(--muted-foreground); }
+dd { grid-column: 2; margin: 0; }
+dd:not(.limit) { margin-bottom: 0.4rem; }
+dd:not(.limit) small { display: block; }
+strong { font-weight: 600; }
+small { color: var(--muted-foreground); }
+
+pre { max-height: 9rem; }
+footer { margin-top: auto; color: var(--muted-foreground); font-size: 0.75rem; }

@@ -1,0 +1,72 @@
+// A card for each pasted line.
+import icons { Icon }
+import ../rules/cookie { Cookie }
+import ../rules/header { Header }
+import ../rules/history { Entry, History }
+import ../words/facts { Fact }
+import ../words/prose { code }
+import ../words/verdicts
+import ./parts { Prose, Token, name_of }
+
+pub view Cards(history: History) {
+  <section id="cards" aria-labelledby="cards-title">
+    <h2 id="cards-title">"Each line, taken apart"</h2>
+    if history.entries.is_empty() {
+      <p class="empty">"Each Set-Cookie line that you paste gets a card here."</p>
+    }
+    <div class="grid">
+      for entry in history.entries { <Card history={history} entry={entry}/> }
+    </div>
+  </section>
+}
+
+view Card(history: History, entry: Entry) {
+  live fate = history.fate(entry)
+
+  <article id="cookie-{entry.number}" class="cookie" class.gone={@fate != :stored} tabindex="-1">
+    <header>
+      <Token number={entry.number}/>
+      <h3><b>{name_of(entry.header.name)}</b><span>"={entry.header.value}"</span></h3>
+      <span class="badge" class.success={@fate == :stored} class.danger={@fate == :refused}>
+        {verdicts.label(@fate)}
+      </span>
+    </header>
+    for text in verdicts.rejections(entry) {
+      <p class="note rejection"><Icon name={icons.ban}/><span><Prose text={text}/></span></p>
+    }
+    for text in verdicts.relations(history, entry) {
+      <p class="note relation"><Icon name={icons.arrow_left_right}/><span>{text}</span></p>
+    }
+    for index, oddity in entry.header.oddities key index {
+      <p class="note caution">
+        <Icon name={icons.triangle_alert}/><span><Prose text={verdicts.warning(oddity)}/></span>
+      </p>
+    }
+    match entry.outcome {
+      :offered(made, _) => <Facts line={entry.header} made={made}/>
+      :refused(_) => <pre>{entry.line.text}</pre>
+    }
+    <footer>
+      <Prose text="Line {entry.line.number} from {code(entry.sender.address.text())}"/>
+    </footer>
+  </article>
+}
+
+view Facts(line: Header, made: Cookie) {
+  <dl>
+    <dt>"Domain"</dt>
+    <dd class="domain"><Explained fact={facts.domain(line, made)}/></dd>
+    <dt>"Path"</dt>
+    <dd class="path"><Explained fact={facts.path(line, made)}/></dd>
+    <dt>"Lifetime"</dt>
+    <dd class="lifetime"><Explained fact={facts.life(line, made)}/></dd>
+    <dt>"Limits"</dt>
+    for fact in facts.restrictions(made) { <dd class="limit"><Explained fact={fact}/></dd> }
+  </dl>
+}
+
+view Explained(fact: Fact) {
+  <strong><Prose text={fact.headline}/></strong>
+  " "
+  <small><Prose text={fact.detail}/></small>
+}

@@ -1,0 +1,51 @@
+import test_tabs { css }
+import ./helpers { tab_with }
+
+with test_tabs
+
+test "a card explains the domain, path, lifetime and restrictions" {
+  tab = tab_with([
+    "Set-Cookie: plain=1",
+    "full=2; Domain=.example.com; Path=/app; Max-Age=5400; Secure; HttpOnly; SameSite=Strict;"
+      + " Expires=Thu, 01 Jan 1970 00:00:00 GMT",
+    "long=3; Path=/app/; Expires=1 Jan 2100 00:00:00; SameSite=None; Secure; Partitioned",
+  ])
+  expect tab.texts(css(".cookie h3")) == ["plain=1", "full=2", "long=3"]
+  expect tab.texts(css(".domain strong"))
+    == ["Only www.example.com", "example.com and its subdomains", "Only www.example.com"]
+  expect tab.texts(css(".path strong")) == ["/auth and below", "/app and below", "/app/ and below"]
+  expect tab.is_visible("That includes /app/x, but not /appx.")
+  expect tab.is_visible("The last slash leaves out /app itself.")
+  expect tab.texts(css(".lifetime strong"))
+    == ["Until the browser closes", "1 hour 30 minutes", "400 days"]
+  expect tab.is_visible("Max-Age beats Expires, which says 1 Jan 1970, 00:00 UTC.")
+  expect tab.texts(css("#cookie-1 .limit strong")) == ["No SameSite", "Not Secure"]
+  expect tab.texts(css("#cookie-2 .limit strong")) == ["SameSite=Strict", "Secure", "HttpOnly"]
+  expect tab.texts(css("#cookie-3 .limit strong")) == ["SameSite=None", "Secure", "Partitioned"]
+}
+
+test "cards say which lines replace, delete and miss each other" {
+  tab = tab_with([
+    "a=1; Path=/", "a=2; Path=/", "a=3; Path=/app", "a=; Max-Age=0", "b=1", "b=; Max-Age=0",
+  ])
+  expect tab.texts(css(".cookie .badge"))
+    == ["Replaced by #2", "Accepted", "Accepted", "Already expired", "Deleted by #6", "Deletes #5"]
+  expect tab.texts(css("#cookie-2 .relation")) == [
+    "Replaces #1, which has the same name, domain and path.",
+    "Stays separate from #3, because their paths differ.",
+  ]
+  expect tab.texts(css("#cookie-4 .relation")) == [
+    "Doesn’t delete #2, because their paths differ.",
+    "Doesn’t delete #3, because their paths differ.",
+  ]
+}
+
+test "a rejected line gives every reason, and a slip is pointed out" {
+  tab = tab_with(["a=<b>; Domain=com; SameSite=None", "b=1; MaxAge=60"])
+  expect tab.texts(css(".cookie .badge")) == ["Rejected", "Accepted"]
+  expect tab.texts(css(".cookie .rejection")) == [
+    "Domain=com would reach other people’s sites. The widest that’s allowed here is example.com.",
+    "SameSite=None is only accepted together with Secure.",
+  ]
+  expect tab.texts(css(".cookie .caution")) == ["MaxAge isn’t a cookie attribute, so it’s ignored."]
+}

@@ -1,0 +1,19 @@
+// Small pieces that several panels draw.
+
+pub view Prose(text: Str) {
+  for index, piece in text.split('`').list() key index {
+    if index % 2 == 1 { <code>{piece}</code> } else { {piece} }
+  }
+}
+
+// A cookie's number, which has the same color wherever it's drawn.
+pub view Token(number: Int) {
+  <span class="token" style.--hue={hue(number)}>{number}</span>
+}
+
+// Turning by the golden angle keeps neighbors' colors far apart.
+pub fn hue(number: Int) -> Int { (number * 137 + 290) % 360 }
+
+pub fn name_of(name: Str) -> Str {
+  if name.is_empty() { "(no name)" } else { name }
+}

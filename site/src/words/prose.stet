@@ -1,0 +1,50 @@
+// Pieces of sentences. In a sentence, whatever stands between backticks is drawn as code.
+import time
+
+const max_quoted = 80
+const units = [(86_400, "day"), (3600, "hour"), (60, "minute"), (1, "second")]
+
+// Quotes someone's text. Its own backticks become lookalikes, so that they can't end the quote.
+pub fn code(text: Str) -> Text {
+  start = text.first_chars(max_quoted)
+  "`{start.replace("`", "\u{02cb}")}{if start.size < text.size { "…" } else { "" }}`"
+}
+
+// Gives the largest unit and the one below it, as in "1 hour 30 minutes".
+pub fn duration(seconds: Int) -> Text {
+  largest = units.find_where(unit => unit.0 <= seconds) else return "0 seconds"
+  var parts = List<Text>(), rest = seconds
+  for (size, noun) in units[largest..].first_items(2) {
+    if rest >= size { parts.push((rest / size).with_noun(noun, "{noun}s")) }
+    rest %= size
+  }
+
+  parts.join(" ")
+}
+
+pub fn date(moment: Moment) -> Text {
+  (day, clock) = (time.date(moment), time.time_of_day(moment))
+  month = time.month_names[day.month - 1].first_bytes(3)
+  "{day.day} {month} {day.year}, {clock.hour.zero_pad(2)}:{clock.minute.zero_pad(2)} UTC"
+}
+
+// Writes ascending numbers with their runs joined, as in "1–3, 7".
+pub fn ranges(numbers: [Int]) -> Text {
+  var runs = List<(Int, Int)>()
+  for number in numbers {
+    if edit runs.last() is some(run) and run.1 == number - 1 {
+      run.1 = number
+    } else {
+      runs.push((number, number))
+    }
+  }
+
+  runs.map(((first, last)) => if first == last { "{first}" } else { "{first}–{last}" }).join(", ")
+}
+
+expect code("a`b") == "`a\u{02cb}b`"
+expect code("é".repeat(81)) == "`{"é".repeat(80)}…`"
+expect duration(1) == "1 second" and duration(3600) == "1 hour"
+expect duration(5430) == "1 hour 30 minutes" and duration(2_592_000) == "30 days"
+expect date(Moment.from_seconds(3900)) == "1 Jan 1970, 01:05 UTC"
+expect ranges([1, 2, 3, 7, 9, 10]) == "1–3, 7, 9–10"

@@ -1,0 +1,108 @@
+// What a card says about the fate of its line, and about the slips in it.
+import ../rules/cookie { Cookie, Refusal }
+import ../rules/header { Oddity }
+import ../rules/history { Entry, Fate, History }
+import ./prose { code }
+
+pub fn label(fate: Fate) -> Text {
+  match fate {
+    :stored => "Accepted"
+    :refused => "Rejected"
+    :replaced_by(other) => "Replaced by #{other}"
+    :deleted_by(other) => "Deleted by #{other}"
+    :deletes(other) => "Deletes #{other}"
+    :expired => "Already expired"
+  }
+}
+
+pub fn rejections(entry: Entry) -> List<Text> {
+  match entry.outcome {
+    :refused(refusals) => refusals.map(refusal => rejection(refusal, entry))
+    :offered(_, :blocked_by_secure(other)) => [
+      "It came over plain http, which may not overwrite or hide the Secure cookie #{other}.",
+    ]
+    :offered(_, _) => []
+  }
+}
+
+fn rejection(refusal: Refusal, entry: Entry) -> Text {
+  line = entry.header
+  (domain, host) = (code("Domain={line.domain else ""}"), code(entry.sender.address.host))
+  size = line.name.size + line.value.size
+  match refusal {
+    :empty => "It has neither a name nor a value."
+    :control_character => "It contains a control character, which may be invisible here."
+    :too_large => "Its name and value come to {size.with_commas()} bytes, and the limit is {cookie.max_bytes.with_commas()}."
+    :foreign_domain => "{host} can’t set {domain}. A Domain has to be the sender’s own host name or a parent of it, with no port or wildcard."
+    :public_domain => "{domain} would reach other people’s sites. The widest that’s allowed here is {code(entry.sender.address.site else "")}."
+    :insecure_sender => "It’s marked Secure, but came over plain http."
+    :none_without_secure => "`SameSite=None` is only accepted together with `Secure`."
+    :partitioned_without_secure => "`Partitioned` is only accepted together with `Secure`."
+    :set_across_sites =>
+      "A response inside another site’s page can only set cookies that have `SameSite=None`."
+    :prefix_needs_secure => "Its name’s prefix requires `Secure`."
+    :prefix_needs_http_only => "Its name’s prefix requires `HttpOnly`."
+    :prefix_forbids_domain => "A `__Host-` cookie may not have a Domain."
+    :prefix_needs_root_path => "A `__Host-` cookie has to say `Path=/`."
+    :value_poses_as_name => "It has no name, and a server could mistake its value for one."
+  }
+}
+
+// How this line bears on the others that have its name.
+pub fn relations(history: History, entry: Entry) -> List<Text> {
+  :offered(made, effect) = entry.outcome else return []
+  var found = List<Text>()
+  if effect is :replaced(other) {
+    found.push("Replaces #{other}, which has the same name, domain and path.")
+  }
+
+  match history.fate(entry) {
+    :stored => for other in history.namesakes(entry) {
+      found.push("Stays separate from #{other.number}, because {difference(made, other)}.")
+    }
+    :expired => found.append(missed_deletions(made, history.namesakes(entry)))
+    :replaced_by(other) | :deleted_by(other) =>
+      found.push("#{other} came later with the same name, domain and path.")
+    :deletes(other) => found.push("It has expired, and has the name, domain and path of #{other}.")
+    :refused => {}
+  }
+
+  found
+}
+
+fn missed_deletions(made: Cookie, namesakes: [Cookie]) -> List<Text> {
+  missed = namesakes.filter(other => other.number < made.number)
+  if missed.is_empty() {
+    return ["It isn’t kept, and no earlier cookie here matches it to be deleted."]
+  }
+
+  missed.map(other => "Doesn’t delete #{other.number}, because {difference(made, other)}.")
+}
+
+fn difference(a: Cookie, b: Cookie) -> Str {
+  if a.scope.path != b.scope.path { return "their paths differ" }
+  if a.scope.domain != b.scope.domain { return "their domains differ" }
+  if a.scope.has_subdomains != b.scope.has_subdomains { return "only one has a Domain" }
+  "their partitions differ"
+}
+
+pub fn warning(oddity: Oddity) -> Text {
+  match oddity {
+    :nameless => "It has no name, which browsers don’t all handle alike."
+    :named_like_attribute => "Its name is that of an attribute. Did a long line get wrapped?"
+    :joined_by_comma => "This looks like several cookies joined by commas. A browser reads it as one, so give each its own line."
+    :unknown(name) => "{code(name)} isn’t a cookie attribute, so it’s ignored."
+    :repeated(name) => "{code(name)} is given more than once, and the last one counts."
+    :too_long(name) => "{code(name)} is over 1,024 bytes long, so it’s ignored."
+    :flag_with_value(name, value) =>
+      "{code("{name}={value}")} turns {name} on, whatever the value says."
+    :bad_expires(value) =>
+      "{code("Expires={value}")} is ignored. A date looks like `Wed, 09 Jun 2027 10:18:14 GMT`."
+    :bad_max_age(value) =>
+      "{code("Max-Age={value}")} is ignored, because it isn’t a whole number of seconds."
+    :bad_path(value) => "{code("Path={value}")} is ignored, because it doesn’t begin with a slash."
+    :bad_same_site(value) =>
+      "{code("SameSite={value}")} is ignored, because it isn’t Strict, Lax or None."
+    :star_in_path => "A `*` in a Path isn’t a wildcard, and only matches itself."
+  }
+}
