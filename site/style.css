@@ -44,3 +44,42 @@ pre { margin: 0; padding: 0.6rem 0.75rem; font: 0.8rem/1.5 var(--font-mono); whi
 .note svg { flex: none; margin-top: 0.15em; }
 .note.rejection { color: var(--bad); }
 .note.caution { color: var(--wary); }
+
+.cookie-link { display: inline-flex; align-items: center; gap: 0.4rem; min-width: 0; width: auto; }
+.cookie-link b {
+  overflow: hidden;
+  font-family: var(--font-mono);
+  text-overflow: ellipsis;
+  white-space: nowrap;
+}
+.cookie-link:hover b { text-decoration: underline; }
+
+.option { color: var(--muted-foreground); font-size: 0.83rem; font-weight: 400; }
+
+.panel {
+  display: flex;
+  flex-direction: column;
+  gap: 0.75rem;
+  padding: 1rem;
+  border: 1px solid var(--border);
+  border-radius: var(--panel-radius);
+  background: var(--card);
+}
+
+.page { max-width: 92rem; margin: auto; padding: 1.5rem clamp(0.75rem, 3vw, 2rem) 3rem; }
+
+.masthead { display: flex; flex-wrap: wrap; align-items: center; gap: 0.9rem; margin-bottom: 1.5rem; }
+.masthead .logo { width: 3rem; height: 3rem; color: #6b3410; fill: #e9b872; }
+.masthead hgroup { flex: 1 1 16rem; }
+.masthead h1 { font-size: clamp(1.5rem, 3vw, 2rem); }
+
+main { display: grid; grid-template-columns: minmax(0, 1fr); gap: 1.75rem; align-items: start; }
+section:focus { outline: none; }
+section > header {
+  display: flex;
+  flex-wrap: wrap;
+  align-items: center;
+  justify-content: space-between;
+  gap: 0 1rem;
+  min-height: 2rem;
+}

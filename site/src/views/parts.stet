@@ -17,3 +17,17 @@ pub fn hue(number: Int) -> Int { (number * 137 + 290) % 360 }
 pub fn name_of(name: Str) -> Str {
   if name.is_empty() { "(no name)" } else { name }
 }
+
+// A cookie's number and name, which lead to its card.
+pub view CookieLink(number: Int, name: Str) {
+  <button
+    class="cookie-link plain"
+    aria-label="Show the card for {number}, {name_of(name)}"
+    on.click={
+      Window.focus("cookie-{number}")
+      Window.scroll_into_view("cookie-{number}")
+    }
+  >
+    <Token number={number}/>" "<b>{name_of(name)}</b>
+  </button>
+}

@@ -1,11 +1,85 @@
-// Where the Set-Cookie lines are pasted.
-import extra/code_view { CodeField }
-import ../rules/history { Response }
+// Where the responses are pasted, in the order that they arrived.
+import icons { Icon }
+import extra/code_view { CodeField, Mark }
+import ../rules/history { Entry, History, Response }
+import ../rules/paste
+import ../words/prose
+import ../words/verdicts
+import ./address_field { AddressField }
+import ./parts { CookieLink }
 
-pub view Responses(edit response: Response) {
-  <section id="responses" aria-labelledby="responses-title">
-    <h2 id="responses-title">"What the server sent"</h2>
-    <label>"Response from" <input value={edit @response.address}/></label>
-    <CodeField aria-label="Set-Cookie lines" value={edit @response.lines}/>
+pub view Responses(edit responses: List<Response>, history: History, on.remove: Int) {
+  fn add() {
+    @responses.push(Response { address: @responses.last()?.address else "" })
+    Window.focus("sender-{@responses.size - 1}")
+  }
+
+  <section id="responses" aria-labelledby="responses-title" tabindex="-1">
+    <header>
+      <h2 id="responses-title">"What the server sent"</h2>
+      <button class="ghost small" on.click={add()}>
+        <Icon name={icons.plus}/>"Add a later response"
+      </button>
+    </header>
+    for index in 0..@responses.size {
+      <div class="response panel" role="group" aria-label="Response {index + 1}">
+        <Editor index={index} response={edit @responses[index]} history={history}/>
+        if @responses.size > 1 {
+          <button
+            class="remove ghost icon small"
+            aria-label="Remove response {index + 1}"
+            on.click={on.remove(index)}
+          >
+            <Icon name={icons.x}/>
+          </button>
+        }
+      </div>
+    }
   </section>
+}
+
+view Editor(index: Int, edit response: Response, history: History) {
+  live pasted = paste.read(@response.lines)
+  live entries = history.entries.filter(entry => entry.response == index)
+
+  <AddressField label="Response from" id="sender-{index}" typed={edit @response.address}/>
+  <CodeField
+    aria-label="Set-Cookie lines"
+    placeholder="Paste Set-Cookie lines, or all the headers"
+    value={edit @response.lines}
+  />
+  <label class="option">
+    <input type="checkbox" checked={edit @response.is_embedded}/>
+    "This answered a fetch or a frame on another site"
+  </label>
+  if @entries.is_empty() and not @pasted.cookies.is_empty() {
+    <p class="note caution">
+      "These lines are left out until you give the address that sent them."
+    </p>
+  }
+  if @pasted.status_lines > 1 {
+    <p class="note caution">
+      "This holds {@pasted.status_lines} responses. If they came from different addresses, add each as its own."
+    </p>
+  }
+  if not @pasted.skipped.is_empty() {
+    noun = if @pasted.skipped.size == 1 { "line" } else { "lines" }
+    <small class="skipped">"Found no Set-Cookie on {noun} {prose.ranges(@pasted.skipped)}."</small>
+  }
+  if not @entries.is_empty() { <Fates entries={@entries} history={history}/> }
+}
+
+view Fates(entries: [Entry], history: History) {
+  <ul class="fates">
+    for entry in entries {
+      fate = history.fate(entry)
+      <li>
+        <CookieLink number={entry.number} name={entry.header.name}/>
+        " "
+        <small class.success={fate == :stored} class.danger={fate == :refused}>
+          {verdicts.label(fate)}
+        </small>
+      </li>
+    }
+  </ul>
 }

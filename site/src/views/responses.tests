@@ -1,0 +1,44 @@
+import test_tabs { css }
+import ./helpers { tab_with }
+
+with test_tabs
+
+test "a later response replaces a cookie, until the earlier one is removed" {
+  tab = tab_with(["a=1; Domain=example.com; Path=/"])
+  tab.click("Add a later response")
+  expect tab.is_focused(css("#sender-1"))
+  tab.type(css("#sender-1"), "https://app.example.com/")
+  tab.type(css(".response + .response textarea"), "a=2; Domain=example.com")
+  expect tab.texts(css(".fates li")) == ["1 a Replaced by #2", "2 a Accepted"]
+
+  tab.click("Remove response 1")
+  expect tab.value("Response from") == "https://app.example.com/"
+  expect tab.value("Set-Cookie lines") == "a=2; Domain=example.com"
+  expect tab.texts(css(".cookie h3")) == ["a=2"]
+  expect not tab.is_visible("Remove response 1")
+}
+
+test "lines wait for an address that can be read" {
+  tab = tab_with(["a=1"], from: "ftp://example.com")
+  expect tab.is_visible("Cookies only travel over http, https, ws and wss.")
+  expect tab.is_visible("These lines are left out until you give the address that sent them.")
+  expect tab.count(css(".cookie")) == 0
+
+  tab.type("Response from", "example.com")
+  expect tab.is_visible("This has no scheme, so it’s taken to be https.")
+  tab.click(css(".fates button"))
+  expect tab.is_focused(css("#cookie-1"))
+}
+
+test "skipped lines and a chain of redirects are pointed out" {
+  tab = tab_with(["HTTP/2 302", "location: /?a=b", "set-cookie: a=1", "", "HTTP/2 200"])
+  expect tab.texts(css(".skipped")) == ["Found no Set-Cookie on lines 1–2, 5."]
+  expect tab.has_text(css(".response .caution"), "This holds 2 responses.")
+  expect tab.texts(css(".cookie footer")) == ["Line 3 from https://www.example.com/auth/login"]
+}
+
+test "an embedded response loses the cookies that aren't SameSite=None" {
+  tab = tab_with(["a=1", "b=1; SameSite=None; Secure"])
+  tab.click("This answered a fetch or a frame on another site")
+  expect tab.texts(css(".fates li")) == ["1 a Rejected", "2 b Accepted"]
+}
