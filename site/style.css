@@ -83,3 +83,17 @@ section > header {
   gap: 0 1rem;
   min-height: 2rem;
 }
+
+/* On a wide screen, the request and its answer stay in sight beside everything else. */
+@media screen and (min-width: 62rem) {
+  main { grid-template: auto auto 1fr / minmax(0, 1fr) clamp(24rem, 35%, 31rem); }
+  main > section { grid-column: 1; }
+  main > #request {
+    position: sticky;
+    top: 0.5rem;
+    grid-area: 1 / 2 / span 3;
+    max-height: calc(100dvh - 1rem);
+    overflow-y: auto;
+    scrollbar-width: thin;
+  }
+}

@@ -1,12 +1,16 @@
 import icons { Icon }
 import site
 import ./rules/history { Response, replay }
+import ./rules/question { Question }
+import ./views/answer { Answer }
+import ./views/asking { QuestionForm }
 import ./views/cards { Cards }
 import ./views/responses { Responses }
 
 const config = site.Config { base: "./" }
 
 var responses: List<Response> = [Response {}]
+var question = Question {}
 var now = Clock.now()
 live history = replay(@responses, @now)
 
@@ -27,6 +31,15 @@ view Page() {
         history={@history}
         on.remove={_ = @responses.remove(value)}
       />
+      <section id="request" aria-labelledby="request-title">
+        <header><h2 id="request-title">"What the browser sends back"</h2></header>
+        <QuestionForm question={edit @question}/>
+        if @question.request() is some(asked) {
+          <Answer history={@history} asked={asked}/>
+        } else {
+          <p class="empty">"Give the request’s address to see which cookies go with it."</p>
+        }
+      </section>
       <Cards history={@history}/>
     </main>
   </div>

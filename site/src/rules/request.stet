@@ -39,6 +39,10 @@ pub fn sent(cookies: [Cookie], asked: Request) -> List<Cookie> {
   going
 }
 
+pub fn left_behind(cookies: [Cookie], asked: Request) -> List<Cookie> {
+  cookies.filter(held => not obstacles(held, asked).is_empty())
+}
+
 pub fn obstacles(held: Cookie, asked: Request) -> List<Obstacle> {
   Obstacle.all.filter(obstacle => stops(obstacle, held, asked))
 }

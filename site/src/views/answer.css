@@ -1,0 +1,17 @@
+h3 { font-size: 1.2rem; }
+h4 {
+  padding-top: 0.75rem;
+  border-top: 1px solid var(--border);
+  color: var(--muted-foreground);
+  font: 600 0.72rem var(--font-sans);
+  letter-spacing: 0.06em;
+  text-transform: uppercase;
+}
+
+ul { display: flex; flex-direction: column; gap: 0.75rem; margin: 0; padding: 0; list-style: none; }
+li { display: grid; grid-template-columns: minmax(0, 1fr); justify-items: start; gap: 0.15rem; margin: 0; }
+#sent { flex-flow: row wrap; gap: 0.4rem 1rem; }
+#sent li { max-width: 100%; }
+
+.title { display: flex; align-items: center; gap: 0.5rem; max-width: 100%; white-space: nowrap; }
+.reason { margin-inline-start: 1.9rem; }

@@ -1,0 +1,83 @@
+// The cookies that go with the request, and the reasons for those that don't.
+import icons { Icon }
+import extra/code_view { Code }
+import ../rules/cookie { Cookie }
+import ../rules/history { History }
+import ../rules/request { Request }
+import ../words/reasons
+import ../words/verdicts
+import ./parts { CookieLink, Prose }
+
+pub view Answer(history: History, asked: Request) {
+  live going = request.sent(history.jar.cookies, asked)
+  live staying = request.left_behind(history.jar.cookies, asked)
+
+  <div class="answer panel">
+    <h3 role="status">{headline(@going.size, history.jar.cookies.size)}</h3>
+    <Sent going={@going} asked={asked}/>
+    if not @staying.is_empty() {
+      <h4>"Left behind"</h4>
+      <ul id="left-behind">
+        for held in @staying key held.number { <LeftBehind held={held} asked={asked}/> }
+      </ul>
+    }
+    <NotKept history={history}/>
+  </div>
+}
+
+fn headline(going: Int, stored: Int) -> Text {
+  if stored == 0 { return "The browser has no cookies to send" }
+  "{going} of {stored.with_noun("cookie", "cookies")} would be sent"
+}
+
+view Sent(going: [Cookie], asked: Request) {
+  if going.is_empty() {
+    <p class="muted">"The request has no Cookie header."</p>
+    return
+  }
+
+  <ul id="sent">
+    for held in going key held.number {
+      <li><CookieLink number={held.number} name={held.name}/></li>
+    }
+  </ul>
+  <div id="cookie-header">
+    <Code
+      title="Request header"
+      text="Cookie: {request.header_value(going)}"
+      line_numbers={false}
+      wrap
+    />
+  </div>
+  for index, text in reasons.cautions(going, asked) key index {
+    <p class="note caution"><Icon name={icons.triangle_alert}/><span><Prose text={text}/></span></p>
+  }
+}
+
+view LeftBehind(held: Cookie, asked: Request) {
+  <li>
+    <CookieLink number={held.number} name={held.name}/>
+    for obstacle in request.obstacles(held, asked) {
+      <p class="reason"><Prose text={reasons.reason(obstacle, held, asked)}/></p>
+    }
+  </li>
+}
+
+view NotKept(history: History) {
+  live entries = history.entries.filter(entry => history.fate(entry) != :stored)
+
+  if @entries.is_empty() { return }
+  <h4>"Not in the browser"</h4>
+  <ul id="not-kept">
+    for entry in @entries {
+      <li>
+        <div class="title">
+          <CookieLink number={entry.number} name={entry.header.name}/>
+          " "
+          <small>{verdicts.label(history.fate(entry))}</small>
+        </div>
+        for text in verdicts.rejections(entry) { <p class="reason"><Prose text={text}/></p> }
+      </li>
+    }
+  </ul>
+}

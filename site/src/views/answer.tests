@@ -1,0 +1,91 @@
+import test_tabs { BrowserTab, css }
+import ./helpers { tab_with }
+
+with test_tabs
+
+fn sent(tab: BrowserTab) -> List<Text> { tab.texts(css("#sent b")) }
+fn why_not(tab: BrowserTab) -> List<Text> { tab.texts(css("#left-behind .reason")) }
+
+test "a subdomain and a lookalike path each get their reason" {
+  tab = tab_with(
+    [
+      "host=1",
+      "id=root; Domain=example.com",
+      "id=app; Domain=example.com; Path=/app",
+      "bad=1; Partitioned",
+    ],
+    from: "https://example.com/",
+  )
+  tab.type("Request to", "https://app.example.com/apple")
+  expect tab.is_visible("1 of 3 cookies would be sent") and tab.is_visible("Cookie: id=root")
+  expect why_not(tab) == [
+    "It has no usable Domain, so it stays on example.com and never reaches a subdomain.",
+    "/apple isn’t under its path, /app. Paths only match at a slash.",
+  ]
+  expect tab.texts(css("#not-kept .title")) == ["4 bad Rejected"]
+  expect tab.texts(css("#same-site"))
+    == ["The same site is any https page on example.com or a subdomain."]
+
+  tab.type("Request to", "https://example.com/app/inbox")
+  expect tab.is_visible("3 of 3 cookies would be sent") and why_not(tab) == []
+  expect tab.has_text(css(".answer .caution"), "id is sent 2 times.")
+  tab.click(css("#cookie-header button"))
+  expect tab.copied() == "Cookie: id=app; host=1; id=root"
+}
+
+test "each kind of request from another site carries fewer cookies" {
+  tab = tab_with([
+    "strict=1; SameSite=Strict",
+    "lax=1; SameSite=Lax",
+    "unset=1",
+    "none=1; SameSite=None; Secure",
+  ])
+  tab.type("Request to", "https://www.example.com/auth")
+  expect sent(tab) == ["strict", "lax", "unset", "none"]
+  tab.click("Another site, by a link")
+  expect sent(tab) == ["lax", "unset", "none"]
+  tab.click("Another site, by a POST form")
+  expect sent(tab) == ["unset", "none"]
+  expect tab.is_visible("#3 has no SameSite, so Chrome only sends it here for its first 2 minutes.")
+
+  tab.click("Another site, by a fetch, an image or a frame")
+  expect sent(tab) == ["none"]
+  expect why_not(tab) == [
+    "SameSite=Strict keeps it off every request from another site.",
+    "SameSite=Lax keeps it off other sites’ fetches, images and frames.",
+    "It has no SameSite, so Chrome treats it as Lax and keeps it off other sites’ fetches, images and frames.",
+  ]
+
+  tab.click("Third-party cookies are blocked")
+  expect sent(tab) == [] and tab.is_visible("The request has no Cookie header.")
+  tab.click("The same site, or the address bar")
+  expect sent(tab).size == 4
+}
+
+test "time, a restart and plain http each leave cookies behind" {
+  tab = tab_with([
+    "hour=1; Max-Age=3600; Expires=1 Jan 2100 00:00:00",
+    "session=1",
+    "safe=1; Secure; Max-Age=9999",
+  ])
+  tab.type("Request to", "https://www.example.com/auth")
+  tab.type("When it’s made", "30 minutes later")
+  expect sent(tab) == ["hour", "session", "safe"]
+
+  tab.type("When it’s made", "1 hour later")
+  tab.click("After a browser restart")
+  tab.type("Request to", "http://www.example.com/auth")
+  expect why_not(tab) == [
+    "It expired 1 hour after it arrived.",
+    "It was a session cookie, and went when the browser closed.",
+    "It’s Secure, and this request is over plain http.",
+  ]
+}
+
+test "a broken request address takes the old answer away" {
+  tab = tab_with([])
+  tab.type("Request to", "https://example.com")
+  expect tab.is_visible("The browser has no cookies to send")
+  tab.type("Request to", "https://")
+  expect tab.is_visible("That doesn’t have a valid host name.") and tab.count(css(".answer")) == 0
+}

@@ -1,0 +1,77 @@
+// Why a cookie is left behind, and what to watch for in those that are sent.
+import ../rules/cookie { Cookie }
+import ../rules/request { Obstacle, Origin, Request }
+import ../rules/scope { Scope, is_under, is_within }
+import ./prose { code, duration }
+
+pub table origin_label(origin: Origin) -> Str {
+  :same_site => "The same site, or the address bar"
+  :link      => "Another site, by a link"
+  :form_post => "Another site, by a POST form"
+  :embedded  => "Another site, by a fetch, an image or a frame"
+}
+
+pub fn reason(obstacle: Obstacle, held: Cookie, asked: Request) -> Text {
+  match obstacle {
+    :host => wrong_host(held.scope, asked.address.host)
+    :path => wrong_path(held.scope.path, asked.address.path)
+    :insecure => "It’s Secure, and this request is over plain {asked.address.scheme.name}."
+    :expired if held.lifetime is :seconds(limit) => "It expired {duration(limit)} after it arrived."
+    :expired | :session_ended => "It was a session cookie, and went when the browser closed."
+    :same_site => wrong_site(held, asked.origin)
+    :partition => "It’s Partitioned, and was set with a different site in the address bar."
+    :third_party => "Third-party cookies are blocked, and it isn’t Partitioned."
+  }
+}
+
+fn wrong_host(reach: Scope, host: Str) -> Text {
+  domain = code(reach.domain)
+  if reach.has_subdomains {
+    return "{code(host)} is neither {domain} nor a subdomain of it."
+  }
+
+  if is_within(host, reach.domain) {
+    return "It has no usable Domain, so it stays on {domain} and never reaches a subdomain."
+  }
+
+  "It has no usable Domain, so it only goes back to {domain}."
+}
+
+fn wrong_path(base: Str, path: Str) -> Text {
+  start = "{code(path)} isn’t under its path, {code(base)}."
+  if path.starts_with(base) { return "{start} Paths only match at a slash." }
+  if base == "{path}/" { return "{start} The last slash counts." }
+  if is_under(path.lower_ascii(), base.lower_ascii()) { return "{start} Capitals count." }
+  start
+}
+
+fn wrong_site(held: Cookie, origin: Origin) -> Text {
+  if held.same_site == :strict {
+    return "`SameSite=Strict` keeps it off every request from another site."
+  }
+
+  kind = if origin == :form_post { "POST forms" } else { "fetches, images and frames" }
+  if held.same_site == :lax { return "`SameSite=Lax` keeps it off other sites’ {kind}." }
+  "It has no SameSite, so Chrome treats it as Lax and keeps it off other sites’ {kind}."
+}
+
+pub fn cautions(going: [Cookie], asked: Request) -> List<Text> {
+  var found = List<Text>()
+  for name, group in going.group_by(held => held.name) {
+    if group.size > 1 and not name.is_empty() {
+      found.push(
+        "{code(name)} is sent {group.size} times. The server isn’t told which is which, and may read the wrong one."
+      )
+    }
+  }
+
+  for held in going {
+    if asked.origin == :form_post and held.same_site == :unset {
+      found.push(
+        "#{held.number} has no SameSite, so Chrome only sends it here for its first 2 minutes."
+      )
+    }
+  }
+
+  found
+}
