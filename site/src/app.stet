@@ -5,6 +5,7 @@ import ./rules/question { Question }
 import ./views/answer { Answer }
 import ./views/asking { QuestionForm }
 import ./views/cards { Cards }
+import ./views/reach_tree { Reach }
 import ./views/responses { Responses }
 
 const config = site.Config { base: "./" }
@@ -40,6 +41,11 @@ view Page() {
           <p class="empty">"Give the request’s address to see which cookies go with it."</p>
         }
       </section>
+      <Reach
+        history={@history}
+        asked={@question.request()?.address}
+        on.pick={@question.aim_at(value.host, value.path)}
+      />
       <Cards history={@history}/>
     </main>
   </div>

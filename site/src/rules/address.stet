@@ -28,7 +28,7 @@ pub table AddressError | message: Str {
 }
 
 const after_path = ascii_set("?#")
-const escaped_in_path = ascii_set("\"<>`\{}^|")
+const escaped_in_path = ascii_set("?#\\\"<>`\{}^|")
 const plain_in_path = ascii_set_where(c => c is '!'..='~' and not escaped_in_path.has(c))
 
 // An address without a scheme is taken to be https.
@@ -38,7 +38,7 @@ pub fn parse(typed: Str) -> Address fails AddressError {
   (scheme, rest) = cut_scheme(text)
   (authority, path) = rest.cut('/')
   (host, port) = cut_port(authority.cut_last('@').1 else authority)
-  at(scheme, read_host(host), port, url.remove_dot_segments(escape_path("/{path else ""}")))
+  at(scheme, read_host(host), port, as_sent("/{path else ""}"))
 }
 
 pub fn at(scheme: Scheme, host: Str, port: u16?, path: Str) -> Address {
@@ -46,7 +46,12 @@ pub fn at(scheme: Scheme, host: Str, port: u16?, path: Str) -> Address {
 }
 
 // Writes a path as a browser sends it.
-pub fn escape_path(path: Str) -> Text { path.percent_encode(keep: plain_in_path) }
+fn as_sent(path: Str) -> Text {
+  url.remove_dot_segments(path.percent_encode(keep: plain_in_path))
+}
+
+// A cookie's Path is compared as it's written, so one with a space or a query never matches.
+pub fn can_request(path: Str) -> Bool { as_sent(path) == path }
 
 fn cut_scheme(text: Str) -> (Scheme, Str) fails AddressError {
   (name, some(rest)) = text.cut_text(":/") else return (:https, text)

@@ -1,4 +1,5 @@
 // Takes one Set-Cookie value apart (RFC 6265bis, section 5.6). Nothing is refused here.
+import ./address
 import ./cookie_date
 
 const max_attribute_bytes = 1024
@@ -21,6 +22,7 @@ pub type Oddity =
   | bad_path(value: Text)
   | bad_same_site(value: Text)
   | star_in_path
+  | unreachable_path
 
 pub data Header {
   name: Text,
@@ -132,7 +134,13 @@ fn read_domain(value: Str) -> Text? {
 
 fn Header.set_path(edit self, value: Str) {
   @path = if value.starts_with("/") { value } else { none }
-  if @path is none { @note(:bad_path(value)) } else if value.has('*') { @note(:star_in_path) }
+  if @path is none {
+    @note(:bad_path(value))
+  } else if not address.can_request(value) {
+    @note(:unreachable_path)
+  } else if value.has('*') {
+    @note(:star_in_path)
+  }
 }
 
 // A number that's too large for an Int is still a valid Max-Age, and is cut down to fit.

@@ -52,8 +52,9 @@ test "Secure=false still turns Secure on" {
 }
 
 test "likely slips are noted" {
-  expect parse("a=1; Path=/, b=2").oddities == [:joined_by_comma]
+  expect parse("a=1; Path=/, b=2").oddities == [:joined_by_comma, :unreachable_path]
   expect parse("Path=/; Secure").oddities == [:named_like_attribute]
+  expect parse("a=1; Path=/café").oddities == [:unreachable_path]
   expect parse("a=1; Path=/*").oddities == [:star_in_path]
   expect parse("a=1; Expires=2030-01-01").oddities == [:bad_expires("2030-01-01")]
 }

@@ -38,3 +38,9 @@ pub fn Question.request(self) -> Request? {
     blocks_third_parties: @blocks_third_parties,
   }
 }
+
+// The scheme and the port stay as they were typed.
+pub fn Question.aim_at(edit self, host: Str, path: Str) {
+  before = @request()?.address
+  @address = address.at(before?.scheme else :https, host, before?.port, path).text()
+}

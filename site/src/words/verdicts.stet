@@ -103,6 +103,7 @@ pub fn warning(oddity: Oddity) -> Text {
     :bad_path(value) => "{code("Path={value}")} is ignored, because it doesn’t begin with a slash."
     :bad_same_site(value) =>
       "{code("SameSite={value}")} is ignored, because it isn’t Strict, Lax or None."
+    :unreachable_path => "No request is spelled like this Path. Percent-encode it, and leave out any query or `..` step."
     :star_in_path => "A `*` in a Path isn’t a wildcard, and only matches itself."
   }
 }

@@ -1,0 +1,62 @@
+// The hosts and paths that are worth drawing, with the cookies that reach each.
+import ./address { Address }
+import ./cookie { Cookie }
+import ./scope { is_within }
+
+// A made-up place isn't named by any cookie or address. It's there to show where a reach ends.
+pub data Place { host: Text, path: Text, is_made_up: Bool = false }
+
+// Returns each host at "/", and the paths on it that a cookie or the request names.
+pub fn places(cookies: [Cookie], senders: [Address], asked: Address?) -> List<Place> {
+  addresses = if asked is some(to) { senders + [to] } else { senders.list() }
+  named = named_hosts(cookies, addresses)
+  var found = List<Place>()
+  for host in named { found.append(places_on(host, cookies, asked)) }
+
+  for held in cookies {
+    domain = held.scope.domain
+    has_child = found.any(place => place.host != domain and is_within(place.host, domain))
+    if not has_child and Url.host_kind(domain) is some(:name) {
+      below = places_on("sub.{domain}", cookies, none)
+      found.append(below.map(place => Place { ..place, is_made_up: true }))
+    }
+  }
+
+  found
+}
+
+// Each address's site is included, so that sibling hosts hang from one root.
+fn named_hosts(cookies: [Cookie], addresses: [Address]) -> List<Text> {
+  var hosts = Set.of(cookies.map(held => held.scope.domain))
+  for one in addresses {
+    hosts.add(one.host)
+    if one.site is some(site) { hosts.add(site) }
+  }
+
+  hosts.keys().sorted()
+}
+
+fn places_on(host: Str, cookies: [Cookie], asked: Address?) -> List<Place> {
+  var paths = Set<Text>()
+  paths.add("/")
+  if asked is some(to) and to.host == host { paths.add(to.path) }
+  for held in cookies {
+    if held.scope.covers_host(host) and address.can_request(held.scope.path) {
+      paths.add(held.scope.path)
+    }
+  }
+
+  paths.keys().sorted().map(path => Place { host, path })
+}
+
+pub fn Place.id(self) -> Text { "{@host}{@path}" }
+
+// A path hangs from the longest path above it, and a host from its nearest parent domain.
+pub fn Place.parent(self, all: [Place]) -> Place? {
+  all.filter(other => other != self and other.holds(self)).max_by(other => other.id().size)
+}
+
+fn Place.holds(self, inner: Place) -> Bool {
+  if inner.path == "/" { return @path == "/" and is_within(inner.host, @host) }
+  inner.host == @host and scope.is_under(inner.path, @path)
+}

@@ -1,0 +1,93 @@
+// A tree of hosts and paths, with a colored lane for each cookie beside the rows that it reaches.
+import icons { Icon }
+import extra/tree_view { Row }
+import extra/viewers/trees
+import ../rules/address { Address }
+import ../rules/cookie { Cookie }
+import ../rules/history { History }
+import ../rules/reach { Place }
+import ./parts { CookieLink, hue, name_of }
+
+pub view Reach(history: History, asked: Address?, on.pick: Place) {
+  live senders = history.entries.map(entry => entry.sender.address)
+  live places = reach.places(history.jar.cookies, @senders, asked)
+  live outline =
+    trees.from_records(@places, place => item_for(place), place => place.parent(@places)?.id())
+  live selected = asked.map(to => Place { host: to.host, path: to.path }.id())
+  live tree = tree_view.tree(
+    @outline,
+    selected: @selected,
+    selects_branches: true,
+    on.select: if find(@places, value) is some(place) { on.pick(place) },
+  )
+
+  <section id="reach" aria-labelledby="reach-title">
+    <h2 id="reach-title">"How far each cookie reaches"</h2>
+    if history.jar.cookies.is_empty() {
+      <p class="empty">"Once a cookie is accepted, its hosts and paths are drawn here."</p>
+    } else {
+      <div class="panel">
+        <div class="scroller">
+          <div class="chart" style.--lanes={history.jar.cookies.size}>
+            <div class="names">
+              for held in history.jar.cookies key held.number {
+                <CookieLink number={held.number} name={held.name}/>
+              }
+            </div>
+            <tree_view.Rows tree={@tree} label="Hosts and paths" class="places">
+              view row(it) {
+                place = find(@places, it.id) else return
+                <tree_view.TreeRow tree={@tree} row={it} class="place">
+                  <Label place={place} row={it}/>
+                  <Lanes place={place} cookies={history.jar.cookies}/>
+                </tree_view.TreeRow>
+              }
+            </tree_view.Rows>
+          </div>
+        </div>
+        <small class="muted">
+          "This goes by Domain and Path alone. Pick a row to send the request there and apply the other rules."
+        </small>
+      </div>
+    }
+  </section>
+}
+
+fn item_for(place: Place) -> trees.Item {
+  label = if place.path == "/" { place.host } else { place.path }
+  trees.Item { id: place.id(), label, starts_open: true }
+}
+
+fn find(places: [Place], id: Str) -> Place? { places.first_where(place => place.id() == id) }
+
+view Label(place: Place, row: Row) {
+  is_host = place.path == "/"
+
+  <span class="label" class.host={is_host} class.made-up={place.is_made_up}>
+    <Icon name={if is_host { icons.globe } else { icons.folder }}/>
+    <span class="name" title={place.id()}>{row.label}</span>
+    if row.is_selected == true {
+      <span class="badge primary">"request"</span>
+    } else if place.is_made_up and is_host {
+      <small class="wide-only">"any subdomain"</small>
+    }
+  </span>
+}
+
+view Lanes(place: Place, cookies: [Cookie]) {
+  <span class="lanes">
+    for held in cookies key held.number {
+      if held.scope.covers(place.host, place.path) {
+        <span
+          class="lane reached"
+          style.--hue={hue(held.number)}
+          title="{name_of(held.name)} reaches {place.id()}"
+        >
+          {held.number}
+        </span>
+      } else {
+        <span class="lane"></span>
+      }
+    }
+  </span>
+}

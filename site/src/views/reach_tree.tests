@@ -1,0 +1,47 @@
+import test_tabs { BrowserTab, css }
+import ./helpers { tab_with }
+
+with test_tabs
+
+// Reads each row as its label and its lanes, with a dot for a cookie that doesn't reach it.
+fn drawing(tab: BrowserTab) -> List<Text> {
+  width = tab.count(css(".names button"))
+  lanes = tab.texts(css(".lane")).map(lane => if lane.is_empty() { "." } else { lane })
+  labels = tab.texts(css(".place .name"))
+  List.filled_by(labels.size, row => "{labels[row]} {lanes.chunk(row, width).join("")}")
+}
+
+test "each lane covers the rows that its cookie reaches" {
+  tab = tab_with(
+    ["host=0", "host=1", "wide=1; Domain=example.com", "app=1; Domain=example.com; Path=/app"],
+    from: "https://example.com/",
+  )
+  expect tab.texts(css(".names button")) == ["2 host", "3 wide", "4 app"]
+  expect drawing(tab) == ["example.com 23.", "/app 234", "sub.example.com .3.", "/app .34"]
+
+  tab.type("Request to", "https://shop.example.com/apple")
+  expect drawing(tab)
+    == ["example.com 23.", "/app 234", "shop.example.com .3.", "/app .34", "/apple .3."]
+  expect tab.texts(css("[aria-selected=true] .name")) == ["/apple"]
+}
+
+test "picking a row sends the request there, with the scheme and port that it had" {
+  tab = tab_with(["a=1"])
+  tab.click(css(".name", text: "/auth"))
+  expect tab.value("Request to") == "https://www.example.com/auth"
+  expect tab.is_visible("1 of 1 cookie would be sent")
+
+  tab.type("Request to", "http://example.com:8080/x")
+  tab.click(css(".name", text: "sub.www.example.com"))
+  expect tab.value("Request to") == "http://sub.www.example.com:8080/"
+  expect tab.is_visible("0 of 1 cookie would be sent")
+}
+
+test "a row that gains children shows them" {
+  tab = tab_with(["a=1; Path=/a"], from: "http://10.0.0.1/")
+  expect drawing(tab) == ["10.0.0.1 .", "/a 1"]
+  tab.type("Set-Cookie lines", "a=1; Path=/a\nb=1; Path=/a/b")
+  expect drawing(tab) == ["10.0.0.1 ..", "/a 1.", "/a/b 12"]
+  tab.type("Set-Cookie lines", "")
+  expect tab.is_visible("Once a cookie is accepted, its hosts and paths are drawn here.")
+}
