@@ -67,6 +67,7 @@ pre { margin: 0; padding: 0.6rem 0.75rem; font: 0.8rem/1.5 var(--font-mono); whi
 }
 
 .page { max-width: 92rem; margin: auto; padding: 1.5rem clamp(0.75rem, 3vw, 2rem) 3rem; }
+.page > footer { margin-top: 2rem; font-size: 0.83rem; }
 
 .masthead { display: flex; flex-wrap: wrap; align-items: center; gap: 0.9rem; margin-bottom: 1.5rem; }
 .masthead .logo { width: 3rem; height: 3rem; color: #6b3410; fill: #e9b872; }

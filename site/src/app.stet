@@ -1,7 +1,9 @@
 import icons { Icon }
+import json
 import site
-import ./rules/history { Response, replay }
-import ./rules/question { Question }
+import widgets/menus
+import ./examples { Scenario }
+import ./rules/history { replay }
 import ./views/answer { Answer }
 import ./views/asking { QuestionForm }
 import ./views/cards { Cards }
@@ -10,32 +12,70 @@ import ./views/responses { Responses }
 
 const config = site.Config { base: "./" }
 
-var responses: List<Response> = [Response {}]
-var question = Question {}
+const storage_key = "scenario"
+
+var scenario = saved_scenario() else examples.all[0].scenario
 var now = Clock.now()
-live history = replay(@responses, @now)
+live history = replay(@scenario.responses, @now)
+live asked = @scenario.question.request()
+
+fn saved_scenario() -> Scenario? {
+  json.try_decode<Scenario>(try Storage.get(:session, storage_key))
+}
+
+// Pasted cookies may be live credentials, so they're only saved for this tab.
+task save {
+  restart on @scenario
+
+  _ = Storage.set(:session, storage_key, json.encode(@scenario))
+}
+
+// The responses are taken to have just arrived, so an Expires date draws nearer as time passes.
+task keep_time {
+  loop {
+    await sleep(30s)
+    @now = Clock.now()
+  }
+}
+
+// Undo is only offered until the next edit, which it would otherwise throw away.
+var before_replacing: (Scenario, Scenario)? = none
+live can_undo = @before_replacing is some((_, after)) and after == @scenario
+
+fn replace_with(next: Scenario) {
+  if next == @scenario { return }
+  @before_replacing = (@scenario, next)
+  @scenario = next
+}
+
+fn undo() {
+  if @before_replacing.take() is some((before, _)) { @scenario = before }
+}
+
+fn remove_response(index: Int) {
+  var next = copy @scenario
+  _ = next.responses.remove(index)
+  replace_with(next)
+}
+
+fn start_blank() {
+  replace_with(Scenario {})
+  Window.focus("sender-0")
+}
 
 view Page() {
   <div class="page">
-    <header class="masthead">
-      <Icon name={icons.cookie} class="logo"/>
-      <hgroup>
-        <h1>"Where This Cookie Goes"</h1>
-        <p>
-          "Paste Set-Cookie headers to see which ones a browser keeps, and where it sends them."
-        </p>
-      </hgroup>
-    </header>
+    <Masthead/>
     <main>
       <Responses
-        responses={edit @responses}
+        responses={edit @scenario.responses}
         history={@history}
-        on.remove={_ = @responses.remove(value)}
+        on.remove={remove_response(value)}
       />
       <section id="request" aria-labelledby="request-title">
         <header><h2 id="request-title">"What the browser sends back"</h2></header>
-        <QuestionForm question={edit @question}/>
-        if @question.request() is some(asked) {
+        <QuestionForm question={edit @scenario.question}/>
+        if @asked is some(asked) {
           <Answer history={@history} asked={asked}/>
         } else {
           <p class="empty">"Give the request’s address to see which cookies go with it."</p>
@@ -43,10 +83,35 @@ view Page() {
       </section>
       <Reach
         history={@history}
-        asked={@question.request()?.address}
-        on.pick={@question.aim_at(value.host, value.path)}
+        asked={@asked?.address}
+        on.pick={@scenario.question.aim_at(value.host, value.path)}
       />
       <Cards history={@history}/>
     </main>
+    <footer class="muted">
+      "What you paste stays in this tab. The answers follow Chrome, and other browsers differ in places."
+    </footer>
   </div>
+}
+
+view Masthead() {
+  <header class="masthead">
+    <Icon name={icons.cookie} class="logo"/>
+    <hgroup>
+      <h1>"Where This Cookie Goes"</h1>
+      <p>"Paste Set-Cookie headers to see which ones a browser keeps, and where it sends them."</p>
+    </hgroup>
+    <div class="row" tabindex="-1">
+      if @can_undo {
+        <button class="ghost" on.click={undo()}><Icon name={icons.undo_2}/>"Undo"</button>
+      }
+      <menus.Menu>
+        view label() { "Examples" <Icon name={icons.chevron_down}/> }
+        for example in examples.all {
+          <menus.MenuItem on.click={replace_with(example.scenario)}>{example.title}</menus.MenuItem>
+        }
+      </menus.Menu>
+      <button class="primary" on.click={start_blank()}>"Start with your own"</button>
+    </div>
+  </header>
 }

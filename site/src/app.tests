@@ -1,7 +1,74 @@
-import test_tabs { css, open_tab }
+import test_tabs { BrowserTab, css, open_tab }
 
-test "an empty page says where the cards will go" with test_tabs {
+with test_tabs
+
+fn open_example(tab: BrowserTab, title: Str) {
+  tab.click("Examples")
+  tab.click(title)
+}
+
+test "the first screen shows a session that misses a subdomain" {
   tab = open_tab("/")
-  expect tab.count(css(".cookie")) == 0
+  expect tab.is_visible("Cookie: cart=3; theme=dark")
+  expect tab.texts(css("#left-behind b")) == ["session", "cart"]
+}
+
+test "each example shows the trouble that its title names" {
+  tab = open_tab("/")
+  open_example(tab, "Signing out doesn’t work")
+  expect tab.is_visible("Cookie: session=8f2c1e")
+  expect tab.is_visible("Doesn’t delete #1, because their domains differ.")
+  open_example(tab, "An old session hides the new one")
+  expect tab.is_visible("Cookie: session=old; session=new")
+  open_example(tab, "/app isn’t /apple")
+  expect tab.is_visible("Cookie: everywhere=1")
+  open_example(tab, "Signed out after paying")
+  expect tab.is_visible("Cookie: order=1042") and tab.is_checked("Another site, by a POST form")
+  open_example(tab, "A widget on someone else’s site")
+  expect tab.is_visible("Cookie: __Host-chat=c7")
+}
+
+test "starting over empties the page, and can be undone even after a second press" {
+  tab = open_tab("/")
+  tab.type("Set-Cookie lines", "mine=1")
+  tab.click("Start with your own")
+  tab.click("Start with your own")
+  expect tab.is_focused("Response from") and tab.count(css(".cookie")) == 0
   expect tab.is_visible("Each Set-Cookie line that you paste gets a card here.")
+  expect tab.is_visible("Give the request’s address to see which cookies go with it.")
+  tab.click("Undo")
+  expect tab.value("Set-Cookie lines") == "mine=1" and not tab.is_visible("Undo")
+}
+
+test "Undo goes away once it would lose newer work" {
+  tab = open_tab("/")
+  tab.click("Start with your own")
+  expect tab.is_visible("Undo")
+  tab.type("Set-Cookie lines", "mine=1")
+  expect not tab.is_visible("Undo")
+}
+
+test "work survives a reload, but isn't shared with another tab" {
+  tab = open_tab("/")
+  tab.type("Set-Cookie lines", "mine=1")
+  tab.click("Another site, by a link")
+  tab.reload()
+  expect tab.value("Set-Cookie lines") == "mine=1" and tab.is_checked("Another site, by a link")
+  expect open_tab("/").is_visible("Cookie: cart=3; theme=dark")
+}
+
+test "saved text that can't be read gives the first example" {
+  tab = open_tab("/")
+  tab.store(:session, "scenario", "[broken")
+  tab.reload()
+  expect tab.is_visible("Cookie: cart=3; theme=dark")
+}
+
+// The tests' clock starts at 09:00 on 1 March 2027.
+test "an Expires date passes while the page is open" {
+  tab = open_tab("/")
+  tab.type("Set-Cookie lines", "a=1; Expires=Mon, 01 Mar 2027 09:02:00 GMT")
+  expect tab.texts(css(".cookie .badge")) == ["Accepted"]
+  test_tabs.wait(3m)
+  expect tab.texts(css(".cookie .badge")) == ["Already expired"]
 }
