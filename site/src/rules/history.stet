@@ -31,24 +31,24 @@ pub type Fate =
   | deletes(other: Int)
   | expired
 
-pub data History { entries: List<Entry> = [], jar: Jar = Jar() }
+pub data History { now: Moment, entries: List<Entry> = [], jar: Jar = Jar() }
 
 // A response is left out while its address can't be read.
 pub fn replay(responses: [Response], now: Moment) -> History {
-  var history = History {}
+  var history = History { now }
   for index, response in responses {
     from = address.parse(response.address) catch _ { continue }
     sender = Sender { address: from, is_embedded: response.is_embedded }
-    for line in paste.read(response.lines).cookies { history.receive(index, line, sender, now) }
+    for line in paste.read(response.lines).cookies { history.receive(index, line, sender) }
   }
 
   history
 }
 
-fn History.receive(edit self, response: Int, line: paste.Line, sender: Sender, now: Moment) {
+fn History.receive(edit self, response: Int, line: paste.Line, sender: Sender) {
   number = @entries.size + 1
   parsed = header.parse(line.text)
-  outcome: Outcome = match cookie.admit(number, parsed, sender, now) {
+  outcome: Outcome = match cookie.admit(number, parsed, sender, @now) {
     :refused(refusals) => :refused(refusals)
     :accepted(made) => :offered(made, @jar.store(made, sender.address.is_secure()))
   }

@@ -15,3 +15,7 @@ li { display: grid; grid-template-columns: minmax(0, 1fr); justify-items: start;
 
 .title { display: flex; align-items: center; gap: 0.5rem; max-width: 100%; white-space: nowrap; }
 .reason { margin-inline-start: 1.9rem; }
+
+details { justify-self: stretch; margin-inline-start: 1.9rem; padding: 0; border: 0; }
+summary { padding: 0.15rem 0; color: var(--primary-text); font-size: 0.83rem; }
+details small { display: block; margin-top: 0.3rem; color: var(--muted-foreground); }

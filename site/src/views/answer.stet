@@ -3,6 +3,7 @@ import icons { Icon }
 import extra/code_view { Code }
 import ../rules/cookie { Cookie }
 import ../rules/history { History }
+import ../rules/remedy
 import ../rules/request { Request }
 import ../words/reasons
 import ../words/verdicts
@@ -18,7 +19,9 @@ pub view Answer(history: History, asked: Request) {
     if not @staying.is_empty() {
       <h4>"Left behind"</h4>
       <ul id="left-behind">
-        for held in @staying key held.number { <LeftBehind held={held} asked={asked}/> }
+        for held in @staying key held.number {
+          <LeftBehind history={history} held={held} asked={asked}/>
+        }
       </ul>
     }
     <NotKept history={history}/>
@@ -54,11 +57,18 @@ view Sent(going: [Cookie], asked: Request) {
   }
 }
 
-view LeftBehind(held: Cookie, asked: Request) {
+view LeftBehind(history: History, held: Cookie, asked: Request) {
   <li>
     <CookieLink number={held.number} name={held.name}/>
     for obstacle in request.obstacles(held, asked) {
       <p class="reason"><Prose text={reasons.reason(obstacle, held, asked)}/></p>
+    }
+    if remedy.suggest(history, held, asked) is some(wider) {
+      <details>
+        <summary>"A line that would get there"</summary>
+        <Code title="Response header" text="Set-Cookie: {wider.line}" line_numbers={false} wrap/>
+        <small><Prose text={reasons.costs(wider.changes)}/></small>
+      </details>
     }
   </li>
 }

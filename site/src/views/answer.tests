@@ -89,3 +89,16 @@ test "a broken request address takes the old answer away" {
   tab.type("Request to", "https://")
   expect tab.is_visible("That doesn’t have a valid host name.") and tab.count(css(".answer")) == 0
 }
+
+test "a suggested line gets there when it's pasted back" {
+  tab = tab_with(["session=1; Path=/; Secure", "__Host-a=1; Path=/; Secure"])
+  tab.type("Request to", "https://shop.example.com/")
+  tab.click("A line that would get there")
+  expect tab.has_text(css("details small"), "Every subdomain of example.com would receive it.")
+  tab.click(css("details button"))
+  suggested = "Set-Cookie: session=1; Path=/; Secure; Domain=example.com"
+  expect tab.copied() == suggested
+
+  tab.type("Set-Cookie lines", suggested)
+  expect sent(tab) == ["session"]
+}

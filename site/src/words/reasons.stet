@@ -1,5 +1,6 @@
 // Why a cookie is left behind, and what to watch for in those that are sent.
 import ../rules/cookie { Cookie }
+import ../rules/remedy { Change }
 import ../rules/request { Obstacle, Origin, Request }
 import ../rules/scope { Scope, is_under, is_within }
 import ./prose { code, duration }
@@ -74,4 +75,23 @@ pub fn cautions(going: [Cookie], asked: Request) -> List<Text> {
   }
 
   found
+}
+
+// What's given up by taking a suggestion.
+pub fn costs(changes: [Change]) -> Text {
+  var sentences = changes.map(change => cost(change))
+  if changes.any(change => change is :domain(_) | :path(_)) {
+    sentences.push("It doesn’t replace the old cookie, so expire that one too.")
+  }
+
+  sentences.join(" ")
+}
+
+fn cost(change: Change) -> Text {
+  match change {
+    :domain(domain) => "Every subdomain of {code(domain)} would receive it."
+    :path(path) => "Every path under {code(path)} would receive it."
+    :lax => "Any site’s links would carry it."
+    :unrestricted => "Any site’s requests would carry it, so guard against forged ones."
+  }
 }

@@ -1,0 +1,36 @@
+import ./address
+import ./helpers { noon }
+import ./history { Response, replay }
+import ./request { Origin }
+
+fn suggestion(
+  line: Str,
+  to: Str,
+  from: Str = "a.eu.example.com",
+  origin: Origin = :same_site,
+) -> Text? {
+  played = replay([Response { address: from, lines: line }], noon)
+  asked = Request { address: address.parse(to), origin }
+  suggest(played, played.jar.cookies[0], asked)?.line
+}
+
+test "the domain and the path are widened no further than they need to be" {
+  expect suggestion("a=1; HttpOnly", "b.eu.example.com") == "a=1; HttpOnly; Domain=eu.example.com"
+  expect suggestion("path=1; PATH=/app/inbox;", "example.com/app/cart")
+    == "path=1; Domain=example.com; Path=/app"
+  expect suggestion("a=1; Path=/app", "a.eu.example.com/apple") == "a=1; Path=/"
+  expect suggestion("a=1; Path=/app/", "a.eu.example.com/app") == "a=1; Path=/app"
+}
+
+test "SameSite is loosened no further than it needs to be" {
+  line = "a=1; secure; SameSite=Strict"
+  expect suggestion(line, "a.eu.example.com", origin: :link) == "a=1; secure; SameSite=Lax"
+  expect suggestion(line, "a.eu.example.com", origin: :form_post) == "a=1; SameSite=None; Secure"
+}
+
+test "nothing is suggested that would be rejected or still left behind" {
+  expect suggestion("a=1", each("other.com", "other.test")) is none
+  expect suggestion("a=1", "b.github.io", from: "a.github.io") is none
+  expect suggestion("__Host-a=1; Secure; Path=/", "example.com") is none
+  expect suggestion("a=1; Secure", "http://example.com") is none
+}
