@@ -1,4 +1,4 @@
-h3 { font-size: 1.2rem; }
+h3 { font: 700 1.35rem var(--font-heading); letter-spacing: 0; }
 h4 {
   padding-top: 0.75rem;
   border-top: 1px solid var(--border);

@@ -58,10 +58,12 @@ view Sent(going: [Cookie], asked: Request) {
 }
 
 view LeftBehind(history: History, held: Cookie, asked: Request) {
+  live line = history.entry(held.number).header
+
   <li>
     <CookieLink number={held.number} name={held.name}/>
     for obstacle in request.obstacles(held, asked) {
-      <p class="reason"><Prose text={reasons.reason(obstacle, held, asked)}/></p>
+      <p class="reason"><Prose text={reasons.reason(obstacle, @line, held, asked)}/></p>
     }
     if remedy.suggest(history, held, asked) is some(wider) {
       <details>

@@ -19,7 +19,7 @@ test "a subdomain and a lookalike path each get their reason" {
   tab.type("Request to", "https://app.example.com/apple")
   expect tab.is_visible("1 of 3 cookies would be sent") and tab.is_visible("Cookie: id=root")
   expect why_not(tab) == [
-    "It has no usable Domain, so it stays on example.com and never reaches a subdomain.",
+    "It has no Domain, so it stays on example.com and never reaches a subdomain.",
     "/apple isn’t under its path, /app. Paths only match at a slash.",
   ]
   expect tab.texts(css("#not-kept .title")) == ["4 bad Rejected"]

@@ -14,6 +14,7 @@
   background: var(--card);
   scroll-margin: 1rem;
 }
+.cookie:not(.gone) { box-shadow: inset 0 3px oklch(0.8 0.12 var(--hue)); }
 .cookie:focus { outline: 2px solid var(--primary); }
 .cookie.gone { border: 1px dashed var(--input); background: none; }
 
@@ -35,5 +36,12 @@ dd:not(.limit) small { display: block; }
 strong { font-weight: 600; }
 small { color: var(--muted-foreground); }
 
-pre { max-height: 9rem; }
+pre {
+  max-height: 9rem;
+  margin: 0;
+  padding: 0.6rem 0.75rem;
+  font: 0.8rem/1.5 var(--font-mono);
+  overflow-wrap: anywhere;
+  white-space: pre-wrap;
+}
 footer { margin-top: auto; color: var(--muted-foreground); font-size: 0.75rem; }

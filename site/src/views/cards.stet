@@ -6,7 +6,7 @@ import ../rules/history { Entry, History }
 import ../words/facts { Fact }
 import ../words/prose { code }
 import ../words/verdicts
-import ./parts { Prose, Token, name_of }
+import ./parts { Prose, Token, hue, name_of }
 
 pub view Cards(history: History) {
   <section id="cards" aria-labelledby="cards-title">
@@ -23,7 +23,13 @@ pub view Cards(history: History) {
 view Card(history: History, entry: Entry) {
   live fate = history.fate(entry)
 
-  <article id="cookie-{entry.number}" class="cookie" class.gone={@fate != :stored} tabindex="-1">
+  <article
+    id="cookie-{entry.number}"
+    class="cookie"
+    class.gone={@fate != :stored}
+    style.--hue={hue(entry.number)}
+    tabindex="-1"
+  >
     <header>
       <Token number={entry.number}/>
       <h3><b>{name_of(entry.header.name)}</b><span>"={entry.header.value}"</span></h3>

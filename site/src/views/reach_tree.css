@@ -1,9 +1,10 @@
-.scroller { overflow-x: auto; }
+.scroller { container-type: inline-size; overflow-x: auto; }
 .chart {
-  --lane: 2.6rem;
+  --lane: clamp(1.65rem, (100cqi - 22rem) / var(--lanes), 6rem);
+  --labels: 18rem;
   --row: 2.1rem;
   --overhang: 3.5rem;
-  min-width: calc(14rem + var(--lanes) * var(--lane) + var(--overhang));
+  min-width: calc(var(--labels) + var(--lanes) * var(--lane) + var(--overhang));
 }
 
 /* Each name leans over its lane. */
@@ -20,7 +21,13 @@
 }
 
 .places { padding: 0; border: 0; background: none; }
-.place { height: var(--row); padding-block: 0; padding-inline-end: var(--overhang); }
+.place {
+  height: var(--row);
+  padding-block: 0;
+  padding-inline-end: var(--overhang);
+  border-radius: 0;
+  box-shadow: inset 0 1px var(--border);
+}
 
 .label { display: flex; flex: 1; align-items: center; gap: 0.4rem; min-width: 0; }
 .label :global(svg) { flex: none; color: var(--muted-foreground); }
@@ -44,6 +51,6 @@
 }
 
 @media (max-width: 40rem) {
-  .chart { --lane: 1.65rem; --overhang: 1.5rem; }
+  .chart { --labels: 11rem; --overhang: 1.5rem; }
   .label :global(svg), .label .badge { display: none; }
 }

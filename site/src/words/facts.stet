@@ -9,10 +9,7 @@ pub data Fact { key headline: Text, detail: Text }
 pub fn domain(line: Header, made: Cookie) -> Fact {
   name = code(made.scope.domain)
   if made.scope.has_subdomains {
-    return Fact {
-      headline: "{name} and its subdomains",
-      detail: "A Domain always includes them, with or without a leading dot.",
-    }
+    return Fact { headline: "{name} and its subdomains", detail: "With or without a leading dot." }
   }
 
   detail = if line.domain is none {

@@ -1,5 +1,6 @@
 // Why a cookie is left behind, and what to watch for in those that are sent.
 import ../rules/cookie { Cookie }
+import ../rules/header { Header }
 import ../rules/remedy { Change }
 import ../rules/request { Obstacle, Origin, Request }
 import ../rules/scope { Scope, is_under, is_within }
@@ -12,9 +13,9 @@ pub table origin_label(origin: Origin) -> Str {
   :embedded  => "Another site, by a fetch, an image or a frame"
 }
 
-pub fn reason(obstacle: Obstacle, held: Cookie, asked: Request) -> Text {
+pub fn reason(obstacle: Obstacle, line: Header, held: Cookie, asked: Request) -> Text {
   match obstacle {
-    :host => wrong_host(held.scope, asked.address.host)
+    :host => wrong_host(line, held.scope, asked.address.host)
     :path => wrong_path(held.scope.path, asked.address.path)
     :insecure => "It’s Secure, and this request is over plain {asked.address.scheme.name}."
     :expired if held.lifetime is :seconds(limit) => "It expired {duration(limit)} after it arrived."
@@ -25,17 +26,18 @@ pub fn reason(obstacle: Obstacle, held: Cookie, asked: Request) -> Text {
   }
 }
 
-fn wrong_host(reach: Scope, host: Str) -> Text {
+fn wrong_host(line: Header, reach: Scope, host: Str) -> Text {
   domain = code(reach.domain)
   if reach.has_subdomains {
     return "{code(host)} is neither {domain} nor a subdomain of it."
   }
 
+  cause = if line.domain is none { "It has no Domain" } else { "Its Domain adds nothing" }
   if is_within(host, reach.domain) {
-    return "It has no usable Domain, so it stays on {domain} and never reaches a subdomain."
+    return "{cause}, so it stays on {domain} and never reaches a subdomain."
   }
 
-  "It has no usable Domain, so it only goes back to {domain}."
+  "{cause}, so it only goes back to {domain}."
 }
 
 fn wrong_path(base: Str, path: Str) -> Text {

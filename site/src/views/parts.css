@@ -1,0 +1,31 @@
+code {
+  padding: 0;
+  border: 0;
+  background: none;
+  font-family: var(--font-mono);
+  font-size: 0.94em;
+  overflow-wrap: anywhere;
+}
+
+/* A cookie's number is drawn on a biscuit with a bite out of it. */
+.token {
+  display: inline-grid;
+  flex: none;
+  place-items: center;
+  width: 1.5rem;
+  height: 1.5rem;
+  border-radius: 50%;
+  background: oklch(0.8 0.12 var(--hue));
+  color: #21160c;
+  font: 700 0.75rem var(--font-sans);
+  mask: radial-gradient(circle at 96% 14%, transparent 0.27rem, black 0.3rem);
+}
+
+.cookie-link { display: inline-flex; align-items: center; gap: 0.4rem; min-width: 0; max-width: 100%; }
+.cookie-link b {
+  overflow: hidden;
+  font-family: var(--font-mono);
+  text-overflow: ellipsis;
+  white-space: nowrap;
+}
+.cookie-link:hover b { text-decoration: underline; }
