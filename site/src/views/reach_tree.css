@@ -28,6 +28,7 @@
   border-radius: 0;
   box-shadow: inset 0 1px var(--border);
 }
+.place:has(.asked) { background: color-mix(in srgb, var(--primary) 14%, transparent); }
 
 .label { display: flex; flex: 1; align-items: center; gap: 0.4rem; min-width: 0; }
 .label :global(svg) { flex: none; color: var(--muted-foreground); }

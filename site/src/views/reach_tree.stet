@@ -1,6 +1,6 @@
 // A tree of hosts and paths, with a colored lane for each cookie beside the rows that it reaches.
 import icons { Icon }
-import extra/tree_view { Row }
+import extra/tree_view
 import extra/viewers/trees
 import ../rules/address { Address }
 import ../rules/cookie { Cookie }
@@ -9,18 +9,6 @@ import ../rules/reach { Place }
 import ./parts { CookieLink, hue, name_of }
 
 pub view Reach(history: History, asked: Address?, on.pick: Place) {
-  live senders = history.entries.map(entry => entry.sender.address)
-  live places = reach.places(history.jar.cookies, @senders, asked)
-  live outline =
-    trees.from_records(@places, place => item_for(place), place => place.parent(@places)?.id())
-  live selected = asked.map(to => Place { host: to.host, path: to.path }.id())
-  live tree = tree_view.tree(
-    @outline,
-    selected: @selected,
-    selects_branches: true,
-    on.select: if find(@places, value) is some(place) { on.pick(place) },
-  )
-
   <section id="reach" aria-labelledby="reach-title">
     <h2 id="reach-title">"How far each cookie reaches"</h2>
     if history.jar.cookies.is_empty() {
@@ -28,29 +16,56 @@ pub view Reach(history: History, asked: Address?, on.pick: Place) {
     } else {
       <div class="panel">
         <div class="scroller">
-          <div class="chart" style.--lanes={history.jar.cookies.size}>
-            <div class="names">
-              for held in history.jar.cookies key held.number {
-                <CookieLink number={held.number} name={held.name}/>
-              }
-            </div>
-            <tree_view.Rows tree={@tree} label="Hosts and paths" class="places">
-              view row(it) {
-                place = find(@places, it.id) else return
-                <tree_view.TreeRow tree={@tree} row={it} class="place">
-                  <Label place={place} row={it}/>
-                  <Lanes place={place} cookies={history.jar.cookies}/>
-                </tree_view.TreeRow>
-              }
-            </tree_view.Rows>
-          </div>
+          <Chart history={history} asked={asked} on.pick={on.pick(value)}/>
         </div>
         <small class="muted">
-          "This goes by Domain and Path alone. Pick a row to send the request there and apply the other rules."
+          "This goes by Domain and Path alone. Pick a row to try a request there, with all the rules."
         </small>
       </div>
     }
   </section>
+}
+
+// The row that was last picked, and the address that had been typed before the picking began.
+type Pick { id: Text, typed: Address? }
+
+view Chart(history: History, asked: Address?, on.pick: Place) {
+  var last_pick: Pick? = none
+  live asked_id = asked.map(to => Place { host: to.host, path: to.path }.id())
+
+  // Picking a row changes the request, but the rows stay as they were, so none moves from under
+  // the pointer.
+  live typed = if @last_pick is some(pick) and pick.id == @asked_id { pick.typed } else { asked }
+  live senders = history.entries.map(entry => entry.sender.address)
+  live places = reach.places(history.jar.cookies, @senders, @typed)
+  live outline =
+    trees.from_records(@places, place => item_for(place), place => place.parent(@places)?.id())
+
+  // The tree isn't given a selection, since it would scroll the page there at every keystroke.
+  live tree = tree_view.tree(@outline, selects_branches: true, on.select: pick_row(value))
+
+  fn pick_row(id: Text) {
+    place = find(@places, id) else return
+    @last_pick = Pick { id, typed: @typed }
+    on.pick(place)
+  }
+
+  <div class="chart" style.--lanes={history.jar.cookies.size}>
+    <div class="names">
+      for held in history.jar.cookies key held.number {
+        <CookieLink number={held.number} name={held.name}/>
+      }
+    </div>
+    <tree_view.Rows tree={@tree} label="Hosts and paths" class="places">
+      view row(it) {
+        place = find(@places, it.id) else return
+        <tree_view.TreeRow tree={@tree} row={it} class="place">
+          <Label place={place} name={it.label} is_asked={it.id == @asked_id}/>
+          <Lanes place={place} cookies={history.jar.cookies}/>
+        </tree_view.TreeRow>
+      }
+    </tree_view.Rows>
+  </div>
 }
 
 fn item_for(place: Place) -> trees.Item {
@@ -60,13 +75,13 @@ fn item_for(place: Place) -> trees.Item {
 
 fn find(places: [Place], id: Str) -> Place? { places.first_where(place => place.id() == id) }
 
-view Label(place: Place, row: Row) {
+view Label(place: Place, name: Str, is_asked: Bool) {
   is_host = place.path == "/"
 
-  <span class="label" class.host={is_host} class.made-up={place.is_made_up}>
+  <span class="label" class.host={is_host} class.asked={is_asked} class.made-up={place.is_made_up}>
     <Icon name={if is_host { icons.globe } else { icons.folder }}/>
-    <span class="name" title={place.id()}>{row.label}</span>
-    if row.is_selected == true {
+    <span class="name" title={place.id()}>{name}</span>
+    if is_asked {
       <span class="badge primary">"request"</span>
     } else if place.is_made_up and is_host {
       <small class="wide-only">"any subdomain"</small>

@@ -22,7 +22,7 @@ test "each lane covers the rows that its cookie reaches" {
   tab.type("Request to", "https://shop.example.com/apple")
   expect drawing(tab)
     == ["example.com 23.", "/app 234", "shop.example.com .3.", "/app .34", "/apple .3."]
-  expect tab.texts(css("[aria-selected=true] .name")) == ["/apple"]
+  expect tab.texts(css(".asked .name")) == ["/apple"]
 }
 
 test "picking a row sends the request there, with the scheme and port that it had" {
@@ -44,4 +44,26 @@ test "a row that gains children shows them" {
   expect drawing(tab) == ["10.0.0.1 ..", "/a 1.", "/a/b 12"]
   tab.type("Set-Cookie lines", "")
   expect tab.is_visible("Once a cookie is accepted, its hosts and paths are drawn here.")
+}
+
+test "the rows stay put while they're picked, so that the typed address can be picked again" {
+  tab = tab_with(["a=1"])
+  tab.type("Request to", "https://shop.example.com/cart")
+  before = drawing(tab)
+  tab.click(css(".name", text: "/auth"))
+  tab.click(css(".name", text: "example.com"))
+  expect drawing(tab) == before and tab.texts(css(".asked .name")) == ["example.com"]
+  tab.click(css(".name", text: "/cart"))
+  expect tab.value("Request to") == "https://shop.example.com/cart"
+}
+
+test "the tree doesn't scroll the page away from what's being typed" {
+  tab = tab_with(["a=1"])
+  tab.resize(390, 500)
+  tab.click(css(".name", text: "/auth"))
+  tab.click("Request to")
+  before = tab.bounding_box("Request to")
+  tab.type("Request to", "https://shop.example.com/cart")
+  test_tabs.wait(1s)
+  expect tab.bounding_box("Request to") == before
 }
