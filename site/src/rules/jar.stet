@@ -28,12 +28,20 @@ pub fn Jar.store(edit self, new: Cookie, is_sender_secure: Bool) -> Effect {
     if kept.name != new.name or kept.scope != new.scope { @cookies.has(kept) }
   }
 
+  // The new cookie is kept, and nothing else is added.
+  claim if is_sender_secure and not new.lifetime.is_over_after(0) {
+    result is :added | :replaced(_)
+  }
+
   claim if result is :added | :replaced(_) { @cookies.has(new) }
+  claim every held in @cookies { held == new or (old @cookies).has(held) }
 
   // Nothing is left of a cookie that was replaced or deleted.
   claim if result is not :blocked_by_secure(_) {
     every held in @cookies {
-      if is_same_cookie(held, new) { held == new and not new.lifetime.is_over_after(0) }
+      if held.name == new.name and held.scope == new.scope and held.partition == new.partition {
+        held == new and not new.lifetime.is_over_after(0)
+      }
     }
   }
 
