@@ -72,6 +72,7 @@ section > header {
     grid-area: 1 / 2 / span 3;
     max-height: calc(100dvh - 1rem);
     overflow-y: auto;
+    scrollbar-color: var(--border) transparent;
     scrollbar-width: thin;
   }
 }

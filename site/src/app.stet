@@ -2,6 +2,7 @@ import icons { Icon }
 import json
 import site
 import widgets/menus
+import widgets/tooltips
 import ./examples { Scenario }
 import ./rules/history { replay }
 import ./views/answer { Answer }
@@ -91,6 +92,7 @@ view Page() {
     <footer class="muted">
       "What you paste stays in this tab. The answers follow Chrome, and other browsers differ in places."
     </footer>
+    <tooltips.Tooltips/>
   </div>
 }
 

@@ -72,3 +72,23 @@ test "an Expires date passes while the page is open" {
   test_tabs.wait(3m)
   expect tab.texts(css(".cookie .badge")) == ["Already expired"]
 }
+
+test "many long cookies don't push the page past a phone's edge" {
+  set_time_limit(120s)
+  tab = open_tab("/")
+  tab.resize(360, 800)
+  long = "x".repeat(150)
+  tab.type("Request to", "https://example.com/{long}1")
+  lines = List.filled_by(30, i => "{long}{i % 20}={long}; Path=/{long}{i % 3}; {long}")
+  tab.type("Set-Cookie lines", "")
+  tab.paste("Set-Cookie lines", "{lines.join("\n")}\n{long}=1; Domain={long}")
+  expect tab.is_visible("10 of 30 cookies would be sent")
+  expect not tab.overflows_horizontally(css("html"))
+}
+
+test "random use never breaks the page" {
+  set_time_limit(120s)
+  tab = open_tab("/")
+  tab.run_random_steps(80)
+  expect tab.count(css("main > section")) == 4
+}

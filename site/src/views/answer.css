@@ -1,3 +1,5 @@
+.answer { --code-max-height: 8rem; }
+
 h3 { font: 700 1.35rem var(--font-heading); letter-spacing: 0; }
 h4 {
   padding-top: 0.75rem;

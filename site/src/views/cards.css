@@ -21,10 +21,11 @@
 header { display: flex; align-items: center; gap: 0.5rem; }
 h3 {
   flex: 1;
-  overflow: hidden;
-  font: 0.95rem var(--font-mono);
-  text-overflow: ellipsis;
-  white-space: nowrap;
+  max-height: 4.2em;
+  overflow-y: auto;
+  font: 0.95rem/1.4 var(--font-mono);
+  scrollbar-width: thin;
+  word-break: break-all;
 }
 h3 span { color: var(--muted-foreground); }
 

@@ -21,7 +21,14 @@ code {
   mask: radial-gradient(circle at 96% 14%, transparent 0.27rem, black 0.3rem);
 }
 
-.cookie-link { display: inline-flex; align-items: center; gap: 0.4rem; min-width: 0; max-width: 100%; }
+.cookie-link {
+  display: inline-flex;
+  flex-shrink: 1;
+  align-items: center;
+  gap: 0.4rem;
+  min-width: 0;
+  max-width: 100%;
+}
 .cookie-link b {
   overflow: hidden;
   font-family: var(--font-mono);

@@ -1,5 +1,8 @@
 // Small pieces that several panels draw.
 
+// A name of up to this many bytes fits everywhere without being cut short.
+const short_name = 11
+
 pub view Prose(text: Str) {
   for index, piece in text.split('`').list() key index {
     if index % 2 == 1 { <code>{piece}</code> } else { {piece} }
@@ -23,6 +26,7 @@ pub view CookieLink(number: Int, name: Str) {
   <button
     class="cookie-link plain"
     aria-label="Show the card for {number}, {name_of(name)}"
+    data-tip={if name.size > short_name { name } else { none }}
     on.click={
       Window.focus("cookie-{number}")
       Window.scroll_into_view("cookie-{number}")

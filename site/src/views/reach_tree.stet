@@ -80,7 +80,7 @@ view Label(place: Place, name: Str, is_asked: Bool) {
 
   <span class="label" class.host={is_host} class.asked={is_asked} class.made-up={place.is_made_up}>
     <Icon name={if is_host { icons.globe } else { icons.folder }}/>
-    <span class="name" title={place.id()}>{name}</span>
+    <span class="name" data-tip={place.id()}>{name}</span>
     if is_asked {
       <span class="badge primary">"request"</span>
     } else if place.is_made_up and is_host {
@@ -96,7 +96,7 @@ view Lanes(place: Place, cookies: [Cookie]) {
         <span
           class="lane reached"
           style.--hue={hue(held.number)}
-          title="{name_of(held.name)} reaches {place.id()}"
+          data-tip="{name_of(held.name)} reaches {place.id()}"
         >
           {held.number}
         </span>
