@@ -52,6 +52,9 @@ view Sent(going: [Cookie], asked: Request) {
       wrap
     />
   </div>
+  if asked.origin is :same_site | :embedded {
+    <small id="credentials" class="muted"><Prose text={reasons.credentials_reminder}/></small>
+  }
   for index, text in reasons.cautions(going, asked) key index {
     <p class="note caution"><Icon name={icons.triangle_alert}/><span><Prose text={text}/></span></p>
   }

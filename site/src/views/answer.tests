@@ -42,7 +42,9 @@ test "each kind of request from another site carries fewer cookies" {
   ])
   tab.type("Request to", "https://www.example.com/auth")
   expect sent(tab) == ["strict", "lax", "unset", "none"]
+  expect tab.is_visible(css("#credentials"))
   tab.click("Another site, by a link")
+  expect not tab.is_visible(css("#credentials"))
   expect sent(tab) == ["lax", "unset", "none"]
   tab.click("Another site, by a POST form")
   expect sent(tab) == ["unset", "none"]
