@@ -6,7 +6,8 @@ import ../rules/request { Obstacle, Origin, Request }
 import ../rules/scope { Scope, is_under, is_within }
 import ./prose { code, duration }
 
-pub const credentials_reminder = "A fetch from another host or port only sends cookies with `credentials: \"include\"`."
+pub const credentials_reminder =
+  "A fetch from another host or port only sends cookies with `credentials: \"include\"`."
 
 pub table origin_label(origin: Origin) -> Str {
   :same_site => "The same site, or the address bar"
