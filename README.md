@@ -26,7 +26,7 @@ These hold for every header and address, once they've been read from text. Most 
 - A Strict cookie never goes with another site's request, and a Lax one only with a link. Another site's fetch or frame gets only SameSite=None cookies.
 - A Secure cookie only goes to a secure address. Which addresses count as secure is only tested.
 - Each stored cookie is either sent or left behind, and longer paths are sent first.
-- An ordinary cookie, with Secure, Path=/ and a Max-Age, is accepted from an https host and goes with that host's own requests until it expires.
+- A well-formed cookie with a plain name, Secure, Path=/ and a Max-Age, and no Domain or Partitioned, is accepted from an https page. It goes with same-site https requests to that host until it expires.
 
 ## What's only tested
 

@@ -4,6 +4,7 @@ code {
   background: none;
   font-family: var(--font-mono);
   font-size: 0.94em;
+  font-weight: inherit;
   overflow-wrap: anywhere;
 }
 

@@ -1,5 +1,5 @@
 .response { position: relative; --code-min-height: 4.5rem; --code-max-height: 20rem; }
-.remove { position: absolute; top: 0.4rem; right: 0.4.5rem; }
+.remove { position: absolute; top: 0.4rem; right: 0.6rem; }
 
 .fates {
   display: flex;

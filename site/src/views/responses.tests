@@ -42,3 +42,10 @@ test "an embedded response loses the cookies that aren't SameSite=None" {
   tab.click("This answered a fetch or a frame on another site")
   expect tab.texts(css(".fates li")) == ["1 a Rejected", "2 b Accepted"]
 }
+
+test "a response's Remove button is in its top right corner" {
+  tab = tab_with([])
+  tab.click("Add a later response")
+  (button, field) = (tab.bounding_box("Remove response 1"), tab.bounding_box(css("#sender-0")))
+  expect button.x > field.x + field.width / 2 and button.y + button.height <= field.y
+}
