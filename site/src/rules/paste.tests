@@ -37,3 +37,17 @@ test "a name may be on the line above its value" {
 test "a label that's still being typed doesn't swallow the next line's label" {
   expect values(["Set-Cookie:", "Set-Cookie: a=1"]) == ["a=1"]
 }
+
+test "what follows an empty Set-Cookie header isn't its value" {
+  next = each(
+    "Content-Type: text/html",
+    "Cache-Control:max-age=0",
+    "Vary:",
+    "HTTP/1.1 200 OK",
+    "\ns=2",
+    "\n\ns=2",
+    "< \ns=2",
+    "* Connection closed",
+  )
+  expect values(["HTTP/1.1 200 OK", "Set-Cookie: s=1", "Set-Cookie: ", next]) == ["s=1"]
+}

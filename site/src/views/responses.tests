@@ -1,4 +1,4 @@
-import test_tabs { css }
+import test_tabs { BrowserTab, css }
 import ./helpers { tab_with }
 
 with test_tabs
@@ -48,4 +48,83 @@ test "a response's Remove button is in its top right corner" {
   tab.click("Add a later response")
   (button, field) = (tab.bounding_box("Remove response 1"), tab.bounding_box(css("#sender-0")))
   expect button.x > field.x + field.width / 2 and button.y + button.height <= field.y
+}
+
+const login_page: List<Text> = [
+  "HTTP/1.1 200 OK",
+  "Set-Cookie: s=1; Path=/",
+  "Content-Type: text/html",
+  "",
+  "<script>",
+  "  window.dataLayer = window.dataLayer || [];",
+  "  s = document.createElement('script');",
+  "</script>",
+  "<meta",
+  `  name="viewport"`,
+  `  content="width=device-width"`,
+  "/>",
+]
+
+// The request goes to the address that sent the lines.
+fn round_trip(lines: [Text]) -> BrowserTab {
+  tab = tab_with(lines, from: "https://example.com/")
+  tab.type("Request to", "https://example.com/")
+  tab
+}
+
+fn cards(tab: BrowserTab) -> List<Text> { tab.texts(css(".cookie h3")) }
+
+test "a response's body isn't taken for cookies" {
+  tab = round_trip(login_page)
+  expect cards(tab) == ["s=1"] and tab.texts(css(".cookie .badge")) == ["Accepted"]
+  expect tab.is_visible("Cookie: s=1")
+  expect tab.is_visible("Found no Set-Cookie on lines 1, 3, 5–12.")
+}
+
+test "nothing around curl's headers is taken for a cookie" {
+  lines: List<Text> = [
+    "TOKEN=xyz",
+    "> GET / HTTP/2",
+    "< HTTP/2 200",
+    "< set-cookie: session=abc; Path=/",
+    "<",
+    "access_token=abc&scope=repo",
+  ]
+  tab = round_trip([])
+  tab.paste("Set-Cookie lines", lines.join(each("\n", "\r\n")))
+  expect cards(tab) == ["session=abc"] and tab.is_visible("Cookie: session=abc")
+}
+
+test "a response with no Set-Cookie gets no card" {
+  tab = round_trip(["HTTP/1.1 200 OK", "", "session=abc"])
+  expect cards(tab) == []
+  expect tab.is_visible("Found no Set-Cookie on lines 1, 3.")
+  expect tab.is_visible("The browser has no cookies to send")
+}
+
+test "a body deletes nothing, and a labeled line counts after a blank one" {
+  tab = round_trip([
+    "HTTP/1.1 302 Found", "Set-Cookie: a=1", "", "a=; Max-Age=0", "HTTP/1.1 200 OK", "",
+    "Set-Cookie: b=2",
+  ])
+  expect tab.texts(css(".cookie .badge")) == ["Accepted", "Accepted"]
+  expect tab.is_visible("Cookie: a=1; b=2")
+  expect tab.has_text(css(".response .caution"), "This holds 2 responses.")
+}
+
+test "a whole response may have a label above its value" {
+  expect round_trip(["HTTP/2 200", "set-cookie", "a=1"]).is_visible("Cookie: a=1")
+}
+
+test "a status line in one box leaves the bare cookies in another" {
+  tab = round_trip(login_page)
+  tab.click("Add a later response")
+  tab.type(css(".response + .response textarea"), "Set-Cookie: a=1\n\nb=2")
+  expect cards(tab) == ["s=1", "a=1", "b=2"] and tab.is_visible("Cookie: s=1; a=1; b=2")
+}
+
+test "a cookie's value isn't a status line" {
+  tab = round_trip(["proto=HTTP/1.1 200", "b=2"])
+  expect cards(tab) == ["proto=HTTP/1.1 200", "b=2"]
+  expect tab.is_visible("Cookie: proto=HTTP/1.1 200; b=2")
 }
