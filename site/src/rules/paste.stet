@@ -10,7 +10,21 @@ pub data Line { number: Int, text: Text }
 pub data Paste { cookies: List<Line> = [], skipped: List<Int> = [], status_lines: Int = 0 }
 
 pub fn read(pasted: Str) -> Paste {
-  lines = pasted.lines().map(line => line.trim().trim_prefix("< "))
+  read_lines(pasted.lines().map(line => line.trim().trim_prefix("< ")))
+}
+
+fn read_lines(lines: [Str]) -> Paste {
+  // A whole response has no cookie without a label.
+  claim if result.status_lines > 0 {
+    every cookie in result.cookies { is_labeled(cookie, lines) }
+  }
+
+  // No labeled line is lost, repeated or moved, whatever surrounds it.
+  claim every at in 0..lines.size { is_found_if_labeled(lines, at, result.cookies) }
+  claim every i in 1..result.cookies.size {
+    result.cookies[i - 1].number < result.cookies[i].number
+  }
+
   has_names_above = lines.any(line => is_label(line))
   has_labels = lines.any(line => after_label(line) is not none)
 
@@ -53,4 +67,19 @@ fn is_bare_cookie(line: Str, has_labels: Bool) -> Bool {
   (written, some(_)) = line.cut(';').0.cut('=') else return false
   name = written.trim()
   name.bytes.find_in(never_in_bare_name) is none and not (has_labels and name.has(':'))
+}
+
+// The cookie's text follows a label on its own line, or on the last line above that isn't blank.
+spec fn is_labeled(cookie: Line, lines: [Str]) -> Bool {
+  at = cookie.number - 1
+  0 <= at < lines.size
+    and (after_label(lines[at]) == cookie.text
+      or (lines[at] == cookie.text and any above in 0..at {
+        is_label(lines[above]) and every between in above + 1..at { lines[between].is_empty() }
+      }))
+}
+
+spec fn is_found_if_labeled(lines: [Str], at: Int, cookies: [Line]) -> Bool {
+  value = lines[at].strip_prefix("Set-Cookie: ") else return true
+  any cookie in cookies { cookie.number == at + 1 and cookie.text == value.trim() }
 }

@@ -51,3 +51,57 @@ test "what follows an empty Set-Cookie header isn't its value" {
   )
   expect values(["HTTP/1.1 200 OK", "Set-Cookie: s=1", "Set-Cookie: ", next]) == ["s=1"]
 }
+
+// The ways to label a cookie, each of which is followed by its value.
+table Label   | written: Str {
+  usual       | "Set-Cookie: "
+  tight       | "set-cookie:"
+  loose       | "SET-COOKIE : "
+  tabbed      | "Set-Cookie\t"
+  above       | "set-cookie\n"
+  colon_above | "Set-Cookie:\n"
+}
+
+// Other lines are strung together from these, which can't spell a label or a status line.
+table Scrap | written: Str {
+  word      | "s"
+  pair      | "s=2"
+  deletion  | "s=; Max-Age=0"
+  equals    | " = "
+  colon     | ":"
+  tab       | "\t"
+  tag       | "<p>"
+  quotation | "// Set-Cookie: "
+  protocol  | "HTTP/2 "
+}
+
+type Piece = cookie(Label) | other(List<Scrap>)
+type Layout { is_indented: Bool, is_from_curl: Bool, has_crlf: Bool, is_double_spaced: Bool }
+
+fn Layout.apply(self, text: Str) -> Text {
+  margin = "{if @is_indented { " \t" } else { "" }}{if @is_from_curl { "< " } else { "" }}"
+  ending = (if @has_crlf { "\r\n" } else { "\n" }).repeat(if @is_double_spaced { 2 } else { 1 })
+  text.lines().map(line => "{margin}{line}").join(ending)
+}
+
+test "a whole response gives just its labeled cookies, in order" (
+  before: List<Piece>,
+  after: List<Piece>,
+  layout: Layout,
+) {
+  var lines = List<Text>(), labeled = List<Text>()
+  for index, piece in before + after {
+    match piece {
+      :cookie(label) => {
+        lines.push("{label.written}c={index}; Path=/")
+        labeled.push("c={index}; Path=/")
+      }
+      :other(scraps) => lines.push(scraps.map(scrap => scrap.written).join(""))
+    }
+  }
+
+  lines.insert(before.size, "HTTP/1.1 200 OK")
+  paste = read(layout.apply(lines.join("\n")))
+  expect paste.cookies.map(line => line.text) == labeled
+  expect paste.status_lines == 1
+}
