@@ -2,7 +2,7 @@
 
 A web page that takes Set-Cookie headers apart. It shows which ones a browser accepts, which replace each other, and which go with a given request. There's no server, and what you paste is only saved in the tab's session storage.
 
-1. Give the address that sent a response, and paste its Set-Cookie lines. Whole headers from DevTools or `curl -v` work too. Add later responses to see cookies replaced and deleted.
+1. Give the address that sent a response, and paste its Set-Cookie lines. Whole headers from DevTools, or a whole response from `curl -i` or `curl -v`, work too. Add later responses to see cookies replaced and deleted.
 2. Each line gets a card, and a tree of hosts and paths shows how far each cookie reaches.
 3. Type a request's address or pick it in the tree, and say where it comes from and when. You get the Cookie header, the reasons for each cookie that's left behind, and often a line that would get there.
 
@@ -14,6 +14,16 @@ It's written in Stet, whose pages are experimental. It has only been tried in Ch
     stet release        # writes the site to site/dist
 
 In site/src, rules/ decides what happens to a cookie, words/ explains it, and views/ draws it.
+
+## How a paste is read
+
+Each response box is judged by itself.
+
+- **With a status line anywhere in it, only what's labeled Set-Cookie is a cookie.** Its other lines, such as a body, are skipped. A status line begins with `HTTP/`, a version, a space and a three-digit code, after any indentation and curl's `< `.
+- With no status line, a bare `name=value` is a cookie too.
+- The label may be in any case. Its value follows a colon or a tab, or is on the next line that isn't blank.
+- **A labeled line counts wherever it stands,** even after a blank line, since a double-spaced paste can't be told from a body that quotes a header. So a body's line that begins with `Set-Cookie:` gets a card.
+- A server can send an empty `Set-Cookie:`. So in a paste with a status line, it doesn't take another header, a status line, one of curl's remarks or the body for its value. If that paste is double-spaced, though, the body's first line can't be told from a value.
 
 ## What's proved
 
@@ -28,9 +38,15 @@ These hold for every header and address, once they've been read from text. Most 
 - Each stored cookie is either sent or left behind, and longer paths are sent first.
 - A well-formed cookie with a plain name, Secure, Path=/ and a Max-Age, and no Domain or Partitioned, is accepted from an https page. It goes with same-site https requests to that host until it expires.
 
+These hold for every paste, once it's been split into lines and their indentation and curl's `< ` are gone. The claims are in [paste.stet](site/src/rules/paste.stet).
+
+- If a status line was found, every cookie has a label on its own line, or on the last line above that isn't blank. Recognizing status lines and labels is only tested.
+- Every line of the form `Set-Cookie: name=value` is read as a cookie, once and in order, whatever surrounds it. The label's other forms are only tested.
+
 ## What's only tested
 
-- Reading pasted text, attributes, dates and addresses, and playing the lines into the jar in order.
+- The rest of reading a paste, including bare cookies, empty headers and the list of skipped lines.
+- Reading attributes, dates and addresses, and playing the lines into the jar in order.
 - The default path, public suffixes, name prefixes, partitions, restarts, and the reasons for rejecting a line.
 - Everything that's drawn, including the tree and the wording.
 - Suggested lines. Each is also checked against the rules before it's shown.

@@ -3,6 +3,8 @@
 
 const in_header_name = ascii_set_where(c => c is 'a'..='z' | 'A'..='Z' | '0'..='9' | '-' | '_')
 const never_in_bare_name = ascii_set(" \t<>\{}\"?")
+const curl_marks = ascii_set("<>*\{}")
+const digits = ascii_set("0123456789")
 
 // Lines are numbered from 1.
 pub data Line { number: Int, text: Text }
@@ -25,24 +27,36 @@ fn read_lines(lines: [Str]) -> Paste {
     result.cookies[i - 1].number < result.cookies[i].number
   }
 
+  status_lines = lines.count(line => is_status_line(line))
+  is_whole_response = status_lines > 0
   has_names_above = lines.any(line => is_label(line))
   has_labels = lines.any(line => after_label(line) is not none)
 
-  var paste = Paste {}, name_above: Str? = none
+  var paste = Paste { status_lines }, name_above: Int? = none
   for index, line in lines {
+    invariant if is_whole_response {
+      every cookie in paste.cookies { is_labeled(cookie, lines) }
+    }
+
+    invariant every at in 0..index { is_found_if_labeled(lines, at, paste.cookies) }
+    invariant if name_above is some(above) {
+      0 <= above < index and every between in above + 1..index { lines[between].is_empty() }
+    }
+
+    proof the_usual_label_is_never_mistaken(line)
     if line.is_empty() { continue }
     if is_label(line) or (has_names_above and name_above is none and is_header_name(line)) {
-      name_above = line
+      name_above = index
       continue
     }
 
     value = match name_above.take() {
-      some(name) if is_label(name) => some(after_label(line) else line)
-      some(_) => after_label(line)
-      none => if is_bare_cookie(line, has_labels) { some(line) } else { after_label(line) }
+      some(above) if is_whole_response and has_no_value(lines, above, index) => after_label(line)
+      some(above) if is_label(lines[above]) => some(after_label(line) else line)
+      none if not is_whole_response and is_bare_cookie(line, has_labels) => some(line)
+      else => after_label(line)
     }
 
-    if line.starts_with("HTTP/") { paste.status_lines += 1 }
     match value {
       some(text) => paste.cookies.push(Line { number: index + 1, text })
       none => paste.skipped.push(index + 1)
@@ -50,6 +64,25 @@ fn read_lines(lines: [Str]) -> Paste {
   }
 
   paste
+}
+
+fn is_status_line(line: Str) -> Bool {
+  rest = line.strip_prefix("HTTP/") else return false
+  (version, some(status)) = rest.cut(' ') else return false
+  version.split_n('.', 2).all(part => part.bytes.parse_digits(10) is not none)
+    and status.bytes.span(digits).size == 3
+}
+
+// A server can send an empty "Set-Cookie:". The next line that isn't blank is then no value, but
+// another header, one of curl's remarks, the body or a new response.
+fn has_no_value(lines: [Str], name_at: Int, next_at: Int) -> Bool {
+  next = lines[next_at]
+  is_header = next.cut(':') is (name, some(_)) and is_header_name(name)
+
+  // A blank line ends the headers, unless they're double-spaced.
+  is_body = next_at > name_at + 1 and name_at > 0 and not lines[name_at - 1].is_empty()
+  is_status_line(next)
+    or (lines[name_at].ends_with(":") and (is_header or curl_marks.has(next[0]) or is_body))
 }
 
 fn is_label(line: Str) -> Bool { line.trim_suffix(":").equals_no_case_ascii("set-cookie") }
@@ -82,4 +115,10 @@ spec fn is_labeled(cookie: Line, lines: [Str]) -> Bool {
 spec fn is_found_if_labeled(lines: [Str], at: Int, cookies: [Line]) -> Bool {
   value = lines[at].strip_prefix("Set-Cookie: ") else return true
   any cookie in cookies { cookie.number == at + 1 and cookie.text == value.trim() }
+}
+
+proof fn the_usual_label_is_never_mistaken(line: Str) {
+  claim if line.strip_prefix("Set-Cookie: ") is some(value) { after_label(line) == value.trim() }
+  claim if line.starts_with("Set-Cookie: ") { not is_label(line) and not is_header_name(line) }
+  claim if line.starts_with("Set-Cookie: ") { not is_bare_cookie(line, has_labels: true) }
 }

@@ -52,6 +52,35 @@ test "what follows an empty Set-Cookie header isn't its value" {
   expect values(["HTTP/1.1 200 OK", "Set-Cookie: s=1", "Set-Cookie: ", next]) == ["s=1"]
 }
 
+test "a value below its label needn't look like a bare cookie" {
+  value = each("nameless", "my name=1", "a=b: c")
+  expect values(["HTTP/2 200", each("set-cookie", "Set-Cookie:"), value]) == [value]
+  expect values(["HTTP/2 200", "set-cookie", "", "app:session=1"]) == ["app:session=1"]
+}
+
+test "a status line rules out bare cookies, even those above it" {
+  status = each("HTTP/1.0 404 Not Found", "HTTP/2 200 ", "HTTP/3 103", " \t< HTTP/1.1 200 OK")
+  expect read("a=1\n{status}\nb=2") == Paste { skipped: [1, 2, 3], status_lines: 1 }
+}
+
+test "a line that's only like a status line leaves bare cookies alone" {
+  line = each(
+    "HTTP/",
+    "HTTP/2",
+    "HTTP/ 200",
+    "HTTP/x 200",
+    "HTTP/1. 200",
+    "HTTP/2 20",
+    "HTTP/2 2000",
+    "HTTP/2\t200",
+    "HTTP/2 is faster",
+    "http/2 200",
+    "> GET / HTTP/2",
+    "# HTTP/2 200",
+  )
+  expect read("{line}\na=1") == Paste { cookies: [Line { number: 2, text: "a=1" }], skipped: [1] }
+}
+
 // The ways to label a cookie, each of which is followed by its value.
 table Label   | written: Str {
   usual       | "Set-Cookie: "
