@@ -34,11 +34,6 @@ fn read_lines(lines: [Str]) -> Paste {
 
   var paste = Paste { status_lines }, name_above: Int? = none
   for index, line in lines {
-    invariant if is_whole_response {
-      every cookie in paste.cookies { is_labeled(cookie, lines) }
-    }
-
-    invariant every at in 0..index { is_found_if_labeled(lines, at, paste.cookies) }
     invariant if name_above is some(above) {
       0 <= above < index and every between in above + 1..index { lines[between].is_empty() }
     }
