@@ -10,14 +10,15 @@ pub table Scheme | is_encrypted: Bool {
   wss            | true
 }
 
-pub data Address {
-  scheme: Scheme,
-  host: Text,
-  port: u16? = none,
-  path: Text,
+pub type Address {
+  pub readonly scheme: Scheme,
+  pub readonly host: Text,
+  pub readonly port: u16? = none,
+  pub readonly path: Text,
   // The host's registrable domain. An IP address or a public suffix has none.
-  site: Text?,
+  pub readonly site: Text?,
 }
+  claim if @site is some(site) { @host == site or @host.ends_with(".{site}") }
 
 pub table AddressError | message: Str {
   empty                | "Type an address, such as https://example.com/login."
@@ -33,6 +34,8 @@ const plain_in_path = ascii_set_where(c => c is '!'..='~' and not escaped_in_pat
 
 // An address without a scheme is taken to be https.
 pub fn parse(typed: Str) -> Address fails AddressError {
+  claim if succeeds { result.path.starts_with("/") }
+
   if typed.is_blank() { fail AddressError.empty }
   text = typed.trim().cut_in(after_path).0.replace("\\", "/")
   (scheme, rest) = cut_scheme(text)
@@ -84,7 +87,17 @@ fn site_of(host: Str) -> Text? {
 }
 
 // Chrome and Firefox trust the machine that they run on, even without encryption.
-pub fn Address.is_secure(self) -> Bool { @scheme.is_encrypted or is_loopback(@host) }
+pub fn Address.is_secure(self) -> Bool {
+  claim if @scheme is :https | :wss or @host == "localhost" { result }
+  claim if result and @scheme is :http | :ws {
+    @host == "localhost"
+      or @host.ends_with(".localhost")
+      or @host == "[::1]"
+      or (@host.starts_with("127.") and parsed_ipv4(@host) is not none)
+  }
+
+  @scheme.is_encrypted or is_loopback(@host)
+}
 
 pub fn is_loopback(host: Str) -> Bool {
   if host == "localhost" or host.ends_with(".localhost") or host == "[::1]" { return true }

@@ -1,10 +1,36 @@
 // The brief's rules and the harms that they prevent, from a header through to a request.
 // These are worded without the helpers that the code uses, so that one slip can't change both.
+import ./address { Address }
 import ./cookie { Cookie, Sender, admit }
 import ./header { Header }
 import ./request { Request, left_behind, obstacles, sent }
 
 spec fn goes(held: Cookie, asked: Request) -> Bool { obstacles(held, asked).is_empty() }
+
+spec fn is_in_domain(host: Str, domain: Str) -> Bool {
+  host == domain or host.ends_with(".{domain}")
+}
+
+spec fn is_in_path(path: [u8], base: [u8]) -> Bool {
+  path == base or path.starts_with(base + "/") or (base.ends_with("/") and path.starts_with(base))
+}
+
+// A line with no Path gets what comes before the last slash in its sender's path.
+spec fn path_of(line: Header, from: Address) -> [u8] {
+  if line.path is some(path) { return path }
+  if from.path.bytes.find_last('/') is some(at) and at > 0 { from.path.bytes[..at] } else { "/" }
+}
+
+// Max-Age beats Expires, and neither counts for more than 400 days.
+spec fn has_expired(line: Header, arrival: Moment, elapsed: Int) -> Bool {
+  match (line.max_age, line.expires) {
+    (some(age), _) => elapsed >= age or elapsed >= 34_560_000
+    (none, some(date)) => arrival.seconds() + elapsed >= date.seconds() or elapsed >= 34_560_000
+    (none, none) => false
+  }
+}
+
+spec fn is_for_session(line: Header) -> Bool { line.max_age is none and line.expires is none }
 
 // This ties `goes` to the two lists that the page shows.
 pub proof fn each_cookie_is_sent_or_left_behind(cookies: [Cookie], held: Cookie, asked: Request) {
@@ -24,9 +50,11 @@ pub proof fn a_cookie_goes_no_further_than_its_header_says(
 
   // Without a Domain, it never reaches a subdomain, or any other host.
   claim if line.domain is none { asked.address.host == sender.address.host }
-  claim if line.domain is some(domain) {
-    asked.address.host == domain or asked.address.host.ends_with(".{domain}")
-  }
+  claim if line.domain is some(domain) { is_in_domain(asked.address.host, domain) }
+
+  // Whatever its Domain says, it never leaves the site that set it.
+  claim asked.address.host == sender.address.host
+    or (sender.address.site is some(site) and is_in_domain(asked.address.host, site))
 
   // A path only matches at a slash.
   claim if line.path is some(path) {
@@ -35,8 +63,18 @@ pub proof fn a_cookie_goes_no_further_than_its_header_says(
       or (path.ends_with("/") and asked.address.path.starts_with(path))
   }
 
+  // Without a Path, it stays in the folder of the address that set it.
+  claim is_in_path(asked.address.path, path_of(line, sender.address))
+
   // No Expires date keeps it alive past its Max-Age.
   claim if line.max_age is some(age) { asked.elapsed < age }
+
+  // Without a Max-Age, it ends at its Expires date, or else when the browser closes.
+  claim if line.max_age is none and line.expires is some(date) {
+    now.seconds() + asked.elapsed < date.seconds()
+  }
+
+  claim if is_for_session(line) { not asked.is_after_restart }
 
   // Another site can't use it, beyond what SameSite lets it.
   claim if line.same_site == :strict { asked.origin == :same_site }
@@ -63,4 +101,51 @@ pub proof fn an_ordinary_cookie_comes_back(
   require asked.address.path.starts_with("/") and asked.origin == :same_site
 
   claim admit(1, line, sender, now) is :accepted(held) and goes(held, asked)
+}
+
+// Its Domain, if it has one, is the sender's host, the sender's site or a domain between them.
+spec fn is_sound(line: Header, sender: Sender) -> Bool {
+  from = sender.address
+  0 < line.name.size <= 4096 - line.value.size
+    and not line.name.starts_with("__")
+    and not line.has_control_character
+    and (if line.is_secure { from.is_secure() })
+    and (if line.same_site == :unrestricted or line.is_partitioned { line.is_secure })
+    and (if sender.is_embedded { line.same_site == :unrestricted })
+    and (if line.domain is some(domain) {
+      from.site is some(site) and is_in_domain(from.host, domain) and is_in_domain(domain, site)
+    })
+}
+
+pub proof fn a_sound_line_is_accepted(number: Int, line: Header, sender: Sender, now: Moment) {
+  require is_sound(line, sender)
+
+  claim admit(number, line, sender, now) is :accepted(held)
+    and held.name == line.name
+    and held.value == line.value
+}
+
+// The brief's main story: a Domain takes a cookie to every subdomain, and one for /app goes to
+// /app/x. The Path, Max-Age and Expires may each be missing.
+pub proof fn a_cookie_goes_as_far_as_its_header_says(
+  number: Int,
+  line: Header,
+  sender: Sender,
+  now: Moment,
+  asked: Request,
+) {
+  require is_sound(line, sender) and not sender.is_embedded and asked.origin == :same_site
+  require match line.domain {
+    some(domain) => is_in_domain(asked.address.host, domain)
+    none => asked.address.host == sender.address.host
+  }
+
+  require is_in_path(asked.address.path, path_of(line, sender.address))
+  require not has_expired(line, now, asked.elapsed)
+  require not (is_for_session(line) and asked.is_after_restart)
+  require asked.address.scheme == :https or not line.is_secure
+
+  claim admit(number, line, sender, now) is :accepted(held) and goes(held, asked)
+
+  a_sound_line_is_accepted(number, line, sender, now)
 }

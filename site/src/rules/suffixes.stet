@@ -23,6 +23,8 @@ fn is_public(domain: Str) -> Bool {
 // Returns the host's longest public suffix with one more label, such as example.co.uk.
 // It's none if the host is itself a public suffix.
 pub fn registrable_domain(host: Str) -> Text? {
+  claim if result is some(site) { host == site or host.ends_with(".{site}") }
+
   var found: Text? = none, domain = host
   while not is_public(domain) {
     found = domain
