@@ -149,3 +149,42 @@ pub proof fn a_cookie_goes_as_far_as_its_header_says(
 
   a_sound_line_is_accepted(number, line, sender, now)
 }
+
+// Each reason for leaving a cookie behind is given when it's true, and only then. A cookie with no
+// reason is sent, so this also says just which requests from other sites carry it.
+pub proof fn each_reason_for_staying_is_true(
+  number: Int,
+  line: Header,
+  sender: Sender,
+  now: Moment,
+  held: Cookie,
+  asked: Request,
+) {
+  require admit(number, line, sender, now) == :accepted(held)
+
+  spec reasons = obstacles(held, asked)
+
+  claim reasons.has(:host)
+    == if line.domain is some(domain) and sender.address.site is not none {
+      not is_in_domain(asked.address.host, domain)
+    } else {
+      asked.address.host != sender.address.host
+    }
+
+  claim reasons.has(:path) == not is_in_path(asked.address.path, path_of(line, sender.address))
+  claim reasons.has(:insecure) == (line.is_secure and not asked.address.is_secure())
+  claim reasons.has(:expired) == has_expired(line, now, asked.elapsed)
+  claim reasons.has(:session_ended) == (is_for_session(line) and asked.is_after_restart)
+  claim reasons.has(:same_site) == match asked.origin {
+    :same_site => false
+    :link => line.same_site == :strict
+    :form_post =>
+      line.same_site is :strict | :lax or (line.same_site == :unset and asked.elapsed >= 120)
+    :embedded => line.same_site != :unrestricted
+  }
+
+  claim reasons.has(:partition)
+    == (line.is_partitioned and sender.is_embedded != (asked.origin == :embedded))
+  claim reasons.has(:third_party)
+    == (asked.blocks_third_parties and asked.origin == :embedded and not line.is_partitioned)
+}

@@ -23,7 +23,7 @@ pub fn reason(obstacle: Obstacle, line: Header, held: Cookie, asked: Request) ->
     :insecure => "It’s Secure, and this request is over plain {asked.address.scheme.name}."
     :expired if held.lifetime is :seconds(limit) => "It expired {duration(limit)} after it arrived."
     :expired | :session_ended => "It was a session cookie, and went when the browser closed."
-    :same_site => wrong_site(held, asked.origin)
+    :same_site => wrong_site(line, held, asked.origin)
     :partition => "It’s Partitioned, and was set with a different site in the address bar."
     :third_party => "Third-party cookies are blocked, and it isn’t Partitioned."
   }
@@ -51,14 +51,16 @@ fn wrong_path(base: Str, path: Str) -> Text {
   start
 }
 
-fn wrong_site(held: Cookie, origin: Origin) -> Text {
+fn wrong_site(line: Header, held: Cookie, origin: Origin) -> Text {
   if held.same_site == :strict {
     return "`SameSite=Strict` keeps it off every request from another site."
   }
 
   kind = if origin == :form_post { "POST forms" } else { "fetches, images and frames" }
   if held.same_site == :lax { return "`SameSite=Lax` keeps it off other sites’ {kind}." }
-  "It has no SameSite, so Chrome treats it as Lax and keeps it off other sites’ {kind}."
+  is_misspelled = line.oddities.any(oddity => oddity is :bad_same_site(_))
+  cause = if is_misspelled { "Its SameSite can’t be read" } else { "It has no SameSite" }
+  "{cause}, so Chrome treats it as Lax and keeps it off other sites’ {kind}."
 }
 
 pub fn cautions(going: [Cookie], asked: Request) -> List<Text> {
