@@ -31,21 +31,80 @@ pub type Fate =
   | deletes(other: Int)
   | expired
 
-pub data History { now: Moment, entries: List<Entry> = [], jar: Jar = Jar() }
+pub type History {
+  pub readonly now: Moment,
+  pub readonly entries: List<Entry> = [],
+  pub readonly jar: Jar = Jar(),
+}
+  claim every index, entry in @entries { entry.number == index + 1 }
+  claim every entry in @entries { follows_from_its_line(entry, @now) }
+  claim every entry in @entries { has_a_true_effect(entry, @entries) }
+  // No cookie is taken out twice.
+  claim every first in @entries {
+    every second in @entries {
+      if first.took_out() is some(other) and second.took_out() == other {
+        first.number == second.number
+      }
+    }
+  }
+  // The jar has just the cookies that were put in it, and that no later line took out.
+  claim every held in @jar.cookies {
+    1 <= held.number <= @entries.size and @entries[held.number - 1].put_in() == held
+  }
+  claim every entry in @entries {
+    if entry.put_in() is some(made) {
+      @jar.cookies.has(made) or any later in @entries { later.took_out() == entry.number }
+    }
+  }
+  claim every held in @jar.cookies {
+    every later in @entries {
+      if later.number > held.number { not later.lands_on(held) }
+    }
+  }
 
-// A response is left out while its address can't be read.
 pub fn replay(responses: [Response], now: Moment) -> History {
+  claim result.now == now
+
+  // Each pasted cookie gets one entry, in order, with the sender of its own response.
+  claim sources(result.entries) == pasted_in(responses, responses.size)
+
   var history = History { now }
   for index, response in responses {
-    from = address.parse(response.address) catch _ { continue }
-    sender = Sender { address: from, is_embedded: response.is_embedded }
-    for line in paste.read(response.lines).cookies { history.receive(index, line, sender) }
+    invariant history.now == now
+    invariant sources(history.entries) == pasted_in(responses, index)
+
+    (sender, lines) = response.read() else continue
+    for at, line in lines {
+      invariant history.now == now
+      invariant sources(history.entries)
+        == pasted_in(responses, index) + lines[..at].map(one => (index, one, sender))
+
+      history.receive(index, line, sender)
+    }
   }
 
   history
 }
 
+// A response is left out while its address can't be read.
+fn Response.read(self) -> (Sender, List<paste.Line>)? {
+  claim if address.parse(@address) returns from {
+    result
+      == some((Sender { address: from, is_embedded: @is_embedded }, paste.read(@lines).cookies))
+  } else {
+    result is none
+  }
+
+  from = address.parse(@address) catch _ { return none }
+  (Sender { address: from, is_embedded: @is_embedded }, paste.read(@lines).cookies)
+}
+
 fn History.receive(edit self, response: Int, line: paste.Line, sender: Sender) {
+  claim @now == old @now
+  claim @entries.last() is some(new)
+    and @entries == old @entries + [new]
+    and (new.response, new.line, new.sender) == (response, line, sender)
+
   number = @entries.size + 1
   parsed = header.parse(line.text)
   outcome: Outcome = match cookie.admit(number, parsed, sender, @now) {
@@ -83,4 +142,58 @@ fn History.later_fate(self, number: Int) -> Fate {
 // The other cookies in the jar that have this entry's name.
 pub fn History.namesakes(self, entry: Entry) -> List<Cookie> {
   @jar.cookies.filter(held => held.name == entry.header.name and held.number != entry.number)
+}
+
+pub spec fn Entry.put_in(self) -> Cookie? {
+  if @outcome is :offered(made, :added | :replaced(_)) { made } else { none }
+}
+
+pub spec fn Entry.took_out(self) -> Int? {
+  if @outcome is :offered(_, :replaced(other) | :deleted(other)) { other } else { none }
+}
+
+// Whether it got through to the jar with this cookie's name, domain, path and partition.
+pub spec fn Entry.lands_on(self, held: Cookie) -> Bool {
+  @outcome is :offered(made, effect)
+    and effect is not :blocked_by_secure(_)
+    and made.name == held.name
+    and made.scope == held.scope
+    and made.partition == held.partition
+}
+
+spec fn follows_from_its_line(entry: Entry, now: Moment) -> Bool {
+  admission = cookie.admit(entry.number, entry.header, entry.sender, now)
+  entry.header == header.parse(entry.line.text) and match entry.outcome {
+    :refused(refusals) => admission == :refused(refusals)
+    :offered(made, _) => admission == :accepted(made) and made.number == entry.number
+  }
+}
+
+spec fn has_a_true_effect(entry: Entry, entries: [Entry]) -> Bool {
+  :offered(made, effect) = entry.outcome else return true
+  is_over = made.lifetime is :seconds(limit) and limit <= 0
+  (if effect is :added | :replaced(_) { not is_over })
+    and (if effect is :deleted(_) | :nothing_to_delete { is_over })
+    and (if effect is :blocked_by_secure(_) { not entry.sender.address.is_secure() })
+    and (if entry.took_out() is some(other) {
+      1 <= other < entry.number
+        and other <= entries.size
+        and entries[other - 1].put_in() is some(held)
+        and entry.lands_on(held)
+    })
+}
+
+spec fn sources(entries: [Entry]) -> [(Int, paste.Line, Sender)] {
+  entries.map(entry => (entry.response, entry.line, entry.sender))
+}
+
+// The cookie lines of the first `count` responses.
+spec fn pasted_in(responses: [Response], count: Int) -> [(Int, paste.Line, Sender)] {
+  range_list(0, count).flat_map(index => lines_of(responses, index))
+}
+
+spec fn lines_of(responses: [Response], index: Int) -> [(Int, paste.Line, Sender)] {
+  response = responses.get(index) else return []
+  (sender, lines) = response.read() else return []
+  lines.map(line => (index, line, sender))
 }

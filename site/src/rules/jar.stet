@@ -23,9 +23,11 @@ pub fn is_same_cookie(a: Cookie, b: Cookie) -> Bool {
 }
 
 pub fn Jar.store(edit self, new: Cookie, is_sender_secure: Bool) -> Effect {
-  // A cookie with another name, path or domain is left as it was.
+  // A cookie with another name, path, domain or partition is left as it was.
   claim every kept in old @cookies {
-    if kept.name != new.name or kept.scope != new.scope { @cookies.has(kept) }
+    if kept.name != new.name or kept.scope != new.scope or kept.partition != new.partition {
+      @cookies.has(kept)
+    }
   }
 
   // The new cookie is kept, and nothing else is added.
@@ -43,6 +45,27 @@ pub fn Jar.store(edit self, new: Cookie, is_sender_secure: Bool) -> Effect {
         held == new and not new.lifetime.is_over_after(0)
       }
     }
+  }
+
+  // The effect says whether there was a match, and which it was.
+  claim if result is :replaced(other) | :deleted(other) {
+    any held in old @cookies { held.number == other and is_same_cookie(held, new) }
+  }
+
+  claim if result is :added | :nothing_to_delete {
+    every held in old @cookies { not is_same_cookie(held, new) }
+  }
+
+  claim if result is :deleted(_) | :nothing_to_delete { new.lifetime.is_over_after(0) }
+  claim if result is :blocked_by_secure(other) {
+    not is_sender_secure and identical(self, old self) and any held in @cookies {
+      held.number == other and held.name == new.name and held.is_secure
+    }
+  }
+
+  // Plain http can never replace or delete a Secure cookie.
+  claim every kept in old @cookies {
+    if kept.is_secure and not is_sender_secure { @cookies.has(kept) }
   }
 
   if not is_sender_secure and @cookies.first_where(held => protects(held, new)) is some(held) {

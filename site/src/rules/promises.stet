@@ -3,6 +3,7 @@
 import ./address { Address }
 import ./cookie { Cookie, Sender, admit }
 import ./header { Header }
+import ./history { Entry, History }
 import ./request { Request, left_behind, obstacles, sent }
 
 spec fn goes(held: Cookie, asked: Request) -> Bool { obstacles(held, asked).is_empty() }
@@ -187,4 +188,68 @@ pub proof fn each_reason_for_staying_is_true(
     == (line.is_partitioned and sender.is_embedded != (asked.origin == :embedded))
   claim reasons.has(:third_party)
     == (asked.blocks_third_parties and asked.origin == :embedded and not line.is_partitioned)
+}
+
+// A card that says Accepted has its cookie sent, unless there's a reason to leave it behind. Any
+// other card has no cookie in the jar, from which both lists come, and every cookie has a card.
+pub proof fn the_cards_agree_with_the_answer(played: History, card: Entry, asked: Request) {
+  require played.entries.has(card)
+
+  spec cookies = played.jar.cookies
+
+  claim if played.fate(card) == :stored {
+    admit(card.number, card.header, card.sender, played.now) is :accepted(held)
+      and sent(cookies, asked).has(held) == goes(held, asked)
+      and left_behind(cookies, asked).has(held) == not goes(held, asked)
+  }
+
+  claim if played.fate(card) != :stored {
+    every held in cookies { held.number != card.number }
+  }
+
+  claim every held in cookies {
+    any entry in played.entries { entry.put_in() == held }
+  }
+}
+
+pub proof fn each_verdict_is_true(played: History, card: Entry) {
+  require played.entries.has(card)
+
+  // Accepted means that no later line landed on it.
+  claim (played.fate(card) == :stored)
+    == (card.put_in() is some(held) and every later in played.entries {
+      if later.number > card.number { not later.lands_on(held) }
+    })
+
+  // Only a later line with the same name, domain and path replaces or deletes it.
+  claim if played.fate(card) is :replaced_by(other) | :deleted_by(other) {
+    card.number < other <= played.entries.size
+      and card.put_in() is some(held)
+      and played.entries[other - 1].lands_on(held)
+  }
+
+  // The two cards of a replacement or a deletion name each other.
+  claim every other in played.entries {
+    (played.fate(card) == :replaced_by(other.number))
+      == (other.effect() == some(:replaced(card.number)))
+  }
+
+  claim every other in played.entries {
+    (played.fate(card) == :deleted_by(other.number))
+      == (played.fate(other) == :deletes(card.number))
+  }
+
+  // A line deletes, or tries to, just if it has expired when it arrives.
+  claim if played.fate(card) != :refused {
+    (played.fate(card) is :deletes(_) | :expired) == has_expired(card.header, played.now, 0)
+  }
+
+  // A line that the rules refuse says Rejected, and a sound one from a secure address never does.
+  claim if admit(card.number, card.header, card.sender, played.now) is :refused(_) {
+    played.fate(card) == :refused
+  }
+
+  claim if is_sound(card.header, card.sender) and card.sender.address.is_secure() {
+    played.fate(card) != :refused
+  }
 }
