@@ -4,6 +4,7 @@ import ./address { Address }
 import ./cookie { Cookie, Sender, admit }
 import ./header { Header }
 import ./history { Entry, History }
+import ./reach { Place }
 import ./request { Request, left_behind, obstacles, sent }
 
 spec fn goes(held: Cookie, asked: Request) -> Bool { obstacles(held, asked).is_empty() }
@@ -251,5 +252,27 @@ pub proof fn each_verdict_is_true(played: History, card: Entry) {
 
   claim if is_sound(card.header, card.sender) and card.sender.address.is_secure() {
     played.fate(card) != :refused
+  }
+}
+
+// A lane is dark just where the answer blames the host or the path. So a cookie is never sent to a
+// dark row, and it's sent to a lit one unless something that the tree doesn't show stops it.
+pub proof fn the_tree_agrees_with_the_answer(
+  played: History,
+  held: Cookie,
+  row: Place,
+  asked: Request,
+) {
+  require played.jar.cookies.has(held)
+  require asked.address.host == row.host and asked.address.path == row.path
+
+  spec reasons = obstacles(held, asked)
+
+  claim row.is_reached_by(held) == not (reasons.has(:host) or reasons.has(:path))
+  claim if goes(held, asked) { row.is_reached_by(held) }
+
+  // For a same-site https request that's made straight away, the lit lanes are the answer.
+  claim if asked == (Request { address: asked.address }) and asked.address.scheme == :https {
+    goes(held, asked) == (row.is_reached_by(held) and held.partition != :other_site)
   }
 }

@@ -8,12 +8,29 @@ pub data Place { host: Text, path: Text, is_made_up: Bool = false }
 
 // Returns each host at "/", and the paths on it that a cookie or the request names.
 pub fn places(cookies: [Cookie], senders: [Address], asked: Address?) -> List<Place> {
+  // The request has a row, and so does the place where each cookie's reach begins.
+  claim if asked is some(to) { result.has(Place { host: to.host, path: to.path }) }
+  claim every held in cookies { has_its_row(held, result) }
+
   addresses = if asked is some(to) { senders + [to] } else { senders.list() }
   named = named_hosts(cookies, addresses)
   var found = List<Place>()
-  for host in named { found.append(places_on(host, cookies, asked)) }
+  for at, host in named {
+    invariant if asked is some(to) and named[..at].has(to.host) {
+      found.has(Place { host: to.host, path: to.path })
+    }
 
+    invariant every held in cookies {
+      if named[..at].has(held.scope.domain) { has_its_row(held, found) }
+    }
+
+    found.append(places_on(host, cookies, asked))
+  }
+
+  spec named_places = found
   for held in cookies {
+    invariant every place in named_places { found.has(place) }
+
     domain = held.scope.domain
     has_child = found.any(place => place.host != domain and is_within(place.host, domain))
     if not has_child and Url.host_kind(domain) is some(:name) {
@@ -27,6 +44,9 @@ pub fn places(cookies: [Cookie], senders: [Address], asked: Address?) -> List<Pl
 
 // Each address's site is included, so that sibling hosts hang from one root.
 fn named_hosts(cookies: [Cookie], addresses: [Address]) -> List<Text> {
+  claim every held in cookies { result.has(held.scope.domain) }
+  claim every one in addresses { result.has(one.host) }
+
   var hosts = Set.of(cookies.map(held => held.scope.domain))
   for one in addresses {
     hosts.add(one.host)
@@ -37,17 +57,34 @@ fn named_hosts(cookies: [Cookie], addresses: [Address]) -> List<Text> {
 }
 
 fn places_on(host: Str, cookies: [Cookie], asked: Address?) -> List<Place> {
+  claim if asked is some(to) and to.host == host { result.has(Place { host, path: to.path }) }
+  claim every held in cookies {
+    if held.scope.domain == host { has_its_row(held, result) }
+  }
+
   var paths = Set<Text>()
   paths.add("/")
   if asked is some(to) and to.host == host { paths.add(to.path) }
-  for held in cookies {
+  for at, held in cookies {
+    invariant if asked is some(to) and to.host == host { paths.has(to.path) }
+    invariant every done in cookies[..at] {
+      if done.scope.domain == host and address.can_request(done.scope.path) {
+        paths.has(done.scope.path)
+      }
+    }
+
     if held.scope.covers_host(host) and address.can_request(held.scope.path) {
       paths.add(held.scope.path)
     }
   }
 
-  paths.keys().sorted().map(path => Place { host, path })
+  in_order = paths.keys().sorted()
+  prove every path in paths { in_order.has(path) }
+  in_order.map(path => Place { host, path })
 }
+
+// Whether the cookie's lane is lit on this row.
+pub fn Place.is_reached_by(self, held: Cookie) -> Bool { held.scope.covers(@host, @path) }
 
 pub fn Place.id(self) -> Text { "{@host}{@path}" }
 
@@ -59,4 +96,10 @@ pub fn Place.parent(self, all: [Place]) -> Place? {
 fn Place.holds(self, inner: Place) -> Bool {
   if inner.path == "/" { return @path == "/" and is_within(inner.host, @host) }
   inner.host == @host and scope.is_under(inner.path, @path)
+}
+
+spec fn has_its_row(held: Cookie, rows: [Place]) -> Bool {
+  if address.can_request(held.scope.path) {
+    rows.has(Place { host: held.scope.domain, path: held.scope.path })
+  }
 }

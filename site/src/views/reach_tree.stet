@@ -92,7 +92,7 @@ view Label(place: Place, name: Str, is_asked: Bool) {
 view Lanes(place: Place, cookies: [Cookie]) {
   <span class="lanes">
     for held in cookies key held.number {
-      if held.scope.covers(place.host, place.path) {
+      if place.is_reached_by(held) {
         <span
           class="lane reached"
           style.--hue={hue(held.number)}
