@@ -21,6 +21,7 @@ Each response box is judged by itself.
 
 - **With a status line anywhere in it, only what's labeled Set-Cookie is a cookie.** Its other lines, such as a body, are skipped. A status line begins with `HTTP/`, a version, a space and a three-digit code, after any indentation and curl's `< `.
 - With no status line, a bare `name=value` is a cookie too.
+- **DevTools puts each name above its value,** which may look like a cookie, as `max-age=0` does. A paste is taken for such a copy if it has Set-Cookie, Cache-Control, Content-Length, Content-Type or Date on a line by itself. There, a bare `name=value` is skipped if the line above could be a name, such as `cookie`, `:path` or `Request URL`.
 - The label may be in any case. Its value follows a colon or a tab, or is on the next line that isn't blank.
 - **A labeled line counts wherever it stands,** even after a blank line, since a double-spaced paste can't be told from a body that quotes a header. So a body's line that begins with `Set-Cookie:` gets a card.
 - A server can send an empty `Set-Cookie:`. So in a paste with a status line, it doesn't take another header, a status line, one of curl's remarks or the body for its value. If that paste is double-spaced, though, the body's first line can't be told from a value.

@@ -6,6 +6,9 @@ const never_in_bare_name = ascii_set(" \t<>\{}\"?")
 const curl_marks = ascii_set("<>*\{}")
 const digits = ascii_set("0123456789")
 
+// Nearly every response has one of these.
+const usual_headers = ["cache-control", "content-length", "content-type", "date"]
+
 // Lines are numbered from 1.
 pub data Line { number: Int, text: Text }
 
@@ -29,26 +32,27 @@ fn read_lines(lines: [Str]) -> Paste {
 
   status_lines = lines.count(line => is_status_line(line))
   is_whole_response = status_lines > 0
-  has_names_above = lines.any(line => is_label(line))
+  has_names_above = lines.any(line => is_label(line) or is_usual_header(line))
   has_labels = lines.any(line => after_label(line) is not none)
 
-  var paste = Paste { status_lines }, name_above: Int? = none
+  var paste = Paste { status_lines }, line_above: Int? = none
   for index, line in lines {
-    invariant if name_above is some(above) {
+    invariant if line_above is some(above) {
       0 <= above < index and every between in above + 1..index { lines[between].is_empty() }
     }
 
     proof the_usual_label_is_never_mistaken(line)
     if line.is_empty() { continue }
-    if is_label(line) or (has_names_above and name_above is none and is_header_name(line)) {
-      name_above = index
-      continue
-    }
+    previous = replace(edit line_above, index)
+    if is_label(line) { continue }
 
-    value = match name_above.take() {
+    // A one-word value looks like a name, so a line is judged by the one above it, and names and
+    // values aren't counted off in pairs.
+    value = match previous {
       some(above) if is_whole_response and has_no_value(lines, above, index) => after_label(line)
       some(above) if is_label(lines[above]) => some(after_label(line) else line)
-      none if not is_whole_response and is_bare_cookie(line, has_labels) => some(line)
+      some(above) if has_names_above and could_be_name(lines[above]) => after_label(line)
+      _ if not is_whole_response and is_bare_cookie(line, has_labels) => some(line)
       else => after_label(line)
     }
 
@@ -83,6 +87,15 @@ fn has_no_value(lines: [Str], name_at: Int, next_at: Int) -> Bool {
 fn is_label(line: Str) -> Bool { line.trim_suffix(":").equals_no_case_ascii("set-cookie") }
 
 fn is_header_name(line: Str) -> Bool { line.trim_suffix(":").bytes.all(c => in_header_name.has(c)) }
+
+fn is_usual_header(line: Str) -> Bool {
+  usual_headers.any(name => line.trim_suffix(":").equals_no_case_ascii(name))
+}
+
+// Beside the headers' names, DevTools has some like "Request URL" and ":path".
+fn could_be_name(line: Str) -> Bool {
+  line.trim_prefix(":").trim_suffix(":").bytes.all(c => in_header_name.has(c) or c == ' ')
+}
 
 // A table that's copied from Firefox has a tab in place of the colon.
 fn after_label(line: Str) -> Str? {

@@ -134,3 +134,71 @@ test "a whole response gives just its labeled cookies, in order" (
   expect paste.cookies.map(line => line.text) == labeled
   expect paste.status_lines == 1
 }
+
+test "a one-word value doesn't put a copy from DevTools out of step" {
+  lines: List<Text> = [
+    "Request Method", "GET", "cache-control", "max-age=0", "set-cookie", "session=new", ":scheme",
+    "https", "cookie", "session=old",
+  ]
+  expect read(lines.join("\n")) == Paste {
+    cookies: [Line { number: 6, text: "session=new" }],
+    skipped: [1, 2, 3, 4, 7, 8, 9, 10],
+  }
+}
+
+test "a copy from DevTools that has no Set-Cookie has no cookie" {
+  name = each("cache-control", "Content-Length:", "content-type", "Date:")
+  expect values([name, "0", "alt-svc", `h3=":443"; ma=86400`]) == []
+}
+
+test "a bare cookie may follow a heading, or a cookie that's below its label" {
+  expect values([each("Cookies:", "from the login page"), "a=1", "b=2"]) == ["a=1", "b=2"]
+  expect values(["Set-Cookie:", "a=1", "b=2"]) == ["a=1", "b=2"]
+}
+
+// What DevTools shows around a response's cookies. Many of the values could pass for a bare
+// cookie, or for a name.
+table Other | title: Str                  | value: Str {
+  url       | "Request URL"               | "https://example.com/ref=nav"
+  method    | "Request Method"            | "GET"
+  status    | "Status Code"               | "200 OK"
+  alt_svc   | "alt-svc"                   | `h3=":443"; ma=86400`
+  server    | "Server"                    | "nginx"
+  hsts      | "Strict-Transport-Security" | "max-age=31536000; preload"
+  empty     | "x-empty"                   | ""
+  path      | ":path"                     | "/ref=nav"
+  scheme    | ":scheme"                   | "https"
+  cookie    | "cookie"                    | "c=old; d=old"
+}
+
+type Row = cookie | other(Other)
+
+table Joint   | written: Str {
+  colon       | ": "
+  tab         | "\t"
+  below       | "\n"
+  colon_below | ":\n"
+}
+
+test "a copy from DevTools gives just its Set-Cookie rows, in order" (
+  rows: List<Row>,
+  joint: Joint,
+  layout: Layout,
+) {
+  var lines = List<Text>(), labeled = List<Text>()
+  for index, row in rows {
+    match row {
+      :cookie => {
+        lines.push("set-cookie{joint.written}c={index}; Path=/")
+        labeled.push("c={index}; Path=/")
+      }
+      :other(other) => lines.push("{other.title}{joint.written}{other.value}")
+    }
+  }
+
+  if labeled.is_empty() {
+    lines.push("date{joint.written}Fri, 08 Jan 2027 12:00:00 GMT")
+  }
+
+  expect read(layout.apply(lines.join("\n"))).cookies.map(line => line.text) == labeled
+}

@@ -128,3 +128,9 @@ test "a cookie's value isn't a status line" {
   expect cards(tab) == ["proto=HTTP/1.1 200", "b=2"]
   expect tab.is_visible("Cookie: proto=HTTP/1.1 200; b=2")
 }
+
+test "the request's own Cookie header, in a copy from DevTools, replaces nothing" {
+  tab = round_trip(["set-cookie", "session=new", ":scheme", "https", "cookie", "session=old"])
+  expect cards(tab) == ["session=new"] and tab.is_visible("Cookie: session=new")
+  expect tab.is_visible("Found no Set-Cookie on lines 3–6.")
+}
