@@ -24,6 +24,18 @@ fn read_lines(lines: [Str]) -> Paste {
     every cookie in result.cookies { is_labeled(cookie, lines) }
   }
 
+  // In any paste, a cookie without a label is a whole line of the form name=value. It's never the
+  // value below another header's name in a copy from DevTools.
+  claim every cookie in result.cookies { is_labeled(cookie, lines) or stands_alone(cookie, lines) }
+
+  // A list of bare cookies loses none.
+  claim if result.status_lines == 0 and not is_from_devtools(lines) {
+    every at in 0..lines.size { is_found_if_plain(lines, at, result.cookies) }
+  }
+
+  // A line that isn't blank or a label is either a cookie, or reported as skipped.
+  claim every at in 0..lines.size { is_accounted_for(lines, at, result) }
+
   // No labeled line is lost, repeated or moved, whatever surrounds it.
   claim every at in 0..lines.size { is_found_if_labeled(lines, at, result.cookies) }
   claim every i in 1..result.cookies.size {
@@ -37,8 +49,10 @@ fn read_lines(lines: [Str]) -> Paste {
 
   var paste = Paste { status_lines }, line_above: Int? = none
   for index, line in lines {
-    invariant if line_above is some(above) {
-      0 <= above < index and every between in above + 1..index { lines[between].is_empty() }
+    invariant if line_above is some(above) { 0 <= above < index and not lines[above].is_empty() }
+    invariant every between in (line_above else -1) + 1..index { lines[between].is_empty() }
+    invariant every cookie in paste.cookies {
+      is_labeled(cookie, lines) or (not is_whole_response and stands_alone(cookie, lines))
     }
 
     proof the_usual_label_is_never_mistaken(line)
@@ -105,6 +119,9 @@ fn after_label(line: Str) -> Str? {
 
 // A cookie's name may have a colon, but among labeled lines "a:b=c" is likelier another header.
 fn is_bare_cookie(line: Str, has_labels: Bool) -> Bool {
+  claim if result { is_pair(line) }
+  claim if is_plain_pair(line) { result }
+
   (written, some(_)) = line.cut(';').0.cut('=') else return false
   name = written.trim()
   name.bytes.find_in(never_in_bare_name) is none and not (has_labels and name.has(':'))
@@ -118,6 +135,47 @@ spec fn is_labeled(cookie: Line, lines: [Str]) -> Bool {
       or (lines[at] == cookie.text and any above in 0..at {
         is_label(lines[above]) and every between in above + 1..at { lines[between].is_empty() }
       }))
+}
+
+spec fn is_from_devtools(lines: [Str]) -> Bool {
+  any line in lines { is_label(line) or is_usual_header(line) }
+}
+
+spec fn stands_alone(cookie: Line, lines: [Str]) -> Bool {
+  at = cookie.number - 1
+  0 <= at < lines.size
+    and lines[at] == cookie.text
+    and is_pair(cookie.text)
+    and if is_from_devtools(lines) {
+      every above in 0..at {
+        if could_be_name(lines[above]) and not lines[above].is_empty() {
+          any between in above + 1..at { not lines[between].is_empty() }
+        }
+      }
+    }
+}
+
+// Its name has no space or tab inside, as "Cache-Control: max-age=0" would, and no markup or query.
+spec fn is_pair(line: Str) -> Bool {
+  (name, some(_)) = line.cut(';').0.cut('=') else return false
+  every c in name.trim() { c is not ' ' | '\t' | '<' | '>' | '{' | '}' | '"' | '?' }
+}
+
+spec fn is_plain_pair(line: Str) -> Bool {
+  (name, some(_)) = line.cut('=') else return false
+  every c in name { c is 'a'..='z' | 'A'..='Z' | '0'..='9' | '-' | '_' | '.' }
+}
+
+spec fn is_found_if_plain(lines: [Str], at: Int, cookies: [Line]) -> Bool {
+  if is_plain_pair(lines[at]) {
+    any cookie in cookies { cookie.number == at + 1 and cookie.text == lines[at] }
+  }
+}
+
+spec fn is_accounted_for(lines: [Str], at: Int, paste: Paste) -> Bool {
+  if not lines[at].is_empty() and not is_label(lines[at]) {
+    paste.skipped.has(at + 1) or any cookie in paste.cookies { cookie.number == at + 1 }
+  }
 }
 
 spec fn is_found_if_labeled(lines: [Str], at: Int, cookies: [Line]) -> Bool {
