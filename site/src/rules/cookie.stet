@@ -61,6 +61,16 @@ pub fn admit(number: Int, line: Header, sender: Sender, now: Moment) -> Admissio
 
   claim if result is :accepted(cookie) and line.path is some(path) { cookie.scope.path == path }
 
+  // A browser would drop these, so the page mustn't say that it keeps them.
+  claim if result is :accepted(_) {
+    (if line.is_secure { sender.address.is_secure() })
+      and (if line.same_site == :unrestricted or line.is_partitioned { line.is_secure })
+      and (if sender.is_embedded { line.same_site == :unrestricted })
+      and line.name.size + line.value.size <= 4096
+  }
+
+  claim if result is :refused(reasons) { not reasons.is_empty() }
+
   refusals = Refusal.all.filter(refusal => applies(refusal, line, sender))
   if not refusals.is_empty() { return :refused(refusals) }
 
