@@ -25,6 +25,8 @@ fn saved_scenario() -> Scenario? {
 }
 
 // Pasted cookies may be live credentials, so they're only saved for this tab.
+claim before Storage.set(area, _, _) { area == :session }
+
 task save {
   restart on @scenario
 
