@@ -70,12 +70,10 @@ pub fn replay(responses: [Response], now: Moment) -> History {
 
   var history = History { now }
   for index, response in responses {
-    invariant history.now == now
     invariant sources(history.entries) == pasted_in(responses, index)
 
     (sender, lines) = response.read() else continue
     for at, line in lines {
-      invariant history.now == now
       invariant sources(history.entries)
         == pasted_in(responses, index) + lines[..at].map(one => (index, one, sender))
 

@@ -51,9 +51,6 @@ fn read_lines(lines: [Str]) -> Paste {
   for index, line in lines {
     invariant if line_above is some(above) { 0 <= above < index and not lines[above].is_empty() }
     invariant every between in (line_above else -1) + 1..index { lines[between].is_empty() }
-    invariant every cookie in paste.cookies {
-      is_labeled(cookie, lines) or (not is_whole_response and stands_alone(cookie, lines))
-    }
 
     proof the_usual_label_is_never_mistaken(line)
     if line.is_empty() { continue }

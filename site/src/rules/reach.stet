@@ -27,10 +27,7 @@ pub fn places(cookies: [Cookie], senders: [Address], asked: Address?) -> List<Pl
     found.append(places_on(host, cookies, asked))
   }
 
-  spec named_places = found
   for held in cookies {
-    invariant every place in named_places { found.has(place) }
-
     domain = held.scope.domain
     has_child = found.any(place => place.host != domain and is_within(place.host, domain))
     if not has_child and Url.host_kind(domain) is some(:name) {
