@@ -23,36 +23,69 @@ Each response box is judged by itself.
 - With no status line, a bare `name=value` is a cookie too.
 - **DevTools puts each name above its value,** which may look like a cookie, as `max-age=0` does. A paste is taken for such a copy if it has Set-Cookie, Cache-Control, Content-Length, Content-Type or Date on a line by itself. There, a bare `name=value` is skipped if the line above could be a name, such as `cookie`, `:path` or `Request URL`.
 - The label may be in any case. Its value follows a colon or a tab, or is on the next line that isn't blank.
-- **A labeled line counts wherever it stands,** even after a blank line, since a double-spaced paste can't be told from a body that quotes a header. So a body's line that begins with `Set-Cookie:` gets a card.
+- **A labeled line counts wherever it stands,** even after a blank line, since a double-spaced paste can't be told from a body that quotes a header. So a body's line that begins with `Set-Cookie:` gets a card. In a copy from DevTools, so does the line below a header whose whole value is `Set-Cookie`.
 - A server can send an empty `Set-Cookie:`. So in a paste with a status line, it doesn't take another header, a status line, one of curl's remarks or the body for its value. If that paste is double-spaced, though, the body's first line can't be told from a value.
 
 ## What's proved
 
+Each proof is about calls that return. None shows that the page can't panic.
+
+### From a header to a request
+
 These hold for every header and address, once they've been read from text. Most of the claims are in [promises.stet](site/src/rules/promises.stet).
 
 - A cookie without a Domain goes to no host but the one that set it, so it never reaches a subdomain. One with a Domain goes no further than that domain and its subdomains.
-- A Path matches only at a slash, so a cookie for /app never goes to /apple.
-- Max-Age beats Expires. It sets the lifetime, up to 400 days, and the cookie isn't sent after it.
-- Storing a cookie leaves alone every cookie with another name, domain or path. One that it replaces or deletes is gone.
-- A Strict cookie never goes with another site's request, and a Lax one only with a link. Another site's fetch or frame gets only SameSite=None cookies.
-- A Secure cookie only goes to a secure address. Which addresses count as secure is only tested.
-- Each stored cookie is either sent or left behind, and longer paths are sent first.
-- A well-formed cookie with a plain name, Secure, Path=/ and a Max-Age, and no Domain or Partitioned, is accepted from an https page. It goes with same-site https requests to that host until it expires.
+- No cookie leaves the site that set it. A site is the sender's host or a parent of it. Which parent, by the Public Suffix List, is only tested.
+- A Path matches only at a slash, so a cookie for /app never goes to /apple. With no Path, a cookie stays in its sender's folder.
+- Max-Age beats Expires. Whichever counts sets the lifetime, up to 400 days, and the cookie isn't sent after it. With neither, it isn't sent after a restart.
+- A Strict cookie never goes with another site's request, and a Lax one only with a link. Another site's fetch or frame gets only SameSite=None cookies, and can set no others.
+- A Secure cookie only comes from, and goes to, https, wss or this machine. SameSite=None and Partitioned are rejected without Secure, and so are a name and value of over 4,096 bytes.
+- **A sound line makes a cookie.** It's sound if it breaks none of the rules above, has a name that doesn't begin with `__`, and has no control character. Any Domain has to be the sender's host, its site or a domain between them, and the sender has to have a site.
+- **That cookie goes with same-site requests to every host in its Domain and every path under its Path,** until it ends. So it reaches a subdomain, and one for /app reaches /app/x. With no Domain or no Path, it goes to its sender's host or folder. This one claim leaves out a cookie that was set inside another site's page, and takes a Secure one only to https.
+- **Each reason for leaving a cookie behind is given when it's true, and only then.** They are the host, the path, Secure, expiry, a restart, SameSite, a partition and blocked third parties. The sentence for each is only tested.
+- A stored cookie is sent if there's no such reason, and is otherwise left behind. Longer paths are sent first.
 
-These hold for every paste, once it's been split into lines and their indentation and curl's `< ` are gone. The claims are in [paste.stet](site/src/rules/paste.stet).
+### Cards and the jar
 
-- If a status line was found, every cookie has a label on its own line, or on the last line above that isn't blank. Recognizing status lines and labels is only tested.
+These hold for any list of responses. They rest on the claims in [history.stet](site/src/rules/history.stet) and [jar.stet](site/src/rules/jar.stet).
+
+- Each cookie line that's found gets one card, in order, and is judged by its own response's address. A response whose address can't be read gets none.
+- **A card's verdict is Accepted just if its cookie is in the jar,** from which it's sent or left behind as above. No other card's cookie is sent, and none is sent without a card.
+- A cookie stays Accepted until a later line with the same name, domain, path and partition gets through. So cookies with the same name and different paths stay separate.
+- That later line deletes the cookie if it has itself expired, and otherwise replaces it. The two cards name each other.
+- A line that the rules refuse is Rejected, and a sound one from a secure address never is. One from an insecure address never replaces or deletes a Secure cookie.
+
+### The tree
+
+- **A lane is dark just where a request to that row would leave the cookie behind for its host or path.** For a same-site https request that's made straight away, the lit lanes are the cookies that are sent, apart from those partitioned under another site.
+- The request has a row. So does each stored cookie's own domain and path, unless no request can spell that path. Telling which paths those are is only tested.
+
+### Pastes
+
+These hold for every paste, once it's been split into lines and their indentation and curl's `< ` are gone. The claims are in [paste.stet](site/src/rules/paste.stet). Recognizing a status line, a label, a header's name and a copy from DevTools is only tested.
+
+- If a status line was found, every cookie has a label on its own line, or on the last line above that isn't blank.
+- **With no status line, a cookie that has no label is a whole `name=value` line.** Its name has no space or tab inside it, and none of `< > { } " ?`. In a copy from DevTools, it's never the line below a header's name.
 - Every line of the form `Set-Cookie: name=value` is read as a cookie, once and in order, whatever surrounds it. The label's other forms are only tested.
+- So is every bare `name=value` whose name has only letters, digits, `-`, `_` and `.`, unless the paste has a status line or is taken for a copy from DevTools.
+- A line that isn't blank or a lone label is either read as a cookie or listed as skipped.
+
+### Storage
+
+No handler or task writes to local storage. That claim is in [app.stet](site/src/app.stet), and rests on Stet's experimental model of a page. It doesn't cover the browser's other ways to keep data, which the page doesn't use.
 
 ## What's only tested
 
-- The rest of reading a paste, including bare cookies, empty headers and the list of skipped lines.
-- Reading attributes, dates and addresses, and playing the lines into the jar in order.
-- The default path, public suffixes, name prefixes, partitions, restarts, and the reasons for rejecting a line.
-- Everything that's drawn, including the tree and the wording.
-- Suggested lines. Each is also checked against the rules before it's shown.
+- The rest of reading a paste, including empty headers.
+- Reading attributes, dates and addresses, and turning the request's form into a request.
+- Public suffixes, name prefixes, which reasons a rejected line is given, and when plain http may set a namesake of a Secure cookie.
+- The Cookie header's text, and the order of cookies whose paths are equally long.
+- How the tree's rows nest, its made-up subdomains, and that picking a row asks about that row.
+- Everything that's drawn, and all the wording.
 
-The rules are compared with a plain model on generated responses, and with [Cookie headers that Chromium 156 really sent](site/src/rules/recorded.txt). `slow/chromium.py` plays those cases in Chromium again. They don't cover the passing of time, restarts or blocked third parties.
+A suggested line is tested too, and is checked against the rules at run time, each time before it's shown.
+
+The rules are compared with two plain models on generated responses. [One](site/src/rules/model.tests) has SameSite, Secure, partitions, default paths, passing time and restarts, and [the other](site/src/rules/history.tests) has more hosts and paths. They're also compared with [Cookie headers that Chromium 156 really sent](site/src/rules/recorded.txt), and `slow/chromium.py` plays those cases in Chromium again. The recorded cases don't cover the passing of time, restarts or blocked third parties.
 
 ## What it assumes
 
