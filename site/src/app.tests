@@ -48,6 +48,17 @@ test "Undo goes away once it would lose newer work" {
   expect not tab.is_visible("Undo")
 }
 
+test "a paste can be brought back after two examples have been tried" {
+  tab = open_tab("/")
+  tab.type("Set-Cookie lines", "mine=1")
+  open_example(tab, "/app isn’t /apple")
+  if each(false, true) { tab.click("Another site, by a link") }
+  open_example(tab, "Signed out after paying")
+  tab.click("Undo")
+  tab.click("Undo")
+  expect tab.value("Set-Cookie lines") == "mine=1"
+}
+
 test "work survives a reload, but isn't shared with another tab" {
   tab = open_tab("/")
   tab.type("Set-Cookie lines", "mine=1")
