@@ -59,6 +59,44 @@ test "a paste can be brought back after two examples have been tried" {
   expect tab.value("Set-Cookie lines") == "mine=1"
 }
 
+type Step = paste | ask | add_response | remove_response | example | start_blank
+type Steps = List<Step> where it.size <= 6
+
+// The pasted lines and the request's address.
+fn work(tab: BrowserTab) -> List<Text> {
+  boxes = List.filled_by(tab.count(css(".response")), index => {
+    tab.value(css("[aria-label='Response {index + 1}'] textarea"))
+  })
+
+  boxes + [tab.value("Request to")]
+}
+
+test "Undo brings back everything that any button took away" (steps: Steps) {
+  set_time_limit(5m)
+  tab = open_tab("/")
+  var taken_away = List<List<Text>>()
+  for index, step in steps {
+    before = work(tab)
+    match step {
+      :paste => tab.type(css("[aria-label='Response 1'] textarea"), "mine={index}")
+      :ask => tab.type("Request to", "example.com/{index}")
+      :add_response => tab.click("Add a later response")
+      :remove_response => if tab.count(css(".response")) > 1 { tab.click("Remove response 1") }
+      :example => open_example(tab, "Signing out doesn’t work")
+      :start_blank => tab.click("Start with your own")
+    }
+
+    if step is :remove_response | :example | :start_blank and work(tab) != before {
+      taken_away.push(before)
+    }
+  }
+
+  for before in reverse taken_away {
+    tab.click("Undo")
+    expect work(tab) == before
+  }
+}
+
 test "work survives a reload, but isn't shared with another tab" {
   tab = open_tab("/")
   tab.type("Set-Cookie lines", "mine=1")
