@@ -6,6 +6,8 @@ A web page that takes Set-Cookie headers apart. It shows which ones a browser ac
 2. Each line gets a card, and a tree of hosts and paths shows how far each cookie reaches.
 3. Type a request's address or pick it in the tree, and say where it comes from and when. You get the Cookie header, the reasons for each cookie that's left behind, and often a line that would get there.
 
+Undo brings back whatever an example, a fresh start or removing a response took away, and Redo brings back what Undo did, until you next do one of those three. A reload keeps what's on the page, but not those steps.
+
 It's written in Stet, whose pages are experimental. It has only been tried in Chromium.
 
     stet run --watch    # serves the page
@@ -97,9 +99,9 @@ The rules are compared with two plain models on generated responses. [One](site/
 
 ## Stet's parts
 
-The page uses the starter's look, tree_view, code_view, menus, tooltips and icons. It leaves out:
+The page uses the starter's look, tree_view, code_view, undo, menus, tooltips and icons. It leaves out:
 
 - data_table, since the only grid is the reach chart, whose rows are a tree.
-- toasts, since Undo has to last until the next edit and not for a fixed time.
+- toasts, since Undo has to last for as long as the page is open.
 - tabs and panes, since the paste and the answer are read together, and stack on a phone.
 - combobox, since an address is free text and the tree already offers the known ones.

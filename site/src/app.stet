@@ -1,6 +1,7 @@
 import icons { Icon }
 import json
 import site
+import extra/undo
 import widgets/menus
 import widgets/tooltips
 import ./examples { Scenario }
@@ -41,18 +42,13 @@ task keep_time {
   }
 }
 
-// Undo is only offered until the next edit, which it would otherwise throw away.
-var before_replacing: (Scenario, Scenario)? = none
-live can_undo = @before_replacing is some((_, after)) and after == @scenario
+// What the buttons have replaced. Undo also takes back any edits since, which Redo restores.
+var replaced = undo.History<Scenario>.new()
 
 fn replace_with(next: Scenario) {
   if next == @scenario { return }
-  @before_replacing = (@scenario, next)
+  @replaced.record(@scenario)
   @scenario = next
-}
-
-fn undo() {
-  if @before_replacing.take() is some((before, _)) { @scenario = before }
 }
 
 fn remove_response(index: Int) {
@@ -106,8 +102,21 @@ view Masthead() {
       <p>"Paste Set-Cookie headers to see which ones a browser keeps, and where it sends them."</p>
     </hgroup>
     <div class="row" tabindex="-1">
-      if @can_undo {
-        <button class="ghost" on.click={undo()}><Icon name={icons.undo_2}/>"Undo"</button>
+      if @replaced.can_undo() or @replaced.can_redo() {
+        <button
+          class="ghost"
+          disabled={not @replaced.can_undo()}
+          on.click={@replaced.undo(edit @scenario)}
+        >
+          <Icon name={icons.undo_2}/>"Undo"
+        </button>
+        <button
+          class="ghost"
+          disabled={not @replaced.can_redo()}
+          on.click={@replaced.redo(edit @scenario)}
+        >
+          <Icon name={icons.redo_2}/>"Redo"
+        </button>
       }
       <menus.Menu>
         view label() { "Examples" <Icon name={icons.chevron_down}/> }

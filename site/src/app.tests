@@ -37,15 +37,18 @@ test "starting over empties the page, and can be undone even after a second pres
   expect tab.is_visible("Each Set-Cookie line that you paste gets a card here.")
   expect tab.is_visible("Give the request’s address to see which cookies go with it.")
   tab.click("Undo")
-  expect tab.value("Set-Cookie lines") == "mine=1" and not tab.is_visible("Undo")
+  expect tab.value("Set-Cookie lines") == "mine=1" and tab.is_disabled("Undo")
 }
 
-test "Undo goes away once it would lose newer work" {
+test "Redo brings back the newer work that Undo took away" {
   tab = open_tab("/")
   tab.click("Start with your own")
   expect tab.is_visible("Undo")
   tab.type("Set-Cookie lines", "mine=1")
-  expect not tab.is_visible("Undo")
+  tab.click("Undo")
+  expect tab.is_visible("Cookie: cart=3; theme=dark")
+  tab.click("Redo")
+  expect tab.value("Set-Cookie lines") == "mine=1" and tab.is_disabled("Redo")
 }
 
 test "a paste can be brought back after two examples have been tried" {
@@ -60,7 +63,6 @@ test "a paste can be brought back after two examples have been tried" {
 }
 
 type Step = paste | ask | add_response | remove_response | example | start_blank
-type Steps = List<Step> where it.size <= 6
 
 // The pasted lines and the request's address.
 fn work(tab: BrowserTab) -> List<Text> {
@@ -71,8 +73,10 @@ fn work(tab: BrowserTab) -> List<Text> {
   boxes + [tab.value("Request to")]
 }
 
-test "Undo brings back everything that any button took away" (steps: Steps) {
+// One session has each kind of step straight after each other kind.
+test "Undo brings back everything that any button took away" {
   set_time_limit(5m)
+  steps = Step.all.flat_map(first => Step.all.flat_map(second => [first, second].list()))
   tab = open_tab("/")
   var taken_away = List<List<Text>>()
   for index, step in steps {
