@@ -110,6 +110,16 @@ test "work survives a reload, but isn't shared with another tab" {
   expect open_tab("/").is_visible("Cookie: cart=3; theme=dark")
 }
 
+const not_saved =
+  "This tab’s storage is full or blocked, so a reload would lose your latest changes."
+
+test "the page says when a paste couldn't be saved" {
+  tab = open_tab("/")
+  tab.set_storage_full(true)
+  tab.type("Set-Cookie lines", "mine=1")
+  expect tab.is_visible(not_saved)
+}
+
 test "saved text that can't be read gives the first example" {
   tab = open_tab("/")
   tab.store(:session, "scenario", "[broken")
