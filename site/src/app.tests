@@ -64,6 +64,17 @@ test "a paste can be brought back after two examples have been tried" {
 
 type Step = paste | ask | add_response | remove_response | example | start_blank
 
+fn take_step(tab: BrowserTab, step: Step, index: Int) {
+  match step {
+    :paste => tab.type(css("[aria-label='Response 1'] textarea"), "mine={index}")
+    :ask => tab.type("Request to", "example.com/{index}")
+    :add_response => tab.click("Add a later response")
+    :remove_response => if tab.count(css(".response")) > 1 { tab.click("Remove response 1") }
+    :example => open_example(tab, "Signing out doesn’t work")
+    :start_blank => tab.click("Start with your own")
+  }
+}
+
 // The pasted lines and the request's address.
 fn work(tab: BrowserTab) -> List<Text> {
   boxes = List.filled_by(tab.count(css(".response")), index => {
@@ -81,15 +92,7 @@ test "Undo brings back everything that any button took away" {
   var taken_away = List<List<Text>>()
   for index, step in steps {
     before = work(tab)
-    match step {
-      :paste => tab.type(css("[aria-label='Response 1'] textarea"), "mine={index}")
-      :ask => tab.type("Request to", "example.com/{index}")
-      :add_response => tab.click("Add a later response")
-      :remove_response => if tab.count(css(".response")) > 1 { tab.click("Remove response 1") }
-      :example => open_example(tab, "Signing out doesn’t work")
-      :start_blank => tab.click("Start with your own")
-    }
-
+    take_step(tab, step, index)
     if step is :remove_response | :example | :start_blank and work(tab) != before {
       taken_away.push(before)
     }
@@ -118,6 +121,22 @@ test "the page says when a paste couldn't be saved" {
   tab.set_storage_full(true)
   tab.type("Set-Cookie lines", "mine=1")
   expect tab.is_visible(not_saved)
+}
+
+test "every kind of change is warned of until it's saved, and then survives a reload" {
+  set_time_limit(120s)
+  tab = open_tab("/")
+  tab.click("Add a later response")
+  tab.set_storage_full(true)
+  take_step(tab, Step.all[each(0..Step.all.size)], 1)
+  expect tab.is_visible(not_saved)
+
+  tab.set_storage_full(false)
+  tab.click("Another site, by a link")
+  expect not tab.is_visible(not_saved)
+  before = work(tab)
+  tab.reload()
+  expect work(tab) == before
 }
 
 test "saved text that can't be read gives the first example" {
