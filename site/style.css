@@ -49,6 +49,7 @@ h2 { font: 700 1.45rem var(--font-heading); letter-spacing: 0; }
 .masthead { display: flex; flex-wrap: wrap; align-items: center; gap: 0.9rem; margin-bottom: 1.5rem; }
 .masthead .logo { width: 3rem; height: 3rem; color: #6b3410; fill: #e9b872; }
 .masthead hgroup { flex: 1 1 16rem; }
+.masthead .note { flex-basis: 100%; }
 .masthead h1 { font-size: clamp(1.6rem, 3vw, 2.25rem); letter-spacing: -0.01em; }
 
 main { display: grid; grid-template-columns: minmax(0, 1fr); gap: 1.75rem; align-items: start; }

@@ -28,10 +28,12 @@ fn saved_scenario() -> Scenario? {
 // Pasted cookies may be live credentials, so they're only saved for this tab.
 claim before Storage.set(area, _, _) { area == :session }
 
+var is_saved = true
+
 task save {
   restart on @scenario
 
-  _ = Storage.set(:session, storage_key, json.encode(@scenario))
+  @is_saved = Storage.set(:session, storage_key, json.encode(@scenario))
 }
 
 // The responses are taken to have just arrived, so an Expires date draws nearer as time passes.
@@ -126,5 +128,10 @@ view Masthead() {
       </menus.Menu>
       <button class="primary" on.click={start_blank()}>"Start with your own"</button>
     </div>
+    if not @is_saved {
+      <p class="note caution" role="alert">
+        "This tab’s storage is full or blocked, so a reload would lose your latest changes."
+      </p>
+    }
   </header>
 }
