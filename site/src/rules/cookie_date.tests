@@ -25,3 +25,9 @@ test "an HTTP date reads back" (seconds: u32) {
   moment = Moment.from_seconds(seconds)
   expect parse(time.format_http(moment)) == moment
 }
+
+test "a date is read as Chrome reads it, where RFC 6265bis differs" {
+  expect parse("Wed Jun 09 10:18:14 GMT+01:00 2027") == time.parse("2027-06-09T10:18:14Z")
+  expect parse("Sat, 01 Jan 1600 00:00:00 GMT") == time.parse("1600-01-01T00:00:00Z")
+  expect parse("Thu, 01 Jan 1970 00:00:00GMT") is none
+}
