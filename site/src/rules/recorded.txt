@@ -83,6 +83,65 @@ set j=1; Max-Age=0; Max-Age=x
 set k=1; Max-Age=+0
 ask same_site https://example.com/ => a=1; e=1; g=1; h=1; i=1; j=1
 
+# Ways to write an Expires date's day
+from same_site https://example.com/
+set a=1; Expires=9 Jun 2001 10:18:14
+set b=1; Expires=09 Jun 2001 10:18:14
+set c=1; Expires=009 Jun 2001 10:18:14
+set d=1; Expires=9th Jun 2001 10:18:14
+set e=1; Expires=0 Jun 2001 10:18:14
+set f=1; Expires=31 Jun 2001 10:18:14
+ask same_site https://example.com/ => c=1; d=1; e=1; f=1
+
+# Ways to write an Expires date's month
+from same_site https://example.com/
+set a=1; Expires=9 Jun 2001 10:18:14
+set b=1; Expires=9 JUNE 2001 10:18:14
+set c=1; Expires=9 Ju 2001 10:18:14
+set d=1; Expires=9 junk 2001 10:18:14
+set e=1; Expires=9 6 2001 10:18:14
+ask same_site https://example.com/ => c=1; e=1
+
+# Ways to write an Expires date's year
+from same_site https://example.com/
+set a=1; Expires=9 Jun 2001 10:18:14
+set b=1; Expires=9 Jun 01 10:18:14
+set c=1; Expires=9 Jun 1 10:18:14
+set d=1; Expires=9 Jun 0 10:18:14
+set e=1; Expires=9 Jun 001 10:18:14
+set f=1; Expires=9 Jun 69 10:18:14
+set g=1; Expires=9 Jun 70 10:18:14
+set h=1; Expires=9 Jun 100 10:18:14
+set i=1; Expires=9 Jun 1600 10:18:14
+set j=1; Expires=9 Jun 02001 10:18:14
+set k=1; Expires=9 Jun 002001 10:18:14
+set l=1; Expires=9 Jun 2001AD 10:18:14
+set m=1; Expires=9 Jun 10000 10:18:14
+ask same_site https://example.com/ => f=1; k=1; l=1; m=1
+
+# Ways to write an Expires date's time
+from same_site https://example.com/
+set a=1; Expires=9 Jun 2001 10:18:14
+set b=1; Expires=9 Jun 2001 1:2:3
+set c=1; Expires=9 Jun 2001 010:018:014
+set d=1; Expires=9 Jun 2001 10:18:14Z
+set e=1; Expires=9 Jun 2001 10:18:14.5
+set f=1; Expires=9 Jun 2001 10:18:14:15
+set g=1; Expires=9 Jun 2001 10:18
+set h=1; Expires=9 Jun 2001 24:00:00
+set i=1; Expires=9 Jun 2001 10:18:60
+ask same_site https://example.com/ => d=1; f=1; g=1; h=1; i=1
+
+# Stray words before an Expires date's year
+from same_site https://example.com/
+set a=1; Expires=Jun 09 10:18:14 GMT 2100
+set b=1; Expires=Jun 09 10:18:14 GMT+01:00 2100
+set c=1; Expires=Jun 09 10:18:14 +0000 2100
+set d=1; Expires=Jun 09 10:18:14 01st 2100
+set e=1; Expires=Jun 09 10:18:14 11:22:33 2100
+set f=1; Expires=Jun 09 10:18:14 123456 2100
+ask same_site https://example.com/ => a=1; b=1; d=1; e=1; f=1
+
 # Replacing and deleting
 from same_site https://example.com/
 set a=1; Secure; HttpOnly
