@@ -6,7 +6,7 @@ test "the forms that servers write are all read" {
     "Wednesday, 09-Jun-27 10:18:14 GMT",
     "Wed Jun  9 10:18:14 2027",
     "Wed Jun 09 2027 10:18:14 GMT+0200 (Central European Summer Time)",
-    "9th JUNE 2027, 10:18:14",
+    "9 JUNE 2027, 10:18:14",
   )
   expect parse(written) == time.parse("2027-06-09T10:18:14Z")
 }
@@ -18,7 +18,7 @@ test "a two-digit year is from 1970 to 2069" {
 
 test "an incomplete or impossible date isn't read" {
   expect parse(each("", "0", "2027-06-09T10:18:14Z", "09 Jun 2027", "09 Jun 2027 10:18")) is none
-  expect parse(each("30 Feb 2027 0:0:0", "1 Jan 2027 24:00:00", "1 Jan 1600 0:0:0")) is none
+  expect parse(each("30 Feb 2027 0:0:0", "1 Jan 2027 24:00:00", "9th Jun 2027 0:0:0")) is none
 }
 
 test "an HTTP date reads back" (seconds: u32) {

@@ -1,5 +1,6 @@
 // Pieces of sentences. In a sentence, whatever stands between backticks is drawn as code.
 import time
+import ../rules/cookie_date
 
 const max_quoted = 80
 const units = [(86_400, "day"), (3600, "hour"), (60, "minute"), (1, "second")]
@@ -24,6 +25,7 @@ pub fn duration(seconds: Int) -> Text {
 
 pub fn date(moment: Moment) -> Text {
   (day, clock) = (time.date(moment), time.time_of_day(moment))
+  if day.year == cookie_date.last_year { return "the year {day.year} or later" }
   month = time.month_names[day.month - 1].first_bytes(3)
   "{day.day} {month} {day.year}, {clock.hour.zero_pad(2)}:{clock.minute.zero_pad(2)} UTC"
 }
@@ -47,4 +49,5 @@ expect code("é".repeat(81)) == "`{"é".repeat(80)}…`"
 expect duration(1) == "1 second" and duration(3600) == "1 hour"
 expect duration(5430) == "1 hour 30 minutes" and duration(2_592_000) == "30 days"
 expect date(Moment.from_seconds(3900)) == "1 Jan 1970, 01:05 UTC"
+expect cookie_date.parse("9 Jun 58990 10:18:14").map(far => date(far)) == "the year 9999 or later"
 expect ranges([1, 2, 3, 7, 9, 10]) == "1–3, 7, 9–10"
