@@ -80,3 +80,8 @@ test "a cookie may not be empty, too large or hold a control character" {
   expect refusals("a={"x".repeat(4096)}") == [:too_large]
   expect refusals("a=\u{1}") == [:control_character]
 }
+
+test "a tab inside a value is a control character, but one beside it is a blank" {
+  expect refusals(each("a=b\tc", "a=1; Path=/\t12 ms")) == [:control_character]
+  expect refusals("a\t=\t1\t;\tPath=/") == []
+}
