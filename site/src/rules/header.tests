@@ -59,6 +59,13 @@ test "likely slips are noted" {
   expect parse("a=1; Expires=2030-01-01").oddities == [:bad_expires("2030-01-01")]
 }
 
+test "every control character is noticed inside every part of a line, and no other is" {
+  code = each(0..128)
+  line = each("a_b=1", "a=1_2", "a_b", "a=b=_c", "a=1; Pa_th=/", "a=1; Path=/_b", "a=1; x=y_z")
+  expect parse(line.replace("_", "{Char(u8(code))}")).has_control_character
+    == (code < 32 or code == 127)
+}
+
 test "no text makes the reader panic" (pieces: List<Text>) {
   expect not parse(pieces.join(";")).value.has(';')
 }

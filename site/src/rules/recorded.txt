@@ -187,6 +187,16 @@ set quoted="x;y"
 set joined=1, second=2
 ask same_site https://example.com/ => __Host-a=1; __Http-f=1; bare; quoted="x; joined=1, second=2
 
+# Tabs
+from same_site https://example.com/
+set a	=	1	;	Path	=	/
+set b	b=1
+set c=1	2
+set d=1=	2
+set e=1; Secure	x
+set f=1; x=y	z
+ask same_site https://example.com/ => a=1
+
 # Other sites
 from same_site https://example.com/
 set strict=1; SameSite=Strict
