@@ -58,7 +58,7 @@ fn attribute_named(name: Str) -> Attribute? {
 pub fn parse(text: Str) -> Header {
   (pair, attributes) = text.cut(';')
   var header = read_pair(pair), seen = Set<Attribute>()
-  header.has_control_character = text.bytes.any(c => (c < ' ' and c != '\t') or c == 0x7f)
+  header.has_control_character = text.split(';').list().any(piece => has_control_character(piece))
   if looks_joined(text) { header.note(:joined_by_comma) }
 
   for piece in (attributes else "").split(';') {
@@ -81,6 +81,12 @@ pub fn parse(text: Str) -> Header {
 fn cut_at_equals(piece: Str) -> (Str, Str) {
   (name, value) = piece.cut('=')
   (name.trim_chars(blank), (value else "").trim_chars(blank))
+}
+
+// A tab may stand beside a name or a value, but Chrome allows none inside one.
+fn has_control_character(piece: Str) -> Bool {
+  (name, value) = cut_at_equals(piece)
+  "{name}{value}".bytes.any(c => c < ' ' or c == 0x7f)
 }
 
 fn read_pair(pair: Str) -> Header {

@@ -31,7 +31,8 @@ fn rejection(refusal: Refusal, entry: Entry) -> Text {
   size = line.name.size + line.value.size
   match refusal {
     :empty => "It has neither a name nor a value."
-    :control_character => "It contains a control character, which may be invisible here."
+    :control_character =>
+      "It contains a tab or another control character, which may be invisible here."
     :too_large => "Its name and value come to {size.with_commas()} bytes, and the limit is {cookie.max_bytes.with_commas()}."
     :foreign_domain => "{host} can’t set {domain}. A Domain has to be the sender’s own host name or a parent of it, with no port or wildcard."
     :public_domain => "{domain} would reach other people’s sites. The widest that’s allowed here is {code(entry.sender.address.site else "")}."

@@ -12,7 +12,7 @@ fn why_rejected(line: Str, from: Str = "www.example.com") -> List<Text> {
 test "a line with one fault is given that fault's sentence" {
   (line, sentence) = each(
     ("=", "It has neither a name nor a value."),
-    ("a=\u{7f}", "It contains a control character, which may be invisible here."),
+    ("a=\u{7f}", "It contains a tab or another control character, which may be invisible here."),
     ("a=1; Partitioned", "`Partitioned` is only accepted together with `Secure`."),
     ("__Secure-a=1", "Its name’s prefix requires `Secure`."),
     ("__Http-a=1; Secure", "Its name’s prefix requires `HttpOnly`."),
