@@ -85,3 +85,7 @@ test "a tab inside a value is a control character, but one beside it is a blank"
   expect refusals(each("a=b\tc", "a=1; Path=/\t12 ms")) == [:control_character]
   expect refusals("a\t=\t1\t;\tPath=/") == []
 }
+
+test "a Domain may not be the parent of a wildcard's public suffixes" {
+  expect refusals("a=1; Domain=kawasaki.jp", from: "city.kawasaki.jp") == [:public_domain]
+}
