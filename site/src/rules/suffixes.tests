@@ -15,3 +15,14 @@ test "the longest suffix wins, and wildcards have exceptions" {
   expect registrable_domain("a.b.test.ck") == "b.test.ck"
   expect registrable_domain("a.www.ck") == "www.ck"
 }
+
+test "a site ends where each wildcard and each exception in the list says" {
+  for line in published.lines() {
+    if line.strip_prefix("!") is some(site) {
+      expect registrable_domain(site) == site and registrable_domain("a.b.{site}") == site
+    } else if line.strip_prefix("*.") is some(parent) {
+      expect registrable_domain(parent) is none and registrable_domain("any.{parent}") is none
+      expect registrable_domain("a.b.any.{parent}") == "b.any.{parent}"
+    }
+  }
+}
