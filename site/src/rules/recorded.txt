@@ -32,6 +32,9 @@ ask same_site https://example.co.uk/ => b=1
 from same_site https://x.s3.amazonaws.com/
 set c=1; Domain=amazonaws.com
 ask same_site https://x.s3.amazonaws.com/ =>
+from same_site https://compute.amazonaws.com/
+set wildcard=1; Domain=amazonaws.com
+ask same_site https://compute.amazonaws.com/ =>
 from same_site https://github.io/
 set d=1; Domain=github.io
 ask same_site https://github.io/ => d=1

@@ -15,9 +15,12 @@ fn read_rules(list: Str) -> Text {
 fn has_rule(rule: Str) -> Bool { rules.contains("\n{rule}\n") }
 
 // Whether unrelated people can have names directly under `domain`, as under com or github.io.
+// Chrome counts a wildcard's parent too.
 fn is_public(domain: Str) -> Bool {
   (_, some(parent)) = domain.cut('.') else return true
-  has_rule(domain) or (has_rule("*.{parent}") and not has_rule("!{domain}"))
+  has_rule(domain)
+    or has_rule("*.{domain}")
+    or (has_rule("*.{parent}") and not has_rule("!{domain}"))
 }
 
 // Returns the host's longest public suffix with one more label, such as example.co.uk.
