@@ -51,6 +51,16 @@ set h=1; Domain=127.0.0.1; Secure
 set i=1; Domain=0.0.1
 ask same_site http://127.0.0.1:3000/ => h=1
 
+# A subdomain that's another site
+from same_site https://www.amazonaws.com/
+set a=1; Domain=amazonaws.com; Secure
+ask same_site https://aws.amazonaws.com/ => a=1
+ask same_site https://s3.amazonaws.com/ =>
+ask same_site https://x.s3.amazonaws.com/ =>
+from same_site http://x.s3.amazonaws.com/
+set a=2
+ask same_site https://x.s3.amazonaws.com/ => a=2
+
 # Paths
 from same_site https://example.com/auth/login?next=/a/b
 set root=1; Path=/
