@@ -18,6 +18,7 @@ pub type Address {
   // The host's registrable domain. An IP address or a public suffix has none.
   pub readonly site: Text?,
 }
+  claim @site == site_of(@host)
   claim if @site is some(site) { @host == site or @host.ends_with(".{site}") }
 
 pub table AddressError | message: Str {

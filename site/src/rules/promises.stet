@@ -54,7 +54,8 @@ pub proof fn a_cookie_goes_no_further_than_its_header_says(
   claim if line.domain is none { asked.address.host == sender.address.host }
   claim if line.domain is some(domain) { is_in_domain(asked.address.host, domain) }
 
-  // Whatever its Domain says, it never leaves the site that set it.
+  // Whatever its Domain says, it never leaves the site that set it, even for a subdomain.
+  claim asked.address.site == sender.address.site
   claim asked.address.host == sender.address.host
     or (sender.address.site is some(site) and is_in_domain(asked.address.host, site))
 
