@@ -37,13 +37,13 @@ Each proof is about calls that return. None shows that the page can't panic.
 These hold for every header and address, once they've been read from text. Most of the claims are in [promises.stet](site/src/rules/promises.stet).
 
 - A cookie without a Domain goes to no host but the one that set it, so it never reaches a subdomain. One with a Domain goes no further than that domain and its subdomains.
-- No cookie leaves the site that set it. A site is the sender's host or a parent of it. Which parent, by the Public Suffix List, is only tested.
+- No cookie leaves the site that set it, even for a subdomain that's another site, as x.s3.amazonaws.com is below amazonaws.com. A site is the sender's host or a parent of it. Which parent, by the Public Suffix List, is only tested.
 - A Path matches only at a slash, so a cookie for /app never goes to /apple. With no Path, a cookie stays in its sender's folder.
 - Max-Age beats Expires. Whichever counts sets the lifetime, up to 400 days, and the cookie isn't sent after it. With neither, it isn't sent after a restart.
 - A Strict cookie never goes with another site's request, and a Lax one only with a link. Another site's fetch or frame gets only SameSite=None cookies, and can set no others.
 - A Secure cookie only comes from, and goes to, https, wss or this machine. SameSite=None and Partitioned are rejected without Secure, and so are a name and value of over 4,096 bytes.
 - **A sound line makes a cookie.** It's sound if it breaks none of the rules above, has a name that doesn't begin with `__`, and has no control character. Any Domain has to be the sender's host, its site or a domain between them, and the sender has to have a site.
-- **That cookie goes with same-site requests to every host in its Domain and every path under its Path,** until it ends. So it reaches a subdomain, and one for /app reaches /app/x. With no Domain or no Path, it goes to its sender's host or folder. This one claim leaves out a cookie that was set inside another site's page, and takes a Secure one only to https.
+- **That cookie goes with same-site requests to every host that's in its Domain and its site, and every path under its Path,** until it ends. So it reaches a subdomain, and one for /app reaches /app/x. With no Domain or no Path, it goes to its sender's host or folder. This one claim leaves out a cookie that was set inside another site's page, and takes a Secure one only to https.
 - **Each reason for leaving a cookie behind is given when it's true, and only then.** They are the host, the path, Secure, expiry, a restart, SameSite, a partition and blocked third parties. The sentence for each is only tested.
 - A stored cookie is sent if there's no such reason, and is otherwise left behind. Longer paths are sent first.
 

@@ -81,7 +81,7 @@ fn read_host(written: Str) -> Text fails AddressError {
 }
 
 // A trailing dot makes a different host, which shares no cookies with the one without it.
-fn site_of(host: Str) -> Text? {
+pub fn site_of(host: Str) -> Text? {
   if Url.host_kind(host) is not some(:name) { return none }
   site = try suffixes.registrable_domain(host.trim_suffix("."))
   if host.ends_with(".") { "{site}." } else { site }

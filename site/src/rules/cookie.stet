@@ -18,11 +18,18 @@ pub data Cookie {
   name: Text,
   value: Text,
   scope: Scope,
+  // Its sender's site.
+  site: Text?,
   lifetime: Lifetime,
   same_site: SameSite,
   is_secure: Bool,
   is_http_only: Bool,
   partition: Partition,
+}
+
+// Chrome keeps each site's cookies apart, so a Domain stops at a public suffix that's inside it.
+pub fn Cookie.reaches_host(self, host: Str, site: Text?) -> Bool {
+  @scope.covers_host(host) and site == @site
 }
 
 pub type Refusal =
@@ -79,6 +86,7 @@ pub fn admit(number: Int, line: Header, sender: Sender, now: Moment) -> Admissio
     name: line.name,
     value: line.value,
     scope: scope_of(line, sender.address),
+    site: sender.address.site,
     lifetime: lifetime.choose(
       line.max_age,
       line.expires.map(date => date.seconds() - now.seconds()),

@@ -1,4 +1,5 @@
 // The cookies that a browser holds, and what a new one does to them.
+import ./address { site_of }
 import ./cookie { Cookie }
 import ./scope { is_under, is_within }
 
@@ -100,4 +101,5 @@ fn protects(held: Cookie, new: Cookie) -> Bool {
     and held.partition == new.partition
     and is_under(theirs.path, mine.path)
     and (is_within(mine.domain, theirs.domain) or is_within(theirs.domain, mine.domain))
+    and site_of(mine.domain) == site_of(theirs.domain)
 }

@@ -128,8 +128,8 @@ pub proof fn a_sound_line_is_accepted(number: Int, line: Header, sender: Sender,
     and held.value == line.value
 }
 
-// The brief's main story: a Domain takes a cookie to every subdomain, and one for /app goes to
-// /app/x. The Path, Max-Age and Expires may each be missing.
+// The brief's main story: a Domain takes a cookie to every subdomain in its site, and one for /app
+// goes to /app/x. The Path, Max-Age and Expires may each be missing.
 pub proof fn a_cookie_goes_as_far_as_its_header_says(
   number: Int,
   line: Header,
@@ -139,7 +139,8 @@ pub proof fn a_cookie_goes_as_far_as_its_header_says(
 ) {
   require is_sound(line, sender) and not sender.is_embedded and asked.origin == :same_site
   require match line.domain {
-    some(domain) => is_in_domain(asked.address.host, domain)
+    some(domain) =>
+      is_in_domain(asked.address.host, domain) and asked.address.site == sender.address.site
     none => asked.address.host == sender.address.host
   }
 
@@ -169,7 +170,7 @@ pub proof fn each_reason_for_staying_is_true(
 
   claim reasons.has(:host)
     == if line.domain is some(domain) and sender.address.site is not none {
-      not is_in_domain(asked.address.host, domain)
+      not is_in_domain(asked.address.host, domain) or asked.address.site != sender.address.site
     } else {
       asked.address.host != sender.address.host
     }

@@ -4,12 +4,22 @@ import ./cookie { Cookie }
 import ./scope { is_within }
 
 // A made-up place isn't named by any cookie or address. It's there to show where a reach ends.
-pub data Place { host: Text, path: Text, is_made_up: Bool = false }
+pub type Place {
+  pub readonly host: Text,
+  pub readonly path: Text,
+  pub readonly site: Text?,
+  pub readonly is_made_up: Bool = false,
+}
+  claim @site == address.site_of(@host)
+
+pub fn Place.new(host: Str, path: Str) -> Place {
+  Place { host, path, site: address.site_of(host) }
+}
 
 // Returns each host at "/", and the paths on it that a cookie or the request names.
 pub fn places(cookies: [Cookie], senders: [Address], asked: Address?) -> List<Place> {
   // The request has a row, and so does the place where each cookie's reach begins.
-  claim if asked is some(to) { result.has(Place { host: to.host, path: to.path }) }
+  claim if asked is some(to) { result.has(Place(to.host, to.path)) }
   claim every held in cookies { has_its_row(held, result) }
 
   addresses = if asked is some(to) { senders + [to] } else { senders.list() }
@@ -17,7 +27,7 @@ pub fn places(cookies: [Cookie], senders: [Address], asked: Address?) -> List<Pl
   var found = List<Place>()
   for at, host in named {
     invariant if asked is some(to) and named[..at].has(to.host) {
-      found.has(Place { host: to.host, path: to.path })
+      found.has(Place(to.host, to.path))
     }
 
     invariant every held in cookies {
@@ -54,7 +64,7 @@ fn named_hosts(cookies: [Cookie], addresses: [Address]) -> List<Text> {
 }
 
 fn places_on(host: Str, cookies: [Cookie], asked: Address?) -> List<Place> {
-  claim if asked is some(to) and to.host == host { result.has(Place { host, path: to.path }) }
+  claim if asked is some(to) and to.host == host { result.has(Place(host, to.path)) }
   claim every held in cookies {
     if held.scope.domain == host { has_its_row(held, result) }
   }
@@ -77,11 +87,13 @@ fn places_on(host: Str, cookies: [Cookie], asked: Address?) -> List<Place> {
 
   in_order = paths.keys().sorted()
   prove every path in paths { in_order.has(path) }
-  in_order.map(path => Place { host, path })
+  in_order.map(path => Place(host, path))
 }
 
 // Whether the cookie's lane is lit on this row.
-pub fn Place.is_reached_by(self, held: Cookie) -> Bool { held.scope.covers(@host, @path) }
+pub fn Place.is_reached_by(self, held: Cookie) -> Bool {
+  held.reaches_host(@host, @site) and scope.is_under(@path, held.scope.path)
+}
 
 pub fn Place.id(self) -> Text { "{@host}{@path}" }
 
@@ -96,7 +108,5 @@ fn Place.holds(self, inner: Place) -> Bool {
 }
 
 spec fn has_its_row(held: Cookie, rows: [Place]) -> Bool {
-  if address.can_request(held.scope.path) {
-    rows.has(Place { host: held.scope.domain, path: held.scope.path })
-  }
+  if address.can_request(held.scope.path) { rows.has(Place(held.scope.domain, held.scope.path)) }
 }

@@ -40,6 +40,8 @@ table Host | written: Str {
   odd      | "_a.1.example.com"
   public   | "github.io"
   private  | "ada.github.io"
+  outer    | "linode.com"
+  inner    | "a.members.linode.com"
   local    | "localhost"
   v4       | "10.0.0.1"
   v6       | "[0:0::1]"

@@ -49,7 +49,7 @@ pub fn obstacles(held: Cookie, asked: Request) -> List<Obstacle> {
 
 fn stops(obstacle: Obstacle, held: Cookie, asked: Request) -> Bool {
   match obstacle {
-    :host => not held.scope.covers_host(asked.address.host)
+    :host => not held.reaches_host(asked.address.host, asked.address.site)
     :path => not is_under(asked.address.path, held.scope.path)
     :insecure => held.is_secure and not asked.address.is_secure()
     :expired => held.lifetime.is_over_after(asked.elapsed)

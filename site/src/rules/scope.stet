@@ -7,10 +7,6 @@ pub fn Scope.covers_host(self, host: Str) -> Bool {
   if @has_subdomains { is_within(host, @domain) } else { host == @domain }
 }
 
-pub fn Scope.covers(self, host: Str, path: Str) -> Bool {
-  @covers_host(host) and is_under(path, @path)
-}
-
 // Whether `host` is `domain` or one of its subdomains.
 pub fn is_within(host: Str, domain: Str) -> Bool {
   claim result == (host == domain or host.ends_with(".{domain}"))

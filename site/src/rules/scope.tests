@@ -16,9 +16,9 @@ test "a path is under another only at a slash" {
 
 test "a scope without subdomains covers one host" {
   scope = Scope { domain: "example.com", has_subdomains: false, path: "/" }
-  expect scope.covers("example.com", "/a")
-  expect not scope.covers("www.example.com", "/a")
-  expect Scope { ..scope, has_subdomains: true }.covers("www.example.com", "/a")
+  expect scope.covers_host("example.com")
+  expect not scope.covers_host("www.example.com")
+  expect Scope { ..scope, has_subdomains: true }.covers_host("www.example.com")
 }
 
 test "the default path stops before the last slash" {

@@ -31,7 +31,7 @@ type Pick { id: Text, typed: Address? }
 
 view Chart(history: History, asked: Address?, on.pick: Place) {
   var last_pick: Pick? = none
-  live asked_id = asked.map(to => Place { host: to.host, path: to.path }.id())
+  live asked_id = asked.map(to => Place(to.host, to.path).id())
 
   // Picking a row changes the request, but the rows stay as they were, so none moves from under
   // the pointer.

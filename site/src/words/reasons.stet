@@ -18,6 +18,7 @@ pub table origin_label(origin: Origin) -> Str {
 
 pub fn reason(obstacle: Obstacle, line: Header, held: Cookie, asked: Request) -> Text {
   match obstacle {
+    :host if held.scope.covers_host(asked.address.host) => "{code(asked.address.host)} is a subdomain of {code(held.scope.domain)}, but the Public Suffix List makes it another site."
     :host => wrong_host(line, held.scope, asked.address.host)
     :path => wrong_path(held.scope.path, asked.address.path)
     :insecure => "It’s Secure, and this request is over plain {asked.address.scheme.name}."

@@ -19,6 +19,9 @@ test "a wrong host is explained by what the Domain does" {
     == ["It has no Domain, so it only goes back to `app.example.com`."]
   expect why_not("a=1; Domain=example.com", to("myexample.com"))
     == ["`myexample.com` is neither `example.com` nor a subdomain of it."]
+  expect why_not("a=1; Domain=linode.com", to("a.members.linode.com"), from: "linode.com") == [
+    "`a.members.linode.com` is a subdomain of `linode.com`, but the Public Suffix List makes it another site.",
+  ]
   expect why_not("a=1; Domain=localhost", to("app.localhost"), from: "localhost")
     == ["Its Domain adds nothing, so it stays on `localhost` and never reaches a subdomain."]
 }
