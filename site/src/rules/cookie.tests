@@ -89,3 +89,8 @@ test "a tab inside a value is a control character, but one beside it is a blank"
 test "a Domain may not be the parent of a wildcard's public suffixes" {
   expect refusals("a=1; Domain=kawasaki.jp", from: "city.kawasaki.jp") == [:public_domain]
 }
+
+test "this machine may set a Secure cookie by any of its names" {
+  expect refusals("a=1; Secure", from: "http://localhost.") == []
+  expect refusals("__Host-a=1; Secure; Path=/; Domain=127.0.0.1", from: "http://127.0.0.1") == []
+}
