@@ -16,7 +16,8 @@ import tempfile
 import threading
 
 RECORDED = pathlib.Path(__file__).parent.parent / "site/src/rules/recorded.txt"
-HOSTS = ["*example.*", "*.test", "*github.io", "*.amazonaws.com", "*localhost", "127.0.0.1"]
+HOSTS = ["*example.*", "*.test", "*github.io", "*.amazonaws.com", "*localhost", "*localhost."]
+HOSTS += ["127.0.0.1", "10.0.0.1"]
 SCRIPTS = {
     "link": "location.href = URL",
     "form_post": "Object.assign(document.body.appendChild(document.createElement('form')),"

@@ -200,6 +200,40 @@ set quoted="x;y"
 set joined=1, second=2
 ask same_site https://example.com/ => __Host-a=1; __Http-f=1; bare; quoted="x; joined=1, second=2
 
+# Secure and __Host- from each kind of host
+from same_site http://localhost/
+set a=1; Secure
+set __Host-b=1; Secure; Path=/; Domain=localhost
+ask same_site http://localhost/ => a=1
+from same_site http://localhost./
+set a=1; Secure
+set __Host-b=1; Secure; Path=/; Domain=localhost.
+ask same_site http://localhost./ => a=1
+from same_site http://app.localhost./
+set a=1; Secure
+set __Host-b=1; Secure; Path=/; Domain=app.localhost.
+ask same_site http://app.localhost./ => a=1
+from same_site http://127.0.0.1/
+set a=1; Secure
+set __Host-b=1; Secure; Path=/; Domain=127.0.0.1
+ask same_site http://127.0.0.1/ => a=1; __Host-b=1
+from same_site http://10.0.0.1/
+set a=1; Secure
+set __Host-b=1; Secure; Path=/; Domain=10.0.0.1
+ask same_site http://10.0.0.1/ =>
+from same_site https://10.0.0.1/
+set a=1; Secure
+set __Host-b=1; Secure; Path=/; Domain=10.0.0.1
+ask same_site https://10.0.0.1/ => a=1; __Host-b=1
+from same_site https://github.io/
+set a=1; Secure
+set __Host-b=1; Secure; Path=/; Domain=github.io
+ask same_site https://github.io/ => a=1
+from same_site https://example.com./
+set a=1; Secure
+set __Host-b=1; Secure; Path=/; Domain=example.com.
+ask same_site https://example.com./ => a=1
+
 # Tabs
 from same_site https://example.com/
 set a	=	1	;	Path	=	/
