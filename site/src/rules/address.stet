@@ -91,8 +91,8 @@ pub fn site_of(host: Str) -> Text? {
 pub fn Address.is_secure(self) -> Bool {
   claim if @scheme is :https | :wss or @host == "localhost" { result }
   claim if result and @scheme is :http | :ws {
-    @host == "localhost"
-      or @host.ends_with(".localhost")
+    @host.trim_suffix(".") == "localhost"
+      or @host.trim_suffix(".").ends_with(".localhost")
       or @host == "[::1]"
       or (@host.starts_with("127.") and parsed_ipv4(@host) is not none)
   }
@@ -100,10 +100,13 @@ pub fn Address.is_secure(self) -> Bool {
   @scheme.is_encrypted or is_loopback(@host)
 }
 
-pub fn is_loopback(host: Str) -> Bool {
-  if host == "localhost" or host.ends_with(".localhost") or host == "[::1]" { return true }
+fn is_loopback(host: Str) -> Bool {
+  name = host.trim_suffix(".")
+  if name == "localhost" or name.ends_with(".localhost") or host == "[::1]" { return true }
   host.starts_with("127.") and Url.host_kind(host) is some(:v4(_))
 }
+
+pub fn Address.is_ip(self) -> Bool { Url.host_kind(@host) is some(:v4(_) | :v6(_, _)) }
 
 pub fn Address.text(self) -> Text {
   port = @port.map(number => ":{number}") else ""

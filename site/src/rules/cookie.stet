@@ -128,7 +128,8 @@ fn applies(refusal: Refusal, line: Header, sender: Sender) -> Bool {
     :set_across_sites => sender.is_embedded and line.same_site != :unrestricted
     :prefix_needs_secure => has_any_prefix(line.name) and not line.is_secure
     :prefix_needs_http_only => has_http_prefix(line.name) and not line.is_http_only
-    :prefix_forbids_domain => has_host_prefix(line.name) and line.domain is not none
+    :prefix_forbids_domain =>
+      has_host_prefix(line.name) and line.domain is not none and not from.is_ip()
     :prefix_needs_root_path => has_host_prefix(line.name) and line.path != "/"
     :value_poses_as_name =>
       line.name.is_empty() and (line.value.has('=') or has_any_prefix(line.value))
