@@ -151,6 +151,15 @@ test "a copy from DevTools that has no Set-Cookie has no cookie" {
   expect values([name, "0", "alt-svc", `h3=":443"; ma=86400`]) == []
 }
 
+test "a header whose value is Set-Cookie doesn't make the next name a cookie" {
+  expect values(["access-control-expose-headers", "Set-Cookie", "age", "0", "set-cookie", "a=1"])
+    == ["a=1"]
+}
+
+test "an empty Set-Cookie doesn't take the next header, even with no status line" {
+  expect values(["Set-Cookie: a=1", "Set-Cookie:", "Cache-Control: max-age=0"]) == ["a=1"]
+}
+
 test "a bare cookie may follow a heading, or a cookie that's below its label" {
   expect values([each("Cookies:", "from the login page"), "a=1", "b=2"]) == ["a=1", "b=2"]
   expect values(["Set-Cookie:", "a=1", "b=2"]) == ["a=1", "b=2"]
