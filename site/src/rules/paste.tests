@@ -167,20 +167,24 @@ test "a bare cookie may follow a heading, or a cookie that's below its label" {
 
 // What DevTools shows around a response's cookies. Many of the values could pass for a bare
 // cookie, or for a name.
-table Other | title: Str                  | value: Str {
-  url       | "Request URL"               | "https://example.com/ref=nav"
-  method    | "Request Method"            | "GET"
-  status    | "Status Code"               | "200 OK"
-  alt_svc   | "alt-svc"                   | `h3=":443"; ma=86400`
-  server    | "Server"                    | "nginx"
-  hsts      | "Strict-Transport-Security" | "max-age=31536000; preload"
-  empty     | "x-empty"                   | ""
-  path      | ":path"                     | "/ref=nav"
-  scheme    | ":scheme"                   | "https"
-  cookie    | "cookie"                    | "c=old; d=old"
+table Other | title: Str                      | value: Str {
+  url       | "Request URL"                   | "https://example.com/ref=nav"
+  method    | "Request Method"                | "GET"
+  status    | "Status Code"                   | "200 OK"
+  alt_svc   | "alt-svc"                       | `h3=":443"; ma=86400`
+  server    | "Server"                        | "nginx"
+  hsts      | "Strict-Transport-Security"     | "max-age=31536000; preload"
+  exposed   | "Access-Control-Expose-Headers" | "Set-Cookie"
+  allowed   | "access-control-allow-headers"  | "set-cookie"
+  vary      | "vary"                          | "Set-Cookie"
+  no_list   | "access-control-expose-headers" | ""
+  empty     | "x-empty"                       | ""
+  path      | ":path"                         | "/ref=nav"
+  scheme    | ":scheme"                       | "https"
+  cookie    | "cookie"                        | "c=old; d=old"
 }
 
-type Row = cookie | other(Other)
+type Row = cookie | empty_cookie | other(Other)
 
 table Joint   | written: Str {
   colon       | ": "
@@ -201,6 +205,8 @@ test "a copy from DevTools gives just its Set-Cookie rows, in order" (
         lines.push("set-cookie{joint.written}c={index}; Path=/")
         labeled.push("c={index}; Path=/")
       }
+      // In the other forms, the next name may stand alone, just as a nameless cookie would.
+      :empty_cookie => if joint == :colon { lines.push("set-cookie: ") }
       :other(other) => lines.push("{other.title}{joint.written}{other.value}")
     }
   }
