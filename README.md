@@ -25,8 +25,9 @@ Each response box is judged by itself.
 - With no status line, a bare `name=value` is a cookie too.
 - **DevTools puts each name above its value,** which may look like a cookie, as `max-age=0` does. A paste is taken for such a copy if it has Set-Cookie, Cache-Control, Content-Length, Content-Type or Date on a line by itself. There, a bare `name=value` is skipped if the line above could be a name, such as `cookie`, `:path` or `Request URL`.
 - The label may be in any case. Its value follows a colon or a tab, or is on the next line that isn't blank.
-- **A labeled line counts wherever it stands,** even after a blank line, since a double-spaced paste can't be told from a body that quotes a header. So a body's line that begins with `Set-Cookie:` gets a card. In a copy from DevTools, so does the line below a header whose whole value is `Set-Cookie`.
-- A server can send an empty `Set-Cookie:`. So in a paste with a status line, it doesn't take another header, a status line, one of curl's remarks or the body for its value. If that paste is double-spaced, though, the body's first line can't be told from a value.
+- **A labeled line counts wherever it stands,** even after a blank line, since a double-spaced paste can't be told from a body that quotes a header. So a body's line that begins with `Set-Cookie:` gets a card.
+- Below Vary or a name that ends in `-Headers`, `Set-Cookie` may be that header's value. So a name that follows it isn't a cookie.
+- A server can send an empty `Set-Cookie:`. So it never takes a line such as `Name: value` for its value. In a paste with a status line, nor does it take a status line, one of curl's remarks or the body. Two things can't be told from a value, though: the body's first line in a double-spaced paste, and the next name in a copy from DevTools.
 
 ## What's proved
 

@@ -61,7 +61,11 @@ fn read_lines(lines: [Str]) -> Paste {
     // values aren't counted off in pairs.
     value = match previous {
       some(above) if is_whole_response and has_no_value(lines, above, index) => after_label(line)
-      some(above) if is_label(lines[above]) => some(after_label(line) else line)
+      some(above) if is_label(lines[above]) => if is_next_header(line, lines[..above]) {
+        after_label(line)
+      } else {
+        some(after_label(line) else line)
+      }
       some(above) if has_names_above and could_be_name(lines[above]) => after_label(line)
       _ if not is_whole_response and is_bare_cookie(line, has_labels) => some(line)
       else => after_label(line)
@@ -93,6 +97,21 @@ fn has_no_value(lines: [Str], name_at: Int, next_at: Int) -> Bool {
   is_body = next_at > name_at + 1 and name_at > 0 and not lines[name_at - 1].is_empty()
   is_status_line(next)
     or (lines[name_at].ends_with(":") and (is_header or curl_marks.has(next[0]) or is_body))
+}
+
+// Whether the line below a label is another header. Either the label had no value, or it was itself
+// the value of a header that lists names.
+fn is_next_header(line: Str, above_label: [Str]) -> Bool {
+  name = line.cut('\t').0.cut_text(": ").0.trim_suffix(":")
+  if not could_be_name(name) { return false }
+  if name != line { return true }
+  above_label.last_where(one => not one.is_empty()) is some(header) and lists_names(header)
+}
+
+// Such as Access-Control-Expose-Headers.
+fn lists_names(line: Str) -> Bool {
+  name = line.trim_suffix(":").lower_ascii()
+  name == "vary" or name.ends_with("-headers")
 }
 
 fn is_label(line: Str) -> Bool { line.trim_suffix(":").equals_no_case_ascii("set-cookie") }

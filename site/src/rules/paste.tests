@@ -158,6 +158,12 @@ test "a header whose value is Set-Cookie doesn't make the next name a cookie" {
 
 test "an empty Set-Cookie doesn't take the next header, even with no status line" {
   expect values(["Set-Cookie: a=1", "Set-Cookie:", "Cache-Control: max-age=0"]) == ["a=1"]
+  expect values(["set-cookie\ta=1", "set-cookie\t", "vary\tAccept"]) == ["a=1"]
+}
+
+test "an odd cookie below its label is still read after a one-word value" {
+  value = each("nameless", "app:session=1", "a=b: c", "a=1:")
+  expect values(["server", "nginx", each("set-cookie", "Set-Cookie:"), value]) == [value]
 }
 
 test "a bare cookie may follow a heading, or a cookie that's below its label" {
