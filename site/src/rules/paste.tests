@@ -23,6 +23,13 @@ test "the rest of a response is skipped" {
   }
 }
 
+// This is what `curl -v 2>&1` printed for a server that took over a second.
+test "curl's progress meter doesn't hide the status line" {
+  meter = "  0     0    0     0    0     0      0      0 --:--:--  0:00:01 --:--:--     0"
+  expect values(["{meter}< HTTP/1.1 200 OK", "< Set-Cookie: s=1", "< ", "<script>", " s = 2;"])
+    == ["s=1"]
+}
+
 test "a header isn't taken for a bare cookie" {
   expect values(["Cache-Control: max-age=0", "Cookie: a=1", "https://a.com/?b=1", "hello"]) == []
 }
