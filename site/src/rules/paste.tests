@@ -112,10 +112,20 @@ table Scrap | written: Str {
 }
 
 type Piece = cookie(Label) | other(List<Scrap>)
-type Layout { is_indented: Bool, is_from_curl: Bool, has_crlf: Bool, is_double_spaced: Bool }
+
+// What curl may print before a response's line.
+table Margin | written: Str {
+  plain      | ""
+  verbose    | "< "
+  timed      | "09:06:31.123456 < "
+  waiting    | "  0     0    0     0    0     0      0      0 --:--:--  0:00:01 --:--:--     0< "
+  uploaded   | "100 12.5M    0     0  100 12.5M      0  6400k  0:00:02  0:00:02 --:--:-- 6400k< "
+}
+
+type Layout { is_indented: Bool, margin: Margin, has_crlf: Bool, is_double_spaced: Bool }
 
 fn Layout.apply(self, text: Str) -> Text {
-  margin = "{if @is_indented { " \t" } else { "" }}{if @is_from_curl { "< " } else { "" }}"
+  margin = "{if @is_indented { " \t" } else { "" }}{@margin.written}"
   ending = (if @has_crlf { "\r\n" } else { "\n" }).repeat(if @is_double_spaced { 2 } else { 1 })
   text.lines().map(line => "{margin}{line}").join(ending)
 }
