@@ -21,7 +21,7 @@ In site/src, rules/ decides what happens to a cookie, words/ explains it, and vi
 
 Each response box is judged by itself.
 
-- **With a status line anywhere in it, only what's labeled Set-Cookie is a cookie.** Its other lines, such as a body, are skipped. A status line begins with `HTTP/`, a version, a space and a three-digit code, after any indentation and curl's `< `.
+- **With a status line anywhere in it, only what's labeled Set-Cookie is a cookie.** Its other lines, such as a body, are skipped. A status line begins with `HTTP/`, a version, a space and a three-digit code, after any indentation and curl's `< `, which may follow its progress meter or its clock.
 - With no status line, a bare `name=value` is a cookie too.
 - **DevTools puts each name above its value,** which may look like a cookie, as `max-age=0` does. A paste is taken for such a copy if it has Set-Cookie, Cache-Control, Content-Length, Content-Type or Date on a line by itself. There, a bare `name=value` is skipped if the line above could be a name, such as `cookie`, `:path` or `Request URL`.
 - The label may be in any case. Its value follows a colon or a tab, or is on the next line that isn't blank.
@@ -65,7 +65,7 @@ These hold for any list of responses. They rest on the claims in [history.stet](
 
 ### Pastes
 
-These hold for every paste, once it's been split into lines and their indentation and curl's `< ` are gone. The claims are in [paste.stet](site/src/rules/paste.stet). Recognizing a status line, a label, a header's name and a copy from DevTools is only tested.
+These hold for every paste, once it's been split into lines and their indentation and curl's margin are gone. The claims are in [paste.stet](site/src/rules/paste.stet). Recognizing a status line, a label, a header's name and a copy from DevTools is only tested.
 
 - If a status line was found, every cookie has a label on its own line, or on the last line above that isn't blank.
 - **With no status line, a cookie that has no label is a whole `name=value` line.** Its name has no space or tab inside it, and none of `< > { } " ?`. In a copy from DevTools, it's never the line below a header's name.

@@ -4,6 +4,7 @@
 const in_header_name = ascii_set_where(c => c is 'a'..='z' | 'A'..='Z' | '0'..='9' | '-' | '_')
 const never_in_bare_name = ascii_set(" \t<>\{}\"?")
 const curl_marks = ascii_set("<>*\{}")
+const in_curl_meter = ascii_set("0123456789 -:.kMGdh")
 const digits = ascii_set("0123456789")
 
 // Nearly every response has one of these.
@@ -15,7 +16,14 @@ pub data Line { number: Int, text: Text }
 pub data Paste { cookies: List<Line> = [], skipped: List<Int> = [], status_lines: Int = 0 }
 
 pub fn read(pasted: Str) -> Paste {
-  read_lines(pasted.lines().map(line => line.trim().trim_prefix("< ")))
+  read_lines(pasted.lines().map(line => without_curl_margin(line.trim())))
+}
+
+// curl's progress meter or its clock may come before its "< ". Each has a time in it.
+fn without_curl_margin(line: Str) -> Str {
+  before = line.cut('<').0
+  is_meter = before != line and before.has(':') and before.bytes.all(c => in_curl_meter.has(c))
+  (if is_meter { line.trim_prefix(before) } else { line }).trim_prefix("< ")
 }
 
 fn read_lines(lines: [Str]) -> Paste {
