@@ -49,3 +49,10 @@ test "a rejected line gives every reason, and a slip is pointed out" {
   ]
   expect tab.texts(css(".cookie .caution")) == ["MaxAge isn’t a cookie attribute, so it’s ignored."]
 }
+
+test "a card doesn't deny or misquote what its line says" {
+  tab = tab_with(["a=1; SameSite=Non; Domain=", "b=1; Domain=..example.com"])
+  expect tab.texts(css("#cookie-1 .limit strong")) == ["No usable SameSite", "Not Secure"]
+  expect tab.is_visible("It has no usable Domain, so it never reaches a subdomain.")
+  expect tab.has_text(css("#cookie-2 .rejection"), "can’t set Domain=..example.com.")
+}
