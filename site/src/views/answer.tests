@@ -104,3 +104,20 @@ test "a suggested line gets there when it's pasted back" {
   tab.type("Set-Cookie lines", suggested)
   expect sent(tab) == ["session"]
 }
+
+test "an attribute that's ignored gets a warning, and nothing on the page says that it's missing" {
+  set_time_limit(120s)
+  names = ["Domain", "Path", "Max-Age", "Expires", "SameSite"]
+  value = each("", "=", "={"x".repeat(1025)}")
+  tab = tab_with(["a=1; {names.map(name => "{name}{value}").join("; ")}"])
+  expect tab.count(css(".cookie .caution")) == names.size
+
+  for host in ["www", "shop"] {
+    tab.type("Request to", "https://{host}.example.com/auth")
+    for origin in request.Origin.all {
+      tab.click(reasons.origin_label(origin))
+      said = tab.screen().lower_ascii()
+      expect names.filter(name => said.contains("no {name.lower_ascii()}")) == []
+    }
+  }
+}
