@@ -17,6 +17,7 @@ pub type Oddity =
   | repeated(name: Text)
   | too_long(name: Text)
   | flag_with_value(name: Text, value: Text)
+  | empty_domain
   | bad_expires(value: Text)
   | bad_max_age(value: Text)
   | bad_path(value: Text)
@@ -28,6 +29,7 @@ pub data Header {
   name: Text,
   value: Text,
   domain: Text? = none,
+  written_domain: Text = "",
   path: Text? = none,
   max_age: Int? = none,
   expires: Moment? = none,
@@ -37,6 +39,14 @@ pub data Header {
   is_partitioned: Bool = false,
   has_control_character: Bool = false,
   oddities: List<Oddity> = [],
+}
+
+pub fn Header.has_ignored_domain(self) -> Bool {
+  @oddities.any(oddity => oddity is :empty_domain | :too_long("Domain"))
+}
+
+pub fn Header.has_ignored_same_site(self) -> Bool {
+  @oddities.any(oddity => oddity is :bad_same_site(_) | :too_long("SameSite"))
 }
 
 table Attribute | spelling: Str | is_flag: Bool {
@@ -113,7 +123,7 @@ fn Header.apply(edit self, attribute: Attribute, value: Str) {
   }
 
   match attribute {
-    :domain => @domain = read_domain(value)
+    :domain => @set_domain(value)
     :path => @set_path(value)
     :max_age => {
       @max_age = read_seconds(value)
@@ -134,8 +144,10 @@ fn Header.apply(edit self, attribute: Attribute, value: Str) {
   }
 }
 
-fn read_domain(value: Str) -> Text? {
-  if value.is_empty() { none } else { value.trim_prefix(".").lower_ascii() }
+fn Header.set_domain(edit self, value: Str) {
+  @written_domain = value
+  @domain = if value.is_empty() { none } else { value.trim_prefix(".").lower_ascii() }
+  if @domain is none { @note(:empty_domain) }
 }
 
 fn Header.set_path(edit self, value: Str) {

@@ -5,6 +5,7 @@ test "every attribute is read, in any case and spacing" {
     name: "id",
     value: "a=b",
     domain: "example.com",
+    written_domain: ".Example.COM",
     path: "/App",
     max_age: 60,
     expires: Moment.epoch(),

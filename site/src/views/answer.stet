@@ -15,7 +15,7 @@ pub view Answer(history: History, asked: Request) {
 
   <div class="answer panel">
     <h3 role="status">{headline(@going.size, history.jar.cookies.size)}</h3>
-    <Sent going={@going} asked={asked}/>
+    <Sent history={history} going={@going} asked={asked}/>
     if not @staying.is_empty() {
       <h4>"Left behind"</h4>
       <ul id="left-behind">
@@ -33,7 +33,7 @@ fn headline(going: Int, stored: Int) -> Text {
   "{going} of {stored.with_noun("cookie", "cookies")} would be sent"
 }
 
-view Sent(going: [Cookie], asked: Request) {
+view Sent(history: History, going: [Cookie], asked: Request) {
   if going.is_empty() {
     <p class="muted">"The request has no Cookie header."</p>
     return
@@ -55,7 +55,7 @@ view Sent(going: [Cookie], asked: Request) {
   if asked.origin is :same_site | :embedded {
     <small id="credentials" class="muted"><Prose text={reasons.credentials_reminder}/></small>
   }
-  for index, text in reasons.cautions(going, asked) key index {
+  for index, text in reasons.cautions(history, going, asked) key index {
     <p class="note caution"><Icon name={icons.triangle_alert}/><span><Prose text={text}/></span></p>
   }
 }

@@ -67,7 +67,7 @@ view Facts(line: Header, made: Cookie) {
     <dt>"Lifetime"</dt>
     <dd class="lifetime"><Explained fact={facts.life(line, made)}/></dd>
     <dt>"Limits"</dt>
-    for fact in facts.restrictions(made) { <dd class="limit"><Explained fact={fact}/></dd> }
+    for fact in facts.restrictions(line, made) { <dd class="limit"><Explained fact={fact}/></dd> }
   </dl>
 }
 

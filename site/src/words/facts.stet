@@ -1,6 +1,6 @@
 // What a card says about an accepted cookie's domain, path, lifetime and restrictions.
 import ../rules/cookie { Cookie }
-import ../rules/header { Header, SameSite }
+import ../rules/header { Header }
 import ../rules/lifetime
 import ./prose { code, date, duration }
 
@@ -13,12 +13,16 @@ pub fn domain(line: Header, made: Cookie) -> Fact {
   }
 
   detail = if line.domain is none {
-    "It has no Domain, so it never reaches a subdomain."
+    "{no_domain(line)}, so it never reaches a subdomain."
   } else {
     "Domain adds nothing on localhost, an IP address or a public suffix."
   }
 
   Fact { headline: "Only {name}", detail }
+}
+
+pub fn no_domain(line: Header) -> Str {
+  if line.has_ignored_domain() { "It has no usable Domain" } else { "It has no Domain" }
 }
 
 pub fn path(line: Header, made: Cookie) -> Fact {
@@ -54,8 +58,8 @@ pub fn life(line: Header, made: Cookie) -> Fact {
   Fact { headline, detail: "{source}{limit}" }
 }
 
-pub fn restrictions(made: Cookie) -> List<Fact> {
-  var found: List<Fact> = [same_site(made.same_site), transport(made.is_secure)]
+pub fn restrictions(line: Header, made: Cookie) -> List<Fact> {
+  var found: List<Fact> = [same_site(line), transport(made.is_secure)]
   if made.is_http_only {
     found.push(Fact { headline: "HttpOnly", detail: "Hidden from scripts." })
   }
@@ -79,11 +83,14 @@ fn transport(is_secure: Bool) -> Fact {
   Fact { headline: "Not Secure", detail: "Goes over plain http too." }
 }
 
-fn same_site(rule: SameSite) -> Fact {
-  match rule {
+fn same_site(line: Header) -> Fact {
+  match line.same_site {
     :strict => Fact { headline: "SameSite=Strict", detail: "Never from another site." }
     :lax => Fact { headline: "SameSite=Lax", detail: "From another site, only by a link." }
     :unrestricted => Fact { headline: "SameSite=None", detail: "From other sites too." }
-    :unset => Fact { headline: "No SameSite", detail: "Chrome treats it much like Lax." }
+    :unset => Fact {
+      headline: if line.has_ignored_same_site() { "No usable SameSite" } else { "No SameSite" },
+      detail: "Chrome treats it much like Lax.",
+    }
   }
 }

@@ -1,9 +1,11 @@
 // Why a cookie is left behind, and what to watch for in those that are sent.
 import ../rules/cookie { Cookie }
 import ../rules/header { Header }
+import ../rules/history { History }
 import ../rules/remedy { Change }
 import ../rules/request { Obstacle, Origin, Request }
 import ../rules/scope { Scope, is_under, is_within }
+import ./facts { no_domain }
 import ./prose { code, duration }
 
 pub const credentials_reminder =
@@ -36,7 +38,7 @@ fn wrong_host(line: Header, reach: Scope, host: Str) -> Text {
     return "{code(host)} is neither {domain} nor a subdomain of it."
   }
 
-  cause = if line.domain is none { "It has no Domain" } else { "Its Domain adds nothing" }
+  cause = if line.domain is none { no_domain(line) } else { "Its Domain adds nothing" }
   if is_within(host, reach.domain) {
     return "{cause}, so it stays on {domain} and never reaches a subdomain."
   }
@@ -59,12 +61,12 @@ fn wrong_site(line: Header, held: Cookie, origin: Origin) -> Text {
 
   kind = if origin == :form_post { "POST forms" } else { "fetches, images and frames" }
   if held.same_site == :lax { return "`SameSite=Lax` keeps it off other sites’ {kind}." }
-  is_misspelled = line.oddities.any(oddity => oddity is :bad_same_site(_))
+  is_misspelled = line.has_ignored_same_site()
   cause = if is_misspelled { "Its SameSite can’t be read" } else { "It has no SameSite" }
   "{cause}, so Chrome treats it as Lax and keeps it off other sites’ {kind}."
 }
 
-pub fn cautions(going: [Cookie], asked: Request) -> List<Text> {
+pub fn cautions(history: History, going: [Cookie], asked: Request) -> List<Text> {
   var found = List<Text>()
   for name, group in going.group_by(held => held.name) {
     if group.size > 1 and not name.is_empty() {
@@ -76,8 +78,10 @@ pub fn cautions(going: [Cookie], asked: Request) -> List<Text> {
 
   for held in going {
     if asked.origin == :form_post and held.same_site == :unset {
+      line = history.entry(held.number).header
+      missing = if line.has_ignored_same_site() { "usable SameSite" } else { "SameSite" }
       found.push(
-        "#{held.number} has no SameSite, so Chrome only sends it here for its first 2 minutes."
+        "#{held.number} has no {missing}, so Chrome only sends it here for its first 2 minutes."
       )
     }
   }

@@ -27,7 +27,7 @@ pub fn rejections(entry: Entry) -> List<Text> {
 
 fn rejection(refusal: Refusal, entry: Entry) -> Text {
   line = entry.header
-  (domain, host) = (code("Domain={line.domain else ""}"), code(entry.sender.address.host))
+  (domain, host) = (code("Domain={line.written_domain}"), code(entry.sender.address.host))
   size = line.name.size + line.value.size
   match refusal {
     :empty => "It has neither a name nor a value."
@@ -97,6 +97,7 @@ pub fn warning(oddity: Oddity) -> Text {
     :too_long(name) => "{code(name)} is over 1,024 bytes long, so it’s ignored."
     :flag_with_value(name, value) =>
       "{code("{name}={value}")} turns {name} on, whatever the value says."
+    :empty_domain => "`Domain=` is ignored, because it’s empty."
     :bad_expires(value) =>
       "{code("Expires={value}")} is ignored. A date looks like `Wed, 09 Jun 2027 10:18:14 GMT`."
     :bad_max_age(value) =>
