@@ -34,3 +34,9 @@ test "nothing is suggested that would be rejected or still left behind" {
   expect suggestion("__Host-a=1; Secure; Path=/", "example.com") is none
   expect suggestion("a=1; Secure", "http://example.com") is none
 }
+
+test "nothing is suggested that would overwrite another cookie" {
+  expect suggestion("id=admin; Path=/admin\nid=user; Path=/", "a.eu.example.com/app") is none
+  expect suggestion("id=admin; Path=/admin\nme=user; Path=/", "a.eu.example.com/app")
+    == "id=admin; Path=/"
+}
