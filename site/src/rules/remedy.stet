@@ -10,6 +10,20 @@ pub type Change = domain(Text) | path(Text) | lax | unrestricted
 pub data Remedy { line: Text, changes: List<Change> }
 
 pub fn suggest(history: History, held: Cookie, asked: Request) -> Remedy? {
+  // The line gets there, and takes the place of no cookie but the one that it's for.
+  claim if result is some(wider) {
+    cookie.admit(0, header.parse(wider.line), history.entry(held.number).sender, history.now)
+        is :accepted(made)
+      and request.obstacles(made, asked).is_empty()
+      and every other in history.jar.cookies {
+        if other.name == made.name
+            and other.scope == made.scope
+            and other.partition == made.partition {
+          other.number == held.number
+        }
+      }
+  }
+
   entry = history.entry(held.number)
   changes = request.obstacles(held, asked).filter_map(obstacle => change_for(obstacle, held, asked))
   line = rewrite(entry.line.text, changes)
