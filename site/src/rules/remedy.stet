@@ -1,5 +1,5 @@
 // Suggests a wider Set-Cookie line for a cookie that doesn't reach a request.
-import ./cookie { Cookie, Sender }
+import ./cookie { Cookie }
 import ./header
 import ./history { History }
 import ./request { Request }
@@ -27,14 +27,16 @@ pub fn suggest(history: History, held: Cookie, asked: Request) -> Remedy? {
   entry = history.entry(held.number)
   changes = request.obstacles(held, asked).filter_map(obstacle => change_for(obstacle, held, asked))
   line = rewrite(entry.line.text, changes)
-  if would_arrive(line, entry.sender, history, asked) { Remedy { line, changes } } else { none }
+  if would_help(line, held, history, asked) { Remedy { line, changes } } else { none }
 }
 
 // A proposal goes through the same rules as a pasted line before anyone sees it.
-fn would_arrive(line: Str, sender: Sender, history: History, asked: Request) -> Bool {
+fn would_help(line: Str, held: Cookie, history: History, asked: Request) -> Bool {
+  sender = history.entry(held.number).sender
   :accepted(made) = cookie.admit(0, header.parse(line), sender, history.now) else return false
   var trial = copy history.jar
-  trial.store(made, sender.address.is_secure()) is :added | :replaced(_)
+  effect = trial.store(made, sender.address.is_secure())
+  (effect == :added or effect == :replaced(held.number))
     and request.obstacles(made, asked).is_empty()
 }
 
