@@ -109,7 +109,8 @@ test "an attribute that's ignored gets a warning, and nothing on the page says t
   set_time_limit(120s)
   names = ["Domain", "Path", "Max-Age", "Expires", "SameSite"]
   value = each("", "=", "={"x".repeat(1025)}")
-  tab = tab_with(["a=1; {names.map(name => "{name}{value}").join("; ")}"])
+  tab = tab_with([])
+  tab.paste("Set-Cookie lines", "a=1; {names.map(name => "{name}{value}").join("; ")}")
   expect tab.count(css(".cookie .caution")) == names.size
 
   for host in ["www", "shop"] {
