@@ -67,3 +67,11 @@ test "the tree doesn't scroll the page away from what's being typed" {
   test_tabs.wait(1s)
   expect tab.bounding_box("Request to") == before
 }
+
+test "the request keeps its row when the cookie that it was picked from changes" {
+  tab = tab_with(["a=1; Path=/app"])
+  tab.click(css(".name", text: "/app"))
+  tab.click("Add a later response")
+  tab.paste(css(".response + .response textarea"), "b=1; Path=/\na=; Path=/app; Max-Age=0")
+  expect tab.texts(css(".asked .name")) == ["/app"]
+}
