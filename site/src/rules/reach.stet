@@ -49,6 +49,25 @@ pub fn places(cookies: [Cookie], senders: [Address], asked: Address?) -> List<Pl
   found
 }
 
+// The row that was last picked, and the address that had been typed before the picking began.
+pub data Pick { id: Text, typed: Address? }
+
+// Picking a row changes the request, but the rows stay as they were, so none moves from under the
+// pointer.
+pub fn address_to_draw(
+  cookies: [Cookie],
+  senders: [Address],
+  asked: Address?,
+  last_pick: Pick?,
+) -> Address? {
+  claim if asked is some(to) and places(cookies, senders, result) returns rows {
+    any row in rows { row.host == to.host and row.path == to.path }
+  }
+
+  (some(to), some(pick)) = (asked, last_pick) else return asked
+  if pick.id == Place(to.host, to.path).id() { pick.typed } else { asked }
+}
+
 // Each address's site is included, so that sibling hosts hang from one root.
 fn named_hosts(cookies: [Cookie], addresses: [Address]) -> List<Text> {
   claim every held in cookies { result.has(held.scope.domain) }

@@ -5,7 +5,7 @@ import extra/viewers/trees
 import ../rules/address { Address }
 import ../rules/cookie { Cookie }
 import ../rules/history { History }
-import ../rules/reach { Place }
+import ../rules/reach { Pick, Place }
 import ./parts { CookieLink, hue, name_of }
 
 pub view Reach(history: History, asked: Address?, on.pick: Place) {
@@ -26,17 +26,11 @@ pub view Reach(history: History, asked: Address?, on.pick: Place) {
   </section>
 }
 
-// The row that was last picked, and the address that had been typed before the picking began.
-type Pick { id: Text, typed: Address? }
-
 view Chart(history: History, asked: Address?, on.pick: Place) {
   var last_pick: Pick? = none
   live asked_id = asked.map(to => Place(to.host, to.path).id())
-
-  // Picking a row changes the request, but the rows stay as they were, so none moves from under
-  // the pointer.
-  live typed = if @last_pick is some(pick) and pick.id == @asked_id { pick.typed } else { asked }
   live senders = history.entries.map(entry => entry.sender.address)
+  live typed = reach.address_to_draw(history.jar.cookies, @senders, asked, @last_pick)
   live places = reach.places(history.jar.cookies, @senders, @typed)
   live outline =
     trees.from_records(@places, place => item_for(place), place => place.parent(@places)?.id())
