@@ -19,16 +19,14 @@ pub fn Place.new(host: Str, path: Str) -> Place {
 // Returns each host at "/", and the paths on it that a cookie or the request names.
 pub fn places(cookies: [Cookie], senders: [Address], asked: Address?) -> List<Place> {
   // The request has a row, and so does the place where each cookie's reach begins.
-  claim if asked is some(to) { result.has(Place(to.host, to.path)) }
+  claim if asked is some(to) { has_row(result, to.host, to.path) }
   claim every held in cookies { has_its_row(held, result) }
 
   addresses = if asked is some(to) { senders + [to] } else { senders.list() }
   named = named_hosts(cookies, addresses)
   var found = List<Place>()
   for at, host in named {
-    invariant if asked is some(to) and named[..at].has(to.host) {
-      found.has(Place(to.host, to.path))
-    }
+    invariant if asked is some(to) and named[..at].has(to.host) { has_row(found, to.host, to.path) }
 
     invariant every held in cookies {
       if named[..at].has(held.scope.domain) { has_its_row(held, found) }
@@ -53,7 +51,7 @@ pub fn places(cookies: [Cookie], senders: [Address], asked: Address?) -> List<Pl
 pub data Pick { id: Text, typed: Address? }
 
 // Picking a row changes the request, but the rows stay as they were, so none moves from under the
-// pointer.
+// pointer. That lasts until another address is typed, or an edit takes the picked row away.
 pub fn address_to_draw(
   cookies: [Cookie],
   senders: [Address],
@@ -65,7 +63,9 @@ pub fn address_to_draw(
   }
 
   (some(to), some(pick)) = (asked, last_pick) else return asked
-  if pick.id == Place(to.host, to.path).id() { pick.typed } else { asked }
+  if pick.id != Place(to.host, to.path).id() { return asked }
+  kept = places(cookies, senders, pick.typed)
+  if kept.any(row => row.host == to.host and row.path == to.path) { pick.typed } else { asked }
 }
 
 // Each address's site is included, so that sibling hosts hang from one root.
@@ -83,7 +83,7 @@ fn named_hosts(cookies: [Cookie], addresses: [Address]) -> List<Text> {
 }
 
 fn places_on(host: Str, cookies: [Cookie], asked: Address?) -> List<Place> {
-  claim if asked is some(to) and to.host == host { result.has(Place(host, to.path)) }
+  claim if asked is some(to) and to.host == host { has_row(result, host, to.path) }
   claim every held in cookies {
     if held.scope.domain == host { has_its_row(held, result) }
   }
@@ -126,6 +126,10 @@ fn Place.holds(self, inner: Place) -> Bool {
   inner.host == @host and scope.is_under(inner.path, @path)
 }
 
+spec fn has_row(rows: [Place], host: Str, path: Str) -> Bool {
+  any row in rows { row.host == host and row.path == path and not row.is_made_up }
+}
+
 spec fn has_its_row(held: Cookie, rows: [Place]) -> Bool {
-  if address.can_request(held.scope.path) { rows.has(Place(held.scope.domain, held.scope.path)) }
+  if address.can_request(held.scope.path) { has_row(rows, held.scope.domain, held.scope.path) }
 }
