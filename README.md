@@ -75,7 +75,7 @@ These hold for every paste, once it's been split into lines and their indentatio
 
 ### Storage
 
-No handler or task writes to local storage. That claim is in [app.stet](site/src/app.stet), and rests on Stet's experimental model of a page. It doesn't cover the browser's other ways to keep data, which the page doesn't use.
+No handler or task writes to local storage, or saves a file in the browser's storage. Those claims are in [app.stet](site/src/app.stet), and rest on Stet's experimental model of a page. It doesn't cover the browser's other ways to keep data, which the page doesn't use.
 
 ## What's only tested
 

@@ -27,6 +27,7 @@ fn saved_scenario() -> Scenario? {
 
 // Pasted cookies may be live credentials, so they're only saved for this tab.
 claim before Storage.set(area, _, _) { area == :session }
+claim never uses Storage except [Storage.get, Storage.set]
 
 var is_saved = true
 

@@ -178,6 +178,7 @@ spec fn has_a_true_effect(entry: Entry, entries: [Entry]) -> Bool {
         and other <= entries.size
         and entries[other - 1].put_in() is some(held)
         and entry.lands_on(held)
+        and (if held.is_secure { entry.sender.address.is_secure() })
     })
 }
 

@@ -231,6 +231,11 @@ pub proof fn each_verdict_is_true(played: History, card: Entry) {
       and played.entries[other - 1].lands_on(held)
   }
 
+  // Only a line from a secure address replaces or deletes a Secure cookie.
+  claim if card.header.is_secure and played.fate(card) is :replaced_by(other) | :deleted_by(other) {
+    1 <= other <= played.entries.size and played.entries[other - 1].sender.address.is_secure()
+  }
+
   // The two cards of a replacement or a deletion name each other.
   claim every other in played.entries {
     (played.fate(card) == :replaced_by(other.number))
