@@ -54,14 +54,14 @@ These hold for any list of responses. They rest on the claims in [history.stet](
 
 - Each cookie line that's found gets one card, in order, and is judged by its own response's address. A response whose address can't be read gets none.
 - **A card's verdict is Accepted just if its cookie is in the jar,** from which it's sent or left behind as above. No other card's cookie is sent, and none is sent without a card.
-- A cookie stays Accepted until a later line with the same name, domain, path and partition gets through. So cookies with the same name and different paths stay separate.
+- A cookie stays Accepted until a later line with the same name, domain, path and partition gets through. So cookies with the same name and different paths stay separate, and so do one for a host alone and one for its subdomains too.
 - That later line deletes the cookie if it has itself expired, and otherwise replaces it. The two cards name each other.
 - A line that the rules refuse is Rejected, and a sound one from a secure address never is. One from an insecure address never replaces or deletes a Secure cookie.
 
 ### The tree
 
 - **A lane is dark just where a request to that row would leave the cookie behind for its host or path.** For a same-site https request that's made straight away, the lit lanes are the cookies that are sent, apart from those partitioned under another site.
-- The request has a row. So does each stored cookie's own domain and path, unless no request can spell that path. Telling which paths those are is only tested.
+- The request has a row, whatever was last picked. So does each stored cookie's own domain and path, unless no request can spell that path. Telling which paths those are is only tested.
 
 ### Pastes
 
@@ -80,23 +80,26 @@ No handler or task writes to local storage, or saves a file in the browser's sto
 ## What's only tested
 
 - The rest of reading a paste, including empty headers.
-- Reading attributes, dates and addresses, and turning the request's form into a request.
+- Reading attributes, dates and addresses, noticing control characters, and turning the request's form into a request.
 - Public suffixes, name prefixes, which reasons a rejected line is given, and when plain http may set a namesake of a Secure cookie.
 - The Cookie header's text, and the order of cookies whose paths are equally long.
 - How the tree's rows nest, its made-up subdomains, and that picking a row asks about that row.
+- Undo, Redo and saving.
 - Everything that's drawn, and all the wording.
 
-A suggested line is tested too, and is checked against the rules at run time, each time before it's shown.
+A suggested line is tested too. Each time before it's shown, it's checked to get there and to overwrite no other cookie.
 
 The rules are compared with two plain models on generated responses. [One](site/src/rules/model.tests) has SameSite, Secure, partitions, default paths, passing time and restarts, and [the other](site/src/rules/history.tests) has more hosts and paths. They're also compared with [Cookie headers that Chromium 156 really sent](site/src/rules/recorded.txt), and `slow/chromium.py` plays those cases in Chromium again. The recorded cases don't cover the passing of time, restarts or blocked third parties.
 
 ## What it assumes
 
 - **The browser is Chrome,** where browsers or RFC 6265bis differ. A missing SameSite is Lax, except that it goes with another site's POST form for its first two minutes. localhost is secure. Firefox and Safari differ in places.
-- **The responses have just arrived,** in order, in a browser that had no cookies. An Expires date is compared with your clock, though Chrome would correct it by the response's Date header.
+- **The responses have just arrived,** in order, in a browser that had no cookies. An Expires date is compared with your clock, though Chrome would correct it by the response's Date header. So a line from an old log may show as expired.
 - **"Another site" is always the same one,** which matters for Partitioned cookies.
 - **Public suffixes are as of February 2023.** To update them, replace site/src/vendor/public_suffix_list.dat, which is the [Public Suffix List](https://publicsuffix.org), unchanged, under the Mozilla Public License 2.0.
-- It doesn't model a full jar, restored sessions, HSTS, redirects, or cookies that scripts set. An international host has to be typed in its `xn--` form.
+- **Blocking third parties only affects the request,** and not which cookies a frame could set.
+- It doesn't model a full jar, though Chrome drops cookies once a site has over 180. Nor does it model restored sessions, HSTS, redirects, or cookies that scripts set.
+- An international host or Domain has to be in its `xn--` form. `Domain=münchen.de` is Rejected here, though Chrome accepts it.
 
 ## Stet's parts
 
