@@ -262,3 +262,11 @@ ask same_site https://example.com/ => strict=1; lax=1; unset=1; typo=1; none=1; 
 ask link https://example.com/ => lax=1; unset=1; typo=1; none=1; chip=own; framed=1
 ask form_post https://example.com/ => unset=1; typo=1; none=1; chip=own; framed=1
 ask embedded https://example.com/ => none=1; chip=other; framed=1
+
+# This machine's partitions, by scheme
+from same_site http://localhost/
+set a=plain; Secure; Partitioned
+from same_site https://localhost/
+set a=encrypted; Secure; Partitioned
+ask same_site http://localhost/ => a=plain
+ask link https://localhost/ => a=encrypted
