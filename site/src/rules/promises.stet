@@ -85,6 +85,12 @@ pub proof fn a_cookie_goes_no_further_than_its_header_says(
   claim if asked.origin == :embedded { line.same_site == :unrestricted }
 
   claim if line.is_secure { asked.address.is_secure() }
+
+  // If it's Partitioned, the address bar has the site that it had then, with the same scheme.
+  claim if line.is_partitioned and not sender.is_embedded {
+    asked.origin != :embedded
+      and asked.address.scheme.is_encrypted == sender.address.scheme.is_encrypted
+  }
 }
 
 // Rules that refused everything would keep the promises above, but not this one. It holds
