@@ -43,8 +43,9 @@ These hold for every header and address, once they've been read from text. Most 
 - Max-Age beats Expires. Whichever counts sets the lifetime, up to 400 days, and the cookie isn't sent after it. With neither, it isn't sent after a restart.
 - A Strict cookie never goes with another site's request, and a Lax one only with a link. Another site's fetch or frame gets only SameSite=None cookies, and can set no others.
 - A Secure cookie only comes from, and goes to, https, wss or this machine. SameSite=None and Partitioned are rejected without Secure, and so are a name and value of over 4,096 bytes.
+- A Partitioned cookie from a site's own page never goes to another site's frame, or between http and https.
 - **A sound line makes a cookie.** It's sound if it breaks none of the rules above, has a name that doesn't begin with `__`, and has no control character. Any Domain has to be the sender's host, its site or a domain between them, and the sender has to have a site.
-- **That cookie goes with same-site requests to every host that's in its Domain and its site, and every path under its Path,** until it ends. So it reaches a subdomain, and one for /app reaches /app/x. With no Domain or no Path, it goes to its sender's host or folder. This one claim leaves out a cookie that was set inside another site's page, and takes a Secure one only to https.
+- **That cookie goes with same-site requests to every host that's in its Domain and its site, and every path under its Path,** until it ends. So it reaches a subdomain, and one for /app reaches /app/x. With no Domain or no Path, it goes to its sender's host or folder. This one claim leaves out a cookie that was set inside another site's page, or is Partitioned and came over plain http, and takes a Secure one only to https.
 - **Each reason for leaving a cookie behind is given when it's true, and only then.** They are the host, the path, Secure, expiry, a restart, SameSite, a partition and blocked third parties. The sentence for each is only tested.
 - A stored cookie is sent if there's no such reason, and is otherwise left behind. Longer paths are sent first.
 
@@ -60,7 +61,7 @@ These hold for any list of responses. They rest on the claims in [history.stet](
 
 ### The tree
 
-- **A lane is dark just where a request to that row would leave the cookie behind for its host or path.** For a same-site https request that's made straight away, the lit lanes are the cookies that are sent, apart from those partitioned under another site.
+- **A lane is dark just where a request to that row would leave the cookie behind for its host or path.** For a same-site https request that's made straight away, the lit lanes are the cookies that are sent, apart from those partitioned under another site or under plain http.
 - The request has a row, whatever was last picked. So does each stored cookie's own domain and path, unless no request can spell that path. Telling which paths those are is only tested.
 
 ### Pastes

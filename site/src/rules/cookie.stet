@@ -10,7 +10,8 @@ pub const max_bytes = 4096
 pub data Sender { address: Address, is_embedded: Bool = false }
 
 // A Partitioned cookie is filed under the site that was in the address bar when it was set.
-pub type Partition = shared | own_site | other_site
+// The scheme is part of that, which matters on this machine, where plain http can set one.
+pub type Partition = shared | own_site(is_encrypted: Bool) | other_site
 
 pub data Cookie {
   // The place of its header among all those that were pasted, counting from 1.
@@ -94,7 +95,7 @@ pub fn admit(number: Int, line: Header, sender: Sender, now: Moment) -> Admissio
     same_site: line.same_site,
     is_secure: line.is_secure,
     is_http_only: line.is_http_only,
-    partition: partition_of(line.is_partitioned, sender.is_embedded),
+    partition: partition_of(line, sender),
   })
 }
 
@@ -108,10 +109,9 @@ fn scope_of(line: Header, from: Address) -> Scope {
   }
 }
 
-table partition_of(is_partitioned: Bool, is_embedded: Bool) -> Partition {
-  false | _     => :shared
-  true  | false => :own_site
-  true  | true  => :other_site
+fn partition_of(line: Header, sender: Sender) -> Partition {
+  if not line.is_partitioned { return :shared }
+  if sender.is_embedded { :other_site } else { :own_site(sender.address.scheme.is_encrypted) }
 }
 
 fn applies(refusal: Refusal, line: Header, sender: Sender) -> Bool {
@@ -128,6 +128,7 @@ fn applies(refusal: Refusal, line: Header, sender: Sender) -> Bool {
     :set_across_sites => sender.is_embedded and line.same_site != :unrestricted
     :prefix_needs_secure => has_any_prefix(line.name) and not line.is_secure
     :prefix_needs_http_only => has_http_prefix(line.name) and not line.is_http_only
+    // An IP address can only name itself, which Chrome allows.
     :prefix_forbids_domain =>
       has_host_prefix(line.name) and line.domain is not none and not from.is_ip()
     :prefix_needs_root_path => has_host_prefix(line.name) and line.path != "/"

@@ -61,7 +61,7 @@ test "an embedded response can only set SameSite=None" {
   expect refusals(each("a=1", "a=1; SameSite=Lax"), is_embedded: true) == [:set_across_sites]
   partitioned = "a=1; SameSite=None; Secure; Partitioned"
   expect accepted(partitioned, is_embedded: true).partition == :other_site
-  expect accepted(partitioned).partition == :own_site
+  expect accepted(partitioned).partition == :own_site(true)
 }
 
 test "a prefix is enforced in any case" {

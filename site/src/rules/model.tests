@@ -144,6 +144,7 @@ fn Step.blocks(self, new: Step) -> Bool {
 
 fn Step.reasons(self, visit: Visit, host: Host, page: Page) -> List<Obstacle> {
   is_framed = visit.origin == :embedded
+  route: Route = if is_framed { :frame } else if visit.is_https { :https } else { :http }
   is_allowed = match visit.origin {
     :same_site => true
     :link => @policy.allows_links
@@ -158,7 +159,7 @@ fn Step.reasons(self, visit: Visit, host: Host, page: Page) -> List<Obstacle> {
   if @is_over(visit.delay) { found.push(:expired) }
   if @span() is none and visit.is_after_restart { found.push(:session_ended) }
   if not is_allowed { found.push(:same_site) }
-  if @is_partitioned and is_framed != (@route == :frame) { found.push(:partition) }
+  if @is_partitioned and route != @route { found.push(:partition) }
   if not @is_partitioned and is_framed and visit.blocks_third_parties { found.push(:third_party) }
   found
 }

@@ -154,6 +154,7 @@ pub proof fn a_cookie_goes_as_far_as_its_header_says(
   require not has_expired(line, now, asked.elapsed)
   require not (is_for_session(line) and asked.is_after_restart)
   require asked.address.scheme == :https or not line.is_secure
+  require sender.address.scheme.is_encrypted or not line.is_partitioned
 
   claim admit(number, line, sender, now) is :accepted(held) and goes(held, asked)
 
@@ -193,8 +194,12 @@ pub proof fn each_reason_for_staying_is_true(
     :embedded => line.same_site != :unrestricted
   }
 
+  spec has_other_scheme = asked.address.scheme.is_encrypted != sender.address.scheme.is_encrypted
+  spec is_framed = asked.origin == :embedded
+
   claim reasons.has(:partition)
-    == (line.is_partitioned and sender.is_embedded != (asked.origin == :embedded))
+    == (line.is_partitioned
+      and if sender.is_embedded { not is_framed } else { is_framed or has_other_scheme })
   claim reasons.has(:third_party)
     == (asked.blocks_third_parties and asked.origin == :embedded and not line.is_partitioned)
 }
@@ -286,6 +291,6 @@ pub proof fn the_tree_agrees_with_the_answer(
 
   // For a same-site https request that's made straight away, the lit lanes are the answer.
   claim if asked == (Request { address: asked.address }) and asked.address.scheme == :https {
-    goes(held, asked) == (row.is_reached_by(held) and held.partition != :other_site)
+    goes(held, asked) == (row.is_reached_by(held) and held.partition is :shared | :own_site(true))
   }
 }

@@ -55,7 +55,7 @@ fn stops(obstacle: Obstacle, held: Cookie, asked: Request) -> Bool {
     :expired => held.lifetime.is_over_after(asked.elapsed)
     :session_ended => held.lifetime == :session and asked.is_after_restart
     :same_site => not same_site_allows(held.same_site, asked.origin, asked.elapsed < grace_period)
-    :partition => not partition_allows(held.partition, asked.origin)
+    :partition => not partition_allows(held.partition, asked)
     :third_party =>
       asked.blocks_third_parties and asked.origin == :embedded and held.partition == :shared
   }
@@ -69,12 +69,13 @@ table same_site_allows(rule: SameSite, origin: Origin, is_new: Bool) -> Bool {
   _              | _          | _    => false
 }
 
-table partition_allows(partition: Partition, origin: Origin) -> Bool {
-  :shared     | _         => true
-  :own_site   | :embedded => false
-  :own_site   | _         => true
-  :other_site | :embedded => true
-  :other_site | _         => false
+fn partition_allows(partition: Partition, asked: Request) -> Bool {
+  match partition {
+    :shared => true
+    :own_site(is_encrypted) =>
+      asked.origin != :embedded and asked.address.scheme.is_encrypted == is_encrypted
+    :other_site => asked.origin == :embedded
+  }
 }
 
 pub fn header_value(going: [Cookie]) -> Text { going.map(held => pair(held)).join("; ") }

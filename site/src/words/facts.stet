@@ -65,7 +65,7 @@ pub fn restrictions(line: Header, made: Cookie) -> List<Fact> {
   }
 
   if made.partition != :shared {
-    place = if made.partition == :own_site { "its own site" } else { "the embedding site" }
+    place = if made.partition is :own_site(_) { "its own site" } else { "the embedding site" }
     found.push(Fact {
       headline: "Partitioned",
       detail: "Only while {place} is in the address bar.",

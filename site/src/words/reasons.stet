@@ -27,6 +27,8 @@ pub fn reason(obstacle: Obstacle, line: Header, held: Cookie, asked: Request) ->
     :expired if held.lifetime is :seconds(limit) => "It expired {duration(limit)} after it arrived."
     :expired | :session_ended => "It was a session cookie, and went when the browser closed."
     :same_site => wrong_site(line, held, asked.origin)
+    :partition if held.partition is :own_site(_) and asked.origin != :embedded =>
+      "It’s Partitioned, which keeps a site’s http and https pages apart."
     :partition => "It’s Partitioned, and was set with a different site in the address bar."
     :third_party => "Third-party cookies are blocked, and it isn’t Partitioned."
   }
@@ -61,8 +63,8 @@ fn wrong_site(line: Header, held: Cookie, origin: Origin) -> Text {
 
   kind = if origin == :form_post { "POST forms" } else { "fetches, images and frames" }
   if held.same_site == :lax { return "`SameSite=Lax` keeps it off other sites’ {kind}." }
-  is_misspelled = line.has_ignored_same_site()
-  cause = if is_misspelled { "Its SameSite can’t be read" } else { "It has no SameSite" }
+  is_ignored = line.has_ignored_same_site()
+  cause = if is_ignored { "Its SameSite can’t be read" } else { "It has no SameSite" }
   "{cause}, so Chrome treats it as Lax and keeps it off other sites’ {kind}."
 }
 

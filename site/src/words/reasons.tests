@@ -66,3 +66,8 @@ test "a frame's reason tells a partition from a blocked third party" {
   expect why_not("{line}; Partitioned", framed)
     == ["It’s Partitioned, and was set with a different site in the address bar."]
 }
+
+test "a Partitioned cookie's reason says when only the scheme differs" {
+  expect why_not("a=1; Secure; Partitioned", to("https://localhost"), from: "http://localhost")
+    == ["It’s Partitioned, which keeps a site’s http and https pages apart."]
+}
