@@ -28,6 +28,7 @@ SCRIPTS = {
 
 class Site(http.server.BaseHTTPRequestHandler):
     lines_to_set = []
+    date = None
     cookie_headers = queue.Queue()
 
     def do_GET(self):
@@ -43,6 +44,9 @@ class Site(http.server.BaseHTTPRequestHandler):
         self.wfile.write(body)
 
     do_POST = do_GET
+
+    def date_time_string(self):
+        return Site.date or super().date_time_string()
 
     def log_message(self, *_):
         pass
@@ -127,6 +131,9 @@ def play(browser, line, sender):
     word, _, rest = line.partition(" ")
     if word == "#":
         browser.call("Network.clearBrowserCookies")
+        Site.date = None
+    elif word == "date":
+        Site.date = rest
     elif word == "from":
         sender[:] = rest.split()
     elif word == "set":

@@ -17,12 +17,14 @@ fn header_for(question: Str, responses: [Response]) -> Text {
 
 test "the rules give the Cookie headers that Chromium sent" {
   cases = recorded.split_text("\n# ")
-  var responses = List<Response>(), sender = Response {}
+  var responses = List<Response>(), sender = Response {}, date_header = ""
   for line in cases[each(1..cases.size)].lines() {
     if line.strip_prefix("from ")?.cut(' ') is some((origin, some(from))) {
       sender = Response { address: from, is_embedded: origin == "embedded" }
+    } else if line.strip_prefix("date ") is some(date) {
+      date_header = "Date: {date}\n"
     } else if line.strip_prefix("set ") is some(text) {
-      responses.push(Response { ..sender, lines: "Set-Cookie: {text}" })
+      responses.push(Response { ..sender, lines: "{date_header}Set-Cookie: {text}" })
     } else if line.strip_prefix("ask ")?.cut_text(" =>") is some((question, some(answer))) {
       expect (question, header_for(question, responses)[..]) == (question, answer.trim())
     }

@@ -1,5 +1,6 @@
 // What Chromium 156 really sent, as recorded by slow/chromium.py. A # starts with an empty jar,
 // `from` names the request that the next `set` lines answer, and `ask` gives a Cookie header.
+// After `date`, the responses have that Date header in place of the true time.
 
 # Domains
 from same_site https://www.example.com/
@@ -270,3 +271,19 @@ from same_site https://localhost/
 set a=encrypted; Secure; Partitioned
 ask same_site http://localhost/ => a=plain
 ask link https://localhost/ => a=encrypted
+
+# Expires, by the response's Date
+from same_site https://example.com/
+set s=old
+set gone=old
+date Mon, 01 Jan 2024 10:00:00 GMT
+set s=new; Expires=Mon, 01 Jan 2024 11:00:00 GMT
+set earlier=1; Expires=Mon, 01 Jan 2024 09:00:00 GMT
+set aged=1; Max-Age=0; Expires=Mon, 01 Jan 2024 11:00:00 GMT
+date Fri, 01 Jan 2100 10:00:00 GMT
+set gone=new; Expires=Fri, 01 Jan 2100 10:00:00 GMT
+set young=1; Max-Age=3600; Expires=Fri, 01 Jan 2100 09:00:00 GMT
+date soon
+set past=1; Expires=Mon, 01 Jan 2024 11:00:00 GMT
+set future=1; Expires=Fri, 01 Jan 2100 09:00:00 GMT
+ask same_site https://example.com/ => s=new; young=1; future=1

@@ -1,4 +1,4 @@
-import test_tabs { BrowserTab, open_tab }
+import test_tabs { BrowserTab, css, open_tab }
 
 pub fn tab_with(lines: [Text], from: Str = "https://www.example.com/auth/login") -> BrowserTab {
   tab = open_tab("/")
@@ -6,4 +6,16 @@ pub fn tab_with(lines: [Text], from: Str = "https://www.example.com/auth/login")
   tab.type("Response from", from)
   tab.type("Set-Cookie lines", lines.join("\n"))
   tab
+}
+
+// The request goes to the address that sent the lines.
+pub fn round_trip(lines: [Text]) -> BrowserTab {
+  tab = tab_with(lines, from: "https://example.com/")
+  tab.type("Request to", "https://example.com/")
+  tab
+}
+
+pub fn add_second_box(tab: BrowserTab, lines: [Text]) {
+  tab.click("Add a later response")
+  tab.paste(css(".response + .response textarea"), lines.join("\n"))
 }

@@ -1,5 +1,5 @@
 import test_tabs { BrowserTab, css }
-import ./helpers { tab_with }
+import ./helpers { round_trip, tab_with }
 
 with test_tabs
 
@@ -64,13 +64,6 @@ const login_page: List<Text> = [
   `  content="width=device-width"`,
   "/>",
 ]
-
-// The request goes to the address that sent the lines.
-fn round_trip(lines: [Text]) -> BrowserTab {
-  tab = tab_with(lines, from: "https://example.com/")
-  tab.type("Request to", "https://example.com/")
-  tab
-}
 
 fn cards(tab: BrowserTab) -> List<Text> { tab.texts(css(".cookie h3")) }
 

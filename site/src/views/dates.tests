@@ -1,0 +1,75 @@
+// What the page makes of a response's Date. The tests' own clock is in 2027.
+import test_tabs { BrowserTab, css }
+import ./helpers { add_second_box, round_trip }
+
+with test_tabs
+
+const ten = "Mon, 01 Jan 2024 10:00:00 GMT"
+const eleven = "Mon, 01 Jan 2024 11:00:00 GMT"
+
+fn verdicts(tab: BrowserTab) -> List<Text> { tab.texts(css(".cookie .badge")) }
+fn lifetimes(tab: BrowserTab) -> List<Text> { tab.texts(css(".lifetime strong")) }
+
+test "an old capture of a sign-in replaces the session, which lasts for its hour" {
+  tab = round_trip(["Set-Cookie: s=old"])
+  add_second_box(tab, ["HTTP/1.1 200 OK", "Date: {ten}", "Set-Cookie: s=new; Expires={eleven}"])
+  expect verdicts(tab) == ["Replaced by #2", "Accepted"]
+  expect lifetimes(tab) == ["Until the browser closes", "1 hour"]
+  expect tab.texts(css(".lane.reached")) == ["2"]
+  expect tab.is_visible("Cookie: s=new")
+
+  tab.type("When it’s made", "30 minutes later")
+  expect tab.is_visible("Cookie: s=new")
+  tab.type("When it’s made", "1 hour later")
+  expect tab.texts(css("#left-behind .reason")) == ["It expired 1 hour after it arrived."]
+}
+
+test "a copy from DevTools may have its Date below the cookie" {
+  tab = round_trip(["set-cookie", "s=new; Expires={eleven}", "date", ten])
+  expect verdicts(tab) == ["Accepted"] and lifetimes(tab) == ["1 hour"]
+}
+
+test "a response doesn't borrow the Date of the redirect before it" {
+  tab = round_trip([
+    "HTTP/1.1 302 Found",
+    "Date: {ten}",
+    "Set-Cookie: a=1; Expires={eleven}",
+    "",
+    "HTTP/1.1 200 OK",
+    "Set-Cookie: b=2; Expires={eleven}",
+  ])
+  expect verdicts(tab) == ["Accepted", "Already expired"] and tab.is_visible("Cookie: a=1")
+}
+
+test "an Expires that equals the Date has passed, and Max-Age still wins" {
+  tab = round_trip([
+    "< HTTP/2 200",
+    "< date: Fri, 01 Jan 2100 10:00:00 GMT",
+    "< set-cookie: a=1; Expires=Fri, 01 Jan 2100 10:00:00 GMT",
+    "< set-cookie: b=2; Max-Age=3600; Expires=Fri, 01 Jan 2100 09:00:00 GMT",
+  ])
+  expect verdicts(tab) == ["Already expired", "Accepted"]
+  expect lifetimes(tab) == ["Already over", "1 hour"] and tab.is_visible("Cookie: b=2")
+}
+
+test "a Date that can't be read leaves Expires to the user's clock" {
+  tab = round_trip(["HTTP/1.1 200 OK", "Date: soon", "Set-Cookie: s=new; Expires={eleven}"])
+  expect verdicts(tab) == ["Already expired"]
+}
+
+test "the first Date counts, for the cookie and for the line that's suggested" {
+  tab = round_trip([
+    "HTTP/1.1 200 OK",
+    "Date: {ten}",
+    "Set-Cookie: s=new; Expires={eleven}",
+    "",
+    "Date: Mon, 01 Jan 2024 12:00:00 GMT",
+  ])
+  expect verdicts(tab) == ["Accepted"] and lifetimes(tab) == ["1 hour"]
+
+  tab.type("Request to", "https://app.example.com/")
+  expect tab.texts(css("#left-behind .reason"))
+    == ["It has no Domain, so it stays on example.com and never reaches a subdomain."]
+  tab.click("A line that would get there")
+  expect tab.is_visible("Set-Cookie: s=new; Expires={eleven}; Domain=example.com")
+}
