@@ -28,6 +28,9 @@ Each response box is judged by itself.
 - **A labeled line counts wherever it stands,** even after a blank line, since a double-spaced paste can't be told from a body that quotes a header. So a body's line that begins with `Set-Cookie:` gets a card.
 - Below Vary or a name that ends in `-Headers`, `Set-Cookie` may be that header's value. So a name that follows it isn't a cookie.
 - A server can send an empty `Set-Cookie:`. So it never takes a line such as `Name: value` for its value. In a paste with a status line, nor does it take a status line, one of curl's remarks or the body. Two things can't be told from a value, though: the body's first line in a double-spaced paste, and the next name in a copy from DevTools.
+- **Each status line begins a new response.** Whatever comes before the first, or a box with none, is one response.
+- **A response's Date is its first that can be read,** above or below its cookies. None borrows another's. The label may take any form that Set-Cookie's may, and the value is read as an Expires date is. An empty Date takes no value from a header or a cookie below it.
+- A body's line that's labeled Date can't be told from a header, so it counts if no Date came before it.
 
 ## What's proved
 
@@ -73,6 +76,7 @@ These hold for every paste, once it's been split into lines and their indentatio
 - Every line of the form `Set-Cookie: name=value` is read as a cookie, once and in order, whatever surrounds it. The label's other forms are only tested.
 - So is every bare `name=value` whose name has only letters, digits, `-`, `_` and `.`, unless the paste has a status line or is taken for a copy from DevTools.
 - A line that isn't blank or a lone label is either read as a cookie or listed as skipped.
+- **Each cookie is given the first readable Date in its own response,** or none if that has none, and never another response's. Recognizing a Date and reading its value are only tested.
 
 ### Storage
 

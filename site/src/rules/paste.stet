@@ -1,17 +1,19 @@
 // Finds the Set-Cookie values in pasted text. That may be bare values, a whole response, the
 // output of `curl -v`, or a copy from DevTools that has each name on a line above its value.
+import ./cookie_date
 
 const in_header_name = ascii_set_where(c => c is 'a'..='z' | 'A'..='Z' | '0'..='9' | '-' | '_')
 const never_in_bare_name = ascii_set(" \t<>\{}\"?")
 const curl_marks = ascii_set("<>*\{}")
 const in_curl_meter = ascii_set("0123456789 -:.kMGdh")
+const ends_name = ascii_set(":\t")
 const digits = ascii_set("0123456789")
 
 // Nearly every response has one of these.
 const usual_headers = ["cache-control", "content-length", "content-type", "date"]
 
-// Lines are numbered from 1.
-pub data Line { number: Int, text: Text }
+// Lines are numbered from 1. `date` is the Date header of the response that the line is in.
+pub data Line { number: Int, text: Text, date: Moment? = none }
 
 pub data Paste { cookies: List<Line> = [], skipped: List<Int> = [], status_lines: Int = 0 }
 
@@ -50,6 +52,12 @@ fn read_lines(lines: [Str]) -> Paste {
     result.cookies[i - 1].number < result.cookies[i].number
   }
 
+  // A cookie has its own response's first readable Date, above or below it, and never another's.
+  claim every cookie in result.cookies {
+    is_first_date_around(lines, cookie.number - 1, cookie.date)
+  }
+
+  dates = response_dates(lines)
   status_lines = lines.count(line => is_status_line(line))
   is_whole_response = status_lines > 0
   has_names_above = lines.any(line => is_label(line) or is_usual_header(line))
@@ -80,13 +88,63 @@ fn read_lines(lines: [Str]) -> Paste {
     }
 
     match value {
-      some(text) => paste.cookies.push(Line { number: index + 1, text })
+      some(text) => paste.cookies.push(Line { number: index + 1, text, date: dates[index] })
       none => paste.skipped.push(index + 1)
     }
   }
 
   paste
 }
+
+// For each line, the Date of the response that it's in. A status line begins a new response.
+fn response_dates(lines: [Str]) -> List<Moment?> {
+  claim result.size == lines.size
+  claim every at, date in result { is_first_date_around(lines, at, date) }
+
+  var dates = List<Moment?>(), first: Moment? = none
+  for index, line in lines {
+    // `dates` covers the responses that have ended, and `first` is for the one that follows them.
+    invariant dates.size <= index
+    invariant every at, date in dates { is_first_date_around(lines, at, date) }
+    invariant dates.size == 0 or (dates.size < index and is_status_line(lines[dates.size]))
+    invariant every at in dates.size + 1..index { not is_status_line(lines[at]) }
+    invariant if first is none {
+      has_no_date_before(lines, dates.size, index)
+    } else {
+      is_first_date_around(lines, dates.size, first)
+    }
+
+    if is_status_line(line) { dates.grow_by(index - dates.size, first.take()) }
+    if first is none { first = date_named_at(lines, index) }
+  }
+
+  dates.grow_by(lines.size - dates.size, first)
+  dates
+}
+
+// Reads a Date header, whose value is beside its name or below it. A date may have stray words
+// around it, so a cookie with an Expires would pass for one, and so would a Last-Modified header.
+fn date_named_at(lines: [Str], at: Int) -> Moment? {
+  if not is_date_name(lines[at]) { return cookie_date.parse(try after_date_name(lines[at])) }
+
+  next_at = at + 1 + (try lines[at + 1..].find_where(line => not line.is_empty()))
+  next = lines[next_at]
+  is_something_else = has_no_value(lines, at, next_at)
+    or is_header_name(next.cut_in(ends_name).0.trim())
+    or is_bare_cookie(next, has_labels: false)
+  if is_something_else { none } else { cookie_date.parse(next) }
+}
+
+fn after_date_name(line: Str) -> Str? {
+  (name, value) = line.cut_in(ends_name)
+  if is_date_name(name.trim()) and not is_bare_cookie(line, has_labels: false) {
+    value
+  } else {
+    none
+  }
+}
+
+fn is_date_name(line: Str) -> Bool { line.trim_suffix(":").equals_no_case_ascii("date") }
 
 fn is_status_line(line: Str) -> Bool {
   rest = line.strip_prefix("HTTP/") else return false
@@ -110,6 +168,7 @@ fn has_no_value(lines: [Str], name_at: Int, next_at: Int) -> Bool {
 // Whether the line below a label is another header. Either the label had no value, or it was itself
 // the value of a header that lists names.
 fn is_next_header(line: Str, above_label: [Str]) -> Bool {
+  if after_date_name(line) is some(value) and not value.is_empty() { return true }
   name = line.cut('\t').0.cut_text(": ").0.trim_suffix(":")
   if not could_be_name(name) { return false }
   if name != line { return true }
@@ -137,7 +196,7 @@ fn could_be_name(line: Str) -> Bool {
 
 // A table that's copied from Firefox has a tab in place of the colon.
 fn after_label(line: Str) -> Str? {
-  (name, value) = line.cut_in(ascii_set(":\t"))
+  (name, value) = line.cut_in(ends_name)
   if is_label(name.trim()) { value?.trim() } else { none }
 }
 
@@ -205,6 +264,28 @@ spec fn is_accounted_for(lines: [Str], at: Int, paste: Paste) -> Bool {
 spec fn is_found_if_labeled(lines: [Str], at: Int, cookies: [Line]) -> Bool {
   value = lines[at].strip_prefix("Set-Cookie: ") else return true
   any cookie in cookies { cookie.number == at + 1 and cookie.text == value.trim() }
+}
+
+spec fn are_in_one_response(lines: [Str], a: Int, b: Int) -> Bool {
+  every at in 0..lines.size {
+    if a < at <= b or b < at <= a { not is_status_line(lines[at]) }
+  }
+}
+
+// Whether `date` is the first that can be read in the response that has the line `own`.
+spec fn is_first_date_around(lines: [Str], own: Int, date: Moment?) -> Bool {
+  if date is none { return has_no_date_before(lines, own, lines.size) }
+  any at in 0..lines.size {
+    are_in_one_response(lines, own, at)
+      and date_named_at(lines, at) == date
+      and has_no_date_before(lines, own, at)
+  }
+}
+
+spec fn has_no_date_before(lines: [Str], own: Int, end: Int) -> Bool {
+  every at in 0..lines.size {
+    if at < end and are_in_one_response(lines, own, at) { date_named_at(lines, at) is none }
+  }
 }
 
 proof fn the_usual_label_is_never_mistaken(line: Str) {

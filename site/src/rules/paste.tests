@@ -1,3 +1,5 @@
+import time
+
 fn values(lines: [Text]) -> List<Text> { read(lines.join("\n")).cookies.map(line => line.text) }
 
 test "labeled and bare lines can be mixed" {
@@ -239,4 +241,87 @@ test "a copy from DevTools gives just its Set-Cookie rows, in order" (
   }
 
   expect read(layout.apply(lines.join("\n"))).cookies.map(line => line.text) == labeled
+}
+
+const ten = "Mon, 01 Jan 2024 10:00:00 GMT"
+
+fn dates(lines: [Text]) -> List<Text?> {
+  read(lines.join("\n")).cookies.map(line => line.date.map(date => time.format_http(date)))
+}
+
+test "a Date is read as an Expires date is" {
+  written = each(ten, "Monday, 01-Jan-24 10:00:00 GMT", "Mon Jan  1 10:00:00 2024")
+  expect dates(["Date{each(": ", "\n")}{written}", "a=1"]) == [some(ten)]
+}
+
+test "no other date is taken for the response's" {
+  other = each("Expires: ", "X-Amz-Date: ", "last-modified\n", "> Date: ", "*  start date: ")
+  expect dates(["{other}{ten}", "Set-Cookie: a=1"]) == [none]
+  expect dates(["{each("date", "date:seen", "date\t")}=1; Expires={ten}"]) == [none]
+}
+
+test "an empty Date takes no date from the header or the cookie below it" {
+  next = each(
+    "Expires: ",
+    "Last-Modified:",
+    "expires\t",
+    "expires\n",
+    "set-cookie:b=2; Expires=",
+    "SET-COOKIE : b=2; Expires=",
+    "b=2; Expires=",
+  )
+  expect dates([each("", "HTTP/2 200"), "Set-Cookie: a=1", each("date", "Date:"), "{next}{ten}"])[0]
+    is none
+}
+
+test "an empty Date takes no date from the body, from curl or from the next response" {
+  next = each("\n", "*  expire date: ", "HTTP/1.1 200 ")
+  expect dates(["HTTP/2 200", "Set-Cookie: a=1", "Date:", "{next}{ten}"]) == [none]
+}
+
+test "a Date below a label that has no value is no cookie" {
+  above = each("Set-Cookie:", "vary:\nSet-Cookie")
+  expect dates([above, "date:{each("", " ")}{ten}", "Set-Cookie: a=1"]) == [some(ten)]
+  expect values([above, "date:soon"]) == []
+}
+
+type Field = cookie(Label) | date(Label, seconds: u32) | bad_date(Label) | other(Other, Joint)
+
+fn Label.for_date(self) -> Text {
+  @written.replace("Set-Cookie", "Date").replace("set-cookie", "date").replace("SET-COOKIE", "DATE")
+}
+
+fn Field.text(self) -> Text {
+  match self {
+    :cookie(label) => "{label.written}c=1; Expires={ten}"
+    :date(label, seconds) => "{label.for_date()}{time.format_http(Moment.from_seconds(seconds))}"
+    :bad_date(label) => "{label.for_date()}soon"
+    :other(other, joint) => "{other.title}{joint.written}{other.value}"
+  }
+}
+
+fn Field.moment(self) -> Moment? {
+  if self is :date(_, seconds) { Moment.from_seconds(seconds) } else { none }
+}
+
+test "each cookie has its own response's first Date, however that's labeled" (
+  responses: List<List<Field>>,
+  layout: Layout,
+) {
+  var lines = List<Text>(), expected = List<Moment?>()
+  for index, fields in responses {
+    if index > 0 { lines.push("HTTP/1.1 200 OK") }
+    first = fields.filter_map(field => field.moment()).first()
+    for field in fields {
+      lines.push(field.text())
+      if field is :cookie(_) { expected.push(first) }
+    }
+  }
+
+  // With no status line, a value below its name is a bare cookie unless this marks it as DevTools'.
+  if responses is [only] and only.any(field => field is :other(_, :below | :colon_below)) {
+    lines.push("content-length\n0")
+  }
+
+  expect read(layout.apply(lines.join("\n"))).cookies.map(line => line.date) == expected
 }
