@@ -69,6 +69,7 @@ type Step {
   path: Folder?,
   max_age: Span?,
   expires: Span?,
+  date: Span?,
   policy: Policy,
   is_secure: Bool,
   is_partitioned: Bool,
@@ -90,6 +91,7 @@ fn Step.response(self) -> Response {
   if @expires is some(span) { line.add("; Expires={span.date}") }
   if @is_secure { line.add("; Secure") }
   if @is_partitioned { line.add("; Partitioned") }
+  if @date is some(span) { line.add("\nDate: {span.date}") }
 
   scheme = if @route == :http { "http" } else { "https" }
   Response {
@@ -112,8 +114,9 @@ fn Visit.question(self, host: Host, page: Page) -> Question {
 fn Step.pair(self) -> Text { "{@name.name}={@value.name}" }
 fn Step.folder(self) -> Folder { @path else @page.default_folder }
 
-fn Step.span(self) -> Span? {
-  if @max_age is none { @expires } else { @max_age }
+fn Step.lifetime(self) -> Int? {
+  if @max_age is some(span) { return span.seconds }
+  (try @expires).seconds - (@date else :zero).seconds
 }
 
 fn Step.partition(self) -> Route? {
@@ -130,7 +133,7 @@ fn Step.is_valid(self) -> Bool {
 }
 
 fn Step.is_over(self, delay: Delay) -> Bool {
-  @span() is some(span) and (delay == :longest or span.seconds <= minutes_in(delay) * 60)
+  @lifetime() is some(seconds) and (delay == :longest or seconds <= minutes_in(delay) * 60)
 }
 
 // One of the two hosts is always within the other, so only the folders can keep them apart.
@@ -157,7 +160,7 @@ fn Step.reasons(self, visit: Visit, host: Host, page: Page) -> List<Obstacle> {
   if @folder() == :app and not page.is_in_app { found.push(:path) }
   if @is_secure and not visit.is_https { found.push(:insecure) }
   if @is_over(visit.delay) { found.push(:expired) }
-  if @span() is none and visit.is_after_restart { found.push(:session_ended) }
+  if @lifetime() is none and visit.is_after_restart { found.push(:session_ended) }
   if not is_allowed { found.push(:same_site) }
   if @is_partitioned and route != @route { found.push(:partition) }
   if not @is_partitioned and is_framed and visit.blocks_third_parties { found.push(:third_party) }
@@ -217,4 +220,13 @@ test "the verdicts, the reasons and the Cookie header are a plain browser's" (
         == in_order.map(step => step.pair()).join("; ")
     }
   }
+}
+
+test "responses that have a Date give the same cards and jar on any day" (
+  steps: List<(Step, Span)>,
+  clock: u32,
+) {
+  responses = steps.map(((step, date)) => Step { ..step, date }.response())
+  (today, another_day) = (replay(responses, noon), replay(responses, Moment.from_seconds(clock)))
+  expect today.entries == another_day.entries and today.jar == another_day.jar
 }

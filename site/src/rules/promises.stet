@@ -24,12 +24,17 @@ spec fn path_of(line: Header, from: Address) -> [u8] {
 }
 
 // Max-Age beats Expires, and neither counts for more than 400 days.
-spec fn has_expired(line: Header, arrival: Moment, elapsed: Int) -> Bool {
+spec fn has_expired(line: Header, sent_at: Moment, elapsed: Int) -> Bool {
   match (line.max_age, line.expires) {
     (some(age), _) => elapsed >= age or elapsed >= 34_560_000
-    (none, some(date)) => arrival.seconds() + elapsed >= date.seconds() or elapsed >= 34_560_000
+    (none, some(date)) => sent_at.seconds() + elapsed >= date.seconds() or elapsed >= 34_560_000
     (none, none) => false
   }
+}
+
+// When a card's line was sent: at its response's Date, or with none, now by the user's clock.
+spec fn time_of(card: Entry, played: History) -> Moment {
+  if card.line.date is some(date) { date } else { played.now }
 }
 
 spec fn is_for_session(line: Header) -> Bool { line.max_age is none and line.expires is none }
@@ -260,7 +265,7 @@ pub proof fn each_verdict_is_true(played: History, card: Entry) {
 
   // A line deletes, or tries to, just if it has expired when it arrives.
   claim if played.fate(card) != :refused {
-    (played.fate(card) is :deletes(_) | :expired) == has_expired(card.header, played.now, 0)
+    (played.fate(card) is :deletes(_) | :expired) == has_expired(card.header, time_of(card, played), 0)
   }
 
   // A line that the rules refuse says Rejected, and a sound one from a secure address never does.
@@ -270,6 +275,36 @@ pub proof fn each_verdict_is_true(played: History, card: Entry) {
 
   claim if is_sound(card.header, card.sender) and card.sender.address.is_secure() {
     played.fate(card) != :refused
+  }
+}
+
+pub proof fn each_lifetime_is_true(played: History, card: Entry, held: Cookie) {
+  require played.entries.has(card) and card.outcome is :offered(made, _) and made == held
+
+  // Max-Age beats Expires, whatever the Date.
+  claim if card.header.max_age is some(age) { held.lifetime == :seconds(min(age, 34_560_000)) }
+
+  // Otherwise it's Expires less Date, up to 400 days.
+  claim if card.header.max_age is none and card.header.expires is some(end) {
+    held.lifetime is :seconds(limit)
+      and limit == min(end.seconds() - time_of(card, played).seconds(), 34_560_000)
+  }
+}
+
+// A line with a Date makes the same cookie, or is refused for the same reasons, on whatever day the
+// page is opened and whatever other responses are pasted.
+pub proof fn a_dated_line_means_the_same_on_any_day(
+  today: History,
+  card: Entry,
+  another_day: History,
+  twin: Entry,
+) {
+  require today.entries.has(card) and another_day.entries.has(twin)
+  require card.line.date is not none and card.line == twin.line and card.sender == twin.sender
+
+  claim match (card.outcome, twin.outcome) {
+    (:offered(one, _), :offered(other, _)) => one == Cookie { ..other, number: one.number }
+    else => card.outcome == twin.outcome
   }
 }
 
