@@ -57,6 +57,8 @@ These hold for every header and address, once they've been read from text. Most 
 These hold for any list of responses. They rest on the claims in [history.stet](site/src/rules/history.stet) and [jar.stet](site/src/rules/jar.stet).
 
 - Each cookie line that's found gets one card, in order, and is judged by its own response's address. A response whose address can't be read gets none.
+- A card's lifetime is its Max-Age, whatever the Date. Otherwise it's Expires less the Date that was found for its line, or with none, less your clock. Either is cut to 400 days.
+- **A line with a Date makes the same cookie, or is refused for the same reasons, on any day** and beside any other responses. That a whole list of such responses gives the same cards and jar on any day is only tested. A response with no Date still goes by your clock, even where it replaces or deletes such a cookie.
 - **A card's verdict is Accepted just if its cookie is in the jar,** from which it's sent or left behind as above. No other card's cookie is sent, and none is sent without a card.
 - A cookie stays Accepted until a later line with the same name, domain, path and partition gets through. So cookies with the same name and different paths stay separate, and so do one for a host alone and one for its subdomains too.
 - That later line deletes the cookie if it has itself expired, and otherwise replaces it. The two cards name each other.
@@ -94,12 +96,13 @@ No handler or task writes to local storage, or saves a file in the browser's sto
 
 A suggested line is tested too. Each time before it's shown, it's checked to get there and to overwrite no other cookie.
 
-The rules are compared with two plain models on generated responses. [One](site/src/rules/model.tests) has SameSite, Secure, partitions, default paths, passing time and restarts, and [the other](site/src/rules/history.tests) has more hosts and paths. They're also compared with [Cookie headers that Chromium 156 really sent](site/src/rules/recorded.txt), and `slow/chromium.py` plays those cases in Chromium again. The recorded cases don't cover the passing of time, restarts or blocked third parties.
+The rules are compared with two plain models on generated responses. [One](site/src/rules/model.tests) has SameSite, Secure, partitions, default paths, Dates, passing time and restarts, and [the other](site/src/rules/history.tests) has more hosts and paths. They're also compared with [Cookie headers that Chromium 156 really sent](site/src/rules/recorded.txt), and `slow/chromium.py` plays those cases in Chromium again. The recorded cases don't cover the passing of time, restarts or blocked third parties.
 
 ## What it assumes
 
 - **The browser is Chrome,** where browsers or RFC 6265bis differ. A missing SameSite is Lax, except that it goes with another site's POST form for its first two minutes. localhost is secure. Firefox and Safari differ in places.
-- **The responses have just arrived,** in order, in a browser that had no cookies. An Expires date is compared with your clock, though Chrome would correct it by the response's Date header. So a line from an old log may show as expired.
+- **The responses have just arrived,** in order, in a browser that had no cookies. So "1 hour later" is an hour after they arrived, whatever their Dates say.
+- **An Expires is counted from its own response's Date,** as in Chrome. The lifetime is Expires less Date, up to 400 days, and if that's zero or less, the line has expired. Max-Age still wins. With no Date that can be read, your clock is used, so a line from an old log needs its Date pasted with it. In either date, a year after 9999 is read as 9999.
 - **"Another site" is always the same one,** which matters for Partitioned cookies.
 - **Public suffixes are as of February 2023.** To update them, replace site/src/vendor/public_suffix_list.dat, which is the [Public Suffix List](https://publicsuffix.org), unchanged, under the Mozilla Public License 2.0.
 - **Blocking third parties only affects the request,** and not which cookies a frame could set.

@@ -37,7 +37,7 @@ task save {
   @is_saved = Storage.set(:session, storage_key, json.encode(@scenario))
 }
 
-// The responses are taken to have just arrived, so an Expires date draws nearer as time passes.
+// In a response with no Date, an Expires date draws nearer as time passes.
 task keep_time {
   loop {
     await sleep(30s)

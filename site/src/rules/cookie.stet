@@ -51,7 +51,8 @@ pub type Refusal =
 
 pub type Admission = accepted(Cookie) | refused(List<Refusal>)
 
-pub fn admit(number: Int, line: Header, sender: Sender, now: Moment) -> Admission {
+// An Expires date is counted from `sent_at`.
+pub fn admit(number: Int, line: Header, sender: Sender, sent_at: Moment) -> Admission {
   // A cookie without a Domain attribute reaches the host that sent it, and no other.
   claim if result is :accepted(cookie) and line.domain is none {
     every host: Text {
@@ -90,7 +91,7 @@ pub fn admit(number: Int, line: Header, sender: Sender, now: Moment) -> Admissio
     site: sender.address.site,
     lifetime: lifetime.choose(
       line.max_age,
-      line.expires.map(date => date.seconds() - now.seconds()),
+      line.expires.map(date => date.seconds() - sent_at.seconds()),
     ),
     same_site: line.same_site,
     is_secure: line.is_secure,

@@ -105,7 +105,7 @@ fn History.receive(edit self, response: Int, line: paste.Line, sender: Sender) {
 
   number = @entries.size + 1
   parsed = header.parse(line.text)
-  outcome: Outcome = match cookie.admit(number, parsed, sender, @now) {
+  outcome: Outcome = match cookie.admit(number, parsed, sender, line.sent_at(@now)) {
     :refused(refusals) => :refused(refusals)
     :accepted(made) => :offered(made, @jar.store(made, sender.address.is_secure()))
   }
@@ -160,7 +160,7 @@ pub spec fn Entry.lands_on(self, held: Cookie) -> Bool {
 }
 
 spec fn follows_from_its_line(entry: Entry, now: Moment) -> Bool {
-  admission = cookie.admit(entry.number, entry.header, entry.sender, now)
+  admission = cookie.admit(entry.number, entry.header, entry.sender, entry.line.date else now)
   entry.header == header.parse(entry.line.text) and match entry.outcome {
     :refused(refusals) => admission == :refused(refusals)
     :offered(made, _) => admission == :accepted(made) and made.number == entry.number

@@ -5,7 +5,7 @@ pub const longest = 400 * 24 * 60 * 60
 
 pub type Lifetime = session | seconds(Int)
 
-// `until_expires` is the time left to the Expires date, which is negative if that has passed.
+// `until_expires` is the time from sending to the Expires date, and is negative if that had passed.
 pub fn choose(max_age: Int?, until_expires: Int?) -> Lifetime {
   // Max-Age beats Expires.
   claim if max_age is some(age) { result == :seconds(min(age, 34_560_000)) }

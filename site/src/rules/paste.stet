@@ -15,6 +15,9 @@ const usual_headers = ["cache-control", "content-length", "content-type", "date"
 // Lines are numbered from 1. `date` is the Date header of the response that the line is in.
 pub data Line { number: Int, text: Text, date: Moment? = none }
 
+// `now` is the user's clock, which only counts for a response that has no Date.
+pub fn Line.sent_at(self, now: Moment) -> Moment { @date else now }
+
 pub data Paste { cookies: List<Line> = [], skipped: List<Int> = [], status_lines: Int = 0 }
 
 pub fn read(pasted: Str) -> Paste {

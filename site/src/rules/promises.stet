@@ -49,11 +49,11 @@ pub proof fn a_cookie_goes_no_further_than_its_header_says(
   number: Int,
   line: Header,
   sender: Sender,
-  now: Moment,
+  sent_at: Moment,
   held: Cookie,
   asked: Request,
 ) {
-  require admit(number, line, sender, now) == :accepted(held) and goes(held, asked)
+  require admit(number, line, sender, sent_at) == :accepted(held) and goes(held, asked)
 
   // Without a Domain, it never reaches a subdomain, or any other host.
   claim if line.domain is none { asked.address.host == sender.address.host }
@@ -79,7 +79,7 @@ pub proof fn a_cookie_goes_no_further_than_its_header_says(
 
   // Without a Max-Age, it ends at its Expires date, or else when the browser closes.
   claim if line.max_age is none and line.expires is some(date) {
-    now.seconds() + asked.elapsed < date.seconds()
+    sent_at.seconds() + asked.elapsed < date.seconds()
   }
 
   claim if is_for_session(line) { not asked.is_after_restart }
@@ -103,7 +103,7 @@ pub proof fn a_cookie_goes_no_further_than_its_header_says(
 pub proof fn an_ordinary_cookie_comes_back(
   line: Header,
   sender: Sender,
-  now: Moment,
+  sent_at: Moment,
   asked: Request,
 ) {
   require 0 < line.name.size <= 4096 - line.value.size and line.name[0] != '_'
@@ -114,7 +114,7 @@ pub proof fn an_ordinary_cookie_comes_back(
   require asked.address.scheme == :https and asked.address.host == sender.address.host
   require asked.address.path.starts_with("/") and asked.origin == :same_site
 
-  claim admit(1, line, sender, now) is :accepted(held) and goes(held, asked)
+  claim admit(1, line, sender, sent_at) is :accepted(held) and goes(held, asked)
 }
 
 // Its Domain, if it has one, is the sender's host, the sender's site or a domain between them.
@@ -131,10 +131,10 @@ spec fn is_sound(line: Header, sender: Sender) -> Bool {
     })
 }
 
-pub proof fn a_sound_line_is_accepted(number: Int, line: Header, sender: Sender, now: Moment) {
+pub proof fn a_sound_line_is_accepted(number: Int, line: Header, sender: Sender, sent_at: Moment) {
   require is_sound(line, sender)
 
-  claim admit(number, line, sender, now) is :accepted(held)
+  claim admit(number, line, sender, sent_at) is :accepted(held)
     and held.name == line.name
     and held.value == line.value
 }
@@ -145,7 +145,7 @@ pub proof fn a_cookie_goes_as_far_as_its_header_says(
   number: Int,
   line: Header,
   sender: Sender,
-  now: Moment,
+  sent_at: Moment,
   asked: Request,
 ) {
   require is_sound(line, sender) and not sender.is_embedded and asked.origin == :same_site
@@ -156,14 +156,14 @@ pub proof fn a_cookie_goes_as_far_as_its_header_says(
   }
 
   require is_in_path(asked.address.path, path_of(line, sender.address))
-  require not has_expired(line, now, asked.elapsed)
+  require not has_expired(line, sent_at, asked.elapsed)
   require not (is_for_session(line) and asked.is_after_restart)
   require asked.address.scheme == :https or not line.is_secure
   require sender.address.scheme.is_encrypted or not line.is_partitioned
 
-  claim admit(number, line, sender, now) is :accepted(held) and goes(held, asked)
+  claim admit(number, line, sender, sent_at) is :accepted(held) and goes(held, asked)
 
-  a_sound_line_is_accepted(number, line, sender, now)
+  a_sound_line_is_accepted(number, line, sender, sent_at)
 }
 
 // Each reason for leaving a cookie behind is given when it's true, and only then. A cookie with no
@@ -172,11 +172,11 @@ pub proof fn each_reason_for_staying_is_true(
   number: Int,
   line: Header,
   sender: Sender,
-  now: Moment,
+  sent_at: Moment,
   held: Cookie,
   asked: Request,
 ) {
-  require admit(number, line, sender, now) == :accepted(held)
+  require admit(number, line, sender, sent_at) == :accepted(held)
 
   spec reasons = obstacles(held, asked)
 
@@ -189,7 +189,7 @@ pub proof fn each_reason_for_staying_is_true(
 
   claim reasons.has(:path) == not is_in_path(asked.address.path, path_of(line, sender.address))
   claim reasons.has(:insecure) == (line.is_secure and not asked.address.is_secure())
-  claim reasons.has(:expired) == has_expired(line, now, asked.elapsed)
+  claim reasons.has(:expired) == has_expired(line, sent_at, asked.elapsed)
   claim reasons.has(:session_ended) == (is_for_session(line) and asked.is_after_restart)
   claim reasons.has(:same_site) == match asked.origin {
     :same_site => false
@@ -217,7 +217,7 @@ pub proof fn the_cards_agree_with_the_answer(played: History, card: Entry, asked
   spec cookies = played.jar.cookies
 
   claim if played.fate(card) == :stored {
-    admit(card.number, card.header, card.sender, played.now) is :accepted(held)
+    admit(card.number, card.header, card.sender, time_of(card, played)) is :accepted(held)
       and sent(cookies, asked).has(held) == goes(held, asked)
       and left_behind(cookies, asked).has(held) == not goes(held, asked)
   }
@@ -269,7 +269,7 @@ pub proof fn each_verdict_is_true(played: History, card: Entry) {
   }
 
   // A line that the rules refuse says Rejected, and a sound one from a secure address never does.
-  claim if admit(card.number, card.header, card.sender, played.now) is :refused(_) {
+  claim if admit(card.number, card.header, card.sender, time_of(card, played)) is :refused(_) {
     played.fate(card) == :refused
   }
 

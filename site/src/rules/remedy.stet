@@ -33,8 +33,9 @@ pub fn suggest(history: History, held: Cookie, asked: Request) -> Remedy? {
 
 // A proposal goes through the same rules as a pasted line before anyone sees it.
 fn would_help(line: Str, held: Cookie, history: History, asked: Request) -> Bool {
-  sender = history.entry(held.number).sender
-  :accepted(made) = cookie.admit(0, header.parse(line), sender, history.now) else return false
+  entry = history.entry(held.number)
+  (sender, sent_at) = (entry.sender, entry.line.sent_at(history.now))
+  :accepted(made) = cookie.admit(0, header.parse(line), sender, sent_at) else return false
   var trial = copy history.jar
   effect = trial.store(made, sender.address.is_secure())
   (effect == :added or effect == :replaced(held.number))
