@@ -49,7 +49,7 @@ view Card(history: History, entry: Entry) {
       </p>
     }
     match entry.outcome {
-      :offered(made, _) => <Facts line={entry.header} made={made}/>
+      :offered(made, _) => <Facts line={entry.header} made={made} response_date={entry.line.date}/>
       :refused(_) => <pre>{entry.line.text}</pre>
     }
     <footer>
@@ -58,14 +58,14 @@ view Card(history: History, entry: Entry) {
   </article>
 }
 
-view Facts(line: Header, made: Cookie) {
+view Facts(line: Header, made: Cookie, response_date: Moment?) {
   <dl>
     <dt>"Domain"</dt>
     <dd class="domain"><Explained fact={facts.domain(line, made)}/></dd>
     <dt>"Path"</dt>
     <dd class="path"><Explained fact={facts.path(line, made)}/></dd>
     <dt>"Lifetime"</dt>
-    <dd class="lifetime"><Explained fact={facts.life(line, made)}/></dd>
+    <dd class="lifetime"><Explained fact={facts.life(line, made, response_date)}/></dd>
     <dt>"Limits"</dt>
     for fact in facts.restrictions(line, made) { <dd class="limit"><Explained fact={fact}/></dd> }
   </dl>

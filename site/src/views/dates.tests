@@ -6,15 +6,18 @@ with test_tabs
 
 const ten = "Mon, 01 Jan 2024 10:00:00 GMT"
 const eleven = "Mon, 01 Jan 2024 11:00:00 GMT"
+const by_date = "Expires says 1 Jan 2024, 11:00 UTC. That’s counted from the response’s Date, 1 Jan 2024, 10:00 UTC."
+const by_clock = "Expires says 1 Jan 2024, 11:00 UTC. That’s counted by your clock, since no usable Date header came with it."
 
 fn verdicts(tab: BrowserTab) -> List<Text> { tab.texts(css(".cookie .badge")) }
 fn lifetimes(tab: BrowserTab) -> List<Text> { tab.texts(css(".lifetime strong")) }
+fn sources(tab: BrowserTab) -> List<Text> { tab.texts(css(".lifetime small")) }
 
 test "an old capture of a sign-in replaces the session, which lasts for its hour" {
   tab = round_trip(["Set-Cookie: s=old"])
   add_second_box(tab, ["HTTP/1.1 200 OK", "Date: {ten}", "Set-Cookie: s=new; Expires={eleven}"])
   expect verdicts(tab) == ["Replaced by #2", "Accepted"]
-  expect lifetimes(tab) == ["Until the browser closes", "1 hour"]
+  expect lifetimes(tab) == ["Until the browser closes", "1 hour"] and sources(tab)[1] == by_date
   expect tab.texts(css(".lane.reached")) == ["2"]
   expect tab.is_visible("Cookie: s=new")
 
@@ -39,6 +42,7 @@ test "a response doesn't borrow the Date of the redirect before it" {
     "Set-Cookie: b=2; Expires={eleven}",
   ])
   expect verdicts(tab) == ["Accepted", "Already expired"] and tab.is_visible("Cookie: a=1")
+  expect sources(tab) == [by_date, by_clock]
 }
 
 test "an Expires that equals the Date has passed, and Max-Age still wins" {
@@ -50,11 +54,15 @@ test "an Expires that equals the Date has passed, and Max-Age still wins" {
   ])
   expect verdicts(tab) == ["Already expired", "Accepted"]
   expect lifetimes(tab) == ["Already over", "1 hour"] and tab.is_visible("Cookie: b=2")
+  expect sources(tab) == [
+    "Expires says 1 Jan 2100, 10:00 UTC. That’s counted from the response’s Date, 1 Jan 2100, 10:00 UTC.",
+    "Max-Age beats Expires, which says 1 Jan 2100, 09:00 UTC.",
+  ]
 }
 
 test "a Date that can't be read leaves Expires to the user's clock" {
   tab = round_trip(["HTTP/1.1 200 OK", "Date: soon", "Set-Cookie: s=new; Expires={eleven}"])
-  expect verdicts(tab) == ["Already expired"]
+  expect verdicts(tab) == ["Already expired"] and sources(tab) == [by_clock]
 }
 
 test "the first Date counts, for the cookie and for the line that's suggested" {

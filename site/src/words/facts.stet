@@ -41,7 +41,7 @@ pub fn path(line: Header, made: Cookie) -> Fact {
   Fact { headline, detail }
 }
 
-pub fn life(line: Header, made: Cookie) -> Fact {
+pub fn life(line: Header, made: Cookie, response_date: Moment?) -> Fact {
   :seconds(seconds) = made.lifetime else return Fact {
     headline: "Until the browser closes",
     detail: "It has no usable Max-Age or Expires.",
@@ -49,13 +49,20 @@ pub fn life(line: Header, made: Cookie) -> Fact {
 
   source = match (line.max_age, line.expires) {
     (some(_), some(moment)) => "Max-Age beats Expires, which says {date(moment)}."
-    (none, some(moment)) => "Expires says {date(moment)}."
+    (none, some(moment)) => "Expires says {date(moment)}. {counted_from(response_date)}"
     (_, none) => "Set by Max-Age."
   }
 
   limit = if seconds == lifetime.longest { " Chrome keeps nothing longer than this." } else { "" }
   headline = if seconds > 0 { duration(seconds) } else { "Already over" }
   Fact { headline, detail: "{source}{limit}" }
+}
+
+fn counted_from(response_date: Moment?) -> Text {
+  match response_date {
+    some(moment) => "That’s counted from the response’s Date, {date(moment)}."
+    none => "That’s counted by your clock, since no usable Date header came with it."
+  }
 }
 
 pub fn restrictions(line: Header, made: Cookie) -> List<Fact> {
