@@ -56,3 +56,22 @@ test "a card doesn't deny or misquote what its line says" {
   expect tab.is_visible("It has no usable Domain, so it never reaches a subdomain.")
   expect tab.has_text(css("#cookie-2 .rejection"), "can’t set Domain=..example.com.")
 }
+
+test "an international Domain isn't judged, unless the line has another fault" {
+  tab = tab_with(
+    [
+      "a=1; Domain=münchen.de",
+      "b=2; Domain=xn--mnchen-3ya.de",
+      "c=3; Domain=münchen.de; SameSite=None",
+    ],
+    from: "https://xn--mnchen-3ya.de/",
+  )
+  tab.type("Request to", "https://www.xn--mnchen-3ya.de/")
+  expect tab.texts(css(".cookie .badge")) == ["Not judged", "Accepted", "Rejected"]
+  expect tab.texts(css(".cookie .rejection"))
+    == ["SameSite=None is only accepted together with Secure."]
+  expect tab.is_visible("Cookie: b=2")
+
+  doubt = "This page can’t tell whether Chrome accepts Domain=münchen.de, which has a character outside ASCII. Write it in its xn-- form to have it judged."
+  expect tab.texts(css(".cookie .caution")) == [doubt]
+}
