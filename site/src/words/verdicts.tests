@@ -57,3 +57,77 @@ test "a deletion isn't said to miss a cookie that came after it" {
   expect relations(both, both.entry(1))
     == ["It isn’t kept, and no earlier cookie here matches it to be deleted."]
 }
+
+table Host      | written: Str {
+  international | "www.xn--mnchen-3ya.de"
+  ordinary      | "example.com"
+  suffix        | "github.io"
+  ip            | "10.0.0.1"
+}
+
+table Spelling | written: Str {
+  accented     | "münchen.de"
+  dotted       | ".MÜNCHEN.de"
+  cyrillic     | "рф"
+  wide_dots    | "10。0。0。1"
+  invisible    | "example.com\u{200b}"
+}
+
+table Pair  | written: Str {
+  plain     | "a=2"
+  host      | "__Host-a=2"
+  http_only | "__Http-a=2"
+  empty     | "="
+  control   | "a=\u{1}"
+}
+
+table Extra   | written: Str {
+  secure      | "; Secure"
+  root        | "; Path=/"
+  open        | "; SameSite=None"
+  partitioned | "; Partitioned"
+  deletion    | "; Max-Age=0"
+  ascii       | "; Domain=other.test"
+  not_ascii   | "; Domain=köln.de"
+}
+
+type Trial { host: Host, is_https: Bool, is_embedded: Bool, pair: Pair, extras: List<Extra> }
+
+// The third line has this Domain, and the first two are there for it to replace or delete.
+fn Trial.play(self, domain: Str) -> History {
+  host = @host.written
+  earlier = Response { address: host, lines: "a=0\na=1; Domain={host}" }
+  later = Response {
+    address: "{if @is_https { "https" } else { "http" }}://{host}",
+    lines: "Set-Cookie: {@pair.written}{@extras.map(one => one.written).join("")}; Domain={domain}",
+    is_embedded: @is_embedded,
+  }
+
+  replay([earlier, later], noon)
+}
+
+test "a Domain outside ASCII gets only the blame that every Domain would, and changes nothing" (
+  trial: Trial,
+  spelling: Spelling,
+) {
+  by_domain =
+    [trial.host.written, "other.test", "de"].map(domain => rejections(trial.play(domain).entry(3)))
+  certain = by_domain[0].filter(reason => by_domain.all(reasons => reasons.has(reason)))
+
+  after = trial.play(spelling.written)
+  expect rejections(after.entry(3)) == certain
+  expect label(after.fate(after.entry(3)))
+    == if certain.is_empty() { "Not judged" } else { "Rejected" }
+  expect after.jar == trial.play("other.test").jar
+}
+
+test "only the Domain that counts can leave a line unjudged" {
+  line = each(
+    "a=1; Domain=münchen.de; Domain=example.com",
+    "a=1; Domain=münchen.de; Domain=",
+    "a=1; Domain={"ü".repeat(513)}",
+    "ü=ü; Path=/ü",
+  )
+  only = played(line)
+  expect label(only.fate(only.entry(1))) == "Accepted"
+}
