@@ -47,7 +47,7 @@ These hold for every header and address, once they've been read from text. Most 
 - A Strict cookie never goes with another site's request, and a Lax one only with a link. Another site's fetch or frame gets only SameSite=None cookies, and can set no others.
 - A Secure cookie only comes from, and goes to, https, wss or this machine. SameSite=None and Partitioned are rejected without Secure, and so are a name and value of over 4,096 bytes.
 - A Partitioned cookie from a site's own page never goes to another site's frame, or between http and https.
-- **A sound line makes a cookie.** It's sound if it breaks none of the rules above, has a name that doesn't begin with `__`, and has no control character. Any Domain has to be the sender's host, its site or a domain between them, and the sender has to have a site.
+- **A sound line makes a cookie.** It's sound if it breaks none of the rules above, has a name that doesn't begin with `__`, and has no control character. Any Domain has to be in ASCII, and be the sender's host, its site or a domain between them, and the sender has to have a site.
 - **That cookie goes with same-site requests to every host that's in its Domain and its site, and every path under its Path,** until it ends. So it reaches a subdomain, and one for /app reaches /app/x. With no Domain or no Path, it goes to its sender's host or folder. This one claim leaves out a cookie that was set inside another site's page, or is Partitioned and came over plain http, and takes a Secure one only to https.
 - **Each reason for leaving a cookie behind is given when it's true, and only then.** They are the host, the path, Secure, expiry, a restart, SameSite, a partition and blocked third parties. The sentence for each is only tested.
 - A stored cookie is sent if there's no such reason, and is otherwise left behind. Longer paths are sent first.
@@ -63,6 +63,7 @@ These hold for any list of responses. They rest on the claims in [history.stet](
 - A cookie stays Accepted until a later line with the same name, domain, path and partition gets through. So cookies with the same name and different paths stay separate, and so do one for a host alone and one for its subdomains too.
 - That later line deletes the cookie if it has itself expired, and otherwise replaces it. The two cards name each other.
 - A line that the rules refuse is Rejected, and a sound one from a secure address never is. One from an insecure address never replaces or deletes a Secure cookie.
+- **A line whose Domain isn't ASCII sets, replaces and deletes nothing,** and is never Rejected for what that Domain names. It's Not judged if it's otherwise sound, and no line without such a Domain ever is.
 
 ### The tree
 
@@ -107,7 +108,7 @@ The rules are compared with two plain models on generated responses. [One](site/
 - **Public suffixes are as of February 2023.** To update them, replace site/src/vendor/public_suffix_list.dat, which is the [Public Suffix List](https://publicsuffix.org), unchanged, under the Mozilla Public License 2.0.
 - **Blocking third parties only affects the request,** and not which cookies a frame could set.
 - It doesn't model a full jar, though Chrome drops cookies once a site has over 180. Nor does it model restored sessions, HSTS, redirects, or cookies that scripts set.
-- An international host or Domain has to be in its `xn--` form. `Domain=münchen.de` is Rejected here, though Chrome accepts it.
+- **An international host or Domain has to be in its `xn--` form.** Where the Domain that counts has a character outside ASCII, the line is Not judged, and sets, replaces and deletes nothing. If it breaks a rule that it would break whatever its Domain named, it's Rejected for that reason alone. Whether plain http would overwrite a Secure cookie depends on the Domain, so that isn't such a rule.
 
 ## Stet's parts
 

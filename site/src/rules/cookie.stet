@@ -49,7 +49,9 @@ pub type Refusal =
   | prefix_needs_root_path
   | value_poses_as_name
 
-pub type Admission = accepted(Cookie) | refused(List<Refusal>)
+// Chrome converts a Domain that isn't ASCII to its xn-- form, which this page can't do. Such a line
+// is `unjudged`, unless it would be refused whatever its Domain named.
+pub type Admission = accepted(Cookie) | refused(List<Refusal>) | unjudged
 
 // An Expires date is counted from `sent_at`.
 pub fn admit(number: Int, line: Header, sender: Sender, sent_at: Moment) -> Admission {
@@ -70,8 +72,8 @@ pub fn admit(number: Int, line: Header, sender: Sender, sent_at: Moment) -> Admi
 
   claim if result is :accepted(cookie) and line.path is some(path) { cookie.scope.path == path }
 
-  // A browser would drop these, so the page mustn't say that it keeps them.
-  claim if result is :accepted(_) {
+  // A browser would drop these, so the page mustn't say that it keeps them, or that it might.
+  claim if result is not :refused(_) {
     (if line.is_secure { sender.address.is_secure() })
       and (if line.same_site == :unrestricted or line.is_partitioned { line.is_secure })
       and (if sender.is_embedded { line.same_site == :unrestricted })
@@ -82,6 +84,7 @@ pub fn admit(number: Int, line: Header, sender: Sender, sent_at: Moment) -> Admi
 
   refusals = Refusal.all.filter(refusal => applies(refusal, line, sender))
   if not refusals.is_empty() { return :refused(refusals) }
+  if line.domain is not none and ascii_domain(line) is none { return :unjudged }
 
   :accepted(Cookie {
     number,
@@ -121,8 +124,8 @@ fn applies(refusal: Refusal, line: Header, sender: Sender) -> Bool {
     :empty => line.name.is_empty() and line.value.is_empty()
     :control_character => line.has_control_character
     :too_large => line.name.size + line.value.size > max_bytes
-    :foreign_domain => line.domain is some(domain) and not may_name(from, domain)
-    :public_domain => line.domain is some(domain) and is_above_site(from, domain)
+    :foreign_domain => ascii_domain(line) is some(domain) and not may_name(from, domain)
+    :public_domain => ascii_domain(line) is some(domain) and is_above_site(from, domain)
     :insecure_sender => line.is_secure and not from.is_secure()
     :none_without_secure => line.same_site == :unrestricted and not line.is_secure
     :partitioned_without_secure => line.is_partitioned and not line.is_secure
@@ -136,6 +139,10 @@ fn applies(refusal: Refusal, line: Header, sender: Sender) -> Bool {
     :value_poses_as_name =>
       line.name.is_empty() and (line.value.has('=') or has_any_prefix(line.value))
   }
+}
+
+fn ascii_domain(line: Header) -> Str? {
+  if line.domain is some(domain) and domain.bytes.is_ascii() { domain } else { none }
 }
 
 fn may_name(from: Address, domain: Str) -> Bool {

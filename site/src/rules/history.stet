@@ -10,7 +10,7 @@ import ./paste
 pub data Response { address: Text = "", lines: Text = "", is_embedded: Bool = false }
 pub Response is Json
 
-pub type Outcome = refused(List<Refusal>) | offered(Cookie, Effect)
+pub type Outcome = refused(List<Refusal>) | unjudged | offered(Cookie, Effect)
 
 pub data Entry {
   key number: Int,
@@ -26,6 +26,7 @@ pub data Entry {
 pub type Fate =
   | stored
   | refused
+  | unjudged
   | replaced_by(other: Int)
   | deleted_by(other: Int)
   | deletes(other: Int)
@@ -107,6 +108,7 @@ fn History.receive(edit self, response: Int, line: paste.Line, sender: Sender) {
   parsed = header.parse(line.text)
   outcome: Outcome = match cookie.admit(number, parsed, sender, line.sent_at(@now)) {
     :refused(refusals) => :refused(refusals)
+    :unjudged => :unjudged
     :accepted(made) => :offered(made, @jar.store(made, sender.address.is_secure()))
   }
 
@@ -120,6 +122,7 @@ pub fn Entry.effect(self) -> Effect? {
 pub fn History.entry(self, number: Int) -> read Entry { @entries[number - 1] }
 
 pub fn History.fate(self, entry: Entry) -> Fate {
+  if entry.outcome == :unjudged { return :unjudged }
   match entry.effect() {
     none | some(:blocked_by_secure(_)) => :refused
     some(:deleted(other)) => :deletes(other)
@@ -163,6 +166,7 @@ spec fn follows_from_its_line(entry: Entry, now: Moment) -> Bool {
   admission = cookie.admit(entry.number, entry.header, entry.sender, entry.line.date else now)
   entry.header == header.parse(entry.line.text) and match entry.outcome {
     :refused(refusals) => admission == :refused(refusals)
+    :unjudged => admission == :unjudged
     :offered(made, _) => admission == :accepted(made) and made.number == entry.number
   }
 }

@@ -37,6 +37,10 @@ spec fn time_of(card: Entry, played: History) -> Moment {
   if card.line.date is some(date) { date } else { played.now }
 }
 
+spec fn has_international_domain(line: Header) -> Bool {
+  line.domain is some(domain) and any byte in domain.bytes { byte > 127 }
+}
+
 spec fn is_for_session(line: Header) -> Bool { line.max_age is none and line.expires is none }
 
 // This ties `goes` to the two lists that the page shows.
@@ -117,15 +121,20 @@ pub proof fn an_ordinary_cookie_comes_back(
   claim admit(1, line, sender, sent_at) is :accepted(held) and goes(held, asked)
 }
 
-// Its Domain, if it has one, is the sender's host, the sender's site or a domain between them.
-spec fn is_sound(line: Header, sender: Sender) -> Bool {
-  from = sender.address
+spec fn is_sound_but_for_domain(line: Header, sender: Sender) -> Bool {
   0 < line.name.size <= 4096 - line.value.size
     and not line.name.starts_with("__")
     and not line.has_control_character
-    and (if line.is_secure { from.is_secure() })
+    and (if line.is_secure { sender.address.is_secure() })
     and (if line.same_site == :unrestricted or line.is_partitioned { line.is_secure })
     and (if sender.is_embedded { line.same_site == :unrestricted })
+}
+
+// Its Domain, if it has one, is the sender's host, the sender's site or a domain between them.
+spec fn is_sound(line: Header, sender: Sender) -> Bool {
+  from = sender.address
+  is_sound_but_for_domain(line, sender)
+    and not has_international_domain(line)
     and (if line.domain is some(domain) {
       from.site is some(site) and is_in_domain(from.host, domain) and is_in_domain(domain, site)
     })
@@ -264,8 +273,9 @@ pub proof fn each_verdict_is_true(played: History, card: Entry) {
   }
 
   // A line deletes, or tries to, just if it has expired when it arrives.
-  claim if played.fate(card) != :refused {
-    (played.fate(card) is :deletes(_) | :expired) == has_expired(card.header, time_of(card, played), 0)
+  claim if played.fate(card) is not :refused | :unjudged {
+    (played.fate(card) is :deletes(_) | :expired)
+      == has_expired(card.header, time_of(card, played), 0)
   }
 
   // A line that the rules refuse says Rejected, and a sound one from a secure address never does.
@@ -274,7 +284,34 @@ pub proof fn each_verdict_is_true(played: History, card: Entry) {
   }
 
   claim if is_sound(card.header, card.sender) and card.sender.address.is_secure() {
-    played.fate(card) != :refused
+    played.fate(card) is not :refused | :unjudged
+  }
+}
+
+pub proof fn an_international_domain_is_not_judged(played: History, card: Entry) {
+  require played.entries.has(card)
+
+  spec is_international = has_international_domain(card.header)
+
+  claim if played.fate(card) == :unjudged { is_international }
+  claim if is_international and is_sound_but_for_domain(card.header, card.sender) {
+    played.fate(card) == :unjudged
+  }
+
+  // It sets, replaces and deletes nothing.
+  claim if is_international { card.put_in() is none and card.took_out() is none }
+
+  // Its sender is never blamed for what the Domain names.
+  claim if is_international and card.outcome is :refused(reasons) {
+    not reasons.has(:foreign_domain) and not reasons.has(:public_domain)
+  }
+
+  only_its_domain_is_in_doubt(card.number, card.header, card.sender, time_of(card, played))
+}
+
+proof fn only_its_domain_is_in_doubt(number: Int, line: Header, sender: Sender, sent_at: Moment) {
+  claim if has_international_domain(line) and is_sound_but_for_domain(line, sender) {
+    admit(number, line, sender, sent_at) == :unjudged
   }
 }
 

@@ -1,17 +1,18 @@
 // The cookies that go with the request, and the reasons for those that don't.
-import icons { Icon }
 import extra/code_view { Code }
 import ../rules/cookie { Cookie }
-import ../rules/history { History }
+import ../rules/history { Entry, History }
 import ../rules/remedy
 import ../rules/request { Request }
 import ../words/reasons
 import ../words/verdicts
-import ./parts { CookieLink, Prose }
+import ./parts { Caution, CookieLink, Prose }
 
 pub view Answer(history: History, asked: Request) {
   live going = request.sent(history.jar.cookies, asked)
   live staying = request.left_behind(history.jar.cookies, asked)
+  live not_kept = history.entries.filter(entry => history.fate(entry) is not :stored | :unjudged)
+  live unjudged = history.entries.filter(entry => entry.outcome == :unjudged)
 
   <div class="answer panel">
     <h3 role="status">{headline(@going.size, history.jar.cookies.size)}</h3>
@@ -24,7 +25,8 @@ pub view Answer(history: History, asked: Request) {
         }
       </ul>
     }
-    <NotKept history={history}/>
+    <Absent id="not-kept" title="Not in the browser" entries={@not_kept} history={history}/>
+    <Absent id="unjudged" title="Left out of this answer" entries={@unjudged} history={history}/>
   </div>
 }
 
@@ -56,7 +58,7 @@ view Sent(history: History, going: [Cookie], asked: Request) {
     <small id="credentials" class="muted"><Prose text={reasons.credentials_reminder}/></small>
   }
   for index, text in reasons.cautions(history, going, asked) key index {
-    <p class="note caution"><Icon name={icons.triangle_alert}/><span><Prose text={text}/></span></p>
+    <Caution text={text}/>
   }
 }
 
@@ -78,13 +80,12 @@ view LeftBehind(history: History, held: Cookie, asked: Request) {
   </li>
 }
 
-view NotKept(history: History) {
-  live entries = history.entries.filter(entry => history.fate(entry) != :stored)
-
-  if @entries.is_empty() { return }
-  <h4>"Not in the browser"</h4>
-  <ul id="not-kept">
-    for entry in @entries {
+// Lines that have no cookie in the jar.
+view Absent(id: HtmlName, title: Str, entries: [Entry], history: History) {
+  if entries.is_empty() { return }
+  <h4>{title}</h4>
+  <ul id={id}>
+    for entry in entries {
       <li>
         <div class="title">
           <CookieLink number={entry.number} name={entry.header.name}/>
@@ -92,6 +93,7 @@ view NotKept(history: History) {
           <small>{verdicts.label(history.fate(entry))}</small>
         </div>
         for text in verdicts.rejections(entry) { <p class="reason"><Prose text={text}/></p> }
+        if verdicts.why_unjudged(entry) is some(text) { <p class="reason"><Prose text={text}/></p> }
       </li>
     }
   </ul>

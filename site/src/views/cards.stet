@@ -6,7 +6,7 @@ import ../rules/history { Entry, History }
 import ../words/facts { Fact }
 import ../words/prose { code }
 import ../words/verdicts
-import ./parts { Prose, Token, hue, name_of }
+import ./parts { Caution, Prose, Token, hue, name_of }
 
 pub view Cards(history: History) {
   <section id="cards" aria-labelledby="cards-title">
@@ -40,17 +40,16 @@ view Card(history: History, entry: Entry) {
     for text in verdicts.rejections(entry) {
       <p class="note rejection"><Icon name={icons.ban}/><span><Prose text={text}/></span></p>
     }
+    if verdicts.why_unjudged(entry) is some(text) { <Caution text={text}/> }
     for text in verdicts.relations(history, entry) {
       <p class="note relation"><Icon name={icons.arrow_left_right}/><span>{text}</span></p>
     }
     for index, oddity in entry.header.oddities key index {
-      <p class="note caution">
-        <Icon name={icons.triangle_alert}/><span><Prose text={verdicts.warning(oddity)}/></span>
-      </p>
+      <Caution text={verdicts.warning(oddity)}/>
     }
     match entry.outcome {
       :offered(made, _) => <Facts line={entry.header} made={made} response_date={entry.line.date}/>
-      :refused(_) => <pre>{entry.line.text}</pre>
+      :refused(_) | :unjudged => <pre>{entry.line.text}</pre>
     }
     <footer>
       <Prose text="Line {entry.line.number} from {code(entry.sender.address.text())}"/>

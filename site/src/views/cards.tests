@@ -74,4 +74,9 @@ test "an international Domain isn't judged, unless the line has another fault" {
 
   doubt = "This page can’t tell whether Chrome accepts Domain=münchen.de, which has a character outside ASCII. Write it in its xn-- form to have it judged."
   expect tab.texts(css(".cookie .caution")) == [doubt]
+
+  // The answer doesn't say that the browser lacks it.
+  expect tab.texts(css("#not-kept .title")) == ["3 c Rejected"]
+  expect tab.texts(css("#unjudged .title")) == ["1 a Not judged"]
+  expect tab.texts(css("#unjudged .reason")) == [doubt]
 }

@@ -1,4 +1,5 @@
 // Small pieces that several panels draw.
+import icons { Icon }
 
 // A name of up to this many bytes fits everywhere without being cut short.
 const short_name = 11
@@ -7,6 +8,10 @@ pub view Prose(text: Str) {
   for index, piece in text.split('`').list() key index {
     if index % 2 == 1 { <code>{piece}</code> } else { {piece} }
   }
+}
+
+pub view Caution(text: Str) {
+  <p class="note caution"><Icon name={icons.triangle_alert}/><span><Prose text={text}/></span></p>
 }
 
 // A cookie's number, which has the same color wherever it's drawn.

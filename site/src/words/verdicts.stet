@@ -8,6 +8,7 @@ pub fn label(fate: Fate) -> Text {
   match fate {
     :stored => "Accepted"
     :refused => "Rejected"
+    :unjudged => "Not judged"
     :replaced_by(other) => "Replaced by #{other}"
     :deleted_by(other) => "Deleted by #{other}"
     :deletes(other) => "Deletes #{other}"
@@ -21,7 +22,7 @@ pub fn rejections(entry: Entry) -> List<Text> {
     :offered(_, :blocked_by_secure(other)) => [
       "It came over plain http, which may not overwrite or hide the Secure cookie #{other}.",
     ]
-    :offered(_, _) => []
+    :offered(_, _) | :unjudged => []
   }
 }
 
@@ -49,6 +50,12 @@ fn rejection(refusal: Refusal, entry: Entry) -> Text {
   }
 }
 
+pub fn why_unjudged(entry: Entry) -> Text? {
+  if entry.outcome != :unjudged { return none }
+  domain = code("Domain={entry.header.written_domain}")
+  "This page can’t tell whether Chrome accepts {domain}, which has a character outside ASCII. Write it in its `xn--` form to have it judged."
+}
+
 // How this line bears on the others that have its name.
 pub fn relations(history: History, entry: Entry) -> List<Text> {
   :offered(made, effect) = entry.outcome else return []
@@ -65,7 +72,7 @@ pub fn relations(history: History, entry: Entry) -> List<Text> {
     :replaced_by(other) | :deleted_by(other) =>
       found.push("#{other} came later with the same name, domain and path.")
     :deletes(other) => found.push("It has expired, and has the name, domain and path of #{other}.")
-    :refused => {}
+    :refused | :unjudged => {}
   }
 
   found
