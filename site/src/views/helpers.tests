@@ -15,7 +15,8 @@ pub fn round_trip(lines: [Text]) -> BrowserTab {
   tab
 }
 
-pub fn add_second_box(tab: BrowserTab, lines: [Text]) {
+pub fn add_second_box(tab: BrowserTab, lines: [Text], from: Str = "https://example.com/") {
   tab.click("Add a later response")
+  tab.type(css("#sender-1"), from)
   tab.paste(css(".response + .response textarea"), lines.join("\n"))
 }
