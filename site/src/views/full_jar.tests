@@ -4,6 +4,9 @@ import ./helpers { add_second_box, round_trip }
 
 with test_tabs
 
+const first_box = "[aria-label='Response 1'] textarea"
+const second_box = "[aria-label='Response 2'] textarea"
+
 fn cookies(first: Int, last: Int) -> List<Text> {
   List.filled_by(last - first + 1, index => "c{first + index}=1")
 }
@@ -18,7 +21,7 @@ test "a site's 181st cookie brings a caution, and changes nothing else" {
   set_time_limit(120s)
   tab = round_trip([])
   add_second_box(tab, cookies(101, 181), from: "https://app.example.com/")
-  tab.paste(css("[aria-label='Response 1'] textarea"), cookies(1, 100).join("\n"))
+  tab.paste(css(first_box), cookies(1, 100).join("\n"))
   expect cautions(tab) == [caution_for("example.com", 181)]
   expect tab.is_visible("Cookie: {cookies(1, 100).join("; ")}")
   expect tab.texts(css(".cookie .badge")).count(verdict => verdict == "Accepted") == 181
@@ -26,9 +29,46 @@ test "a site's 181st cookie brings a caution, and changes nothing else" {
   tab.type(css("#sender-1"), "https://example.org/")
   expect cautions(tab) == []
   tab.type(css("#sender-1"), "https://app.example.com/")
-  for _ in "\nc181=1".chars {
-    tab.press_in(css(".response + .response textarea"), "backspace")
-  }
+  for _ in "\nc181=1".chars { tab.press_in(css(second_box), "backspace") }
 
   expect cautions(tab) == [] and tab.is_visible("100 of 180 cookies would be sent")
+}
+
+test "each site that has over 180 Accepted cookies is named, whatever the request" {
+  set_time_limit(5m)
+
+  // Two hosts, and what they count under if they count together.
+  senders: List<(Text, Text, Text?)> = [
+    ("a.example.co.uk", "b.a.example.co.uk", "example.co.uk"),
+    ("ada.github.io", "bob.github.io", none),
+    ("github.io", "ada.github.io", none),
+    ("amazonaws.com", "x.s3.amazonaws.com", none),
+    ("localhost:3000", "http://localhost:4000", "localhost"),
+    ("10.0.0.1", "10.0.0.1", "10.0.0.1"),
+    ("10.0.0.1", "10.0.0.2", none),
+  ]
+
+  tab = round_trip([])
+  add_second_box(tab, ["last=1; Max-Age=60"])
+  tab.type("When it’s made", "1 hour later")
+
+  // None of these three stays Accepted.
+  tab.paste(css(first_box), "c1=old\nbad=1; Partitioned\ngone=; Max-Age=0\n")
+  tab.paste(css(first_box), cookies(1, 180).join("\n"))
+  for (first, second, shared) in senders {
+    replace_text(tab, "#sender-0", first)
+    replace_text(tab, "#sender-1", second)
+    expect tab.is_visible("The request has no Cookie header.")
+    expect cautions(tab) == [shared].filter_map(site => caution_for(try site, 181))
+  }
+
+  replace_text(tab, first_box, cookies(1, 181).join("\n"))
+  replace_text(tab, second_box, cookies(1, 182).join("\n"))
+  expect cautions(tab) == [caution_for("10.0.0.1", 181), caution_for("10.0.0.2", 182)]
+}
+
+// Typing would redraw every card for each character.
+fn replace_text(tab: BrowserTab, field: Str, text: Str) {
+  tab.press_in(css(field), "ctrl+a")
+  tab.paste(css(field), text)
 }
