@@ -64,6 +64,7 @@ These hold for any list of responses. They rest on the claims in [history.stet](
 - That later line deletes the cookie if it has itself expired, and otherwise replaces it. The two cards name each other.
 - A line that the rules refuse is Rejected, and a sound one from a secure address never is. One from an insecure address never replaces or deletes a Secure cookie.
 - **A line whose Domain isn't ASCII sets, replaces and deletes nothing,** and is never Rejected for what that Domain names. It's Not judged if it's otherwise sound, and no line without such a Domain ever is.
+- A site, or a host that has none, is found to be too full just if over 180 cookies in the jar belong to it, and its count is exact. Showing the caution is only tested.
 
 ### The tree
 
@@ -107,7 +108,8 @@ The rules are compared with two plain models on generated responses. [One](site/
 - **"Another site" is always the same one,** which matters for Partitioned cookies.
 - **Public suffixes are as of February 2023.** To update them, replace site/src/vendor/public_suffix_list.dat, which is the [Public Suffix List](https://publicsuffix.org), unchanged, under the Mozilla Public License 2.0.
 - **Blocking third parties only affects the request,** and not which cookies a frame could set.
-- It doesn't model a full jar, though Chrome drops cookies once a site has over 180. Nor does it model restored sessions, HSTS, redirects, or cookies that scripts set.
+- **It doesn't work out which cookies a full jar loses.** When more than 180 Accepted cookies belong to one site, counting its subdomains, the answer has a caution that names the site and the count, wherever and whenever the request goes. A host with no site counts by itself. Verdicts and the Cookie header are unchanged.
+- It doesn't model restored sessions, HSTS, redirects, or cookies that scripts set.
 - **An international host or Domain has to be in its `xn--` form.** Where the Domain that counts has a character outside ASCII, the line is Not judged, and sets, replaces and deletes nothing. If it breaks a rule that it would break whatever its Domain named, it's Rejected for that reason alone. Whether plain http would overwrite a Secure cookie depends on the Domain, so that isn't such a rule.
 
 ## Stet's parts

@@ -3,6 +3,9 @@ import ./address { site_of }
 import ./cookie { Cookie }
 import ./scope { is_under, is_within }
 
+// Chrome drops some of a site's cookies once it has more than this. The jar here drops none.
+pub const max_per_site = 180
+
 // The cookies are in the order that they were first created.
 pub type Jar { pub readonly cookies: List<Cookie> }
   claim every later in 0..@cookies.size {
@@ -93,6 +96,26 @@ pub fn Jar.store(edit self, new: Cookie, is_sender_secure: Bool) -> Effect {
   :replaced(other)
 }
 
+// The sites that have too many cookies, each with its count. A host with no site counts by itself.
+pub fn Jar.crowded_sites(self) -> Map<Text, Int> {
+  claim every site: Text {
+    count = @cookies.count(held => belongs_to(held, site))
+    if count > 180 { result.get(site) == count } else { not result.has(site) }
+  }
+
+  var counts = Map<Text, Int>()
+  for at, held in @cookies {
+    invariant every site: Text {
+      (counts.get(site) else 0) == @cookies[..at].count(done => belongs_to(done, site))
+    }
+
+    counts.get_or_insert(held.site else held.scope.domain, 0) += 1
+  }
+
+  counts.retain((_, count) => count > max_per_site)
+  counts
+}
+
 // A plain http response may not overwrite a Secure cookie, or put a namesake in front of it.
 fn protects(held: Cookie, new: Cookie) -> Bool {
   (mine, theirs) = (held.scope, new.scope)
@@ -102,4 +125,8 @@ fn protects(held: Cookie, new: Cookie) -> Bool {
     and is_under(theirs.path, mine.path)
     and (is_within(mine.domain, theirs.domain) or is_within(theirs.domain, mine.domain))
     and site_of(mine.domain) == site_of(theirs.domain)
+}
+
+spec fn belongs_to(held: Cookie, site: Text) -> Bool {
+  held.site == site or (held.site is none and held.scope.domain == site)
 }

@@ -16,6 +16,9 @@ pub view Answer(history: History, asked: Request) {
 
   <div class="answer panel">
     <h3 role="status">{headline(@going.size, history.jar.cookies.size)}</h3>
+    for site, count in history.jar.crowded_sites() {
+      <Caution text={reasons.crowding(site, count)}/>
+    }
     <Sent history={history} going={@going} asked={asked}/>
     if not @staying.is_empty() {
       <h4>"Left behind"</h4>

@@ -2,6 +2,7 @@
 import ../rules/cookie { Cookie }
 import ../rules/header { Header }
 import ../rules/history { History }
+import ../rules/jar
 import ../rules/remedy { Change }
 import ../rules/request { Obstacle, Origin, Request }
 import ../rules/scope { Scope, is_under, is_within }
@@ -89,6 +90,10 @@ pub fn cautions(history: History, going: [Cookie], asked: Request) -> List<Text>
   }
 
   found
+}
+
+pub fn crowding(site: Str, count: Int) -> Text {
+  "{code(site)} has {count.with_commas()} cookies, which is over Chrome’s limit of {jar.max_per_site} for a site. Chrome may have dropped some, though this answer drops none."
 }
 
 // What's given up by taking a suggestion.
