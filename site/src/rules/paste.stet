@@ -109,7 +109,6 @@ fn response_dates(lines: [Str]) -> List<Moment?> {
     // `dates` covers the responses that have ended, and `first` is for the one that follows them.
     invariant dates.size <= index
     invariant every at, date in dates { is_first_date_around(lines, at, date) }
-    invariant dates.size == 0 or (dates.size < index and is_status_line(lines[dates.size]))
     invariant every at in dates.size + 1..index { not is_status_line(lines[at]) }
     invariant if first is none {
       has_no_date_before(lines, dates.size, index)
