@@ -29,7 +29,7 @@ Each response box is judged by itself.
 - Below Vary or a name that ends in `-Headers`, `Set-Cookie` may be that header's value. So a name that follows it isn't a cookie.
 - A server can send an empty `Set-Cookie:`. So it never takes a line such as `Name: value` for its value. In a paste with a status line, nor does it take a status line, one of curl's remarks or the body. Two things can't be told from a value, though: the body's first line in a double-spaced paste, and the next name in a copy from DevTools.
 - **Each status line begins a new response.** Whatever comes before the first, or a box with none, is one response.
-- **A response's Date is its first that can be read,** above or below its cookies. None borrows another's. The label may take any form that Set-Cookie's may, and the value is read as an Expires date is. An empty Date takes no value from a header or a cookie below it.
+- **A response's Date is its first that can be read,** above or below its cookies. None borrows another's. The label may take any form that Set-Cookie's may, and the value is read as an Expires date is. An empty Date takes no value from a line below it that looks like a header or a cookie, as a date that begins with its time of day does.
 - A body's line that's labeled Date can't be told from a header, so it counts if no Date came before it.
 
 ## What's proved
@@ -88,7 +88,7 @@ No handler or task writes to local storage, or saves a file in the browser's sto
 
 ## What's only tested
 
-- The rest of reading a paste, including empty headers.
+- The rest of reading a paste, including empty headers and which lines are a Date.
 - Reading attributes, dates and addresses, noticing control characters, and turning the request's form into a request.
 - Public suffixes, name prefixes, which reasons a rejected line is given, and when plain http may set a namesake of a Secure cookie.
 - The Cookie header's text, and the order of cookies whose paths are equally long.
