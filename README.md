@@ -2,7 +2,7 @@
 
 A web page that takes Set-Cookie headers apart. It shows which ones a browser accepts, which replace each other, and which go with a given request. There's no server, and what you paste is only saved in the tab's session storage.
 
-1. Give the address that sent a response, and paste its Set-Cookie lines. Whole headers from DevTools, or a whole response from `curl -i` or `curl -v`, work too. Add later responses to see cookies replaced and deleted.
+1. Give the address that sent a response, and paste its Set-Cookie lines. Whole headers from DevTools, or a whole response from `curl -i` or `curl -v`, work too. A chain of redirects from `curl -iL` gets a trail, which shows what each step sends. Add later responses to see cookies replaced and deleted.
 2. Each line gets a card, and a tree of hosts and paths shows how far each cookie reaches.
 3. Type a request's address or pick it in the tree, and say where it comes from and when. You get the Cookie header, the reasons for each cookie that's left behind, and often a line that would get there.
 
@@ -31,6 +31,28 @@ Each response box is judged by itself.
 - **Each status line begins a new response.** Whatever comes before the first, or a box with none, is one response.
 - **A response's Date is its first that can be read,** above or below its cookies. None borrows another's. The label may take any form that Set-Cookie's may, and the value is read as an Expires date is. An empty Date takes no value from a line below it that looks like a header or a cookie, as a date that begins with its time of day does.
 - A body's line that's labeled Date can't be told from a header, so it counts if no Date came before it.
+- **A response's Location is its first that isn't empty.** The label is found as Date's is, in a body too. An empty one takes no value from a header below it. Below `Location:`, an address such as `mailto:ann`, with a scheme and no `//`, looks like a header and is missed. In a copy from DevTools, the next name can't be told from a relative address, unless it's Location or one of the five above.
+
+## How redirects are followed
+
+- **A redirect is a 301, 302, 303, 307 or 308 that has a Location.** The next response comes from there, resolved as a browser would against the address that redirected. Any other response keeps the address before it. No other box's address changes.
+- **The chain stops at a Location that isn't an http or https address that the page can read.** A caution quotes it, and names the cookie lines in the box's later responses, which get no cards. A relative Location from a ws or wss address stops it too.
+- A box with several status lines is cautioned only if one follows a response that's neither a redirect nor a 1xx. What comes before the first status line counts as such a response only if it has a cookie line, so curl's remarks don't.
+- **A box with a redirect and a readable address has a trail.** Step 1 is the request to its address, and each Location that's followed adds a step, even if its response wasn't pasted. A step has every response up to the next redirect, and that one. Its address is shown without the query, and its cookies with their cards' verdicts.
+- **A step sees the cookies as they stood then,** from earlier boxes and steps, and so do its suggested lines. No time passes, and nothing is restarted or blocked, whatever the request's form says.
+- **Chrome gives up at about 20 redirects,** so a chain that reaches 20 has a caution. All are still judged, as are steps that Chrome would block or upgrade to https.
+
+If the box's checkbox is ticked, every step is another site's fetch. Otherwise it depends on how the chain began, which is saved with the box:
+
+- **A link on the first address's site,** the default. A step on that site, with the same scheme, is same-site, even after a detour. Any other is another site's link. A host with no site, such as localhost, counts by itself, and wss counts as https, and ws as http.
+- **The address bar.** Every step is same-site.
+- **Another site's link.** So is every step.
+- **Another site's POST form.** So is every step, until a redirect that's a 301, 302 or 303. From there on they're another site's link.
+
+Two rules must always hold:
+
+- A step sends exactly what the answer would give for that request, had only the responses before it been pasted. Nothing later ever changes what it sends.
+- A chain gives the same verdicts and final Cookie header as its responses would in separate boxes, each with its own address.
 
 ## What's proved
 
@@ -109,7 +131,7 @@ The rules are compared with two plain models on generated responses. [One](site/
 - **Public suffixes are as of February 2023.** To update them, replace site/src/vendor/public_suffix_list.dat, which is the [Public Suffix List](https://publicsuffix.org), unchanged, under the Mozilla Public License 2.0.
 - **Blocking third parties only affects the request,** and not which cookies a frame could set.
 - **It doesn't work out which cookies a full jar loses.** When more than 180 Accepted cookies belong to one site, counting its subdomains, the answer has a caution that names the site and the count, wherever and whenever the request goes. A host with no site counts by itself. Verdicts and the Cookie header are unchanged.
-- It doesn't model restored sessions, HSTS, redirects, or cookies that scripts set.
+- It doesn't model restored sessions, HSTS, redirects by a script or a Refresh, or cookies that scripts set.
 - **An international host or Domain has to be in its `xn--` form.** Where the Domain that counts has a character outside ASCII, the line is Not judged, and sets, replaces and deletes nothing. If it breaks a rule that it would break whatever its Domain named, it's Rejected for that reason alone. Whether plain http would overwrite a Secure cookie depends on the Domain, so that isn't such a rule.
 
 ## Stet's parts
