@@ -32,6 +32,8 @@ pub table AddressError | message: Str {
 const after_path = ascii_set("?#")
 const escaped_in_path = ascii_set("?#\\\"<>`\{}^|")
 const plain_in_path = ascii_set_where(c => c is '!'..='~' and not escaped_in_path.has(c))
+const in_scheme = ascii_set_where(c => c is 'a'..='z' | 'A'..='Z' | '0'..='9' | '+' | '-' | '.')
+const slash = ascii_set("/")
 
 // An address without a scheme is taken to be https.
 pub fn parse(typed: Str) -> Address fails AddressError {
@@ -47,6 +49,30 @@ pub fn parse(typed: Str) -> Address fails AddressError {
 
 pub fn at(scheme: Scheme, host: Str, port: u16?, path: Str) -> Address {
   Address { scheme, host, port, path, site: site_of(host) }
+}
+
+// Where a Location header leads from here, by the URL Standard. It's none unless that's an http or
+// https address that can be read. `url.resolve` refuses much that a browser would follow.
+pub fn Address.resolve(self, location: Str) -> Address? {
+  text = location.replace("\t", "").replace("\\", "/")
+  (name, rest) = cut_any_scheme(text) else (@scheme.name, text[..])
+  scheme = try Scheme.from_name(name.lower_ascii())
+  if scheme is not :http | :https { return none }
+  if scheme != @scheme or rest.starts_with("//") {
+    return parse("{scheme.name}://{rest.trim_start_chars(slash)}") catch _ { return none }
+  }
+
+  path = rest.cut_in(after_path).0
+  if path.is_empty() { return self }
+  folder = if path.starts_with("/") { "" } else { "{@path.cut_last('/').0}/" }
+  Address { ..self, path: as_sent("{folder}{path}") }
+}
+
+// Unlike a typed address, "localhost:3000" has the scheme "localhost" here.
+fn cut_any_scheme(text: Str) -> (Str, Str)? {
+  (name, some(rest)) = text.cut(':') else return none
+  begins_with_letter = name.bytes.first() is some('a'..='z' | 'A'..='Z')
+  if begins_with_letter and name.bytes.all(c => in_scheme.has(c)) { (name, rest) } else { none }
 }
 
 // Writes a path as a browser sends it.
