@@ -18,7 +18,10 @@ pub data Line { number: Int, text: Text, date: Moment? = none }
 // `now` is the user's clock, which only counts for a response that has no Date.
 pub fn Line.sent_at(self, now: Moment) -> Moment { @date else now }
 
-pub data Paste { cookies: List<Line> = [], skipped: List<Int> = [], status_lines: Int = 0 }
+// A response that begins with a status line. Its lines run up to the next one's.
+pub data Reply { first_line: Int, last_line: Int, code: Int, location: Text? = none }
+
+pub data Paste { cookies: List<Line> = [], skipped: List<Int> = [], replies: List<Reply> = [] }
 
 pub fn read(pasted: Str) -> Paste {
   read_lines(pasted.lines().map(line => without_curl_margin(line.trim())))
@@ -33,7 +36,7 @@ fn without_curl_margin(line: Str) -> Str {
 
 fn read_lines(lines: [Str]) -> Paste {
   // A whole response has no cookie without a label.
-  claim if result.status_lines > 0 {
+  claim if result.replies.size > 0 {
     every cookie in result.cookies { is_labeled(cookie, lines) }
   }
 
@@ -42,7 +45,7 @@ fn read_lines(lines: [Str]) -> Paste {
   claim every cookie in result.cookies { is_labeled(cookie, lines) or stands_alone(cookie, lines) }
 
   // A list of bare cookies loses none.
-  claim if result.status_lines == 0 and not is_from_devtools(lines) {
+  claim if result.replies.size == 0 and not is_from_devtools(lines) {
     every at in 0..lines.size { is_found_if_plain(lines, at, result.cookies) }
   }
 
@@ -61,12 +64,12 @@ fn read_lines(lines: [Str]) -> Paste {
   }
 
   dates = response_dates(lines)
-  status_lines = lines.count(line => is_status_line(line))
-  is_whole_response = status_lines > 0
+  replies = find_replies(lines)
+  is_whole_response = not replies.is_empty()
   has_names_above = lines.any(line => is_label(line) or is_usual_header(line))
   has_labels = lines.any(line => after_label(line) is not none)
 
-  var paste = Paste { status_lines }, line_above: Int? = none
+  var paste = Paste { replies }, line_above: Int? = none
   for index, line in lines {
     invariant if line_above is some(above) { 0 <= above < index and not lines[above].is_empty() }
     invariant every between in (line_above else -1) + 1..index { lines[between].is_empty() }
@@ -99,6 +102,51 @@ fn read_lines(lines: [Str]) -> Paste {
   paste
 }
 
+fn find_replies(lines: [Str]) -> List<Reply> {
+  var replies = List<Reply>()
+  for index, line in lines {
+    if status_code(line) is some(code) {
+      replies.push(Reply { first_line: index + 1, last_line: index + 1, code })
+    } else if edit replies.last() is some(reply) {
+      reply.last_line = index + 1
+      if reply.location is none { reply.location = location_named_at(lines, index) }
+    }
+  }
+
+  replies
+}
+
+// Reads a Location header that isn't empty, whose value is beside its name or below it.
+fn location_named_at(lines: [Str], at: Int) -> Text? {
+  if not is_location_name(lines[at]) {
+    (name, some(value)) = lines[at].cut_in(ends_name) else return none
+    return if is_location_name(name.trim()) and not value.is_blank() { value.trim() } else { none }
+  }
+
+  next_at = try line_below(lines, at)
+  next = lines[next_at]
+  (start, rest) = next.cut_in(ends_name)
+
+  // "https://example.com" would pass for a header named https.
+  has_scheme = rest is some(after) and after.starts_with("//")
+  is_something_else = is_past_headers(lines, at, next_at)
+    or (has_no_value(lines, at, next_at) and not has_scheme)
+    or is_next_header(next, lines[..at])
+    or is_known_name(start.trim())
+  if is_something_else { none } else { next }
+}
+
+fn is_location_name(line: Str) -> Bool { line.trim_suffix(":").equals_no_case_ascii("location") }
+
+fn is_known_name(name: Str) -> Bool {
+  is_label(name) or is_location_name(name) or is_usual_header(name)
+}
+
+// The next line that isn't blank.
+fn line_below(lines: [Str], at: Int) -> Int? {
+  at + 1 + (try lines[at + 1..].find_where(line => not line.is_empty()))
+}
+
 // For each line, the Date of the response that it's in. A status line begins a new response.
 fn response_dates(lines: [Str]) -> List<Moment?> {
   claim result.size == lines.size
@@ -129,7 +177,7 @@ fn response_dates(lines: [Str]) -> List<Moment?> {
 fn date_named_at(lines: [Str], at: Int) -> Moment? {
   if not is_date_name(lines[at]) { return cookie_date.parse(try after_date_name(lines[at])) }
 
-  next_at = at + 1 + (try lines[at + 1..].find_where(line => not line.is_empty()))
+  next_at = try line_below(lines, at)
   next = lines[next_at]
   is_something_else = has_no_value(lines, at, next_at)
     or is_header_name(next.cut_in(ends_name).0.trim())
@@ -148,23 +196,28 @@ fn after_date_name(line: Str) -> Str? {
 
 fn is_date_name(line: Str) -> Bool { line.trim_suffix(":").equals_no_case_ascii("date") }
 
-fn is_status_line(line: Str) -> Bool {
-  rest = line.strip_prefix("HTTP/") else return false
-  (version, some(status)) = rest.cut(' ') else return false
-  version.split_n('.', 2).all(part => part.bytes.parse_digits(10) is not none)
-    and status.bytes.span(digits).size == 3
+fn is_status_line(line: Str) -> Bool { status_code(line) is not none }
+
+fn status_code(line: Str) -> Int? {
+  (version, some(status)) = (try line.strip_prefix("HTTP/")).cut(' ') else return none
+  is_version = version.split_n('.', 2).all(part => part.bytes.parse_digits(10) is not none)
+  code = status.bytes.span(digits)
+  if is_version and code.size == 3 { code.parse_digits(10) } else { none }
 }
 
 // A server can send an empty "Set-Cookie:". The next line that isn't blank is then no value, but
 // another header, one of curl's remarks, the body or a new response.
 fn has_no_value(lines: [Str], name_at: Int, next_at: Int) -> Bool {
+  is_header = lines[next_at].cut(':') is (name, some(_)) and is_header_name(name)
+  is_past_headers(lines, name_at, next_at) or (lines[name_at].ends_with(":") and is_header)
+}
+
+fn is_past_headers(lines: [Str], name_at: Int, next_at: Int) -> Bool {
   next = lines[next_at]
-  is_header = next.cut(':') is (name, some(_)) and is_header_name(name)
 
   // A blank line ends the headers, unless they're double-spaced.
   is_body = next_at > name_at + 1 and name_at > 0 and not lines[name_at - 1].is_empty()
-  is_status_line(next)
-    or (lines[name_at].ends_with(":") and (is_header or curl_marks.has(next[0]) or is_body))
+  is_status_line(next) or (lines[name_at].ends_with(":") and (curl_marks.has(next[0]) or is_body))
 }
 
 // Whether the line below a label is another header. Either the label had no value, or it was itself

@@ -21,7 +21,7 @@ test "the rest of a response is skipped" {
   expect read(lines.join("\r\n")) == Paste {
     cookies: [Line { number: 5, text: "a=1" }],
     skipped: [1, 2, 3, 4, 6],
-    status_lines: 1,
+    replies: [Reply { first_line: 2, last_line: 6, code: 200 }],
   }
 }
 
@@ -68,8 +68,14 @@ test "a value below its label needn't look like a bare cookie" {
 }
 
 test "a status line rules out bare cookies, even those above it" {
-  status = each("HTTP/1.0 404 Not Found", "HTTP/2 200 ", "HTTP/3 103", " \t< HTTP/1.1 200 OK")
-  expect read("a=1\n{status}\nb=2") == Paste { skipped: [1, 2, 3], status_lines: 1 }
+  (status, code) = each(
+    ("HTTP/1.0 404 Not Found", 404),
+    ("HTTP/2 200 ", 200),
+    ("HTTP/3 103", 103),
+    (" \t< HTTP/1.1 200 OK", 200),
+  )
+  expect read("a=1\n{status}\nb=2")
+    == Paste { skipped: [1, 2, 3], replies: [Reply { first_line: 2, last_line: 3, code }] }
 }
 
 test "a line that's only like a status line leaves bare cookies alone" {
@@ -151,7 +157,7 @@ test "a whole response gives just its labeled cookies, in order" (
   lines.insert(before.size, "HTTP/1.1 200 OK")
   paste = read(layout.apply(lines.join("\n")))
   expect paste.cookies.map(line => line.text) == labeled
-  expect paste.status_lines == 1
+  expect paste.replies.size == 1
 }
 
 test "a one-word value doesn't put a copy from DevTools out of step" {
@@ -287,15 +293,18 @@ test "a Date below a label that has no value is no cookie" {
 
 type Field = cookie(Label) | date(Label, seconds: u32) | bad_date(Label) | other(Other, Joint)
 
-fn Label.for_date(self) -> Text {
-  @written.replace("Set-Cookie", "Date").replace("set-cookie", "date").replace("SET-COOKIE", "DATE")
+fn Label.named(self, name: Str) -> Text {
+  @written
+    .replace("Set-Cookie", name)
+    .replace("set-cookie", name.lower_ascii())
+    .replace("SET-COOKIE", name.upper_ascii())
 }
 
 fn Field.text(self) -> Text {
   match self {
     :cookie(label) => "{label.written}c=1; Expires={ten}"
-    :date(label, seconds) => "{label.for_date()}{time.format_http(Moment.from_seconds(seconds))}"
-    :bad_date(label) => "{label.for_date()}soon"
+    :date(label, seconds) => "{label.named("Date")}{time.format_http(Moment.from_seconds(seconds))}"
+    :bad_date(label) => "{label.named("Date")}soon"
     :other(other, joint) => "{other.title}{joint.written}{other.value}"
   }
 }
@@ -324,4 +333,70 @@ test "each cookie has its own response's first Date, however that's labeled" (
   }
 
   expect read(layout.apply(lines.join("\n"))).cookies.map(line => line.date) == expected
+}
+
+fn locations(lines: [Text]) -> List<Text?> {
+  read(lines.join("\n")).replies.map(reply => reply.location)
+}
+
+test "a Location may look like a header, a name or a cookie, however it's labeled" {
+  label = Label.all[each(0..Label.all.size)].named("Location")
+  value: Text = each("https://a.test/?b=c", "myapp://done", "//a.test:81", "done", "/ref=nav", "#a")
+  expect locations(["HTTP/2 302", "{label}{value}"]) == [some(value)]
+}
+
+test "no other header is taken for the Location" {
+  other = each("Content-Location: ", "> Location: ", "window.location = ", "x-location\n")
+  expect locations(["Location: /before", "HTTP/2 302", "{other}/x"]) == [none]
+}
+
+test "an empty Location takes no value from the header below it" {
+  next =
+    each("Server: nginx", "server\tnginx", "Vary:", "set-cookie\na=1", "set-cookie:a=1", "date")
+  expect locations(["HTTP/2 302", each("Location:", "location", "LOCATION :"), next]) == [none]
+  expect locations(["HTTP/2 302", "Location:", "location://a.test"]) == [some("//a.test")]
+}
+
+test "an empty Location takes no value from the body, from curl or from the next response" {
+  next = each("\nhttps://a.test/", "< \n/x", "* Connection closed", "Age:0", "HTTP/1.1 200 OK")
+  expect locations(["HTTP/2 302", "Location:", next])[0] is none
+}
+
+test "a header whose value is Location doesn't make the next name an address" {
+  expect locations([
+    "HTTP/2 302", "access-control-expose-headers", "Location", "age", "0", "location", "/x",
+  ]) == [some("/x")]
+}
+
+type Heading = cookie(Label) | location(Label, page: u8) | empty_location
+
+test "each response has its code, and its own first Location that isn't empty" (
+  responses: List<(u8, List<Heading>)>,
+  layout: Layout,
+) {
+  var lines = List<Text>(), expected = List<(Int, Text?)>(), cookies = 0
+  for (offset, headings) in responses {
+    code = 200 + Int(offset)
+    lines.push("HTTP/1.1 {code} Reason")
+    var first: Text? = none
+    for heading in headings {
+      match heading {
+        :cookie(label) => {
+          lines.push("{label.written}c=1")
+          cookies += 1
+        }
+        :location(label, page) => {
+          lines.push("{label.named("Location")}https://a.test/{page}")
+          if first is none { first = "https://a.test/{page}" }
+        }
+        :empty_location => lines.push("Location: ")
+      }
+    }
+
+    expected.push((code, first))
+  }
+
+  paste = read(layout.apply(lines.join("\n")))
+  expect paste.replies.map(reply => (reply.code, reply.location)) == expected
+  expect paste.cookies.size == cookies
 }

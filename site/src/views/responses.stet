@@ -57,9 +57,9 @@ view Editor(index: Int, edit response: Response, history: History) {
       "These lines are left out until you give the address that sent them."
     </p>
   }
-  if @pasted.status_lines > 1 {
+  if @pasted.replies.size > 1 {
     <p class="note caution">
-      "This holds {@pasted.status_lines} responses. If they came from different addresses, add each as its own."
+      "This holds {@pasted.replies.size} responses. If they came from different addresses, add each as its own."
     </p>
   }
   if not @pasted.skipped.is_empty() {
