@@ -16,3 +16,11 @@ pub fn cookie_from(
     cookie.admit(number, header.parse(text), sender, noon) else panic("it was refused")
   made
 }
+
+// One response as `curl -i` prints it, once it's joined to the next by a newline.
+pub fn reply(code: Int, location: Str = "", cookies: [Text] = []) -> Text {
+  var text = "HTTP/1.1 {code} Reason\n"
+  if not location.is_empty() { text.add("Location: {location}\n") }
+  for line in cookies { text.add("Set-Cookie: {line}\n") }
+  text
+}

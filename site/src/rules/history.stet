@@ -1,12 +1,13 @@
 // Plays the pasted responses into an empty jar, and records what became of each line.
 import json { Json }
 import ./address
+import ./chain { Chain }
 import ./cookie { Cookie, Refusal, Sender }
 import ./header { Header }
 import ./jar { Effect, Jar }
 import ./paste
 
-// A response as it was typed.
+// A box as it was typed, which holds a response or a chain of them.
 pub data Response { address: Text = "", lines: Text = "", is_embedded: Bool = false }
 pub Response is Json
 
@@ -73,10 +74,10 @@ pub fn replay(responses: [Response], now: Moment) -> History {
   for index, response in responses {
     invariant sources(history.entries) == pasted_in(responses, index)
 
-    (sender, lines) = response.read() else continue
-    for at, line in lines {
+    lines = response.read()
+    for at, (line, sender) in lines {
       invariant sources(history.entries)
-        == pasted_in(responses, index) + lines[..at].map(one => (index, one, sender))
+        == pasted_in(responses, index) + lines[..at].map(one => (index, one.0, one.1))
 
       history.receive(index, line, sender)
     }
@@ -85,17 +86,36 @@ pub fn replay(responses: [Response], now: Moment) -> History {
   history
 }
 
-// A response is left out while its address can't be read.
-fn Response.read(self) -> (Sender, List<paste.Line>)? {
+// A box is left out while its address can't be read, and so are its lines beyond a dead end.
+fn Response.read(self) -> List<(paste.Line, Sender)> {
+  claim if paste.read(@lines) returns found {
+    if @follow(found) is some(route) {
+      result.map(one => one.0)
+          == found.cookies.filter(line => route.sender_of(line.number) is not none)
+        and every one in result {
+          route.sender_of(one.0.number) == one.1.address and one.1.is_embedded == @is_embedded
+        }
+    } else {
+      result.is_empty()
+    }
+  }
+
+  pasted = paste.read(@lines)
+  followed = @follow(pasted) else return []
+  pasted.cookies.filter_map(line => {
+    (line, Sender { address: try followed.sender_of(line.number), is_embedded: @is_embedded })
+  })
+}
+
+pub fn Response.follow(self, pasted: paste.Paste) -> Chain? {
   claim if address.parse(@address) returns from {
-    result
-      == some((Sender { address: from, is_embedded: @is_embedded }, paste.read(@lines).cookies))
+    result == chain.follow(from, pasted.replies)
   } else {
     result is none
   }
 
   from = address.parse(@address) catch _ { return none }
-  (Sender { address: from, is_embedded: @is_embedded }, paste.read(@lines).cookies)
+  chain.follow(from, pasted.replies)
 }
 
 fn History.receive(edit self, response: Int, line: paste.Line, sender: Sender) {
@@ -197,6 +217,5 @@ spec fn pasted_in(responses: [Response], count: Int) -> [(Int, paste.Line, Sende
 
 spec fn lines_of(responses: [Response], index: Int) -> [(Int, paste.Line, Sender)] {
   response = responses.get(index) else return []
-  (sender, lines) = response.read() else return []
-  lines.map(line => (index, line, sender))
+  response.read().map(one => (index, one.0, one.1))
 }

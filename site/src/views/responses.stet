@@ -1,12 +1,14 @@
 // Where the responses are pasted, in the order that they arrived.
 import icons { Icon }
 import extra/code_view { CodeField, Mark }
+import ../rules/chain
 import ../rules/history { Entry, History, Response }
 import ../rules/paste
 import ../words/prose
+import ../words/redirects
 import ../words/verdicts
 import ./address_field { AddressField }
-import ./parts { CookieLink }
+import ./parts { Caution, CookieLink }
 
 pub view Responses(edit responses: List<Response>, history: History, on.remove: Int) {
   fn add() {
@@ -40,6 +42,7 @@ pub view Responses(edit responses: List<Response>, history: History, on.remove: 
 
 view Editor(index: Int, edit response: Response, history: History) {
   live pasted = paste.read(@response.lines)
+  live followed = @response.follow(@pasted)
   live entries = history.entries.filter(entry => entry.response == index)
 
   <AddressField label="Response from" id="sender-{index}" typed={edit @response.address}/>
@@ -52,15 +55,18 @@ view Editor(index: Int, edit response: Response, history: History) {
     <input type="checkbox" checked={edit @response.is_embedded}/>
     "This answered a fetch or a frame on another site"
   </label>
-  if @entries.is_empty() and not @pasted.cookies.is_empty() {
+  if @followed is none and not @pasted.cookies.is_empty() {
     <p class="note caution">
       "These lines are left out until you give the address that sent them."
     </p>
   }
-  if @pasted.replies.size > 1 {
+  if chain.has_gap(@pasted) {
     <p class="note caution">
       "This holds {@pasted.replies.size} responses. If they came from different addresses, add each as its own."
     </p>
+  }
+  if @followed is some(followed) and followed.dead_end() is some(last) {
+    <Caution text={redirects.dead_end(last.location, followed.cut_off(@pasted.cookies))}/>
   }
   if not @pasted.skipped.is_empty() {
     noun = if @pasted.skipped.size == 1 { "line" } else { "lines" }

@@ -30,8 +30,8 @@ test "lines wait for an address that can be read" {
   expect tab.is_focused(css("#cookie-1"))
 }
 
-test "skipped lines and a chain of redirects are pointed out" {
-  tab = tab_with(["HTTP/2 302", "location: /?a=b", "set-cookie: a=1", "", "HTTP/2 200"])
+test "skipped lines and responses that no redirect joins are pointed out" {
+  tab = tab_with(["HTTP/2 201", "location: /?a=b", "set-cookie: a=1", "", "HTTP/2 200"])
   expect tab.texts(css(".skipped")) == ["Found no Set-Cookie on lines 1–2, 5."]
   expect tab.has_text(css(".response .caution"), "This holds 2 responses.")
   expect tab.texts(css(".cookie footer")) == ["Line 3 from https://www.example.com/auth/login"]

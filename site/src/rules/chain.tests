@@ -1,0 +1,43 @@
+import ./helpers { reply }
+
+fn senders(responses: [Text]) -> List<Text> {
+  pasted = paste.read(responses.join("\n"))
+  followed = follow(address.parse("a.test/"), pasted.replies)
+  pasted.cookies.map(line => followed.sender_of(line.number)?.text() else "cut off")
+}
+
+test "only five codes redirect" {
+  code = each(100..600)
+  to: Text = if [301, 302, 303, 307, 308].has(code) { "https://b.test/" } else { "https://a.test/" }
+  expect senders([reply(code, "//b.test", ["a=1"]), reply(200, cookies: ["b=2"])])
+    == ["https://a.test/", to]
+}
+
+test "a response that no redirect leads to keeps the address before it, and not the box's" {
+  expect senders([
+    "Set-Cookie: a=1",
+    reply(302, "//b.test/x/"),
+    reply(103, cookies: ["b=2"]),
+    reply(401, cookies: ["c=3"]),
+    reply(302, "y", ["d=4"]),
+    reply(302, "myapp://done", ["e=5"]),
+    reply(302, "https://c.test/", ["f=6"]),
+    reply(200, cookies: ["g=7"]),
+  ])
+    == [
+      "https://a.test/", "https://b.test/x/", "https://b.test/x/", "https://b.test/x/",
+      "https://b.test/x/y", "cut off", "cut off",
+    ]
+}
+
+fn is_gap_after(first: Str) -> Bool {
+  has_gap(paste.read("{first}\n{reply(302, "/x")}\n{reply(200)}"))
+}
+
+test "there's a gap after any response but a redirect or a 1xx" {
+  expect is_gap_after(each(reply(200), reply(302), reply(304, "/x"), "Set-Cookie: a=1"))
+  expect not is_gap_after(
+    each(reply(100), reply(199), reply(308, "myapp://done"), "> GET / HTTP/2")
+  )
+  expect not has_gap(paste.read("Set-Cookie: a=1\n{reply(200)}"))
+}

@@ -1,0 +1,69 @@
+// What the page makes of a chain of redirects.
+import test_tabs { BrowserTab, css }
+import ../rules/helpers as rule_helpers { reply }
+import ./helpers { add_second_box, round_trip, tab_with }
+
+with test_tabs
+
+fn cautions(tab: BrowserTab) -> List<Text> { tab.texts(css(".response .caution")) }
+
+fn sign_in() -> List<Text> {
+  [
+    reply(302, "https://id.example.com/auth/start", ["state=1"]),
+    reply(302, "done", ["sso=2"]),
+    reply(302, "//app.example.com/home", [
+      "session=3; Path=/",
+      "user=4; Domain=example.com; Path=/",
+    ]),
+    reply(200),
+  ]
+}
+
+test "the cards, the tree and the answer credit each cookie to the address that sent it" {
+  tab = tab_with(sign_in(), from: "https://example.com/login")
+  tab.type("Request to", "https://id.example.com/auth/x")
+  expect tab.texts(css(".cookie footer")) == [
+    "Line 3 from https://example.com/login",
+    "Line 7 from https://id.example.com/auth/start",
+    "Line 11 from https://id.example.com/auth/done",
+    "Line 12 from https://id.example.com/auth/done",
+  ]
+  expect tab.texts(css(".place:has(.asked) .reached")) == ["2", "3", "4"]
+  expect tab.is_visible("Cookie: sso=2; session=3; user=4") and cautions(tab) == []
+
+  tab.click("Add a later response")
+  expect tab.value(css("#sender-1")) == "https://example.com/login"
+}
+
+const stop =
+  "The chain stops at myapp://done, which isn’t an http or https address that this page can read."
+
+test "a Location that can't be read stops the chain, and no other box" {
+  tab = round_trip([
+    reply(302, "myapp://done", ["a=1; Path=/"]),
+    reply(200, cookies: ["b=2; Path=/"]),
+  ])
+  tab.type("Response from", "https://example.com/auth/login")
+  add_second_box(tab, ["Set-Cookie: c=3"])
+  expect cautions(tab) == ["{stop} Cookies in later responses get no cards: b on line 6."]
+  expect tab.texts(css(".cookie h3")) == ["a=1", "c=3"] and tab.is_visible("Cookie: a=1; c=3")
+}
+
+test "the box's address isn't blamed for lines that are beyond a dead end" {
+  tab = round_trip([reply(302, "myapp://done"), reply(200, cookies: ["b=2", "nameless"])])
+  expect cautions(tab)
+    == ["{stop} Cookies in later responses get no cards: b on line 5, one with no name on line 6."]
+  tab.type("Response from", "")
+  expect cautions(tab) == ["These lines are left out until you give the address that sent them."]
+}
+
+test "responses that aren't redirects keep the box's address, with a caution" {
+  tab = round_trip([
+    reply(201, "https://example.org/", ["a=1"]),
+    reply(302, cookies: ["b=2"]),
+    reply(200, "https://example.org/", ["c=3"]),
+  ])
+  expect cautions(tab)
+    == ["This holds 3 responses. If they came from different addresses, add each as its own."]
+  expect tab.is_visible("Cookie: a=1; b=2; c=3")
+}
