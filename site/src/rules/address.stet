@@ -132,6 +132,11 @@ fn is_loopback(host: Str) -> Bool {
   host.starts_with("127.") and Url.host_kind(host) is some(:v4(_))
 }
 
+// The port doesn't count, and a host with no site counts by itself.
+pub fn Address.is_same_site(self, other: Address) -> Bool {
+  @scheme.is_encrypted == other.scheme.is_encrypted and (@site else @host) == (other.site else other.host)
+}
+
 pub fn Address.is_ip(self) -> Bool { Url.host_kind(@host) is some(:v4(_) | :v6(_, _)) }
 
 pub fn Address.text(self) -> Text {

@@ -41,3 +41,19 @@ test "there's a gap after any response but a redirect or a 1xx" {
   )
   expect not has_gap(paste.read("Set-Cookie: a=1\n{reply(200)}"))
 }
+
+fn origin_of_second_step(first: Str, location: Str) -> Origin {
+  followed = follow(address.parse(first), paste.read(reply(302, location)).replies)
+  followed.origin(1, :own_link, is_embedded: false)
+}
+
+test "a site takes in its subdomains and ports, and a host with no site stands alone" {
+  expect origin_of_second_step(
+    each("a.example.com", "wss://example.com"),
+    "https://b.example.com:81",
+  ) == :same_site
+  expect origin_of_second_step("http://localhost:3000", "//localhost:4000") == :same_site
+  expect origin_of_second_step("http://localhost", each("//127.0.0.1", "https://localhost"))
+    == :link
+  expect origin_of_second_step("a.github.io", each("//b.github.io", "//github.io")) == :link
+}

@@ -1,14 +1,14 @@
 // Plays the pasted responses into an empty jar, and records what became of each line.
 import json { Json }
 import ./address
-import ./chain { Chain }
+import ./chain { Chain, Start }
 import ./cookie { Cookie, Refusal, Sender }
 import ./header { Header }
 import ./jar { Effect, Jar }
 import ./paste
 
 // A box as it was typed, which holds a response or a chain of them.
-pub data Response { address: Text = "", lines: Text = "", is_embedded: Bool = false }
+pub data Response { address: Text = "", lines: Text = "", is_embedded: Bool = false, start: Start = :own_link }
 pub Response is Json
 
 pub type Outcome = refused(List<Refusal>) | unjudged | offered(Cookie, Effect)
