@@ -5,6 +5,9 @@ import ./address { Address }
 import ./paste { Line, Paste, Reply }
 import ./request { Origin }
 
+// Chrome gives up at about this many. A chain here follows them all.
+pub const max_redirects = 20
+
 // How the first request was made. `own_link` is a link on the first address's site.
 pub type Start = own_link | address_bar | other_link | other_form
 pub Start is Json
@@ -47,6 +50,9 @@ pub fn Chain.dead_end(self) -> Redirect? { @redirects.get(@addresses.size - 1) }
 pub fn Chain.cut_off(self, lines: [Line]) -> List<Line> {
   lines.filter(line => @sender_of(line.number) is none)
 }
+
+// Redirects beyond a dead end don't count.
+pub fn Chain.is_too_long(self) -> Bool { min(@redirects.size, @addresses.size) >= max_redirects }
 
 // The status codes that answered each step.
 pub fn Chain.codes(self) -> List<List<Int>> {

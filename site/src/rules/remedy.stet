@@ -2,6 +2,7 @@
 import ./cookie { Cookie }
 import ./header
 import ./history { History }
+import ./jar { Jar }
 import ./request { Request }
 import ./scope { default_path, is_under, is_within }
 
@@ -9,14 +10,15 @@ pub type Change = domain(Text) | path(Text) | lax | unrestricted
 
 pub data Remedy { line: Text, changes: List<Change> }
 
-pub fn suggest(history: History, held: Cookie, asked: Request) -> Remedy? {
+// `stored` is the jar as it stands when the request is made.
+pub fn suggest(history: History, stored: Jar, held: Cookie, asked: Request) -> Remedy? {
   // The line gets there, and takes the place of no cookie but the one that it's for.
   claim if result is some(wider) {
     card = history.entry(held.number)
     cookie.admit(0, header.parse(wider.line), card.sender, card.line.date else history.now)
         is :accepted(made)
       and request.obstacles(made, asked).is_empty()
-      and every other in history.jar.cookies {
+      and every other in stored.cookies {
         if other.name == made.name
             and other.scope == made.scope
             and other.partition == made.partition {
@@ -28,15 +30,15 @@ pub fn suggest(history: History, held: Cookie, asked: Request) -> Remedy? {
   entry = history.entry(held.number)
   changes = request.obstacles(held, asked).filter_map(obstacle => change_for(obstacle, held, asked))
   line = rewrite(entry.line.text, changes)
-  if would_help(line, held, history, asked) { Remedy { line, changes } } else { none }
+  if would_help(line, held, history, stored, asked) { Remedy { line, changes } } else { none }
 }
 
 // A proposal goes through the same rules as a pasted line before anyone sees it.
-fn would_help(line: Str, held: Cookie, history: History, asked: Request) -> Bool {
+fn would_help(line: Str, held: Cookie, history: History, stored: Jar, asked: Request) -> Bool {
   entry = history.entry(held.number)
   (sender, sent_at) = (entry.sender, entry.line.sent_at(history.now))
   :accepted(made) = cookie.admit(0, header.parse(line), sender, sent_at) else return false
-  var trial = copy history.jar
+  var trial = copy stored
   effect = trial.store(made, sender.address.is_secure())
   (effect == :added or effect == :replaced(held.number))
     and request.obstacles(made, asked).is_empty()

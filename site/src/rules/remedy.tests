@@ -11,7 +11,7 @@ fn suggestion(
 ) -> Text? {
   played = replay([Response { address: from, lines: line }], noon)
   asked = Request { address: address.parse(to), origin }
-  suggest(played, played.jar.cookies[0], asked)?.line
+  suggest(played, played.jar, played.jar.cookies[0], asked)?.line
 }
 
 test "the domain and the path are widened no further than they need to be" {

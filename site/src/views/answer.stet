@@ -2,6 +2,7 @@
 import extra/code_view { Code }
 import ../rules/cookie { Cookie }
 import ../rules/history { Entry, History }
+import ../rules/jar { Jar }
 import ../rules/remedy
 import ../rules/request { Request }
 import ../words/reasons
@@ -24,7 +25,7 @@ pub view Answer(history: History, asked: Request) {
       <h4>"Left behind"</h4>
       <ul id="left-behind">
         for held in @staying key held.number {
-          <LeftBehind history={history} held={held} asked={asked}/>
+          <LeftBehind history={history} stored={history.jar} held={held} asked={asked}/>
         }
       </ul>
     }
@@ -65,7 +66,7 @@ view Sent(history: History, going: [Cookie], asked: Request) {
   }
 }
 
-view LeftBehind(history: History, held: Cookie, asked: Request) {
+pub view LeftBehind(history: History, stored: Jar, held: Cookie, asked: Request) {
   live line = history.entry(held.number).header
 
   <li>
@@ -73,7 +74,7 @@ view LeftBehind(history: History, held: Cookie, asked: Request) {
     for obstacle in request.obstacles(held, asked) {
       <p class="reason"><Prose text={reasons.reason(obstacle, @line, held, asked)}/></p>
     }
-    if remedy.suggest(history, held, asked) is some(wider) {
+    if remedy.suggest(history, stored, held, asked) is some(wider) {
       <details>
         <summary>"A line that would get there"</summary>
         <Code title="Response header" text="Set-Cookie: {wider.line}" line_numbers={false} wrap/>

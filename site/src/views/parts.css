@@ -37,3 +37,15 @@ code {
   white-space: nowrap;
 }
 .cookie-link:hover b { text-decoration: underline; }
+
+.fates {
+  display: flex;
+  flex-wrap: wrap;
+  gap: 0.4rem 1.25rem;
+  max-width: 100%;
+  margin: 0;
+  padding: 0;
+  list-style: none;
+}
+.fates li { display: flex; align-items: center; gap: 0.4rem; max-width: 100%; margin: 0; }
+.fates small { white-space: nowrap; }

@@ -1,5 +1,7 @@
 // Small pieces that several panels draw.
 import icons { Icon }
+import ../rules/history { Entry, History }
+import ../words/verdicts
 
 // A name of up to this many bytes fits everywhere without being cut short.
 const short_name = 11
@@ -39,4 +41,20 @@ pub view CookieLink(number: Int, name: Str) {
   >
     <Token number={number}/>" "<b>{name_of(name)}</b>
   </button>
+}
+
+pub view Fates(entries: [Entry], history: History) {
+  if entries.is_empty() { return }
+  <ul class="fates">
+    for entry in entries {
+      fate = history.fate(entry)
+      <li>
+        <CookieLink number={entry.number} name={entry.header.name}/>
+        " "
+        <small class.success={fate == :stored} class.danger={fate == :refused}>
+          {verdicts.label(fate)}
+        </small>
+      </li>
+    }
+  </ul>
 }

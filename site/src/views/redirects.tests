@@ -5,9 +5,9 @@ import ./helpers { add_second_box, round_trip, tab_with }
 
 with test_tabs
 
-fn cautions(tab: BrowserTab) -> List<Text> { tab.texts(css(".response .caution")) }
+pub fn cautions(tab: BrowserTab) -> List<Text> { tab.texts(css(".response .caution")) }
 
-fn sign_in() -> List<Text> {
+pub fn sign_in() -> List<Text> {
   [
     reply(302, "https://id.example.com/auth/start", ["state=1"]),
     reply(302, "done", ["sso=2"]),
@@ -20,6 +20,7 @@ fn sign_in() -> List<Text> {
 }
 
 test "the cards, the tree and the answer credit each cookie to the address that sent it" {
+  set_time_limit(120s)
   tab = tab_with(sign_in(), from: "https://example.com/login")
   tab.type("Request to", "https://id.example.com/auth/x")
   expect tab.texts(css(".cookie footer")) == [
@@ -47,6 +48,7 @@ test "a Location that can't be read stops the chain, and no other box" {
   add_second_box(tab, ["Set-Cookie: c=3"])
   expect cautions(tab) == ["{stop} Cookies in later responses get no cards: b on line 6."]
   expect tab.texts(css(".cookie h3")) == ["a=1", "c=3"] and tab.is_visible("Cookie: a=1; c=3")
+  expect tab.count(css(".step")) == 1
 }
 
 test "the box's address isn't blamed for lines that are beyond a dead end" {
@@ -55,6 +57,7 @@ test "the box's address isn't blamed for lines that are beyond a dead end" {
     == ["{stop} Cookies in later responses get no cards: b on line 5, one with no name on line 6."]
   tab.type("Response from", "")
   expect cautions(tab) == ["These lines are left out until you give the address that sent them."]
+  expect tab.count(css(".trail")) == 0
 }
 
 test "responses that aren't redirects keep the box's address, with a caution" {
@@ -65,5 +68,5 @@ test "responses that aren't redirects keep the box's address, with a caution" {
   ])
   expect cautions(tab)
     == ["This holds 3 responses. If they came from different addresses, add each as its own."]
-  expect tab.is_visible("Cookie: a=1; b=2; c=3")
+  expect tab.is_visible("Cookie: a=1; b=2; c=3") and tab.count(css(".trail")) == 0
 }

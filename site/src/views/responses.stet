@@ -2,13 +2,13 @@
 import icons { Icon }
 import extra/code_view { CodeField, Mark }
 import ../rules/chain
-import ../rules/history { Entry, History, Response }
+import ../rules/history { History, Response }
 import ../rules/paste
 import ../words/prose
 import ../words/redirects
-import ../words/verdicts
 import ./address_field { AddressField }
-import ./parts { Caution, CookieLink }
+import ./parts { Caution, Fates }
+import ./trail { Trail }
 
 pub view Responses(edit responses: List<Response>, history: History, on.remove: Int) {
   fn add() {
@@ -72,20 +72,11 @@ view Editor(index: Int, edit response: Response, history: History) {
     noun = if @pasted.skipped.size == 1 { "line" } else { "lines" }
     <small class="skipped">"Found no Set-Cookie on {noun} {prose.ranges(@pasted.skipped)}."</small>
   }
-  if not @entries.is_empty() { <Fates entries={@entries} history={history}/> }
-}
-
-view Fates(entries: [Entry], history: History) {
-  <ul class="fates">
-    for entry in entries {
-      fate = history.fate(entry)
-      <li>
-        <CookieLink number={entry.number} name={entry.header.name}/>
-        " "
-        <small class.success={fate == :stored} class.danger={fate == :refused}>
-          {verdicts.label(fate)}
-        </small>
-      </li>
-    }
-  </ul>
+  if @followed is some(followed) and not followed.redirects.is_empty() {
+    <div class="outcome">
+      <Trail index={index} response={edit @response} followed={followed} history={history}/>
+    </div>
+  } else if not @entries.is_empty() {
+    <div class="outcome"><Fates entries={@entries} history={history}/></div>
+  }
 }

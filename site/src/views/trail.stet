@@ -1,0 +1,92 @@
+// The steps of a chain of redirects, with what each sent and got back.
+import extra/code_view
+import ../rules/chain { Chain, Start }
+import ../rules/history { History, Response }
+import ../rules/request
+import ../rules/trail { Step }
+import ../words/redirects
+import ./answer { LeftBehind }
+import ./parts { Caution, Fates, name_of }
+
+pub view Trail(index: Int, edit response: Response, followed: Chain, history: History) {
+  live steps = trail.steps(history, index, @response, followed)
+
+  <div class="trail">
+    <header>
+      <h3>"The trail"</h3>
+      if not @response.is_embedded {
+        <div class="start">
+          <label for="start-{index}">"How it began"</label>
+          <select id="start-{index}" value={edit @response.start}>
+            for start in Start.all {
+              <option value={start.name}>{redirects.start_label(start)}</option>
+            }
+          </select>
+        </div>
+      }
+    </header>
+    if followed.is_too_long() { <Caution text={redirects.too_long}/> }
+    <ol>
+      for at, step in @steps key at {
+        <TrailStep number={at + 1} step={step} history={history}/>
+      }
+    </ol>
+  </div>
+}
+
+view TrailStep(number: Int, step: Step, history: History) {
+  live going = request.sent(step.jar.cookies, step.asked)
+
+  <li class="step">
+    <span class="step-number">{number}</span>
+    <div class="asked">
+      <h4>{step.asked.address.text()}</h4>
+      <span class="badge kind" class.primary={step.asked.origin != :same_site}>
+        {redirects.kind_label(step.asked.origin)}
+      </span>
+    </div>
+    <dl>
+      <dt>"Sent"</dt>
+      <dd class="sends">
+        if @going.is_empty() {
+          <span class="muted">"No Cookie header"</span>
+        } else {
+          <code_view.Lines text="Cookie: {request.header_value(@going)}" line_numbers={false} wrap/>
+        }
+      </dd>
+      <Leaves step={step} history={history}/>
+      <dt>"Came back"</dt>
+      <dd class="gets">
+        if step.codes.is_empty() {
+          <span class="codes muted">"Its response wasn’t pasted."</span>
+        } else {
+          <b class="codes">{step.codes.map(code => code.zero_pad(3)).join(", ")}</b>
+        }
+        <Fates entries={step.entries} history={history}/>
+      </dd>
+    </dl>
+  </li>
+}
+
+view Leaves(step: Step, history: History) {
+  var was_opened = false
+  live staying = request.left_behind(step.jar.cookies, step.asked)
+
+  if @staying.is_empty() { return }
+  <dt>"Left behind"</dt>
+  <dd class="leaves">
+    <details on.toggle={@was_opened = true}>
+      <summary>
+        {@staying.map(held => "#{held.number}\u{a0}{name_of(held.name)}").join(", ")}
+      </summary>
+      // Each suggestion is tried on a copy of the jar, which is too slow to do for every step.
+      if @was_opened {
+        <ul>
+          for held in @staying key held.number {
+            <LeftBehind history={history} stored={step.jar} held={held} asked={step.asked}/>
+          }
+        </ul>
+      }
+    </details>
+  </dd>
+}

@@ -1,0 +1,142 @@
+import test_tabs { BrowserTab, becomes_true, css }
+import ../rules/helpers as rule_helpers { reply }
+import ./helpers { add_second_box, round_trip, tab_with }
+import ./redirects as redirect_tests { cautions, sign_in }
+
+with test_tabs
+
+const nothing: Text = "No Cookie header"
+const not_pasted: Text = "Its response wasn’t pasted."
+
+fn addresses(tab: BrowserTab) -> List<Text> { tab.texts(css(".step h4")) }
+fn kinds(tab: BrowserTab) -> List<Text> { tab.texts(css(".step .kind")) }
+fn codes(tab: BrowserTab) -> List<Text> { tab.texts(css(".step .codes")) }
+
+fn sent(tab: BrowserTab) -> List<Text> {
+  tab.texts(css(".step .sends")).map(text => text.replace("Cookie: ", ""))
+}
+
+fn in_step(tab: BrowserTab, number: Int, selector: Str) -> List<Text> {
+  tab.texts(css(".step:nth-child({number}) {selector}"))
+}
+
+fn open_reasons(tab: BrowserTab, number: Int) {
+  tab.click(css(".step:nth-child({number}) .leaves > details > summary"))
+  expect becomes_true(5s, () => not in_step(tab, number, ".reason").is_empty())
+}
+
+type Spelling = plain | location_last | verbose
+
+fn respell(response: Text, spelling: Spelling) -> Text {
+  lines = response.lines()
+  match spelling {
+    :plain => response
+    :location_last => "{lines.sorted_by(line => line.starts_with("Location")).join("\n")}\n"
+    :verbose => lines
+      .map(line => "< {line}\n")
+      .join("")
+      .replace("Location", "location")
+      .replace("Set-Cookie", "set-cookie")
+  }
+}
+
+test "each step of a sign-in shows what it sent, left behind and got back" {
+  set_time_limit(120s)
+  spelling = each(Spelling.plain, :location_last, :verbose)
+  tab = tab_with([], from: "https://example.com/login")
+  tab.paste("Set-Cookie lines", sign_in().map(one => respell(one, spelling)).join("\n"))
+  tab.type("Request to", "https://id.example.com/auth/x")
+  expect tab.is_visible("Cookie: sso=2; session=3; user=4") and cautions(tab) == []
+  expect tab.texts(css(".step-number")) == ["1", "2", "3", "4"]
+  expect addresses(tab) == [
+    "https://example.com/login",
+    "https://id.example.com/auth/start",
+    "https://id.example.com/auth/done",
+    "https://app.example.com/home",
+  ]
+  expect kinds(tab) == ["Same-site", "Same-site", "Same-site", "Same-site"]
+  expect sent(tab) == [nothing, nothing, "sso=2", "user=4"]
+  expect codes(tab) == ["302", "302", "302", "200"]
+  expect in_step(tab, 3, ".fates li") == ["3 session Accepted", "4 user Accepted"]
+  expect tab.texts(css(".leaves summary"))
+    == ["#1 state", "#1 state", "#1 state, #2 sso, #3 session"]
+
+  open_reasons(tab, 4)
+  expect in_step(tab, 4, "li:last-child .reason")
+    == ["It has no Domain, so it only goes back to id.example.com."]
+  tab.click(css(".step li:last-child summary"))
+  expect tab.is_visible("Set-Cookie: session=3; Path=/; Domain=example.com")
+}
+
+test "a step sees the cookies as they stood then, whatever the request's form says" {
+  set_time_limit(120s)
+  tab = round_trip(["Set-Cookie: s=old"])
+  responses = [reply(302, "/b", ["s=new"]), reply(302, "/c", ["s=; Max-Age=0"])]
+  add_second_box(tab, responses, from: "https://example.com/a")
+  expect sent(tab) == ["s=old", "s=new", nothing] and codes(tab) == ["302", "302", not_pasted]
+  expect tab.texts(css(".cookie .badge")) == ["Replaced by #2", "Deleted by #3", "Deletes #2"]
+
+  trails = tab.texts(css(".trail"))
+  tab.click("After a browser restart")
+  expect trails.size == 1 and tab.texts(css(".trail")) == trails
+}
+
+test "a step's suggestion goes by the cookies that were there then" {
+  set_time_limit(120s)
+  tab = round_trip([
+    reply(302, "/x", ["id=admin; Path=/admin"]),
+    reply(302, "/y", ["id=user"]),
+    reply(200, cookies: ["id=; Path=/admin; Max-Age=0"]),
+  ])
+  open_reasons(tab, 2)
+  open_reasons(tab, 3)
+  expect in_step(tab, 2, "li summary") == ["A line that would get there"]
+  expect in_step(tab, 3, ".reason") == ["/y isn’t under its path, /admin."]
+  expect in_step(tab, 3, "li summary") == []
+}
+
+test "a relative Location is resolved against the address that redirected" {
+  set_time_limit(120s)
+  tab = tab_with([reply(302, "../x")], from: "https://example.com/auth/login")
+  expect addresses(tab)[1] == "https://example.com/x"
+  tab.type("Set-Cookie lines", reply(302, "app.example.com/home"))
+  expect addresses(tab)[1] == "https://example.com/auth/app.example.com/home"
+  tab.type("Set-Cookie lines", reply(302, "?next=https://example.org/"))
+  expect addresses(tab)[1] == "https://example.com/auth/login"
+  tab.type("Set-Cookie lines", reply(302, "myapp://done"))
+  expect codes(tab) == ["302"] and tab.texts(css(".caution code")) == ["myapp://done"]
+}
+
+test "a 1xx belongs to the step of the response that follows it" {
+  tab = round_trip([reply(100), reply(302, "/x"), reply(200)])
+  expect codes(tab) == ["100, 302", "200"] and cautions(tab) == []
+}
+
+test "a loop is judged to its end, with a caution from 20 redirects on" {
+  set_time_limit(120s)
+  count = each(19, 20, 50)
+  tab = round_trip([])
+  responses = List.filled_by(count, i => reply(302, "/", ["n={i + 1}"]))
+  tab.paste("Set-Cookie lines", responses.join("\n"))
+  expect sent(tab) == [nothing] + List.filled_by(count, i => "n={i + 1}")
+  if count == 19 {
+    expect cautions(tab) == []
+  } else {
+    expect cautions(tab)
+      == ["Chrome gives up at about 20 redirects, though every step is judged here."]
+  }
+}
+
+test "ten long steps don't push the page past a phone's edge" {
+  set_time_limit(120s)
+  tab = round_trip([])
+  tab.resize(320, 800)
+  long = "x".repeat(60)
+  responses =
+    List.filled_by(9, i => reply(302, "//{long}.example.com/{long}{i}", ["{long}{i}={long}"]))
+  tab.paste("Set-Cookie lines", responses.join("\n"))
+  open_reasons(tab, 10)
+  tab.click(css(".step li summary"))
+  expect not tab.overflows_horizontally(css("html"))
+    and not tab.overflows_horizontally(css(".trail"))
+}
