@@ -17,6 +17,18 @@ fn example(title: Str, take question: Question, take responses: List<Response>) 
   Example { title, scenario: Scenario { responses, question } }
 }
 
+const sign_in_elsewhere = """
+  HTTP/1.1 302 Found
+  Location: https://example.com/callback
+
+  HTTP/1.1 302 Found
+  Location: /home
+  Set-Cookie: session=1; SameSite=Strict
+  Set-Cookie: seen=2; SameSite=Lax
+
+  HTTP/1.1 200 OK
+  """
+
 pub const all: List<Example> = [
   example(
     "Signed out on one subdomain",
@@ -64,6 +76,9 @@ pub const all: List<Example> = [
       ]),
     ],
   ),
+  example("A session lost between redirects", Question { address: "https://example.com/" }, [
+    Response { address: "https://id.example.org/password", lines: sign_in_elsewhere },
+  ]),
   example(
     "A widget on someone else’s site",
     Question {

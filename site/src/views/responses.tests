@@ -68,6 +68,7 @@ const login_page: List<Text> = [
 fn cards(tab: BrowserTab) -> List<Text> { tab.texts(css(".cookie h3")) }
 
 test "a response's body isn't taken for cookies" {
+  set_time_limit(120s)
   tab = round_trip(login_page)
   expect cards(tab) == ["s=1"] and tab.texts(css(".cookie .badge")) == ["Accepted"]
   expect tab.is_visible("Cookie: s=1")
@@ -110,6 +111,7 @@ test "a whole response may have a label above its value" {
 }
 
 test "a status line in one box leaves the bare cookies in another" {
+  set_time_limit(120s)
   tab = round_trip(login_page)
   tab.click("Add a later response")
   tab.type(css(".response + .response textarea"), "Set-Cookie: a=1\n\nb=2")

@@ -127,6 +127,83 @@ test "a loop is judged to its end, with a caution from 20 redirects on" {
   }
 }
 
+fn example() -> BrowserTab {
+  tab = test_tabs.open_tab("/")
+  tab.click("Examples")
+  tab.click("A session lost between redirects")
+  tab
+}
+
+test "the example loses its Strict session, unless it's begun from the address bar" {
+  set_time_limit(120s)
+  tab = example()
+  expect kinds(tab) == ["Same-site", "Another site’s link", "Another site’s link"]
+  expect sent(tab)[2] == "seen=2" and in_step(tab, 3, "summary") == ["#1 session"]
+  open_reasons(tab, 3)
+  expect in_step(tab, 3, ".reason")
+    == ["SameSite=Strict keeps it off every request from another site."]
+
+  tab.type("How it began", "The address bar")
+  expect sent(tab)[2] == "session=1; seen=2"
+  tab.reload()
+  expect sent(tab)[2] == "session=1; seen=2" and tab.value("How it began") == "address_bar"
+  tab.click("Start with your own")
+  tab.click("Undo")
+  expect sent(tab)[2] == "session=1; seen=2" and tab.value("How it began") == "address_bar"
+}
+
+test "a chain is same-site again after a detour, but not with another scheme" {
+  set_time_limit(120s)
+  tab = example()
+  detour = reply(302, "https://id.example.org/password")
+  tab.type("Set-Cookie lines", "{detour}\n{tab.value("Set-Cookie lines")}")
+  tab.type("Response from", "http://www.example.com/login")
+  expect sent(tab)[3] == "seen=2"
+  tab.type("Response from", "https://www.example.com/login")
+  expect sent(tab)[3] == "session=1; seen=2"
+  tab.type("How it began", "Another site’s link")
+  expect sent(tab)[3] == "seen=2"
+}
+
+test "a POST lasts through a 307 and ends at a 303, and a fetch never ends" {
+  set_time_limit(120s)
+  tab = round_trip([
+    "Set-Cookie: lax=1; SameSite=Lax",
+    "Set-Cookie: plain=2",
+    "Set-Cookie: strict=3; SameSite=Strict",
+    "Set-Cookie: none=4; SameSite=None; Secure",
+  ])
+  responses = [reply(307, "/a"), reply(303, "/b"), reply(307, "/c", ["late=5"])]
+  add_second_box(tab, responses, from: "https://example.com/paid")
+  tab.type("How it began", "Another site’s POST form")
+  expect kinds(tab)[1] == "Another site’s POST form" and kinds(tab)[2] == "Another site’s link"
+  posted: List<Text> = [
+    "plain=2; none=4",
+    "plain=2; none=4",
+    "lax=1; plain=2; none=4",
+    "lax=1; plain=2; none=4; late=5",
+  ]
+  expect sent(tab) == posted
+  tab.type("When it’s made", "1 hour later")
+  expect sent(tab) == posted
+
+  tab.click(css(".response + .response [type=checkbox]"))
+  tab.click("Another site, by a fetch, an image or a frame")
+  tab.click("Third-party cookies are blocked")
+  expect sent(tab) == ["none=4", "none=4", "none=4", "none=4"]
+  expect kinds(tab)[3] == "Another site’s fetch" and not tab.is_visible("How it began")
+  expect in_step(tab, 3, ".fates li") == ["5 late Rejected"]
+}
+
+test "a box that was saved before there were trails begins the default way" {
+  tab = test_tabs.open_tab("/")
+  box =
+    `{"address":"example.com","lines":"HTTP/2 302\nlocation: //example.org","is_embedded":false}`
+  tab.store(:session, "scenario", "\{\"responses\":[{box}]}")
+  tab.reload()
+  expect kinds(tab) == ["Same-site", "Another site’s link"]
+}
+
 test "ten long steps don't push the page past a phone's edge" {
   set_time_limit(120s)
   tab = round_trip([])
