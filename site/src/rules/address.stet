@@ -134,7 +134,8 @@ fn is_loopback(host: Str) -> Bool {
 
 // The port doesn't count, and a host with no site counts by itself.
 pub fn Address.is_same_site(self, other: Address) -> Bool {
-  @scheme.is_encrypted == other.scheme.is_encrypted and (@site else @host) == (other.site else other.host)
+  @scheme.is_encrypted == other.scheme.is_encrypted
+    and (if @site is none { @host == other.host } else { @site == other.site })
 }
 
 pub fn Address.is_ip(self) -> Bool { Url.host_kind(@host) is some(:v4(_) | :v6(_, _)) }

@@ -20,8 +20,19 @@ pub type Chain {
   pub readonly redirects: List<Redirect>,
   pub readonly addresses: List<Address>,
 }
+  claim @redirects == redirects_in(@replies)
+  claim 1 <= @addresses.size <= @redirects.size + 1
+  // Each Location is resolved against the address that redirected. The chain goes on until one
+  // can't be read.
+  claim every step, from in @addresses {
+    if @redirects.get(step) is some(redirect) {
+      from.resolve(redirect.location) == @addresses.get(step + 1)
+    }
+  }
 
 pub fn follow(first: Address, replies: [Reply]) -> Chain {
+  claim result.addresses[0] == first and result.replies == replies
+
   redirects = replies.filter_map(reply => as_redirect(reply))
   var addresses: List<Address> = [first]
   for step, redirect in redirects {
@@ -33,6 +44,14 @@ pub fn follow(first: Address, replies: [Reply]) -> Chain {
 }
 
 fn as_redirect(reply: Reply) -> Redirect? {
+  claim (result is not none)
+    == ([301, 302, 303, 307, 308].has(reply.code) and reply.location is not none)
+  claim if result is some(found) {
+    found.code == reply.code
+      and found.location == reply.location
+      and found.last_line == reply.last_line
+  }
+
   if reply.code is not 301 | 302 | 303 | 307 | 308 { return none }
   Redirect { code: reply.code, location: try reply.location, last_line: reply.last_line }
 }
@@ -65,6 +84,20 @@ pub fn Chain.codes(self) -> List<List<Int>> {
 }
 
 pub fn Chain.origin(self, step: Int, start: Start, is_embedded: Bool) -> Origin {
+  require 0 <= step < @addresses.size
+
+  spec first = @addresses[0]
+  spec here = @addresses[step]
+  spec is_at_home = here.scheme.is_encrypted == first.scheme.is_encrypted
+    and (here.host == first.host or (here.site is not none and here.site == first.site))
+  spec is_still_post = every earlier in 0..step { @redirects[earlier].code is 307 | 308 }
+
+  claim (result == :embedded) == is_embedded
+  claim if not is_embedded {
+    (result == :same_site) == (start == :address_bar or (start == :own_link and is_at_home))
+      and (result == :form_post) == (start == :other_form and is_still_post)
+  }
+
   if is_embedded { return :embedded }
   match start {
     :own_link if @addresses[step].is_same_site(@addresses[0]) => :same_site
@@ -82,4 +115,54 @@ pub fn has_gap(pasted: Paste) -> Bool {
     or replies[..replies.size - 1].any(
       one => as_redirect(one) is none and one.code is not 100..=199
     )
+}
+
+// All of a response's lines come from one address, whether they're above its Location or below it.
+// That's the box's for the first response, and it only changes after a redirect.
+pub proof fn only_a_redirect_moves_the_sender(
+  followed: Chain,
+  at: Int,
+  line: Int,
+  earlier_line: Int,
+) {
+  require paste.are_end_to_end(followed.replies) and 0 <= at < followed.replies.size
+  require followed.replies[at].first_line <= line <= followed.replies[at].last_line
+  require if at > 0 {
+    followed.replies[at - 1].first_line <= earlier_line <= followed.replies[at - 1].last_line
+  }
+
+  claim if at == 0 { followed.sender_of(line) == followed.addresses[0] }
+  claim if at > 0 {
+    match (followed.sender_of(earlier_line), as_redirect(followed.replies[at - 1])) {
+      (some(from), some(redirect)) => followed.sender_of(line) == from.resolve(redirect.location)
+      else => followed.sender_of(line) == followed.sender_of(earlier_line)
+    }
+  }
+
+  earlier_redirects_give_the_step(followed.replies, at, line)
+  if at > 0 {
+    earlier_redirects_give_the_step(followed.replies, at - 1, earlier_line)
+  }
+}
+
+spec fn redirects_in(replies: [Reply]) -> [Redirect] {
+  replies.filter_map(reply => as_redirect(reply))
+}
+
+proof fn earlier_redirects_give_the_step(replies: [Reply], at: Int, line: Int) {
+  require paste.are_end_to_end(replies) and 0 <= at < replies.size
+  require replies[at].first_line <= line <= replies[at].last_line
+
+  spec step = redirects_in(replies[..at]).size
+
+  claim redirects_in(replies).count(redirect => redirect.last_line < line) == step
+  claim if as_redirect(replies[at]) is some(own) {
+    redirects_in(replies).get(step) == own and redirects_in(replies[..at + 1]).size == step + 1
+  } else {
+    redirects_in(replies[..at + 1]).size == step
+  }
+
+  prove every reply in replies[..at] { reply.last_line < line }
+  prove every reply in replies[at..] { reply.last_line >= line }
+  prove redirects_in(replies) == redirects_in(replies[..at]) + redirects_in(replies[at..])
 }

@@ -8,7 +8,13 @@ import ./jar { Effect, Jar }
 import ./paste
 
 // A box as it was typed, which holds a response or a chain of them.
-pub data Response { address: Text = "", lines: Text = "", is_embedded: Bool = false, start: Start = :own_link }
+pub data Response {
+  address: Text = "",
+  lines: Text = "",
+  is_embedded: Bool = false,
+  start: Start = :own_link,
+}
+
 pub Response is Json
 
 pub type Outcome = refused(List<Refusal>) | unjudged | offered(Cookie, Effect)

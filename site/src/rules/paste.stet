@@ -63,6 +63,8 @@ fn read_lines(lines: [Str]) -> Paste {
     is_first_date_around(lines, cookie.number - 1, cookie.date)
   }
 
+  claim result.replies == find_replies(lines)
+
   dates = response_dates(lines)
   replies = find_replies(lines)
   is_whole_response = not replies.is_empty()
@@ -103,8 +105,23 @@ fn read_lines(lines: [Str]) -> Paste {
 }
 
 fn find_replies(lines: [Str]) -> List<Reply> {
+  // Each status line begins one response, in order.
+  claim every reply in result { is_a_response(lines, reply, lines.size) }
+  claim are_end_to_end(result)
+  claim every at, line in lines {
+    if is_status_line(line) {
+      any reply in result { reply.first_line == at + 1 }
+    }
+  }
+
+  // A response has its own first Location, and never another's.
+  claim every reply in result { has_its_first_location(lines, reply) }
+
   var replies = List<Reply>()
   for index, line in lines {
+    invariant if replies.last() is some(last) { last.last_line == index }
+    invariant every one in replies { is_a_response(lines, one, index) }
+
     if status_code(line) is some(code) {
       replies.push(Reply { first_line: index + 1, last_line: index + 1, code })
     } else if edit replies.last() is some(reply) {
@@ -340,6 +357,37 @@ spec fn is_first_date_around(lines: [Str], own: Int, date: Moment?) -> Bool {
 spec fn has_no_date_before(lines: [Str], own: Int, end: Int) -> Bool {
   every at in 0..lines.size {
     if at < end and are_in_one_response(lines, own, at) { date_named_at(lines, at) is none }
+  }
+}
+
+pub spec fn are_end_to_end(replies: [Reply]) -> Bool {
+  (every reply in replies { reply.first_line <= reply.last_line })
+    and every i in 1..replies.size { replies[i].first_line == replies[i - 1].last_line + 1 }
+}
+
+// It runs from a status line with its code up to the next status line, or to `end`.
+spec fn is_a_response(lines: [Str], reply: Reply, end: Int) -> Bool {
+  1 <= reply.first_line <= reply.last_line <= end <= lines.size
+    and status_code(lines[reply.first_line - 1]) == reply.code
+    and (every at in reply.first_line..reply.last_line { not is_status_line(lines[at]) })
+    and (reply.last_line == end or is_status_line(lines[reply.last_line]))
+}
+
+spec fn has_its_first_location(lines: [Str], reply: Reply) -> Bool {
+  if reply.location is none {
+    return has_no_location(lines, reply.first_line, reply.last_line)
+  }
+
+  any at in 0..lines.size {
+    reply.first_line <= at < reply.last_line
+      and location_named_at(lines, at) == reply.location
+      and has_no_location(lines, reply.first_line, at)
+  }
+}
+
+spec fn has_no_location(lines: [Str], start: Int, end: Int) -> Bool {
+  every at in 0..lines.size {
+    if start <= at < end { location_named_at(lines, at) is none }
   }
 }
 

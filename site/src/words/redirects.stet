@@ -5,20 +5,21 @@ import ../rules/paste { Line }
 import ../rules/request { Origin }
 import ./prose { code }
 
-pub const too_long = "Chrome gives up at about {chain.max_redirects} redirects, though every step is judged here."
+pub const too_long =
+  "Chrome gives up at about {chain.max_redirects} redirects, though every step is judged here."
 
 pub table start_label(start: Start) -> Str {
-  :own_link => "A link on the first address’s site"
+  :own_link    => "A link on the first address’s site"
   :address_bar => "The address bar"
-  :other_link => "Another site’s link"
-  :other_form => "Another site’s POST form"
+  :other_link  => "Another site’s link"
+  :other_form  => "Another site’s POST form"
 }
 
 pub table kind_label(origin: Origin) -> Str {
   :same_site => "Same-site"
-  :link => "Another site’s link"
+  :link      => "Another site’s link"
   :form_post => "Another site’s POST form"
-  :embedded => "Another site’s fetch"
+  :embedded  => "Another site’s fetch"
 }
 
 pub fn dead_end(location: Str, cut_off: [Line]) -> Text {
