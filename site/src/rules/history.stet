@@ -47,6 +47,8 @@ pub type History {
   claim every index, entry in @entries { entry.number == index + 1 }
   claim every entry in @entries { follows_from_its_line(entry, @now) }
   claim every entry in @entries { has_a_true_effect(entry, @entries) }
+  claim are_in_order(@entries)
+  claim jar_after(@entries) == @jar
   // No cookie is taken out twice.
   claim every first in @entries {
     every second in @entries {
@@ -79,11 +81,16 @@ pub fn replay(responses: [Response], now: Moment) -> History {
   var history = History { now }
   for index, response in responses {
     invariant sources(history.entries) == pasted_in(responses, index)
+    invariant every entry in history.entries { entry.response < index }
 
     lines = response.read()
     for at, (line, sender) in lines {
       invariant sources(history.entries)
         == pasted_in(responses, index) + lines[..at].map(one => (index, one.0, one.1))
+      invariant every entry in history.entries {
+        entry.response < index
+          or (at > 0 and entry.response == index and entry.line.number <= lines[at - 1].0.number)
+      }
 
       history.receive(index, line, sender)
     }
@@ -106,7 +113,17 @@ fn Response.read(self) -> List<(paste.Line, Sender)> {
     }
   }
 
+  claim every later in 0..result.size {
+    every earlier in 0..later { result[earlier].0.number < result[later].0.number }
+  }
+
   pasted = paste.read(@lines)
+  prove every later in 0..pasted.cookies.size {
+    every earlier in 0..later {
+      pasted.cookies[earlier].number < pasted.cookies[later].number
+    }
+  }
+
   followed = @follow(pasted) else return []
   pasted.cookies.filter_map(line => {
     (line, Sender { address: try followed.sender_of(line.number), is_embedded: @is_embedded })
@@ -125,6 +142,8 @@ pub fn Response.follow(self, pasted: paste.Paste) -> Chain? {
 }
 
 fn History.receive(edit self, response: Int, line: paste.Line, sender: Sender) {
+  proved require every entry in @entries { entry.is_above(response, line.number) }
+
   claim @now == old @now
   claim @entries.last() is some(new)
     and @entries == old @entries + [new]
@@ -188,7 +207,26 @@ pub spec fn Entry.lands_on(self, held: Cookie) -> Bool {
     and made.partition == held.partition
 }
 
-spec fn follows_from_its_line(entry: Entry, now: Moment) -> Bool {
+spec fn Entry.is_above(self, response: Int, line_number: Int) -> Bool {
+  @response < response or (@response == response and @line.number < line_number)
+}
+
+pub spec fn are_in_order(entries: [Entry]) -> Bool {
+  every at, later in entries {
+    every earlier in 0..at { entries[earlier].is_above(later.response, later.line.number) }
+  }
+}
+
+// What these entries leave in an empty jar. It's none if one's effect isn't the jar's own.
+pub spec fn jar_after(entries: [Entry]) -> Jar? {
+  last = entries.last() else return Jar()
+  before = try jar_after(entries[..entries.size - 1])
+  :offered(made, effect) = last.outcome else return before
+  (after, true_effect) = try before.after_storing(made, last.sender.address.is_secure())
+  if effect == true_effect { after } else { none }
+}
+
+pub spec fn follows_from_its_line(entry: Entry, now: Moment) -> Bool {
   admission = cookie.admit(entry.number, entry.header, entry.sender, entry.line.date else now)
   entry.header == header.parse(entry.line.text) and match entry.outcome {
     :refused(refusals) => admission == :refused(refusals)

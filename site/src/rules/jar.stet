@@ -96,6 +96,13 @@ pub fn Jar.store(edit self, new: Cookie, is_sender_secure: Bool) -> Effect {
   :replaced(other)
 }
 
+// `store` in a form that claims can call. To a proof, it's none if that call doesn't return.
+pub fn Jar.after_storing(self, new: Cookie, is_sender_secure: Bool) -> (Jar, Effect)? {
+  var next = copy self
+  effect = next.store(new, is_sender_secure)
+  (next, effect)
+}
+
 // The sites that have too many cookies, each with its count. A host with no site counts by itself.
 pub fn Jar.crowded_sites(self) -> Map<Text, Int> {
   claim every site: Text {
