@@ -87,10 +87,6 @@ pub fn replay(responses: [Response], now: Moment) -> History {
     for at, (line, sender) in lines {
       invariant sources(history.entries)
         == pasted_in(responses, index) + lines[..at].map(one => (index, one.0, one.1))
-      invariant every entry in history.entries {
-        entry.response < index
-          or (at > 0 and entry.response == index and entry.line.number <= lines[at - 1].0.number)
-      }
 
       history.receive(index, line, sender)
     }

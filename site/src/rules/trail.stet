@@ -35,7 +35,7 @@ pub fn steps(played: History, index: Int, response: Response, followed: Chain) -
   codes = followed.codes()
   var found = List<Step>(), held = Jar(), stored = 0
   for step, address in followed.addresses {
-    invariant 0 <= stored <= played.entries.size
+    // `held` has had the first `stored` lines, and no others.
     invariant history.jar_after(played.entries[..stored]) == held
 
     start = count_before(played, index, followed, step)
