@@ -57,3 +57,12 @@ test "a site takes in its subdomains and ports, and a host with no site stands a
     == :link
   expect origin_of_second_step("a.github.io", each("//b.github.io", "//github.io")) == :link
 }
+
+fn is_too_long_with_dead_end(at: Int) -> Bool {
+  responses = List.filled_by(25, i => reply(302, if i == at { "myapp://done" } else { "/" }))
+  follow(address.parse("a.test"), paste.read(responses.join("\n")).replies).is_too_long()
+}
+
+test "a dead end counts toward the 20 redirects, and those beyond it don't" {
+  expect is_too_long_with_dead_end(19) and not is_too_long_with_dead_end(18)
+}
