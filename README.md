@@ -78,7 +78,7 @@ These hold for every header and address, once they've been read from text. Most 
 
 These hold for any list of responses. They rest on the claims in [history.stet](site/src/rules/history.stet) and [jar.stet](site/src/rules/jar.stet).
 
-- Each cookie line that's found gets one card, in order, and is judged by its own response's address. A response whose address can't be read gets none.
+- Each cookie line that's found gets one card, in order, and is judged by its own response's address. A box whose address can't be read gets none, and nor does a line beyond where its chain stops.
 - A card's lifetime is its Max-Age, whatever the Date. Otherwise it's Expires less the Date that was found for its line, or with none, less your clock. Either is cut to 400 days.
 - **A line with a Date makes the same cookie, or is refused for the same reasons, on any day** and beside any other responses. That a whole list of such responses gives the same cards and jar on any day is only tested. A response with no Date still goes by your clock, even where it replaces or deletes such a cookie.
 - **A card's verdict is Accepted just if its cookie is in the jar,** from which it's sent or left behind as above. No other card's cookie is sent, and none is sent without a card.
@@ -87,6 +87,17 @@ These hold for any list of responses. They rest on the claims in [history.stet](
 - A line that the rules refuse is Rejected, and a sound one from a secure address never is. One from an insecure address never replaces or deletes a Secure cookie.
 - **A line whose Domain isn't ASCII sets, replaces and deletes nothing,** and is never Rejected for what that Domain names. It's Not judged if it's otherwise sound, and no line without such a Domain ever is.
 - A site, or a host that has none, is found to be too full just if over 180 cookies in the jar belong to it, and its count is exact. Showing the caution is only tested.
+
+### Chains and trails
+
+These hold once a paste's cookie lines, status codes and Locations have been found. The claims are in [chain.stet](site/src/rules/chain.stet) and [trail.stet](site/src/rules/trail.stet).
+
+- **All of a response's lines come from one address.** That's the box's for the first response, and it changes only after a 301, 302, 303, 307 or 308 that has a Location. It's then where that Location leads from the address that redirected, and the chain stops just if it leads nowhere. Working out where a Location leads is only tested.
+- There's a step for the box's address and for each Location that's followed. Its kind of request is as given above, with no time passed, no restart and no blocking.
+- **A step has the very cookies, in the same order, that the answer would have if only the cookie lines of earlier boxes and steps had been pasted.** So nothing later changes what it sends.
+- **The same cookie lines, in the same order and with the same senders and Dates, give the same verdicts and the same jar,** however they're divided among boxes.
+
+The last two take it that a response's text gives the same cookie lines and Dates in a box of its own, or with the later responses cut off. That's only tested. Text above the first status line is an exception, since its bare `name=value` lines would count in a box of their own.
 
 ### The tree
 
@@ -103,6 +114,7 @@ These hold for every paste, once it's been split into lines and their indentatio
 - So is every bare `name=value` whose name has only letters, digits, `-`, `_` and `.`, unless the paste has a status line or is taken for a copy from DevTools.
 - A line that isn't blank or a lone label is either read as a cookie or listed as skipped.
 - **Each cookie is given the first readable Date in its own response,** or none if that has none, and never another response's. Recognizing a Date and reading its value are only tested.
+- Each status line begins one response, which runs to the next, and has its own first Location and never another's. Recognizing a Location that isn't empty, and reading a status code, are only tested.
 
 ### Storage
 
@@ -110,8 +122,9 @@ No handler or task writes to local storage, or saves a file in the browser's sto
 
 ## What's only tested
 
-- The rest of reading a paste, including empty headers and which lines are a Date.
+- The rest of reading a paste, including empty headers and which lines are a Date or a Location.
 - Reading attributes, dates and addresses, noticing control characters, and turning the request's form into a request.
+- Resolving a Location, which codes and cookies a step says came back, and when a box gets a caution.
 - Public suffixes, name prefixes, which reasons a rejected line is given, and when plain http may set a namesake of a Secure cookie.
 - The Cookie header's text, and the order of cookies whose paths are equally long.
 - How the tree's rows nest, its made-up subdomains, and that picking a row asks about that row.
@@ -120,7 +133,7 @@ No handler or task writes to local storage, or saves a file in the browser's sto
 
 A suggested line is tested too. Each time before it's shown, it's checked to get there and to overwrite no other cookie.
 
-The rules are compared with two plain models on generated responses. [One](site/src/rules/model.tests) has SameSite, Secure, partitions, default paths, Dates, passing time and restarts, and [the other](site/src/rules/history.tests) has more hosts and paths. They're also compared with [Cookie headers that Chromium 156 really sent](site/src/rules/recorded.txt), and `slow/chromium.py` plays those cases in Chromium again. The recorded cases don't cover the passing of time, restarts or blocked third parties.
+The rules are compared with two plain models on generated responses. [One](site/src/rules/model.tests) has SameSite, Secure, partitions, default paths, Dates, passing time and restarts, and [the other](site/src/rules/history.tests) has more hosts and paths. They're also compared with [Cookie headers that Chromium 156 really sent](site/src/rules/recorded.txt), and `slow/chromium.py` plays those cases in Chromium again. The recorded cases don't cover the passing of time, restarts, blocked third parties or redirects. [Generated chains](site/src/rules/trail.tests) are compared with their responses in separate boxes, step by step.
 
 ## What it assumes
 
@@ -138,7 +151,7 @@ The rules are compared with two plain models on generated responses. [One](site/
 
 The page uses the starter's look, tree_view, code_view, undo, menus, tooltips and icons. It leaves out:
 
-- data_table, since the only grid is the reach chart, whose rows are a tree.
+- data_table, since the only grid is the reach chart, whose rows are a tree. A trail is a list whose order is its point, with nothing to sort or filter.
 - toasts, since Undo has to last for as long as the page is open.
 - tabs and panes, since the paste and the answer are read together, and stack on a phone.
 - combobox, since an address is free text and the tree already offers the known ones.
