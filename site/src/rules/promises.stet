@@ -286,6 +286,11 @@ pub proof fn each_verdict_is_true(played: History, card: Entry) {
   claim if is_sound(card.header, card.sender) and card.sender.address.is_secure() {
     played.fate(card) is not :refused | :unjudged
   }
+
+  // Without this step, the last claim takes a long search.
+  if is_sound(card.header, card.sender) {
+    a_sound_line_is_accepted(card.number, card.header, card.sender, time_of(card, played))
+  }
 }
 
 pub proof fn an_international_domain_is_not_judged(played: History, card: Entry) {
