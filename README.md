@@ -3,7 +3,7 @@
 A web page that takes Set-Cookie headers apart. It shows which ones a browser accepts, which replace each other, and which go with a given request. There's no server, and what you paste is only saved in the tab's session storage.
 
 1. Give the address that sent a response, and paste its Set-Cookie lines. Whole headers from DevTools, or a whole response from `curl -i` or `curl -v`, work too. A chain of redirects from `curl -iL` gets a trail, which shows what each step sends. Add later responses to see cookies replaced and deleted.
-2. Each line gets a card, and a tree of hosts and paths shows how far each cookie reaches.
+2. Each line gets a card, which its repeats share, and a tree of hosts and paths shows how far each cookie reaches.
 3. Type a request's address or pick it in the tree, and say where it comes from and when. You get the Cookie header, the reasons for each cookie that's left behind, and often a line that would get there.
 
 Undo brings back whatever an example, a fresh start or removing a response took away, and Redo brings back what Undo did, until you next do one of those three. A reload keeps what's on the page, but not those steps.
@@ -38,7 +38,8 @@ Each response box is judged by itself.
 - **A redirect is a 301, 302, 303, 307 or 308 that has a Location.** The next response comes from there, resolved as a browser would against the address that redirected. Any other response keeps the address before it. No other box's address changes.
 - **The chain stops at a Location that isn't an http or https address that the page can read.** A caution quotes it, and names the cookie lines in the box's later responses, which get no cards. A relative Location from a ws or wss address stops it too.
 - A box with several status lines is cautioned only if one follows a response that's neither a redirect nor a 1xx. What comes before the first status line counts as such a response only if it has a cookie line, so curl's remarks don't.
-- **A box with a redirect and a readable address has a trail.** Step 1 is the request to its address, and each Location that's followed adds a step, even if its response wasn't pasted. A step has every response up to the next redirect, and that one. Its address is shown without the query, and its cookies with their cards' verdicts.
+- **A box with a redirect and a readable address has a trail.** Step 1 is the request to its address, and each Location that's followed adds a step, even if its response wasn't pasted. A step has every response up to the next redirect, and that one. Its address is shown without the query, and the cookies that came back with their final verdicts, or as repeated.
+- **A step names the cookies that it sends,** by number and name, in the header's order. The numbers are those of the lines that had set them then. The Cookie header follows, and is folded if it's over 80 bytes.
 - **A step sees the cookies as they stood then,** from earlier boxes and steps, and so do its suggested lines. No time passes, and nothing is restarted or blocked, whatever the request's form says.
 - **Chrome gives up at about 20 redirects,** so a chain that reaches 20 has a caution. All are still judged, as are steps that Chrome would block or upgrade to https.
 
@@ -53,6 +54,22 @@ Two rules must always hold:
 
 - A step sends exactly what the answer would give for that request, had only the responses before it been pasted. Nothing later ever changes what it sends.
 - A chain gives the same verdicts and final Cookie header as its responses would in separate boxes, each with its own address.
+
+## How repeated lines are shown
+
+This only changes what's shown. Every line keeps its number, and is still judged by itself.
+
+- **Lines that are the same, character for character, share one card,** in one box or several. The label and the spaces around the line don't count.
+- **That's the last copy's card,** with its number, its place and its verdict. It says how many times the line came, and gives each earlier copy's number, line and address. More than three are folded.
+- **A copy whose cookie is still in the browser keeps its card, though.** The same line from another host or folder can make a separate cookie, and a later copy may be rejected. Sharing would then send a cookie that has no card, or whose card says Rejected. Earlier copies that made that same cookie share the card that's kept.
+- A card doesn't speak of replacing its own copies. It names each other line that any of its copies replaced or deleted.
+- An earlier copy's own verdict is given beside it, unless a copy replaced it or the card says the same. So is any reason for rejecting it that the card doesn't give.
+- The answer's lists name only lines that have cards. In a trail, and in the list below a box, an earlier copy stays where it came, and says "Repeated as #N". Picking it anywhere leads to card N.
+
+Two rules must always hold:
+
+- No line goes missing. Each either has a card, or is named on exactly one shared card.
+- Where no line is repeated, each has its own card, and sharing changes nothing in the cards or the answer.
 
 ## What's proved
 
