@@ -1,6 +1,7 @@
 // The cookies that go with the request, and the reasons for those that don't.
 import extra/code_view { Code }
 import ../rules/cookie { Cookie }
+import ../rules/copies
 import ../rules/history { Entry, History }
 import ../rules/jar { Jar }
 import ../rules/remedy
@@ -12,8 +13,9 @@ import ./parts { Caution, CookieLink, Prose }
 pub view Answer(history: History, asked: Request) {
   live going = request.sent(history.jar.cookies, asked)
   live staying = request.left_behind(history.jar.cookies, asked)
-  live not_kept = history.entries.filter(entry => history.fate(entry) is not :stored | :unjudged)
-  live unjudged = history.entries.filter(entry => entry.outcome == :unjudged)
+  live cards = copies.cards(history)
+  live not_kept = @cards.filter(entry => history.fate(entry) is not :stored | :unjudged)
+  live unjudged = @cards.filter(entry => entry.outcome == :unjudged)
 
   <div class="answer panel">
     <h3 role="status">{headline(@going.size, history.jar.cookies.size)}</h3>
@@ -47,7 +49,7 @@ view Sent(history: History, going: [Cookie], asked: Request) {
 
   <ul id="sent">
     for held in going key held.number {
-      <li><CookieLink number={held.number} name={held.name}/></li>
+      <li><CookieLink history={history} number={held.number} name={held.name}/></li>
     }
   </ul>
   <div id="cookie-header">
@@ -70,7 +72,7 @@ pub view LeftBehind(history: History, stored: Jar, held: Cookie, asked: Request)
   live line = history.entry(held.number).header
 
   <li>
-    <CookieLink number={held.number} name={held.name}/>
+    <CookieLink history={history} number={held.number} name={held.name}/>
     for obstacle in request.obstacles(held, asked) {
       <p class="reason"><Prose text={reasons.reason(obstacle, @line, held, asked)}/></p>
     }
@@ -92,7 +94,7 @@ view Absent(id: HtmlName, title: Str, entries: [Entry], history: History) {
     for entry in entries {
       <li>
         <div class="title">
-          <CookieLink number={entry.number} name={entry.header.name}/>
+          <CookieLink history={history} number={entry.number} name={entry.header.name}/>
           " "
           <small>{verdicts.label(history.fate(entry))}</small>
         </div>

@@ -1,12 +1,16 @@
-// A card for each pasted line.
+// A card for each pasted line, which its earlier copies share.
 import icons { Icon }
 import ../rules/cookie { Cookie }
+import ../rules/copies
 import ../rules/header { Header }
 import ../rules/history { Entry, History }
 import ../words/facts { Fact }
 import ../words/prose { code }
 import ../words/verdicts
-import ./parts { Caution, Prose, Token, hue, name_of }
+import ./parts { Caution, Foldable, Prose, Token, hue, name_of }
+
+// A longer list of copies is folded.
+const few_copies = 3
 
 pub view Cards(history: History) {
   <section id="cards" aria-labelledby="cards-title">
@@ -15,13 +19,14 @@ pub view Cards(history: History) {
       <p class="empty">"Each Set-Cookie line that you paste gets a card here."</p>
     }
     <div class="grid">
-      for entry in history.entries { <Card history={history} entry={entry}/> }
+      for entry in copies.cards(history) { <Card history={history} entry={entry}/> }
     </div>
   </section>
 }
 
 view Card(history: History, entry: Entry) {
   live fate = history.fate(entry)
+  live earlier = copies.named_on(history, entry)
 
   <article
     id="cookie-{entry.number}"
@@ -51,10 +56,28 @@ view Card(history: History, entry: Entry) {
       :offered(made, _) => <Facts line={entry.header} made={made} response_date={entry.line.date}/>
       :refused(_) | :unjudged => <pre>{entry.line.text}</pre>
     }
+    if not @earlier.is_empty() { <Copies earlier={@earlier}/> }
     <footer>
       <Prose text="Line {entry.line.number} from {code(entry.sender.address.text())}"/>
     </footer>
   </article>
+}
+
+view Copies(earlier: [Entry]) {
+  <div class="copies">
+    <strong>"This line came {(earlier.size + 1).with_commas()} times."</strong>
+    <Foldable summary="The earlier copies" is_long={earlier.size > few_copies}>
+      <ul>
+        for one in earlier {
+          <li>
+            <Prose
+              text="#{one.number} on line {one.line.number} from {code(one.sender.address.text())}"
+            />
+          </li>
+        }
+      </ul>
+    </Foldable>
+  </div>
 }
 
 view Facts(line: Header, made: Cookie, response_date: Moment?) {

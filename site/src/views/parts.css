@@ -8,6 +8,9 @@ code {
   overflow-wrap: anywhere;
 }
 
+details { margin: 0; padding: 0; border: 0; }
+summary { width: fit-content; padding: 0; color: var(--primary-text); }
+
 /* A cookie's number is drawn on a biscuit with a bite out of it. */
 .token {
   display: inline-grid;

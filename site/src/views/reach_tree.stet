@@ -47,7 +47,7 @@ view Chart(history: History, asked: Address?, on.pick: Place) {
   <div class="chart" style.--lanes={history.jar.cookies.size}>
     <div class="names">
       for held in history.jar.cookies key held.number {
-        <CookieLink number={held.number} name={held.name}/>
+        <CookieLink history={history} number={held.number} name={held.name}/>
       }
     </div>
     <tree_view.Rows tree={@tree} label="Hosts and paths" class="places">
