@@ -28,6 +28,7 @@ test "a repeated line has its last copy's card, to which the others lead" {
   expect cards(tab) == ["2 Accepted", "4 Accepted"] and counts(tab) == ["This line came 3 times."]
   expect copies_on(tab, 4)
     == ["#1 on line 1 from https://example.com/", "#3 on line 3 from https://example.com/"]
+  expect tab.texts(css(".relation")) == []
   expect tab.texts(css(".fates li"))
     == ["1 a Repeated as #4", "2 b Accepted", "3 a Repeated as #4", "4 a Accepted"]
   expect leads_to(tab, ".fates li:nth-child(1)", 4) and leads_to(tab, ".fates li:nth-child(3)", 4)
@@ -65,6 +66,20 @@ test "copies in two boxes share a card for as long as both are there" {
   expect cards(tab) == ["1 Accepted"] and counts(tab) == []
   tab.click("Undo")
   expect cards(tab) == ["2 Accepted"] and counts(tab) == ["This line came 2 times."]
+}
+
+test "a shared card says what its first copy replaced" {
+  set_time_limit(120s)
+  tab = round_trip(["s=old", "s=new", "s=new", "s=; Max-Age=0"])
+  expect cards(tab) == ["1 Replaced by #2", "3 Deleted by #4", "4 Deletes #3"]
+  expect counts(tab) == ["This line came 2 times."]
+  expect copies_on(tab, 3) == ["#2 on line 2 from https://example.com/"]
+  expect tab.texts(css("#cookie-3 .relation")) == [
+    "Replaces #1, which has the same name, domain and path.",
+    "#4 came later with the same name, domain and path.",
+  ]
+  expect tab.texts(css("#not-kept .token")) == ["1", "3", "4"]
+  expect tab.is_visible("The request has no Cookie header.")
 }
 
 test "a line that's left out twice is listed once, with its reason" {

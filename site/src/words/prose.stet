@@ -30,6 +30,13 @@ pub fn date(moment: Moment) -> Text {
   "{day.day} {month} {day.year}, {clock.hour.zero_pad(2)}:{clock.minute.zero_pad(2)} UTC"
 }
 
+// Names lines by their numbers, as in "#1, #3 and #5".
+pub fn numbered(numbers: [Int]) -> Text {
+  var names = numbers.map(number => "#{number}")
+  last = names.pop() else return ""
+  if names.is_empty() { last } else { "{names.join(", ")} and {last}" }
+}
+
 // Writes ascending numbers with their runs joined, as in "1–3, 7".
 pub fn ranges(numbers: [Int]) -> Text {
   var runs = List<(Int, Int)>()
@@ -50,4 +57,5 @@ expect duration(1) == "1 second" and duration(3600) == "1 hour"
 expect duration(5430) == "1 hour 30 minutes" and duration(2_592_000) == "30 days"
 expect date(Moment.from_seconds(3900)) == "1 Jan 1970, 01:05 UTC"
 expect cookie_date.parse("9 Jun 58990 10:18:14").map(far => date(far)) == "the year 9999 or later"
+expect numbered([1]) == "#1" and numbered([1, 3, 5]) == "#1, #3 and #5"
 expect ranges([1, 2, 3, 7, 9, 10]) == "1–3, 7, 9–10"

@@ -1,8 +1,10 @@
 // What a card says about the fate of its line, and about the slips in it.
 import ../rules/cookie { Cookie, Refusal }
+import ../rules/copies { are_copies }
 import ../rules/header { Oddity }
 import ../rules/history { Entry, Fate, History }
-import ./prose { code }
+import ../rules/jar { is_same_cookie }
+import ./prose { code, numbered }
 
 pub fn label(fate: Fate) -> Text {
   match fate {
@@ -56,19 +58,29 @@ pub fn why_unjudged(entry: Entry) -> Text? {
   "This page can’t tell whether Chrome accepts {domain}, which has a character outside ASCII. Write it in its `xn--` form to have it judged."
 }
 
-// How this line bears on the others that have its name.
+// How this card's line bears on the others that have its name.
 pub fn relations(history: History, entry: Entry) -> List<Text> {
-  :offered(made, effect) = entry.outcome else return []
-  var found = List<Text>()
-  if effect is :replaced(other) {
-    found.push("Replaces #{other}, which has the same name, domain and path.")
+  earlier = copies.named_on(history, entry)
+  deleted = earlier.filter_map(one => {
+    if one.effect() is some(:deleted(other)) { some(other) } else { none }
+  })
+
+  var found = replacements(history, entry, earlier)
+  if not deleted.is_empty() {
+    found.push("When it came earlier, it deleted {numbered(deleted)}.")
   }
 
+  :offered(made, _) = entry.outcome else return found
   match history.fate(entry) {
     :stored => for other in history.namesakes(entry) {
       found.push("Stays separate from #{other.number}, because {difference(made, other)}.")
     }
-    :expired => found.append(missed_deletions(made, history.namesakes(entry)))
+    :expired => {
+      found.append(missed_deletions(made, history.namesakes(entry)))
+      if found.is_empty() {
+        found.push("It isn’t kept, and no earlier cookie here matches it to be deleted.")
+      }
+    }
     :replaced_by(other) | :deleted_by(other) =>
       found.push("#{other} came later with the same name, domain and path.")
     :deletes(other) => found.push("It has expired, and has the name, domain and path of #{other}.")
@@ -78,12 +90,44 @@ pub fn relations(history: History, entry: Entry) -> List<Text> {
   found
 }
 
-fn missed_deletions(made: Cookie, namesakes: [Cookie]) -> List<Text> {
-  missed = namesakes.filter(other => other.number < made.number)
-  if missed.is_empty() {
-    return ["It isn’t kept, and no earlier cookie here matches it to be deleted."]
+// The other lines that this card's copies replaced. A copy from another address may have made
+// another cookie, whose domain and path aren't the card's.
+fn replacements(history: History, card: Entry, earlier: [Entry]) -> List<Text> {
+  var alike = List<Int>(), apart = List<Int>()
+  for one in earlier + [card] {
+    :offered(made, :replaced(other)) = one.outcome else continue
+    if are_copies(history.entry(other), card) { continue }
+    is_alike = card.outcome is :offered(shown, _) and is_same_cookie(made, shown)
+    if is_alike { alike.push(other) } else { apart.push(other) }
   }
 
+  var found = List<Text>()
+  if not alike.is_empty() {
+    verb = if alike.size == 1 { "has" } else { "have" }
+    found.push("Replaces {numbered(alike)}, which {verb} the same name, domain and path.")
+  }
+
+  if not apart.is_empty() {
+    found.push("When it came earlier, it replaced {numbered(apart)}.")
+  }
+
+  found
+}
+
+// An earlier copy's place, and whatever became of it that the card wouldn't otherwise tell.
+pub fn earlier_copy(history: History, card: Entry, one: Entry) -> Text {
+  place = "#{one.number} on line {one.line.number} from {code(one.sender.address.text())}"
+  fate = history.fate(one)
+  if fate is :replaced_by(other) and are_copies(history.entry(other), card) { return place }
+
+  given = rejections(card)
+  reasons = rejections(one).filter(reason => not given.has(reason))
+  if fate == history.fate(card) and reasons.is_empty() { return place }
+  "{place} ({label(fate)}){reasons.map(reason => " {reason}").join("")}"
+}
+
+fn missed_deletions(made: Cookie, namesakes: [Cookie]) -> List<Text> {
+  missed = namesakes.filter(other => other.number < made.number)
   missed.map(other => "Doesn’t delete #{other.number}, because {difference(made, other)}.")
 }
 

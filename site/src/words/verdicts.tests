@@ -58,6 +58,55 @@ test "a deletion isn't said to miss a cookie that came after it" {
     == ["It isn’t kept, and no earlier cookie here matches it to be deleted."]
 }
 
+test "a shared card names every other line that a copy replaced, and never a copy" {
+  all = played("a=0\na=1\na=1\na=2\na=1\na=3\na=1\na=1")
+  expect relations(all, all.entry(8))
+    == ["Replaces #1, #4 and #6, which have the same name, domain and path."]
+  expect copies_on(all, 8) == [
+    "#2 on line 2 from `https://www.example.com/`",
+    "#3 on line 3 from `https://www.example.com/` (Replaced by #4)",
+    "#5 on line 5 from `https://www.example.com/` (Replaced by #6)",
+    "#7 on line 7 from `https://www.example.com/`",
+  ]
+}
+
+fn copies_on(all: History, number: Int) -> List<Text> {
+  card = all.entry(number)
+  copies.named_on(all, card).map(one => earlier_copy(all, card, one))
+}
+
+test "a sign-out that's repeated isn't said to have deleted nothing" {
+  all = played("a=1\na=; Max-Age=0\na=; Max-Age=0\na=; Max-Age=0")
+  expect relations(all, all.entry(4)) == ["When it came earlier, it deleted #1."]
+  expect copies_on(all, 4) == [
+    "#2 on line 2 from `https://www.example.com/` (Deletes #1)",
+    "#3 on line 3 from `https://www.example.com/`",
+  ]
+}
+
+test "what a copy replaced on another host isn't said to have the card's domain" {
+  responses = [
+    Response { address: "id.example.com", lines: "a=0\na=1\na=2" },
+    Response { address: "example.com", lines: "a=1" },
+  ]
+  all = replay(responses, noon)
+  expect relations(all, all.entry(4)) == [
+    "When it came earlier, it replaced #1.",
+    "Stays separate from #3, because their domains differ.",
+  ]
+}
+
+test "an earlier copy that was rejected for a reason of its own gives it" {
+  line = each("a=1; Secure", "a=1; Secure; Domain=other.test")
+  responses = [
+    Response { address: "http://example.com", lines: line },
+    Response { address: "https://example.com", lines: line },
+  ]
+  expect copies_on(replay(responses, noon), 2) == [
+    "#1 on line 1 from `http://example.com/` (Rejected) It’s marked Secure, but came over plain http.",
+  ]
+}
+
 table Host      | written: Str {
   international | "www.xn--mnchen-3ya.de"
   ordinary      | "example.com"
