@@ -45,7 +45,10 @@ test "a sign-in that sends three lines eight times has three cards" {
   expect counts(tab) == List.filled(3, Text("This line came 8 times."))
   expect tab.texts(css(".step:nth-child(1) .fates li"))
     == ["1 session Repeated as #22", "2 csrf Repeated as #23", "3 lb Repeated as #24"]
-  expect tab.texts(css(".step:nth-child(2) .sends")) == ["Cookie: session=abc; csrf=9f2; lb=node3"]
+  expect tab.texts(css(".step:nth-child(2) .going li")) == ["1 session", "2 csrf", "3 lb"]
+  expect tab.texts(css(".step:nth-child(2) .cookie-header"))
+    == ["Cookie: session=abc; csrf=9f2; lb=node3"]
+  expect leads_to(tab, ".step:nth-child(2) .going li:nth-child(2)", 23)
   expect tab.is_visible("3 of 3 cookies would be sent") and tab.texts(css(".answer h4")) == []
   expect tab.texts(css("#sent li")) == ["22 session", "23 csrf", "24 lb"]
 

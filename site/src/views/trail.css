@@ -46,12 +46,15 @@ dl {
 }
 dt { color: var(--muted-foreground); }
 dd { margin: 0; }
-.sends { --code-max-height: 5rem; }
-.sends > :global(:not(.muted)) { border: 1px solid var(--border); border-radius: 6px; }
+.going { display: flex; flex-wrap: wrap; gap: 0.3rem 1rem; margin-bottom: 0.3rem; }
+.going li { max-width: 100%; margin: 0; }
+/* Long names often differ only at the end, and a phone has no tooltip. */
+.going :global(.cookie-link b) { overflow-wrap: anywhere; text-align: start; white-space: normal; }
+.cookie-header { border: 1px solid var(--border); border-radius: 6px; overflow: hidden; }
 .gets { display: flex; flex-wrap: wrap; align-items: baseline; gap: 0.25rem 0.75rem; }
 
 details { margin: 0; padding: 0; border: 0; }
 summary { width: fit-content; padding: 0; color: var(--primary-text); overflow-wrap: anywhere; }
 
 /* The reasons take the terms' column too, which they need on a phone. */
-ul { display: flex; flex-direction: column; gap: 0.6rem; margin: 0.4rem 0 0.4rem calc(-1 * var(--terms)); }
+.leaves ul { display: flex; flex-direction: column; gap: 0.6rem; margin: 0.4rem 0 0.4rem calc(-1 * var(--terms)); }

@@ -6,7 +6,10 @@ import ../rules/request
 import ../rules/trail { Step }
 import ../words/redirects
 import ./answer { LeftBehind }
-import ./parts { Caution, Fates, name_of }
+import ./parts { Caution, CookieLink, Fates, Foldable, name_of }
+
+// A Cookie header of more bytes than this is folded.
+const short_header = 80
 
 pub view Trail(index: Int, edit response: Response, followed: Chain, history: History) {
   live steps = trail.steps(history, index, @response, followed)
@@ -35,8 +38,6 @@ pub view Trail(index: Int, edit response: Response, followed: Chain, history: Hi
 }
 
 view TrailStep(number: Int, step: Step, history: History) {
-  live going = request.sent(step.jar.cookies, step.asked)
-
   <li class="step">
     <span class="step-number">{number}</span>
     <div class="asked">
@@ -47,13 +48,7 @@ view TrailStep(number: Int, step: Step, history: History) {
     </div>
     <dl>
       <dt>"Sent"</dt>
-      <dd class="sends">
-        if @going.is_empty() {
-          <span class="muted">"No Cookie header"</span>
-        } else {
-          <code_view.Lines text="Cookie: {request.header_value(@going)}" line_numbers={false} wrap/>
-        }
-      </dd>
+      <dd class="sends"><Sends step={step} history={history}/></dd>
       <Leaves step={step} history={history}/>
       <dt>"Came back"</dt>
       <dd class="gets">
@@ -66,6 +61,27 @@ view TrailStep(number: Int, step: Step, history: History) {
       </dd>
     </dl>
   </li>
+}
+
+view Sends(step: Step, history: History) {
+  live going = request.sent(step.jar.cookies, step.asked)
+  live header = request.header_value(@going)
+
+  if @going.is_empty() {
+    <span class="muted">"No Cookie header"</span>
+    return
+  }
+
+  <ul class="going">
+    for held in @going key held.number {
+      <li><CookieLink history={history} number={held.number} name={held.name}/></li>
+    }
+  </ul>
+  <Foldable summary="The whole Cookie header" is_long={@header.size > short_header}>
+    <div class="cookie-header">
+      <code_view.Lines text="Cookie: {@header}" line_numbers={false} wrap/>
+    </div>
+  </Foldable>
 }
 
 view Leaves(step: Step, history: History) {

@@ -13,7 +13,8 @@ fn kinds(tab: BrowserTab) -> List<Text> { tab.texts(css(".step .kind")) }
 fn codes(tab: BrowserTab) -> List<Text> { tab.texts(css(".step .codes")) }
 
 fn sent(tab: BrowserTab) -> List<Text> {
-  tab.texts(css(".step .sends")).map(text => text.replace("Cookie: ", ""))
+  tab.texts(css(".sends > .cookie-header, .sends > .muted"))
+    .map(text => text.replace("Cookie: ", ""))
 }
 
 fn in_step(tab: BrowserTab, number: Int, selector: Str) -> List<Text> {
@@ -202,6 +203,27 @@ test "a box that was saved before there were trails begins the default way" {
   tab.store(:session, "scenario", "\{\"responses\":[{box}]}")
   tab.reload()
   expect kinds(tab) == ["Same-site", "Another site’s link"]
+}
+
+test "on a phone, a long token doesn't hide which cookies a step sent" {
+  set_time_limit(120s)
+  token = "t".repeat(600)
+  tab = round_trip([])
+  tab.resize(390, 800)
+  tab.paste("Set-Cookie lines", reply(302, "/app/home", [
+    "token={token}",
+    "csrf=9f2",
+    "tab=1; Path=/app",
+  ]))
+  expect in_step(tab, 2, ".going li") == ["3 tab", "1 token", "2 csrf"]
+  expect not tab.overflows_horizontally(css("html"))
+    and not tab.overflows_horizontally(css(".going"))
+
+  expect not tab.is_visible(css(".cookie-header"))
+  tab.click("The whole Cookie header")
+  expect tab.is_visible(css(".cookie-header"))
+  expect in_step(tab, 2, ".cookie-header") == ["Cookie: tab=1; token={token}; csrf=9f2"]
+  expect not tab.overflows_horizontally(css(".cookie-header"))
 }
 
 test "ten long steps don't push the page past a phone's edge" {
