@@ -50,7 +50,13 @@ dd { margin: 0; }
 .going li { max-width: 100%; margin: 0; }
 /* Long names often differ only at the end, and a phone has no tooltip. */
 .going :global(.cookie-link b) { overflow-wrap: anywhere; text-align: start; white-space: normal; }
-.cookie-header { border: 1px solid var(--border); border-radius: 6px; overflow: hidden; }
+.cookie-header {
+  --code-max-height: none;
+  margin-bottom: 0.2rem;
+  border: 1px solid var(--border);
+  border-radius: 6px;
+  overflow: hidden;
+}
 .gets { display: flex; flex-wrap: wrap; align-items: baseline; gap: 0.25rem 0.75rem; }
 
 details { margin: 0; padding: 0; border: 0; }
