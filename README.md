@@ -39,7 +39,7 @@ Each response box is judged by itself.
 - **The chain stops at a Location that isn't an http or https address that the page can read.** A caution quotes it, and names the cookie lines in the box's later responses, which get no cards. A relative Location from a ws or wss address stops it too.
 - A box with several status lines is cautioned only if one follows a response that's neither a redirect nor a 1xx. What comes before the first status line counts as such a response only if it has a cookie line, so curl's remarks don't.
 - **A box with a redirect and a readable address has a trail.** Step 1 is the request to its address, and each Location that's followed adds a step, even if its response wasn't pasted. A step has every response up to the next redirect, and that one. Its address is shown without the query, and the cookies that came back with their final verdicts, or as repeated.
-- **A step names the cookies that it sends,** by number and name, in the header's order. The numbers are those of the lines that had set them then. The Cookie header follows, and is folded if it's over 80 bytes.
+- **A step names the cookies that it sends,** by number and name, in the header's order. The numbers are those of the lines that had set them then. The Cookie header follows, and is folded if it's over 80 bytes. Where a step's number times the cookies that it sends is over 3,600, the names are plain text that opens to give their links, which keeps a huge chain quick to draw.
 - **A step sees the cookies as they stood then,** from earlier boxes and steps, and so do its suggested lines. No time passes, and nothing is restarted or blocked, whatever the request's form says.
 - **Chrome gives up at about 20 redirects,** so a chain that reaches 20 has a caution. All are still judged, as are steps that Chrome would block or upgrade to https.
 

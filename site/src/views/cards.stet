@@ -56,7 +56,9 @@ view Card(history: History, entry: Entry) {
       :offered(made, _) => <Facts line={entry.header} made={made} response_date={entry.line.date}/>
       :refused(_) | :unjudged => <pre>{entry.line.text}</pre>
     }
-    if not @earlier.is_empty() { <Copies history={history} card={entry} earlier={@earlier}/> }
+    if not @earlier.is_empty() {
+      <Copies history={history} card={entry} earlier={@earlier}/>
+    }
     <footer>
       <Prose text="Line {entry.line.number} from {code(entry.sender.address.text())}"/>
     </footer>
@@ -68,7 +70,9 @@ view Copies(history: History, card: Entry, earlier: [Entry]) {
     <strong>"This line came {(earlier.size + 1).with_commas()} times."</strong>
     <Foldable summary="The earlier copies" is_long={earlier.size > few_copies}>
       <ul>
-        for one in earlier { <li><Prose text={verdicts.earlier_copy(history, card, one)}/></li> }
+        for one in earlier {
+          <li><Prose text={verdicts.earlier_copy(history, card, one)}/></li>
+        }
       </ul>
     </Foldable>
   </div>

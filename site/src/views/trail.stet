@@ -1,7 +1,9 @@
 // The steps of a chain of redirects, with what each sent and got back.
 import extra/code_view
 import ../rules/chain { Chain, Start }
+import ../rules/cookie { Cookie }
 import ../rules/history { History, Response }
+import ../rules/jar
 import ../rules/request
 import ../rules/trail { Step }
 import ../words/redirects
@@ -10,6 +12,9 @@ import ./parts { Caution, CookieLink, Fates, Foldable, name_of }
 
 // A Cookie header of more bytes than this is folded.
 const short_header = 80
+
+// About the most that one site's steps can send in Chrome, all told.
+const many_links = chain.max_redirects * jar.max_per_site
 
 pub view Trail(index: Int, edit response: Response, followed: Chain, history: History) {
   live steps = trail.steps(history, index, @response, followed)
@@ -48,7 +53,7 @@ view TrailStep(number: Int, step: Step, history: History) {
     </div>
     <dl>
       <dt>"Sent"</dt>
-      <dd class="sends"><Sends step={step} history={history}/></dd>
+      <dd class="sends"><Sends number={number} step={step} history={history}/></dd>
       <Leaves step={step} history={history}/>
       <dt>"Came back"</dt>
       <dd class="gets">
@@ -63,7 +68,8 @@ view TrailStep(number: Int, step: Step, history: History) {
   </li>
 }
 
-view Sends(step: Step, history: History) {
+view Sends(number: Int, step: Step, history: History) {
+  var was_opened = false
   live going = request.sent(step.jar.cookies, step.asked)
   live header = request.header_value(@going)
 
@@ -72,16 +78,32 @@ view Sends(step: Step, history: History) {
     return
   }
 
-  <ul class="going">
-    for held in @going key held.number {
-      <li><CookieLink history={history} number={held.number} name={held.name}/></li>
-    }
-  </ul>
+  // Where each redirect adds a cookie, a link for each at every step would take minutes to draw.
+  if number * @going.size > many_links {
+    <details class="many" on.toggle={@was_opened = true}>
+      <summary>{names(@going)}</summary>
+      if @was_opened { <Links cookies={@going} history={history}/> }
+    </details>
+  } else {
+    <Links cookies={@going} history={history}/>
+  }
   <Foldable summary="The whole Cookie header" is_long={@header.size > short_header}>
     <div class="cookie-header">
       <code_view.Lines text="Cookie: {@header}" line_numbers={false} wrap/>
     </div>
   </Foldable>
+}
+
+view Links(cookies: [Cookie], history: History) {
+  <ul class="going">
+    for held in cookies key held.number {
+      <li><CookieLink history={history} number={held.number} name={held.name}/></li>
+    }
+  </ul>
+}
+
+fn names(cookies: [Cookie]) -> Text {
+  cookies.map(held => "#{held.number}\u{a0}{name_of(held.name)}").join(", ")
 }
 
 view Leaves(step: Step, history: History) {
@@ -92,9 +114,7 @@ view Leaves(step: Step, history: History) {
   <dt>"Left behind"</dt>
   <dd class="leaves">
     <details on.toggle={@was_opened = true}>
-      <summary>
-        {@staying.map(held => "#{held.number}\u{a0}{name_of(held.name)}").join(", ")}
-      </summary>
+      <summary>{names(@staying)}</summary>
       // Each suggestion is tried on a copy of the jar, which is too slow to do for every step.
       if @was_opened {
         <ul>

@@ -226,6 +226,22 @@ test "on a phone, a long token doesn't hide which cookies a step sent" {
   expect not tab.overflows_horizontally(css(".cookie-header"))
 }
 
+test "a step that's far into a huge chain still names its cookies, and has links once it's opened" {
+  set_time_limit(120s)
+  tab = round_trip([])
+  responses = List.filled_by(60, i => reply(302, "/", ["c{i + 1}=1"]))
+  tab.paste("Set-Cookie lines", responses.join("\n"))
+  expect in_step(tab, 60, ".going li") == List.filled_by(59, i => "{i + 1} c{i + 1}")
+  expect in_step(tab, 61, ".going li") == []
+
+  tab.click(css(".many summary"))
+  expect tab.texts(css(".many summary"))
+    == [List.filled_by(60, i => "#{i + 1} c{i + 1}").join(", ")]
+  expect becomes_true(5s, () => {
+    in_step(tab, 61, ".going li") == List.filled_by(60, i => "{i + 1} c{i + 1}")
+  })
+}
+
 test "ten long steps don't push the page past a phone's edge" {
   set_time_limit(120s)
   tab = round_trip([])
