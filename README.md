@@ -93,7 +93,7 @@ These hold for every header and address, once they've been read from text. Most 
 
 ### Cards and the jar
 
-These hold for any list of responses. They rest on the claims in [history.stet](site/src/rules/history.stet) and [jar.stet](site/src/rules/jar.stet).
+These hold for any list of responses. They rest on the claims in [history.stet](site/src/rules/history.stet) and [jar.stet](site/src/rules/jar.stet). Here a line's card means its own verdict and cookie, before any cards are shared.
 
 - Each cookie line that's found gets one card, in order, and is judged by its own response's address. A box whose address can't be read gets none, and nor does a line beyond where its chain stops.
 - A card's lifetime is its Max-Age, whatever the Date. Otherwise it's Expires less the Date that was found for its line, or with none, less your clock. Either is cut to 400 days.
@@ -104,6 +104,15 @@ These hold for any list of responses. They rest on the claims in [history.stet](
 - A line that the rules refuse is Rejected, and a sound one from a secure address never is. One from an insecure address never replaces or deletes a Secure cookie.
 - **A line whose Domain isn't ASCII sets, replaces and deletes nothing,** and is never Rejected for what that Domain names. It's Not judged if it's otherwise sound, and no line without such a Domain ever is.
 - A site, or a host that has none, is found to be too full just if over 180 cookies in the jar belong to it, and its count is exact. Showing the caution is only tested.
+
+### Shared cards
+
+These hold for any list of responses, once each line's text has been found and its label is gone. The claims are in [copies.stet](site/src/rules/copies.stet).
+
+- **Each line either has a card and is named on none, or is named on exactly one,** which is a later copy's.
+- A line has a card just if it's the last copy, or its cookie is still in the jar. So every cookie that's sent or left behind by the answer has its own card, which is Accepted.
+- A line is named on its last copy's card, or else on that of a copy that made the same cookie. That it prefers the second, where there is one, is only tested.
+- **Where no line is repeated, every line has its own card, in order, and no card names a copy.** That the cards and the answer then read as they would with no sharing is only tested.
 
 ### Chains and trails
 
@@ -145,6 +154,7 @@ No handler or task writes to local storage, or saves a file in the browser's sto
 - Public suffixes, name prefixes, which reasons a rejected line is given, and when plain http may set a namesake of a Secure cookie.
 - The Cookie header's text, and the order of cookies whose paths are equally long.
 - How the tree's rows nest, its made-up subdomains, and that picking a row asks about that row.
+- What a shared card says of its copies, and that picking a copy leads there.
 - Undo, Redo and saving.
 - Everything that's drawn, and all the wording.
 
