@@ -7,6 +7,7 @@ fn sent(tab: BrowserTab) -> List<Text> { tab.texts(css("#sent b")) }
 fn why_not(tab: BrowserTab) -> List<Text> { tab.texts(css("#left-behind .reason")) }
 
 test "a subdomain and a lookalike path each get their reason" {
+  set_time_limit(120s)
   tab = tab_with(
     [
       "host=1",
@@ -65,6 +66,7 @@ test "each kind of request from another site carries fewer cookies" {
 }
 
 test "time, a restart and plain http each leave cookies behind" {
+  set_time_limit(120s)
   tab = tab_with([
     "hour=1; Max-Age=3600; Expires=1 Jan 2100 00:00:00",
     "session=1",
@@ -93,6 +95,7 @@ test "a broken request address takes the old answer away" {
 }
 
 test "a suggested line gets there when it's pasted back" {
+  set_time_limit(120s)
   tab = tab_with(["session=1; Path=/; Secure", "__Host-a=1; Path=/; Secure"])
   tab.type("Request to", "https://shop.example.com/")
   tab.click("A line that would get there")

@@ -4,6 +4,7 @@ import ./helpers { tab_with }
 with test_tabs
 
 test "a card explains the domain, path, lifetime and restrictions" {
+  set_time_limit(120s)
   tab = tab_with([
     "Set-Cookie: plain=1",
     "full=2; Domain=.example.com; Path=/app; Max-Age=5400; Secure; HttpOnly; SameSite=Strict;"

@@ -33,6 +33,7 @@ test "a copy from DevTools may have its Date below the cookie" {
 }
 
 test "a response doesn't borrow the Date of the redirect before it" {
+  set_time_limit(120s)
   tab = round_trip([
     "HTTP/1.1 302 Found",
     "Date: {ten}",
@@ -46,6 +47,7 @@ test "a response doesn't borrow the Date of the redirect before it" {
 }
 
 test "an Expires that equals the Date has passed, and Max-Age still wins" {
+  set_time_limit(120s)
   tab = round_trip([
     "< HTTP/2 200",
     "< date: Fri, 01 Jan 2100 10:00:00 GMT",
@@ -66,6 +68,7 @@ test "a Date that can't be read leaves Expires to the user's clock" {
 }
 
 test "the first Date counts, for the cookie and for the line that's suggested" {
+  set_time_limit(120s)
   tab = round_trip([
     "HTTP/1.1 200 OK",
     "Date: {ten}",

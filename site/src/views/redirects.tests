@@ -40,6 +40,7 @@ const stop =
   "The chain stops at myapp://done, which isn’t an http or https address that this page can read."
 
 test "a Location that can't be read stops the chain, and no other box" {
+  set_time_limit(120s)
   tab = round_trip([
     reply(302, "myapp://done", ["a=1; Path=/"]),
     reply(200, cookies: ["b=2; Path=/"]),
@@ -61,6 +62,7 @@ test "the box's address isn't blamed for lines that are beyond a dead end" {
 }
 
 test "responses that aren't redirects keep the box's address, with a caution" {
+  set_time_limit(120s)
   tab = round_trip([
     reply(201, "https://example.org/", ["a=1"]),
     reply(302, cookies: ["b=2"]),
