@@ -73,7 +73,11 @@ Two rules must always hold:
 
 ## What's proved
 
-Each proof is about calls that return. None shows that the page can't panic.
+The proofs have three limits in common:
+
+- **They're about the page's own rules.** That Chrome follows the same rules is only tested, and [REVIEWS.md](REVIEWS.md) lists cases where it doesn't. The page's store of cookies, called the jar below, never drops one for lack of room.
+- **Telling where each response begins is only tested.** If a status line is missed, as one is when other text runs into it, its redirect isn't followed, and its cookies count as part of the response above. They may then get the wrong address or Date.
+- They don't show that the page always finishes, or that it can't panic.
 
 ### From a header to a request
 
@@ -84,10 +88,11 @@ These hold for every header and address, once they've been read from text. Most 
 - A Path matches only at a slash, so a cookie for /app never goes to /apple. With no Path, a cookie stays in its sender's folder.
 - Max-Age beats Expires. Whichever counts sets the lifetime, up to 400 days, and the cookie isn't sent after it. With neither, it isn't sent after a restart.
 - A Strict cookie never goes with another site's request, and a Lax one only with a link. Another site's fetch or frame gets only SameSite=None cookies, and can set no others.
-- A Secure cookie only comes from, and goes to, https, wss or this machine. SameSite=None and Partitioned are rejected without Secure, and so are a name and value of over 4,096 bytes.
-- A Partitioned cookie from a site's own page never goes to another site's frame, or between http and https.
-- **A sound line makes a cookie.** It's sound if it breaks none of the rules above, has a name that doesn't begin with `__`, and has no control character. Any Domain has to be in ASCII, and be the sender's host, its site or a domain between them, and the sender has to have a site.
-- **That cookie goes with same-site requests to every host that's in its Domain and its site, and every path under its Path,** until it ends. So it reaches a subdomain, and one for /app reaches /app/x. With no Domain or no Path, it goes to its sender's host or folder. This one claim leaves out a cookie that was set inside another site's page, or is Partitioned and came over plain http, and takes a Secure one only to https.
+- A Secure cookie only comes from, and goes to, https, wss or this machine. SameSite=None and Partitioned are rejected without Secure.
+- A line whose name and value come to over 4,096 bytes is rejected.
+- A Partitioned cookie from a site's own page never goes with another site's fetch or frame, or between http and https.
+- **A sound line makes a cookie.** It's sound if it breaks none of the rules above, has a name that doesn't begin with `__`, and has no control character. If it has a Domain, that has to be in ASCII, and be the sender's host, its site or a domain between them. A Domain from a host with no site, such as localhost or an IP address, isn't covered.
+- **That cookie goes with same-site requests to every host that's in its Domain and its site, and every path under its Path,** until it ends or is replaced. So it reaches a subdomain, and one for /app reaches /app/x. With no Domain or no Path, it goes to its sender's host or folder. For a Secure cookie, this covers only https requests. It doesn't cover a cookie that was set inside another site's page, or a Partitioned one that came over plain http.
 - **Each reason for leaving a cookie behind is given when it's true, and only then.** They are the host, the path, Secure, expiry, a restart, SameSite, a partition and blocked third parties. The sentence for each is only tested.
 - A stored cookie is sent if there's no such reason, and is otherwise left behind. Longer paths are sent first.
 
@@ -97,42 +102,42 @@ These hold for any list of responses. They rest on the claims in [history.stet](
 
 - Each cookie line that's found gets one card, in order, and is judged by its own response's address. A box whose address can't be read gets none, and nor does a line beyond where its chain stops.
 - A card's lifetime is its Max-Age, whatever the Date. Otherwise it's Expires less the Date that was found for its line, or with none, less your clock. Either is cut to 400 days.
-- **A line with a Date makes the same cookie, or is refused for the same reasons, on any day** and beside any other responses. That a whole list of such responses gives the same cards and jar on any day is only tested. A response with no Date still goes by your clock, even where it replaces or deletes such a cookie.
-- **A card's verdict is Accepted just if its cookie is in the jar,** from which it's sent or left behind as above. No other card's cookie is sent, and none is sent without a card.
+- **A line with a Date makes the same cookie, or breaks the same rules, on any day.** Its verdict also depends on the other lines, and that the verdicts are the same on any day is only tested. A response with no Date still goes by your clock, even where it replaces or deletes such a cookie.
+- **A card's verdict is Accepted exactly when its cookie is in the jar,** from which it's sent or left behind as above. No other card's cookie is sent, and none is sent without a card.
 - A cookie stays Accepted until a later line with the same name, domain, path and partition gets through. So cookies with the same name and different paths stay separate, and so do one for a host alone and one for its subdomains too.
 - That later line deletes the cookie if it has itself expired, and otherwise replaces it. The two cards name each other.
-- A line that the rules refuse is Rejected, and a sound one from a secure address never is. One from an insecure address never replaces or deletes a Secure cookie.
+- A line that the rules refuse is Rejected, and a sound one from a secure address never is. One from an insecure address never replaces or deletes a Secure cookie, and may be Rejected for having the name of one.
 - **A line whose Domain isn't ASCII sets, replaces and deletes nothing,** and is never Rejected for what that Domain names. It's Not judged if it's otherwise sound, and no line without such a Domain ever is.
-- A site, or a host that has none, is found to be too full just if over 180 cookies in the jar belong to it, and its count is exact. Showing the caution is only tested.
+- A site, or a host that has none, is found to be too full exactly when it has over 180 cookies in the jar, and its count is right. Their total size isn't checked, though Chrome drops a site's Partitioned cookies beyond 10 KB. Showing the caution is only tested.
 
 ### Shared cards
 
 These hold for any list of responses, once each line's text has been found and its label is gone. The claims are in [copies.stet](site/src/rules/copies.stet).
 
-- **Each line either has a card and is named on none, or is named on exactly one,** which is a later copy's.
-- A line has a card just if it's the last copy, or its cookie is still in the jar. So every cookie that's sent or left behind by the answer has its own card, which is Accepted.
-- A line is named on its last copy's card, or else on that of a copy that made the same cookie. That it prefers the second, where there is one, is only tested.
+- **No line goes missing.** Each either has its own card or is named on exactly one later copy's card, and never both.
+- A line has its own card exactly when it's the last copy or its cookie is still in the jar. So every cookie that's sent or left behind by the answer has its own card, which is Accepted.
+- Any other line is named on its last copy's card, or on the card of a copy that made the same cookie. Choosing between those two is only tested.
 - **Where no line is repeated, every line has its own card, in order, and no card names a copy.** That the cards and the answer then read as they would with no sharing is only tested.
 
 ### Chains and trails
 
 These hold once a paste's cookie lines, status codes and Locations have been found. The claims are in [chain.stet](site/src/rules/chain.stet) and [trail.stet](site/src/rules/trail.stet).
 
-- **All of a response's lines come from one address.** That's the box's for the first response, and it changes only after a 301, 302, 303, 307 or 308 that has a Location. It's then where that Location leads from the address that redirected, and the chain stops just if it leads nowhere. Working out where a Location leads is only tested.
+- **All of a response's lines come from one address.** That's the box's for the first response, and it changes only after a 301, 302, 303, 307 or 308 that has a Location. It's then where that Location leads from the address that redirected, and the chain stops exactly when the page can't follow it. Working out where a Location leads is only tested.
 - There's a step for the box's address and for each Location that's followed. Its kind of request is as given above, with no time passed, no restart and no blocking.
-- **A step has the very cookies, in the same order, that the answer would have if only the cookie lines of earlier boxes and steps had been pasted.** So nothing later changes what it sends.
+- **A step sees the same jar that the answer would if only the cookie lines of earlier boxes and steps had been pasted.** So nothing later changes what it sends.
 - **The same cookie lines, in the same order and with the same senders and Dates, give the same verdicts and the same jar,** however they're divided among boxes.
 
-The last two take it that a response's text gives the same cookie lines and Dates in a box of its own, or with the later responses cut off. That's only tested. Text above the first status line is an exception, since its bare `name=value` lines would count in a box of their own.
+The last two assume that a response's text gives the same cookie lines and Dates in a box of its own, or with the later responses cut off. That's only tested. Text above the first status line is an exception, since its bare `name=value` lines would count in a box of their own.
 
 ### The tree
 
-- **A lane is dark just where a request to that row would leave the cookie behind for its host or path.** For a same-site https request that's made straight away, the lit lanes are the cookies that are sent, apart from those partitioned under another site or under plain http.
+- **A cookie's lane is dark exactly where a request to that row would leave the cookie behind for its host or path.** For a same-site https request that's made straight away, the lit lanes are the cookies that are sent, apart from those partitioned under another site or under plain http.
 - The request has a row, whatever was last picked. So does each stored cookie's own domain and path, unless no request can spell that path. Telling which paths those are is only tested.
 
 ### Pastes
 
-These hold for every paste, once it's been split into lines and their indentation and curl's margin are gone. The claims are in [paste.stet](site/src/rules/paste.stet). Recognizing a status line, a label, a header's name and a copy from DevTools is only tested.
+These hold for every paste, once it's been split into lines and their indentation and curl's margin are gone. The claims are in [paste.stet](site/src/rules/paste.stet). Recognizing a label, a header's name and a copy from DevTools is only tested.
 
 - If a status line was found, every cookie has a label on its own line, or on the last line above that isn't blank.
 - **With no status line, a cookie that has no label is a whole `name=value` line.** Its name has no space or tab inside it, and none of `< > { } " ?`. In a copy from DevTools, it's never the line below a header's name.
@@ -144,7 +149,7 @@ These hold for every paste, once it's been split into lines and their indentatio
 
 ### Storage
 
-No handler or task writes to local storage, or saves a file in the browser's storage. Those claims are in [app.stet](site/src/app.stet), and rest on Stet's experimental model of a page. It doesn't cover the browser's other ways to keep data, which the page doesn't use.
+None of the page's event handlers or background tasks writes to local storage, or saves a file in the browser's storage. Those claims are in [app.stet](site/src/app.stet), and rest on Stet's experimental model of a page. It doesn't cover the browser's other ways to keep data, which the page doesn't use.
 
 ## What's only tested
 
