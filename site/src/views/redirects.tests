@@ -72,3 +72,48 @@ test "responses that aren't redirects keep the box's address, with a caution" {
     == ["This holds 3 responses. If they came from different addresses, add each as its own."]
   expect tab.is_visible("Cookie: a=1; b=2; c=3") and tab.count(css(".trail")) == 0
 }
+
+test "a redirect is followed though curl's progress meter runs into it" {
+  set_time_limit(120s)
+  tab = tab_with([], from: "https://login.example.com/")
+  meter = "  0     0    0     0    0     0      0      0 --:--:-- --:--:-- --:--:--     0"
+  responses = [
+    reply(302, "https://app.example.com/home"),
+    reply(200, cookies: ["session=abc; Path=/"]),
+  ]
+  tab.paste("Set-Cookie lines", "{meter}{responses.join("\n")}")
+  tab.type("Request to", "https://app.example.com/home")
+  expect tab.texts(css(".step h4"))
+    == ["https://login.example.com/", "https://app.example.com/home"]
+  expect tab.is_visible("Cookie: session=abc") and cautions(tab) == []
+}
+
+test "a response has its own Date though a body runs into it" {
+  set_time_limit(120s)
+  tab = round_trip([
+    "HTTP/1.1 200 OK",
+    "Date: Mon, 01 Jan 2024 10:00:00 GMT",
+    "Set-Cookie: s=1",
+    "",
+    `{"ok":true}HTTP/1.1 200 OK`,
+    "Date: Mon, 01 Jan 2024 10:05:00 GMT",
+    "Set-Cookie: s=; Expires=Mon, 01 Jan 2024 10:04:59 GMT",
+  ])
+  expect tab.texts(css(".cookie .badge")) == ["Deleted by #2", "Deletes #1"]
+  expect tab.is_visible("The request has no Cookie header.")
+  expect cautions(tab)
+    == ["This holds 2 responses. If they came from different addresses, add each as its own."]
+}
+
+test "a status line in a header's value begins no response" {
+  set_time_limit(120s)
+  tab = round_trip([
+    "HTTP/1.1 200 OK",
+    "X-Upstream:HTTP/1.1 302 Found",
+    "Location: /x",
+    "Set-Cookie: a=HTTP/1.1 200 OK",
+    "Set-Cookie: b=2",
+  ])
+  expect tab.is_visible("Cookie: a=HTTP/1.1 200 OK; b=2")
+  expect tab.count(css(".trail")) == 0 and tab.count(css(".caution")) == 0
+}
