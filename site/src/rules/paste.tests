@@ -400,3 +400,67 @@ test "each response has its code, and its own first Location that isn't empty" (
   expect paste.replies.map(reply => (reply.code, reply.location)) == expected
   expect paste.cookies.size == cookies
 }
+
+// What may be printed with no final newline, so that the next response runs on from it.
+table Lead | written: Str {
+  meter    | "  0     0    0     0    0     0      0      0 --:--:-- --:--:-- --:--:--     0"
+  finished | "100 12.5M  100 12.5M    0     0  6400k      0  0:00:02  0:00:02 --:--:-- 6400k"
+  word     | "ok"
+  json     | `{"next":"/?a=1"}`
+  page     | `<html lang="fr">déjà`
+  sentence | "Not found: see /a=1"
+  quoting  | `{"upstream":"HTTP/1.1 502 Bad Gateway"}`
+}
+
+type Sent = cookie(Label) | date(Label, seconds: u32) | location(Label, page: u8) | empty_cookie
+
+fn Sent.text(self) -> Text {
+  match self {
+    :cookie(label) => "{label.written}c=1"
+    :date(label, seconds) => Field.date(label, seconds).text()
+    :location(label, page) => "{label.named("Location")}https://a.test/{page}"
+    :empty_cookie => "Set-Cookie:\nServer: nginx"
+  }
+}
+
+type Printed { lead: Lead?, code: u8, first: Sent, rest: List<Sent> }
+
+// `joint` goes between each lead and its status line.
+fn print_all(responses: [Printed], joint: Str) -> Text {
+  responses
+    .map(one => {
+      lead = one.lead.map(lead => "{lead.written}{joint}") else ""
+      headers = ([one.first] + one.rest).map(header => header.text()).join("\n")
+      "{lead}HTTP/1.1 {200 + Int(one.code)} Reason\n{headers}\n"
+    })
+    .join("\n")
+}
+
+// All that the verdicts, the trail and the Cookie header take from a paste: each response's code
+// and Location, and each cookie's text, Date and response.
+fn meaning(pasted: Str) -> (List<(Int, Text?)>, List<(Text, Moment?, Int)>) {
+  Paste { cookies, replies, .. } = read(pasted)
+  (
+    replies.map(reply => (reply.code, reply.location)),
+    cookies.map(line => {
+      (line.text, line.date, replies.count(reply => reply.first_line <= line.number))
+    }),
+  )
+}
+
+test "a status line means the same after other text as on a line of its own" (
+  responses: List<Printed>,
+  layout: Layout,
+) {
+  apart = meaning(layout.apply(print_all(responses, "\n")))
+  expect apart.0.size == responses.size
+  expect meaning(layout.apply(print_all(responses, ""))) == apart
+}
+
+test "no labeled cookie is lost to a status line that's in it" {
+  label = Label.all[each(0..Label.all.size)].written
+  value = "{each("a=", "a=1; b", "nameless", "my name=", "[1]", "é")}HTTP/1.1 302 Found"
+  (above, replies) = each(("", 0), ("HTTP/1.1 200 OK\n", 1))
+  paste = read("{above}{label}{value}\nLocation: /x")
+  expect paste.cookies.map(line => line.text) == [value] and paste.replies.size == replies
+}
