@@ -22,6 +22,8 @@ In site/src, rules/ decides what happens to a cookie, words/ explains it, and vi
 Each response box is judged by itself.
 
 - **With a status line anywhere in it, only what's labeled Set-Cookie is a cookie.** Its other lines, such as a body, are skipped. A status line begins with `HTTP/`, a version, a space and a three-digit code, after any indentation and curl's `< `, which may follow its progress meter or its clock.
+- **A status line also counts where other text runs into it with no space,** as curl's progress meter or a body with no final newline does, if the next line that isn't blank is a header. Of several on such a line, the last counts. It doesn't count on a line that itself begins as a header or a `name=value` does, or that's the value below a Set-Cookie label.
+- **That rule has a limit.** A status line is missed after a space, with no header below it, or after a body's last line that begins like `error: 1` or `ok=1`. Put it on a line of its own. And a body that quotes a response, as in `<pre>HTTP/1.1 302 Found` above a header, is taken to begin one.
 - With no status line, a bare `name=value` is a cookie too.
 - **DevTools puts each name above its value,** which may look like a cookie, as `max-age=0` does. A paste is taken for such a copy if it has Set-Cookie, Cache-Control, Content-Length, Content-Type or Date on a line by itself. There, a bare `name=value` is skipped if the line above could be a name, such as `cookie`, `:path` or `Request URL`.
 - The label may be in any case. Its value follows a colon or a tab, or is on the next line that isn't blank.
@@ -32,6 +34,8 @@ Each response box is judged by itself.
 - **A response's Date is its first that can be read,** above or below its cookies. None borrows another's. The label may take any form that Set-Cookie's may, and the value is read as an Expires date is. An empty Date takes no value from a line below it that looks like a header or a cookie, as a date that begins with its time of day does.
 - A body's line that's labeled Date can't be told from a header, so it counts if no Date came before it.
 - **A response's Location is its first that isn't empty.** The label is found as Date's is, in a body too. An empty one takes no value from a header below it. Below `Location:`, an address such as `mailto:ann`, with a scheme and no `//`, looks like a header and is missed. In a copy from DevTools, the next name can't be told from a relative address, unless it's Location or one of the five above.
+
+One rule must always hold: a status line that counts after other text gives the verdicts, trail and Cookie header that it would on a line of its own, and no labeled cookie line is lost to it.
 
 ## How redirects are followed
 
@@ -76,7 +80,7 @@ Two rules must always hold:
 The proofs have three limits in common:
 
 - **They're about the page's own rules.** That Chrome follows the same rules is only tested, and [REVIEWS.md](REVIEWS.md) lists cases where it doesn't. The page's store of cookies, called the jar below, never drops one for lack of room.
-- **Telling where each response begins is only tested.** If a status line is missed, as one is when other text runs into it, its redirect isn't followed, and its cookies count as part of the response above. They may then get the wrong address or Date.
+- **Telling where each response begins is only tested.** If a status line is missed, as one can be after other text, its redirect isn't followed, and its cookies count as part of the response above. They may then get the wrong address or Date.
 - They don't show that the page always finishes, or that it can't panic.
 
 ### From a header to a request
@@ -143,6 +147,7 @@ These hold for every paste, once it's been split into lines and their indentatio
 - **With no status line, a cookie that has no label is a whole `name=value` line.** Its name has no space or tab inside it, and none of `< > { } " ?`. In a copy from DevTools, it's never the line below a header's name.
 - Every line of the form `Set-Cookie: name=value` is read as a cookie, once and in order, whatever surrounds it. The label's other forms are only tested.
 - So is every bare `name=value` whose name has only letters, digits, `-`, `_` and `.`, unless the paste has a status line or is taken for a copy from DevTools.
+- No cookie's line is also taken for a status line, even if it has one in it.
 - A line that isn't blank or a lone label is either read as a cookie or listed as skipped.
 - **Each cookie is given the first readable Date in its own response,** or none if that has none, and never another response's. Recognizing a Date and reading its value are only tested.
 - Each status line begins one response, which runs to the next, and has its own first Location and never another's. Recognizing a Location that isn't empty, and reading a status code, are only tested.
@@ -154,6 +159,7 @@ None of the page's event handlers or background tasks writes to local storage, o
 ## What's only tested
 
 - The rest of reading a paste, including empty headers and which lines are a Date or a Location.
+- That a status line means the same after other text as on a line of its own.
 - Reading attributes, dates and addresses, noticing control characters, and turning the request's form into a request.
 - Resolving a Location, which codes and cookies a step says came back, and when a box gets a caution.
 - Public suffixes, name prefixes, which reasons a rejected line is given, and when plain http may set a namesake of a Secure cookie.

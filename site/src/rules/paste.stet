@@ -3,6 +3,7 @@
 import ./cookie_date
 
 const in_header_name = ascii_set_where(c => c is 'a'..='z' | 'A'..='Z' | '0'..='9' | '-' | '_')
+const rare_in_header_name = ascii_set("!#$%&'*+.^`|~")
 const never_in_bare_name = ascii_set(" \t<>\{}\"?")
 const curl_marks = ascii_set("<>*\{}")
 const in_curl_meter = ascii_set("0123456789 -:.kMGdh")
@@ -63,6 +64,9 @@ fn read_lines(lines: [Str]) -> Paste {
     is_first_date_around(lines, cookie.number - 1, cookie.date)
   }
 
+  // No cookie's line is also taken for a status line.
+  claim every cookie in result.cookies { not begins_response(lines, cookie.number - 1) }
+
   claim result.replies == find_replies(lines)
 
   dates = response_dates(lines)
@@ -75,8 +79,12 @@ fn read_lines(lines: [Str]) -> Paste {
   for index, line in lines {
     invariant if line_above is some(above) { 0 <= above < index and not lines[above].is_empty() }
     invariant every between in (line_above else -1) + 1..index { lines[between].is_empty() }
+    invariant every cookie in paste.cookies {
+      1 <= cookie.number <= index and not begins_response(lines, cookie.number - 1)
+    }
 
     proof the_usual_label_is_never_mistaken(line)
+    proof a_labeled_line_is_a_header(line)
     if line.is_empty() { continue }
     previous = replace(edit line_above, index)
     if is_label(line) { continue }
@@ -108,8 +116,8 @@ fn find_replies(lines: [Str]) -> List<Reply> {
   // Each status line begins one response, in order.
   claim every reply in result { is_a_response(lines, reply, lines.size) }
   claim are_end_to_end(result)
-  claim every at, line in lines {
-    if is_status_line(line) {
+  claim every at in 0..lines.size {
+    if begins_response(lines, at) {
       any reply in result { reply.first_line == at + 1 }
     }
   }
@@ -118,11 +126,11 @@ fn find_replies(lines: [Str]) -> List<Reply> {
   claim every reply in result { has_its_first_location(lines, reply) }
 
   var replies = List<Reply>()
-  for index, line in lines {
+  for index in 0..lines.size {
     invariant if replies.last() is some(last) { last.last_line == index }
     invariant every one in replies { is_a_response(lines, one, index) }
 
-    if status_code(line) is some(code) {
+    if status_at(lines, index) is some(code) {
       replies.push(Reply { first_line: index + 1, last_line: index + 1, code })
     } else if edit replies.last() is some(reply) {
       reply.last_line = index + 1
@@ -141,7 +149,7 @@ fn location_named_at(lines: [Str], at: Int) -> Text? {
   }
 
   next_at = try line_below(lines, at)
-  next = lines[next_at]
+  next = before_status(lines, next_at)
   (start, rest) = next.cut_in(ends_name)
 
   // "https://example.com" would pass for a header named https.
@@ -170,18 +178,18 @@ fn response_dates(lines: [Str]) -> List<Moment?> {
   claim every at, date in result { is_first_date_around(lines, at, date) }
 
   var dates = List<Moment?>(), first: Moment? = none
-  for index, line in lines {
+  for index in 0..lines.size {
     // `dates` covers the responses that have ended, and `first` is for the one that follows them.
     invariant dates.size <= index
     invariant every at, date in dates { is_first_date_around(lines, at, date) }
-    invariant every at in dates.size + 1..index { not is_status_line(lines[at]) }
+    invariant every at in dates.size + 1..index { not begins_response(lines, at) }
     invariant if first is none {
       has_no_date_before(lines, dates.size, index)
     } else {
       is_first_date_around(lines, dates.size, first)
     }
 
-    if is_status_line(line) { dates.grow_by(index - dates.size, first.take()) }
+    if begins_response(lines, index) { dates.grow_by(index - dates.size, first.take()) }
     if first is none { first = date_named_at(lines, index) }
   }
 
@@ -195,7 +203,7 @@ fn date_named_at(lines: [Str], at: Int) -> Moment? {
   if not is_date_name(lines[at]) { return cookie_date.parse(try after_date_name(lines[at])) }
 
   next_at = try line_below(lines, at)
-  next = lines[next_at]
+  next = before_status(lines, next_at)
   is_something_else = has_no_value(lines, at, next_at)
     or is_header_name(next.cut_in(ends_name).0.trim())
     or is_bare_cookie(next, has_labels: false)
@@ -212,6 +220,55 @@ fn after_date_name(line: Str) -> Str? {
 }
 
 fn is_date_name(line: Str) -> Bool { line.trim_suffix(":").equals_no_case_ascii("date") }
+
+fn begins_response(lines: [Str], at: Int) -> Bool { status_at(lines, at) is not none }
+
+// The code of the status line that's at the start of this line, or that its text runs into.
+fn status_at(lines: [Str], at: Int) -> Int? {
+  if status_code(lines[at]) is some(code) { return code }
+  (try cut_at_status(lines, at)).1
+}
+
+fn before_status(lines: [Str], at: Int) -> Str { cut_at_status(lines, at)?.0 else lines[at] }
+
+// curl's progress meter runs into a status line, and so does a body that has no final newline. But
+// a header or a cookie may only be quoting one. Returns the text before it, and its code.
+fn cut_at_status(lines: [Str], at: Int) -> (Str, Int)? {
+  line = lines[at]
+  found = try cut_at_last_status(line)
+  is_quoted = begins_as_header(line)
+    or is_bare_cookie(line, has_labels: false)
+    or is_value_of_label(lines, at)
+  next = lines[try line_below(lines, at)]
+  if not is_quoted and (begins_as_header(next) or is_known_name(next)) { found } else { none }
+}
+
+// It's the last that has no space before it, since a body may quote others.
+fn cut_at_last_status(line: Str) -> (Str, Int)? {
+  var rest = line
+  while rest.cut_last_text("HTTP/") is (before, some(after)) {
+    if before.bytes.last() is some(last)
+        and not last.is_space()
+        and status_code("HTTP/{after}") is some(code) {
+      return (before, code)
+    }
+
+    rest = before
+  }
+
+  none
+}
+
+fn begins_as_header(line: Str) -> Bool {
+  (name, some(_)) = line.cut_in(ends_name) else return false
+  not name.is_blank()
+    and name.trim().bytes.all(c => in_header_name.has(c) or rare_in_header_name.has(c))
+}
+
+fn is_value_of_label(lines: [Str], at: Int) -> Bool {
+  above = lines[..at].find_last_where(line => not line.is_empty()) else return false
+  is_label(lines[above]) and not has_no_value(lines, above, at)
+}
 
 fn is_status_line(line: Str) -> Bool { status_code(line) is not none }
 
@@ -340,7 +397,7 @@ spec fn is_found_if_labeled(lines: [Str], at: Int, cookies: [Line]) -> Bool {
 
 spec fn are_in_one_response(lines: [Str], a: Int, b: Int) -> Bool {
   every at in 0..lines.size {
-    if a < at <= b or b < at <= a { not is_status_line(lines[at]) }
+    if a < at <= b or b < at <= a { not begins_response(lines, at) }
   }
 }
 
@@ -368,9 +425,9 @@ pub spec fn are_end_to_end(replies: [Reply]) -> Bool {
 // It runs from a status line with its code up to the next status line, or to `end`.
 spec fn is_a_response(lines: [Str], reply: Reply, end: Int) -> Bool {
   1 <= reply.first_line <= reply.last_line <= end <= lines.size
-    and status_code(lines[reply.first_line - 1]) == reply.code
-    and (every at in reply.first_line..reply.last_line { not is_status_line(lines[at]) })
-    and (reply.last_line == end or is_status_line(lines[reply.last_line]))
+    and status_at(lines, reply.first_line - 1) == reply.code
+    and (every at in reply.first_line..reply.last_line { not begins_response(lines, at) })
+    and (reply.last_line == end or begins_response(lines, reply.last_line))
 }
 
 spec fn has_its_first_location(lines: [Str], reply: Reply) -> Bool {
@@ -395,4 +452,9 @@ proof fn the_usual_label_is_never_mistaken(line: Str) {
   claim if line.strip_prefix("Set-Cookie: ") is some(value) { after_label(line) == value.trim() }
   claim if line.starts_with("Set-Cookie: ") { not is_label(line) and not is_header_name(line) }
   claim if line.starts_with("Set-Cookie: ") { not is_bare_cookie(line, has_labels: true) }
+}
+
+proof fn a_labeled_line_is_a_header(line: Str) {
+  claim if after_label(line) is not none { begins_as_header(line) }
+  claim if after_label(line) is not none { not is_status_line(line) }
 }

@@ -464,3 +464,34 @@ test "no labeled cookie is lost to a status line that's in it" {
   paste = read("{above}{label}{value}\nLocation: /x")
   expect paste.cookies.map(line => line.text) == [value] and paste.replies.size == replies
 }
+
+fn codes(lines: [Text]) -> List<Int> { read(lines.join("\n")).replies.map(reply => reply.code) }
+
+test "a status line after other text needs a header below it" {
+  header = each("Server: nginx", "\n\nvary:", "X-App.via:1", "age\t0", "< Age : 0", "date")
+  expect codes(["okHTTP/2 302", header]) == [302]
+  other = each("", "more", "a=1", "Not found: /x", ": 1", `{"a":1}`, "HTTP/2 200")
+  expect not codes(["okHTTP/2 302", other]).has(302)
+}
+
+test "a status line doesn't count after a space, or on a line that begins as a header or a cookie" {
+  before = each("see ", "see\t", "Via:", "X-App.via : 1", "via\t1", "a=", "a = 1; b", "app:a=1")
+  expect codes(["{before}HTTP/1.1 302 Found", "Location: /x"]) == []
+}
+
+test "a status line's own reason may quote another" {
+  expect codes(["{each("", "ok")}HTTP/1.1 502 Got HTTP/1.1 500", "Age: 0"]) == [502]
+  expect codes(["HTTP/1.1 502 Got(HTTP/1.1 500)", "Age: 0"]) == [502]
+}
+
+test "a value that's below its name may run into a status line" {
+  (name, value) = each(("location", "/x"), ("Location:", "../x"), ("date", ten), ("Date:", "no"))
+  above = "HTTP/2 302\nSet-Cookie: a=1\n{name}\n{value}"
+  below = "HTTP/2 200 {ten}\nSet-Cookie: b=2"
+  expect meaning("{above}{below}") == meaning("{above}\n{below}")
+}
+
+test "the body after an empty Set-Cookie may run into a status line" {
+  paste = read("HTTP/2 200\nSet-Cookie:\n\nokHTTP/2 404\nAge: 0")
+  expect paste.cookies == [] and paste.replies.map(reply => reply.code) == [200, 404]
+}
