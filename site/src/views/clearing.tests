@@ -1,0 +1,29 @@
+// The caution for a Clear-Site-Data header that makes Chrome delete cookies.
+import test_tabs { BrowserTab, css }
+import ./helpers { add_second_box, tab_with }
+
+with test_tabs
+
+fn cautions(tab: BrowserTab) -> List<Text> { tab.texts(css(".answer .caution")) }
+
+fn caution_for(line: Int, from: Str, site: Str) -> Text {
+  "Line {line} from {from} has Clear-Site-Data, so Chrome deletes all of {site}’s cookies there, including its subdomains’ and that response’s own. This page still shows them."
+}
+
+test "a sign-out that clears the site's cookies brings a caution, and changes nothing else" {
+  set_time_limit(120s)
+  logout = "https://www.example.com/logout"
+  tab = tab_with(["session=1; Path=/"], from: "https://app.example.com/home")
+  tab.type("Request to", "https://app.example.com/home")
+  add_second_box(tab, ["HTTP/1.1 200 OK", `Clear-Site-Data: "cache", "cookies"`], from: logout)
+  expect cautions(tab) == [caution_for(2, logout, "example.com")]
+  expect tab.is_visible("Cookie: session=1") and tab.texts(css(".cookie .badge")) == ["Accepted"]
+
+  for (list, count) in [(`"cache"`, 0), ("cookies", 0), (`"*"`, 1)] {
+    tab.type(css(".response + .response textarea"), "HTTP/1.1 200 OK\nClear-Site-Data: {list}")
+    expect cautions(tab) == List.filled(count, caution_for(2, logout, "example.com"))
+  }
+
+  tab.type(css("#sender-1"), "http://www.example.com/logout")
+  expect cautions(tab) == [] and tab.is_visible("Cookie: session=1")
+}
