@@ -1,4 +1,8 @@
+import json
 import test_tabs { BrowserTab, css, open_tab }
+import ../examples { Scenario }
+import ../rules/history { Response }
+import ../rules/question { Question }
 
 pub fn tab_with(lines: [Text], from: Str = "https://www.example.com/auth/login") -> BrowserTab {
   tab = open_tab("/")
@@ -19,4 +23,15 @@ pub fn add_second_box(tab: BrowserTab, lines: [Text], from: Str = "https://examp
   tab.click("Add a later response")
   tab.type(css("#sender-1"), from)
   tab.paste(css(".response + .response textarea"), lines.join("\n"))
+}
+
+// Loads the boxes from storage, which is quicker than typing them.
+pub fn tab_showing(
+  responses: [Response],
+  question: Question = Question { address: "https://example.com/" },
+) -> BrowserTab {
+  tab = open_tab("/")
+  tab.store(:session, "scenario", json.encode(Scenario { responses, question }))
+  tab.reload()
+  tab
 }
