@@ -33,6 +33,7 @@ Each response box is judged by itself.
 - **Each status line begins a new response.** Whatever comes before the first, or a box with none, is one response.
 - **A response's Date is its first that can be read,** above or below its cookies. None borrows another's. The label may take any form that Set-Cookie's may, and the value is read as an Expires date is. An empty Date takes no value from a line below it that looks like a header or a cookie, as a date that begins with its time of day does.
 - A body's line that's labeled Date can't be told from a header, so it counts if no Date came before it.
+- Clear-Site-Data's label is found as Date's is, in a body too, and every one counts.
 - **A response's Location is its first that isn't empty.** The label is found as Date's is, in a body too. An empty one takes no value from a header below it. Below `Location:`, an address such as `mailto:ann`, with a scheme and no `//`, looks like a header and is missed. In a copy from DevTools, the next name can't be told from a relative address, unless it's Location or one of the five above.
 
 One rule must always hold: a status line that counts after other text gives the verdicts, trail and Cookie header that it would on a line of its own, and no labeled cookie line is lost to it.
@@ -162,6 +163,7 @@ None of the page's event handlers or background tasks writes to local storage, o
 - That a status line means the same after other text as on a line of its own.
 - Reading attributes, dates and addresses, noticing control characters, and turning the request's form into a request.
 - Resolving a Location, which codes and cookies a step says came back, and when a box gets a caution.
+- Finding Clear-Site-Data, and its caution.
 - Public suffixes, name prefixes, which reasons a rejected line is given, and when plain http may set a namesake of a Secure cookie.
 - The Cookie header's text, and the order of cookies whose paths are equally long.
 - How the tree's rows nest, its made-up subdomains, and that picking a row asks about that row.
@@ -182,6 +184,7 @@ The rules are compared with two plain models on generated responses. [One](site/
 - **Public suffixes are as of February 2023.** To update them, replace site/src/vendor/public_suffix_list.dat, which is the [Public Suffix List](https://publicsuffix.org), unchanged, under the Mozilla Public License 2.0.
 - **Blocking third parties only affects the request,** and not which cookies a frame could set.
 - **It doesn't work out which cookies a full jar loses.** When more than 180 Accepted cookies belong to one site, counting its subdomains, the answer has a caution that names the site and the count, wherever and whenever the request goes. A host with no site counts by itself. Verdicts and the Cookie header are unchanged.
+- **It doesn't delete what Clear-Site-Data does.** Where a response from a secure address has that header with `"cookies"` or `"*"` in its list, quotes included, the answer has a caution, wherever and whenever the request goes. It names the label's line, the address and the site. Chrome deletes all of that site's cookies there, its subdomains' and that response's own included. A host with no site counts by itself. Verdicts and the Cookie header are unchanged.
 - It doesn't model restored sessions, HSTS, redirects by a script or a Refresh, or cookies that scripts set.
 - **An international host or Domain has to be in its `xn--` form.** Where the Domain that counts has a character outside ASCII, the line is Not judged, and sets, replaces and deletes nothing. If it breaks a rule that it would break whatever its Domain named, it's Rejected for that reason alone. Whether plain http would overwrite a Secure cookie depends on the Domain, so that isn't such a rule.
 

@@ -5,6 +5,7 @@ import extra/undo
 import widgets/menus
 import widgets/tooltips
 import ./examples { Scenario }
+import ./rules/clearing
 import ./rules/history { replay }
 import ./views/answer { Answer }
 import ./views/asking { QuestionForm }
@@ -19,6 +20,7 @@ const storage_key = "scenario"
 var scenario = saved_scenario() else examples.all[0].scenario
 var now = Clock.now()
 live history = replay(@scenario.responses, @now)
+live clearings = clearing.find_all(@scenario.responses)
 live asked = @scenario.question.request()
 
 fn saved_scenario() -> Scenario? {
@@ -78,7 +80,7 @@ view Page() {
         <header><h2 id="request-title">"What the browser sends back"</h2></header>
         <QuestionForm question={edit @scenario.question}/>
         if @asked is some(asked) {
-          <Answer history={@history} asked={asked}/>
+          <Answer history={@history} clearings={@clearings} asked={asked}/>
         } else {
           <p class="empty">"Give the request’s address to see which cookies go with it."</p>
         }

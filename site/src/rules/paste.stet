@@ -22,7 +22,13 @@ pub fn Line.sent_at(self, now: Moment) -> Moment { @date else now }
 // A response that begins with a status line. Its lines run up to the next one's.
 pub data Reply { first_line: Int, last_line: Int, code: Int, location: Text? = none }
 
-pub data Paste { cookies: List<Line> = [], skipped: List<Int> = [], replies: List<Reply> = [] }
+pub data Paste {
+  cookies: List<Line> = [],
+  skipped: List<Int> = [],
+  replies: List<Reply> = [],
+  // The lines with a Clear-Site-Data label whose list takes in cookies.
+  clearing_lines: List<Int> = [],
+}
 
 pub fn read(pasted: Str) -> Paste {
   read_lines(pasted.lines().map(line => without_curl_margin(line.trim())))
@@ -75,7 +81,7 @@ fn read_lines(lines: [Str]) -> Paste {
   has_names_above = lines.any(line => is_label(line) or is_usual_header(line))
   has_labels = lines.any(line => after_label(line) is not none)
 
-  var paste = Paste { replies }, line_above: Int? = none
+  var paste = Paste { replies, clearing_lines: find_clearing_lines(lines) }, line_above: Int? = none
   for index, line in lines {
     invariant if line_above is some(above) { 0 <= above < index and not lines[above].is_empty() }
     invariant every between in (line_above else -1) + 1..index { lines[between].is_empty() }
@@ -161,7 +167,7 @@ fn location_named_at(lines: [Str], at: Int) -> Text? {
   if is_something_else { none } else { next }
 }
 
-fn is_location_name(line: Str) -> Bool { line.trim_suffix(":").equals_no_case_ascii("location") }
+fn is_location_name(line: Str) -> Bool { is_name(line, "location") }
 
 fn is_known_name(name: Str) -> Bool {
   is_label(name) or is_location_name(name) or is_usual_header(name)
@@ -197,29 +203,45 @@ fn response_dates(lines: [Str]) -> List<Moment?> {
   dates
 }
 
-// Reads a Date header, whose value is beside its name or below it. A date may have stray words
-// around it, so a cookie with an Expires would pass for one, and so would a Last-Modified header.
 fn date_named_at(lines: [Str], at: Int) -> Moment? {
-  if not is_date_name(lines[at]) { return cookie_date.parse(try after_date_name(lines[at])) }
+  cookie_date.parse(try value_named_at(lines, at, "date"))
+}
+
+fn find_clearing_lines(lines: [Str]) -> List<Int> {
+  var numbers = List<Int>()
+  for at in 0..lines.size {
+    types = value_named_at(lines, at, "clear-site-data") else continue
+    if types.split(',').list().any(one => one.trim() is `"cookies"` | `"*"`) {
+      numbers.push(at + 1)
+    }
+  }
+
+  numbers
+}
+
+// Reads a header whose value is beside its name or below it. An empty one mustn't take the next
+// header or a cookie, since Last-Modified or a cookie with an Expires would pass for a date.
+fn value_named_at(lines: [Str], at: Int, name: Str) -> Str? {
+  if not is_name(lines[at], name) { return after_name(lines[at], name) }
 
   next_at = try line_below(lines, at)
   next = before_status(lines, next_at)
   is_something_else = has_no_value(lines, at, next_at)
     or is_header_name(next.cut_in(ends_name).0.trim())
     or is_bare_cookie(next, has_labels: false)
-  if is_something_else { none } else { cookie_date.parse(next) }
+  if is_something_else { none } else { next }
 }
 
-fn after_date_name(line: Str) -> Str? {
-  (name, value) = line.cut_in(ends_name)
-  if is_date_name(name.trim()) and not is_bare_cookie(line, has_labels: false) {
+fn after_name(line: Str, name: Str) -> Str? {
+  (start, value) = line.cut_in(ends_name)
+  if is_name(start.trim(), name) and not is_bare_cookie(line, has_labels: false) {
     value
   } else {
     none
   }
 }
 
-fn is_date_name(line: Str) -> Bool { line.trim_suffix(":").equals_no_case_ascii("date") }
+fn is_name(line: Str, name: Str) -> Bool { line.trim_suffix(":").equals_no_case_ascii(name) }
 
 fn begins_response(lines: [Str], at: Int) -> Bool { status_at(lines, at) is not none }
 
@@ -297,7 +319,7 @@ fn is_past_headers(lines: [Str], name_at: Int, next_at: Int) -> Bool {
 // Whether the line below a label is another header. Either the label had no value, or it was itself
 // the value of a header that lists names.
 fn is_next_header(line: Str, above_label: [Str]) -> Bool {
-  if after_date_name(line) is some(value) and not value.is_empty() { return true }
+  if after_name(line, "date") is some(value) and not value.is_empty() { return true }
   name = line.cut('\t').0.cut_text(": ").0.trim_suffix(":")
   if not could_be_name(name) { return false }
   if name != line { return true }
@@ -310,13 +332,11 @@ fn lists_names(line: Str) -> Bool {
   name == "vary" or name.ends_with("-headers")
 }
 
-fn is_label(line: Str) -> Bool { line.trim_suffix(":").equals_no_case_ascii("set-cookie") }
+fn is_label(line: Str) -> Bool { is_name(line, "set-cookie") }
 
 fn is_header_name(line: Str) -> Bool { line.trim_suffix(":").bytes.all(c => in_header_name.has(c)) }
 
-fn is_usual_header(line: Str) -> Bool {
-  usual_headers.any(name => line.trim_suffix(":").equals_no_case_ascii(name))
-}
+fn is_usual_header(line: Str) -> Bool { usual_headers.any(name => is_name(line, name)) }
 
 // Beside the headers' names, DevTools has some like "Request URL" and ":path".
 fn could_be_name(line: Str) -> Bool {

@@ -495,3 +495,19 @@ test "the body after an empty Set-Cookie may run into a status line" {
   paste = read("HTTP/2 200\nSet-Cookie:\n\nokHTTP/2 404\nAge: 0")
   expect paste.cookies == [] and paste.replies.map(reply => reply.code) == [200, 404]
 }
+
+test "Clear-Site-Data's label is found as Date's is, and changes no cookie" (
+  above: List<Field>,
+  label: Label,
+  layout: Layout,
+) {
+  start = (["HTTP/2 200"] + above.map(field => field.text()) + ["Age: 0"]).join("\n")
+  paste = read(layout.apply("{start}\n{label.named("Clear-Site-Data")}\"cache\", \"*\""))
+  expect paste.clearing_lines == [layout.apply("{start}\nnext").lines().size]
+  expect paste.cookies == read(layout.apply(start)).cookies
+}
+
+test "an empty Clear-Site-Data takes no list from a header, a cookie or the body" {
+  next = each(`Via: "a", `, "via\t1, ", `a=1, `, "\n", "* a, ")
+  expect read("HTTP/2 200\nClear-Site-Data:\n{next}\"cookies\"").clearing_lines == []
+}

@@ -1,5 +1,6 @@
 // The cookies that go with the request, and the reasons for those that don't.
 import extra/code_view { Code }
+import ../rules/clearing { Clearing }
 import ../rules/cookie { Cookie }
 import ../rules/copies
 import ../rules/history { Entry, History }
@@ -10,7 +11,7 @@ import ../words/reasons
 import ../words/verdicts
 import ./parts { Caution, CookieLink, Prose }
 
-pub view Answer(history: History, asked: Request) {
+pub view Answer(history: History, clearings: [Clearing], asked: Request) {
   live going = request.sent(history.jar.cookies, asked)
   live staying = request.left_behind(history.jar.cookies, asked)
   live cards = copies.cards(history)
@@ -19,6 +20,7 @@ pub view Answer(history: History, asked: Request) {
 
   <div class="answer panel">
     <h3 role="status">{headline(@going.size, history.jar.cookies.size)}</h3>
+    for index, found in clearings key index { <Caution text={reasons.cleared(found)}/> }
     for site, count in history.jar.crowded_sites() {
       <Caution text={reasons.crowding(site, count)}/>
     }

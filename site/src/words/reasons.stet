@@ -1,4 +1,5 @@
 // Why a cookie is left behind, and what to watch for in those that are sent.
+import ../rules/clearing { Clearing }
 import ../rules/cookie { Cookie }
 import ../rules/header { Header }
 import ../rules/history { History }
@@ -94,6 +95,13 @@ pub fn cautions(history: History, going: [Cookie], asked: Request) -> List<Text>
 
 pub fn crowding(site: Str, count: Int) -> Text {
   "{code(site)} has {count.with_commas()} cookies, which is over Chrome’s limit of {jar.max_per_site} for a site. Chrome may have dropped some, though this answer drops none."
+}
+
+// A host with no site counts by itself.
+pub fn cleared(found: Clearing) -> Text {
+  from = found.sender
+  subdomains = if from.site is none { "" } else { "its subdomains’ and " }
+  "Line {found.line_number} from {code(from.text())} has `Clear-Site-Data`, so Chrome deletes all of {code(from.site else from.host)}’s cookies there, including {subdomains}that response’s own. This page still shows them."
 }
 
 // What's given up by taking a suggestion.
