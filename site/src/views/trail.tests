@@ -255,3 +255,19 @@ test "ten long steps don't push the page past a phone's edge" {
   expect not tab.overflows_horizontally(css("html"))
     and not tab.overflows_horizontally(css(".trail"))
 }
+
+test "a step warns that another site's POST only gets the session for 2 minutes" {
+  set_time_limit(120s)
+  caution: Text = "#1 has no SameSite, so Chrome only sends it here for its first 2 minutes."
+  tab = round_trip(["session=1; Secure"])
+  add_second_box(tab, [reply(302, "/thanks")], from: "https://example.com/paid")
+  tab.type("How it began", "Another site’s POST form")
+  expect sent(tab) == ["session=1", "session=1"] and tab.is_visible(css(".step .caution"))
+  expect in_step(tab, 1, ".caution") == [caution] and in_step(tab, 2, ".caution") == []
+
+  tab.type(css(".response + .response textarea"), reply(307, "/thanks"))
+  expect in_step(tab, 1, ".caution") == [caution] and in_step(tab, 2, ".caution") == [caution]
+
+  tab.type(css("[aria-label='Response 1'] textarea"), "session=1; Secure; SameSite=None")
+  expect sent(tab) == ["session=1", "session=1"] and cautions(tab) == []
+}
