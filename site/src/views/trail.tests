@@ -1,6 +1,10 @@
 import test_tabs { BrowserTab, becomes_true, css }
+import ../rules/chain { Start }
 import ../rules/helpers as rule_helpers { reply }
-import ./helpers { add_second_box, round_trip, tab_with }
+import ../rules/history { Response }
+import ../rules/question { Question }
+import ../rules/request { Origin }
+import ./helpers { add_second_box, round_trip, tab_showing, tab_with }
 import ./redirects as redirect_tests { cautions, sign_in }
 
 with test_tabs
@@ -270,4 +274,37 @@ test "a step warns that another site's POST only gets the session for 2 minutes"
 
   tab.type(css("[aria-label='Response 1'] textarea"), "session=1; Secure; SameSite=None")
   expect sent(tab) == ["session=1", "session=1"] and cautions(tab) == []
+}
+
+// The cookies that the two-minute cautions name.
+fn on_borrowed_time(texts: [Text]) -> List<Int> {
+  about_time = texts.filter(text => text.contains("2 minutes")).join(" ").replace(",", "")
+  about_time.words().list().filter_map(word => (try word.strip_prefix("#")).to_int()).sorted()
+}
+
+test "each step gives the two-minute caution for the same cookies as the answer would" {
+  set_time_limit(5m)
+  (start, origins) = each(
+    (Start.other_form, [Origin.form_post, :form_post, :link]),
+    (Start.other_link, [Origin.link, :link, :link]),
+    (Start.own_link, [Origin.same_site, :same_site, :same_site]),
+  )
+  rules = ["", "SameSite=Non", "SameSite=Lax", "SameSite=Strict", "SameSite=None; Secure"]
+  lines = List.filled_by(10, i => "c{i}=1; Path={["/", "/b"][i / 5]}; {rules[i % 5]}")
+  hops = [
+    ("example.com/a", reply(307, "/b", ["c0=2", "new=1"])),
+    ("example.com/b", reply(303, "/c", ["c1=; Max-Age=0"])),
+    ("example.com/c", reply(200, cookies: ["c0=3; SameSite=Lax"])),
+  ]
+
+  var boxes: List<Response> = [Response { address: "example.com", lines: lines.join("\n") }]
+  whole = Response { address: hops[0].0, lines: hops.map(hop => hop.1).join("\n"), start }
+  tab = tab_showing(boxes + [whole])
+  for at, (address, response) in hops {
+    answer = tab_showing(boxes, question: Question { address, origin: origins[at] })
+    expected = on_borrowed_time(answer.texts(css(".answer .caution")))
+    expect expected.is_empty() == (origins[at] != :form_post)
+    expect on_borrowed_time(in_step(tab, at + 1, ".caution")) == expected
+    boxes.push(Response { address, lines: response })
+  }
 }
