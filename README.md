@@ -45,6 +45,7 @@ One rule must always hold: a status line that counts after other text gives the 
 - A box with several status lines is cautioned only if one follows a response that's neither a redirect nor a 1xx. What comes before the first status line counts as such a response only if it has a cookie line, so curl's remarks don't.
 - **A box with a redirect and a readable address has a trail.** Step 1 is the request to its address, and each Location that's followed adds a step, even if its response wasn't pasted. A step has every response up to the next redirect, and that one. Its address is shown without the query, and the cookies that came back with their final verdicts, or as repeated.
 - **A step names the cookies that it sends,** by number and name, in the header's order. The numbers are those of the lines that had set them then. The Cookie header follows, and is folded if it's over 80 bytes. Where a step's number times the cookies that it sends is over 3,600, the names are plain text that opens to give their links, which keeps a huge chain quick to draw.
+- **A step gives the two-minute caution exactly where the answer would,** with nothing to open. It names the same cookies, though together, where the answer has a caution for each.
 - **A step sees the cookies as they stood then,** from earlier boxes and steps, and so do its suggested lines. No time passes, and nothing is restarted or blocked, whatever the request's form says.
 - **Chrome gives up at about 20 redirects,** so a chain that reaches 20 has a caution. All are still judged, as are steps that Chrome would block or upgrade to https.
 
@@ -99,6 +100,7 @@ These hold for every header and address, once they've been read from text. Most 
 - **A sound line makes a cookie.** It's sound if it breaks none of the rules above, has a name that doesn't begin with `__`, and has no control character. If it has a Domain, that has to be in ASCII, and be the sender's host, its site or a domain between them. A Domain from a host with no site, such as localhost or an IP address, isn't covered.
 - **That cookie goes with same-site requests to every host that's in its Domain and its site, and every path under its Path,** until it ends or is replaced. So it reaches a subdomain, and one for /app reaches /app/x. With no Domain or no Path, it goes to its sender's host or folder. For a Secure cookie, this covers only https requests. It doesn't cover a cookie that was set inside another site's page, or a Partitioned one that came over plain http.
 - **Each reason for leaving a cookie behind is given when it's true, and only then.** They are the host, the path, Secure, expiry, a restart, SameSite, a partition and blocked third parties. The sentence for each is only tested.
+- Of the cookies that are sent, those picked for the two-minute caution are exactly those that SameSite would leave behind at 2 minutes. Showing it, in the answer and in a trail, is only tested.
 - A stored cookie is sent if there's no such reason, and is otherwise left behind. Longer paths are sent first.
 
 ### Cards and the jar

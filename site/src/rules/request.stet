@@ -43,6 +43,19 @@ pub fn left_behind(cookies: [Cookie], asked: Request) -> List<Cookie> {
   cookies.filter(held => not obstacles(held, asked).is_empty())
 }
 
+// Of the cookies that are sent, those that only go because they're new.
+pub fn in_grace(going: [Cookie], asked: Request) -> List<Cookie> {
+  // No cookie that SameSite would stop after 2 minutes is missed, and no other is named.
+  claim every held in result { going.has(held) }
+  claim every held in going {
+    if obstacles(held, asked).is_empty() {
+      result.has(held) == obstacles(held, Request { ..asked, elapsed: 120 }).has(:same_site)
+    }
+  }
+
+  going.filter(held => asked.origin == :form_post and held.same_site == :unset)
+}
+
 pub fn obstacles(held: Cookie, asked: Request) -> List<Obstacle> {
   Obstacle.all.filter(obstacle => stops(obstacle, held, asked))
 }

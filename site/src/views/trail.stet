@@ -6,6 +6,7 @@ import ../rules/history { History, Response }
 import ../rules/jar
 import ../rules/request
 import ../rules/trail { Step }
+import ../words/reasons
 import ../words/redirects
 import ./answer { LeftBehind }
 import ./parts { Caution, CookieLink, Fates, Foldable, name_of }
@@ -92,6 +93,9 @@ view Sends(number: Int, step: Step, history: History) {
       <code_view.Lines text="Cookie: {@header}" line_numbers={false} wrap/>
     </div>
   </Foldable>
+  for text in reasons.grace_cautions(history, request.in_grace(@going, step.asked)) {
+    <Caution text={text}/>
+  }
 }
 
 view Links(cookies: [Cookie], history: History) {

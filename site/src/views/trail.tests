@@ -274,6 +274,12 @@ test "a step warns that another site's POST only gets the session for 2 minutes"
 
   tab.type(css("[aria-label='Response 1'] textarea"), "session=1; Secure; SameSite=None")
   expect sent(tab) == ["session=1", "session=1"] and cautions(tab) == []
+
+  tab.type(css("[aria-label='Response 1'] textarea"), "a=1\nb=1; SameSite=Non\nc=1")
+  expect in_step(tab, 1, ".caution") == [
+    "#1 and #3 have no SameSite, so Chrome only sends them here for their first 2 minutes.",
+    "#2 has no usable SameSite, so Chrome only sends it here for its first 2 minutes.",
+  ]
 }
 
 // The cookies that the two-minute cautions name.

@@ -8,7 +8,7 @@ import ../rules/remedy { Change }
 import ../rules/request { Obstacle, Origin, Request }
 import ../rules/scope { Scope, is_under, is_within }
 import ./facts { no_domain }
-import ./prose { code, duration }
+import ./prose { code, duration, numbered }
 
 pub const credentials_reminder =
   "A fetch from another host or port only sends cookies with `credentials: \"include\"`."
@@ -80,17 +80,19 @@ pub fn cautions(history: History, going: [Cookie], asked: Request) -> List<Text>
     }
   }
 
-  for held in going {
-    if asked.origin == :form_post and held.same_site == :unset {
-      line = history.entry(held.number).header
-      missing = if line.has_ignored_same_site() { "usable SameSite" } else { "SameSite" }
-      found.push(
-        "#{held.number} has no {missing}, so Chrome only sends it here for its first 2 minutes."
-      )
-    }
-  }
+  for held in request.in_grace(going, asked) { found.append(grace_cautions(history, [held])) }
 
   found
+}
+
+// Names the cookies together, except that those whose SameSite can't be read are named apart.
+pub fn grace_cautions(history: History, in_grace: [Cookie]) -> List<Text> {
+  groups = in_grace.group_by(held => history.entry(held.number).header.has_ignored_same_site())
+  groups.map((is_ignored, group) => {
+    missing = if is_ignored { "usable SameSite" } else { "SameSite" }
+    (has, it, its) = if group.size == 1 { ("has", "it", "its") } else { ("have", "them", "their") }
+    "{numbered(group.map(held => held.number))} {has} no {missing}, so Chrome only sends {it} here for {its} first 2 minutes."
+  })
 }
 
 pub fn crowding(site: Str, count: Int) -> Text {
