@@ -1,6 +1,7 @@
-// The caution for a site that has more cookies than Chrome keeps.
+// The cautions for a site that has more cookies, or larger ones, than Chrome keeps.
 import test_tabs { BrowserTab, css }
-import ./helpers { add_second_box, round_trip }
+import ../rules/history { Response }
+import ./helpers { add_second_box, round_trip, tab_showing }
 
 with test_tabs
 
@@ -71,4 +72,40 @@ test "each site that has over 180 Accepted cookies is named, whatever the reques
 fn replace_text(tab: BrowserTab, field: Str, text: Str) {
   tab.press_in(css(field), "ctrl+a")
   tab.paste(css(field), text)
+}
+
+fn chunk(name: Str, letters: Int) -> Text {
+  "{name}={"x".repeat(letters)}; Secure; SameSite=None; Partitioned; Path=/"
+}
+
+const too_large: Text = "example.com has 10,241 bytes of names and values in Partitioned cookies, which is over Chrome’s limit of 10,240 for a site in one partition. Chrome may have dropped some, though this answer drops none."
+
+test "a partition's 10,241st byte brings a caution, and changes nothing else" {
+  set_time_limit(120s)
+  lines = [chunk("s0", 3411), chunk("s1", 3412), chunk("s2", 3412)]
+  tab = round_trip([])
+  tab.paste(css(first_box), lines.join("\n"))
+  expect cautions(tab) == [too_large] and tab.is_visible("3 of 3 cookies would be sent")
+  expect tab.texts(css(".cookie .badge")) == ["Accepted", "Accepted", "Accepted"]
+
+  replace_text(tab, first_box, [lines[0], lines[1], chunk("s2", 3411)].join("\n"))
+  expect cautions(tab) == [] and tab.is_visible("3 of 3 cookies would be sent")
+  replace_text(tab, first_box, lines.join("\n").replace("; Partitioned", ""))
+  expect cautions(tab) == [] and tab.is_visible("3 of 3 cookies would be sent")
+
+  replace_text(tab, first_box, lines[..2].join("\n"))
+  add_second_box(tab, [lines[2]])
+  expect cautions(tab) == [too_large]
+  tab.click(css(".response + .response [type=checkbox]"))
+  expect cautions(tab) == [] and tab.is_visible("2 of 3 cookies would be sent")
+}
+
+test "subdomains count toward a partition's size" {
+  set_time_limit(120s)
+  tab = tab_showing([
+    Response { address: "a.example.com", lines: chunk("s0", 3411) },
+    Response { address: "b.example.com", lines: chunk("s1", 3412) },
+    Response { address: "c.example.com", lines: chunk("s2", 3412) },
+  ])
+  expect cautions(tab) == [too_large]
 }
