@@ -21,9 +21,7 @@ pub view Answer(history: History, clearings: [Clearing], asked: Request) {
   <div class="answer panel">
     <h3 role="status">{headline(@going.size, history.jar.cookies.size)}</h3>
     for index, found in clearings key index { <Caution text={reasons.cleared(found)}/> }
-    for site, count in history.jar.crowded_sites() {
-      <Caution text={reasons.crowding(site, count)}/>
-    }
+    for index, text in reasons.overflows(history.jar) key index { <Caution text={text}/> }
     <Sent history={history} going={@going} asked={asked}/>
     if not @staying.is_empty() {
       <h4>"Left behind"</h4>

@@ -3,7 +3,7 @@ import ../rules/clearing { Clearing }
 import ../rules/cookie { Cookie }
 import ../rules/header { Header }
 import ../rules/history { History }
-import ../rules/jar
+import ../rules/jar { Jar }
 import ../rules/remedy { Change }
 import ../rules/request { Obstacle, Origin, Request }
 import ../rules/scope { Scope, is_under, is_within }
@@ -95,7 +95,12 @@ pub fn grace_cautions(history: History, in_grace: [Cookie]) -> List<Text> {
   })
 }
 
-pub fn crowding(site: Str, count: Int) -> Text {
+// Wherever Chrome may have dropped cookies for lack of room.
+pub fn overflows(stored: Jar) -> List<Text> {
+  stored.crowded_sites().map((site, count) => crowding(site, count))
+}
+
+fn crowding(site: Str, count: Int) -> Text {
   "{code(site)} has {count.with_commas()} cookies, which is over Chrome’s limit of {jar.max_per_site} for a site. Chrome may have dropped some, though this answer drops none."
 }
 

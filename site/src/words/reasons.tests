@@ -1,6 +1,7 @@
 import ../rules/address
 import ../rules/header
-import ../rules/helpers { cookie_from }
+import ../rules/helpers { cookie_from, noon }
+import ../rules/history { Response, replay }
 import ../rules/request
 
 fn to(typed: Str, origin: Origin = :same_site, elapsed: Int = 0) -> Request {
@@ -70,4 +71,55 @@ test "a frame's reason tells a partition from a blocked third party" {
 test "a Partitioned cookie's reason says when only the scheme differs" {
   expect why_not("a=1; Secure; Partitioned", to("https://localhost"), from: "http://localhost")
     == ["It’s Partitioned, which keeps a site’s http and https pages apart."]
+}
+
+// Over plain http, this machine has a partition of its own.
+table Host | written: Str            | site: Str     | is_encrypted: Bool {
+  apex     | "https://example.com"   | "example.com" | true
+  app      | "https://a.example.com" | "example.com" | true
+  local    | "https://localhost"     | "localhost"   | true
+  plain    | "http://localhost"      | "localhost"   | false
+}
+
+// The last is over the limit for one cookie, and so is rejected.
+table Length | letters: Int {
+  third      | 1705
+  full       | 2045
+  excess     | 2048
+}
+
+type Kind = partitioned | embedded | shared
+type Chunks { host: Host, kind: Kind, lengths: List<Length> }
+
+test "a caution gives each partition's total that's over 10,240 bytes, and no other" (
+  boxes: List<Chunks>,
+) {
+  var responses = List<Response>(), totals = Map<(Text, Bool?), Int>()
+  for index, box in boxes {
+    flag = if box.kind == :shared { "" } else { "; Partitioned" }
+    var lines = ""
+    for at, length in box.lengths {
+      pair = "{index.zero_pad(2)}{at.zero_pad(2)}={"é".repeat(length.letters)}"
+
+      // A cookie that's replaced counts once.
+      lines.add("{pair}; Secure; SameSite=None{flag}\n".repeat(2))
+      if box.kind == :shared or length == :excess { continue }
+      partition = if box.kind == :embedded { none } else { some(box.host.is_encrypted) }
+      totals.get_or_insert((box.host.site, partition), 0) += pair.size - 1
+    }
+
+    responses.push(Response {
+      address: box.host.written,
+      lines,
+      is_embedded: box.kind == :embedded,
+    })
+  }
+
+  totals.retain((_, total) => total > 10_240)
+  found = overflows(replay(responses, noon).jar).filter_map(text => {
+    (start, some(_)) = text.cut_text(" bytes") else return none
+    some(Text(start))
+  })
+
+  expect found == totals.map((key, total) => "`{key.0}` has {total.with_commas()}")
 }
