@@ -115,7 +115,7 @@ These hold for any list of responses. They rest on the claims in [history.stet](
 - That later line deletes the cookie if it has itself expired, and otherwise replaces it. The two cards name each other.
 - A line that the rules refuse is Rejected, and a sound one from a secure address never is. One from an insecure address never replaces or deletes a Secure cookie, and may be Rejected for having the name of one.
 - **A line whose Domain isn't ASCII sets, replaces and deletes nothing,** and is never Rejected for what that Domain names. It's Not judged if it's otherwise sound, and no line without such a Domain ever is.
-- A site, or a host that has none, is found to be too full exactly when it has over 180 cookies in the jar, and its count is right. Their total size isn't checked, though Chrome drops a site's Partitioned cookies beyond 10 KB. Showing the caution is only tested.
+- A site, or a host that has none, is found to be too full exactly when it has over 180 cookies in the jar, and its count is right. Likewise, its Partitioned cookies in one partition are found to be too large exactly when their names and values come to over 10,240 bytes, and that total is right. Showing the cautions is only tested.
 
 ### Shared cards
 
@@ -185,7 +185,7 @@ The rules are compared with two plain models on generated responses. [One](site/
 - **"Another site" is always the same one,** which matters for Partitioned cookies.
 - **Public suffixes are as of February 2023.** To update them, replace site/src/vendor/public_suffix_list.dat, which is the [Public Suffix List](https://publicsuffix.org), unchanged, under the Mozilla Public License 2.0.
 - **Blocking third parties only affects the request,** and not which cookies a frame could set.
-- **It doesn't work out which cookies a full jar loses.** When more than 180 Accepted cookies belong to one site, counting its subdomains, the answer has a caution that names the site and the count, wherever and whenever the request goes. A host with no site counts by itself. Verdicts and the Cookie header are unchanged.
+- **It doesn't work out which cookies a full jar loses.** When more than 180 Accepted cookies belong to one site, counting its subdomains, the answer has a caution that names the site and the count, wherever and whenever the request goes. It has one that names the site and the total when the names and values of one site's Accepted Partitioned cookies in one partition come to over 10,240 bytes. A host with no site counts by itself. Verdicts and the Cookie header are unchanged.
 - **It doesn't delete what Clear-Site-Data does.** Where a response from a secure address has that header with `"cookies"` or `"*"` in its list, quotes included, the answer has a caution, wherever and whenever the request goes. It names the label's line, the address and the site. Chrome deletes all of that site's cookies there, its subdomains' and that response's own included. A host with no site counts by itself. Verdicts and the Cookie header are unchanged.
 - It doesn't model restored sessions, HSTS, redirects by a script or a Refresh, or cookies that scripts set.
 - **An international host or Domain has to be in its `xn--` form.** Where the Domain that counts has a character outside ASCII, the line is Not judged, and sets, replaces and deletes nothing. If it breaks a rule that it would break whatever its Domain named, it's Rejected for that reason alone. Whether plain http would overwrite a Secure cookie depends on the Domain, so that isn't such a rule.

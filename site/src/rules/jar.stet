@@ -1,10 +1,13 @@
 // The cookies that a browser holds, and what a new one does to them.
 import ./address { site_of }
-import ./cookie { Cookie }
+import ./cookie { Cookie, Partition }
 import ./scope { is_under, is_within }
 
 // Chrome drops some of a site's cookies once it has more than this. The jar here drops none.
 pub const max_per_site = 180
+
+// Likewise once the names and values of a site's Partitioned cookies in one partition pass this.
+pub const max_partition_bytes = 10_240
 
 // The cookies are in the order that they were first created.
 pub type Jar { pub readonly cookies: List<Cookie> }
@@ -123,6 +126,36 @@ pub fn Jar.crowded_sites(self) -> Map<Text, Int> {
   counts
 }
 
+// The partitions in which a site's cookies are too large, each with their size in bytes.
+pub fn Jar.oversized_partitions(self) -> Map<(Text, Partition), Int> {
+  claim every site: Text {
+    every partition: Partition {
+      total = @cookies.sum(held => bytes_in(held, site, partition))
+      if partition != :shared and total > 10_240 {
+        result.get((site, partition)) == total
+      } else {
+        not result.has((site, partition))
+      }
+    }
+  }
+
+  var totals = Map<(Text, Partition), Int>()
+  for at, held in @cookies {
+    invariant every site: Text {
+      every partition: Partition {
+        (totals.get((site, partition)) else 0)
+          == @cookies[..at].sum(done => bytes_in(done, site, partition))
+      }
+    }
+
+    place = (held.site else held.scope.domain, held.partition)
+    totals.get_or_insert(place, 0) += held.name.size + held.value.size
+  }
+
+  totals.retain((place, total) => place.1 != :shared and total > max_partition_bytes)
+  totals
+}
+
 // A plain http response may not overwrite a Secure cookie, or put a namesake in front of it.
 fn protects(held: Cookie, new: Cookie) -> Bool {
   (mine, theirs) = (held.scope, new.scope)
@@ -136,4 +169,9 @@ fn protects(held: Cookie, new: Cookie) -> Bool {
 
 spec fn belongs_to(held: Cookie, site: Text) -> Bool {
   held.site == site or (held.site is none and held.scope.domain == site)
+}
+
+spec fn bytes_in(held: Cookie, site: Text, partition: Partition) -> Int {
+  is_there = belongs_to(held, site) and held.partition == partition
+  if is_there { held.name.size + held.value.size } else { 0 }
 }

@@ -1,6 +1,6 @@
 // Why a cookie is left behind, and what to watch for in those that are sent.
 import ../rules/clearing { Clearing }
-import ../rules/cookie { Cookie }
+import ../rules/cookie { Cookie, Partition }
 import ../rules/header { Header }
 import ../rules/history { History }
 import ../rules/jar { Jar }
@@ -12,6 +12,8 @@ import ./prose { code, duration, numbered }
 
 pub const credentials_reminder =
   "A fetch from another host or port only sends cookies with `credentials: \"include\"`."
+
+const may_be_dropped = "Chrome may have dropped some, though this answer drops none."
 
 pub table origin_label(origin: Origin) -> Str {
   :same_site => "The same site, or the address bar"
@@ -98,10 +100,21 @@ pub fn grace_cautions(history: History, in_grace: [Cookie]) -> List<Text> {
 // Wherever Chrome may have dropped cookies for lack of room.
 pub fn overflows(stored: Jar) -> List<Text> {
   stored.crowded_sites().map((site, count) => crowding(site, count))
+    + stored.oversized_partitions().map((place, total) => oversize(place.0, place.1, total))
 }
 
 fn crowding(site: Str, count: Int) -> Text {
-  "{code(site)} has {count.with_commas()} cookies, which is over Chrome’s limit of {jar.max_per_site} for a site. Chrome may have dropped some, though this answer drops none."
+  "{code(site)} has {count.with_commas()} cookies, which is over Chrome’s limit of {jar.max_per_site} for a site. {may_be_dropped}"
+}
+
+fn oversize(site: Str, partition: Partition, total: Int) -> Text {
+  which = match partition {
+    :other_site => " that were set inside another site’s page"
+    :own_site(false) => " that were set over plain http"
+    else => ""
+  }
+
+  "{code(site)} has {total.with_commas()} bytes of names and values in Partitioned cookies{which}, which is over Chrome’s limit of {jar.max_partition_bytes.with_commas()} for a site in one partition. {may_be_dropped}"
 }
 
 // A host with no site counts by itself.

@@ -123,3 +123,12 @@ test "a caution gives each partition's total that's over 10,240 bytes, and no ot
 
   expect found == totals.map((key, total) => "`{key.0}` has {total.with_commas()}")
 }
+
+test "a site's partitions are told apart" {
+  lines = List.filled_by(3, i => "s{i}={"x".repeat(4000)}; Secure; SameSite=None; Partitioned")
+  box = Response { address: "http://localhost", lines: lines.join("\n") }
+  [plain, embedded] = overflows(replay([box, Response { ..box, is_embedded: true }], noon).jar)
+    else panic("there are two")
+  expect plain.contains("cookies that were set over plain http,")
+  expect embedded.contains("cookies that were set inside another site’s page,")
+}
