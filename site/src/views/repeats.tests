@@ -1,7 +1,8 @@
 // What the page makes of a line that comes more than once.
 import test_tabs { BrowserTab, css }
 import ../rules/helpers as rule_helpers { reply }
-import ./helpers { add_second_box, round_trip }
+import ../rules/history { Response }
+import ./helpers { add_second_box, round_trip, tab_showing, tab_with }
 
 with test_tabs
 
@@ -116,9 +117,43 @@ test "a cookie that's still in the browser keeps its card, though its line came 
   set_time_limit(120s)
   tab = round_trip(["s=1; Secure", "s=1; Secure"])
   add_second_box(tab, ["s=1; Secure"], from: "https://id.example.com/")
-  expect cards(tab) == ["2 Accepted", "3 Accepted"] and counts(tab) == ["This line came 2 times."]
+  expect cards(tab) == ["2 Accepted", "3 Accepted"]
+  expect counts(tab) == ["This line came 3 times.", "This line came 3 times."]
   expect tab.texts(css("#sent li")) == ["2 s"] and tab.texts(css("#left-behind button")) == ["3 s"]
 
   tab.type(css("#sender-1"), "http://example.com/")
   expect cards(tab) == ["2 Accepted", "3 Rejected"] and leads_to(tab, "#sent", 2)
+}
+
+fn rest_on(tab: BrowserTab, card: Int) -> List<Text> {
+  tab.texts(css("#cookie-{card} .copies .rest"))
+}
+
+test "a line that two hosts each sent twice came four times, on both of its cards" {
+  set_time_limit(120s)
+  tab = tab_with(["lb=1", "lb=1"], from: "https://login.example.com/")
+  add_second_box(tab, ["lb=1", "lb=1"], from: "https://app.example.com/")
+  expect cards(tab) == ["2 Accepted", "4 Accepted"]
+  expect counts(tab) == ["This line came 4 times.", "This line came 4 times."]
+  expect copies_on(tab, 2) == ["#1 on line 1 from https://login.example.com/"]
+  expect copies_on(tab, 4) == ["#3 on line 1 from https://app.example.com/"]
+  expect rest_on(tab, 2) == ["Card #4 has the rest."]
+    and rest_on(tab, 4) == ["Card #2 has the rest."]
+}
+
+test "a card that lists no copy still counts those on other cards" {
+  set_time_limit(120s)
+  hosts = ["example.com", "id.example.com", "example.com"]
+  tab = tab_showing(hosts.map(address => Response { address, lines: "s=1; Path=/" }))
+  expect cards(tab) == ["2 Accepted", "3 Accepted"]
+  expect counts(tab) == ["This line came 3 times.", "This line came 3 times."]
+  expect copies_on(tab, 2) == [] and copies_on(tab, 3) == ["#1 on line 1 from https://example.com/"]
+  expect rest_on(tab, 2) == ["Card #3 has the rest."]
+    and rest_on(tab, 3) == ["Card #2 has the rest."]
+
+  tab.type(css("#sender-2"), "app.example.com")
+  expect rest_on(tab, 2) == ["Cards #1 and #3 have the rest."]
+  tab.type(css("#sender-1"), "example.com")
+  tab.type(css("#sender-2"), "example.com")
+  expect counts(tab) == ["This line came 3 times."] and rest_on(tab, 3) == []
 }
