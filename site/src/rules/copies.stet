@@ -31,6 +31,15 @@ pub fn named_on(played: History, card: Entry) -> List<Entry> {
   })
 }
 
+// How many times a card's line came, whichever cards show its copies.
+pub fn times_it_came(played: History, card: Entry) -> Int {
+  claim if played.entries.has(card) {
+    result == played.entries.count(entry => is_same_line(entry, card))
+  }
+
+  named_on(played, card).size + 1
+}
+
 spec fn is_same_line(a: Entry, b: Entry) -> Bool { a.line.text.trim() == b.line.text.trim() }
 
 spec fn is_last_copy(played: History, entry: Entry) -> Bool {

@@ -67,7 +67,7 @@ view Card(history: History, entry: Entry) {
 
 view Copies(history: History, card: Entry, earlier: [Entry]) {
   <div class="copies">
-    <strong>"This line came {(earlier.size + 1).with_commas()} times."</strong>
+    <strong>"This line came {copies.times_it_came(history, card).with_commas()} times."</strong>
     <Foldable summary="The earlier copies" is_long={earlier.size > few_copies}>
       <ul>
         for one in earlier {
