@@ -66,8 +66,9 @@ Two rules must always hold:
 This only changes what's shown. Every line keeps its number, and is still judged by itself.
 
 - **Lines that are the same, character for character, share one card,** in one box or several. The label and the spaces around the line don't count.
-- **That's the last copy's card,** with its number, its place and its verdict. It says how many times the line came, and gives each earlier copy's number, line and address. More than three are folded.
+- **That's the last copy's card,** with its number, its place and its verdict. It gives each earlier copy's number, line and address. More than three are folded.
 - **A copy whose cookie is still in the browser keeps its card, though.** The same line from another host or folder can make a separate cookie, and a later copy may be rejected. Sharing would then send a cookie that has no card, or whose card says Rejected. Earlier copies that made that same cookie share the card that's kept.
+- **Each of a line's cards says how many times it came in all,** and which other cards have the rest, even if it lists no copy itself.
 - A card doesn't speak of replacing its own copies. It names each other line that any of its copies replaced or deleted.
 - An earlier copy's own verdict is given beside it, unless a copy replaced it or the card says the same. So is any reason for rejecting it that the card doesn't give.
 - The answer's lists name only lines that have cards. In a trail, and in the list below a box, an earlier copy stays where it came, and says "Repeated as #N". Picking it anywhere leads to card N.
@@ -124,6 +125,7 @@ These hold for any list of responses, once each line's text has been found and i
 - **No line goes missing.** Each either has its own card or is named on exactly one later copy's card, and never both.
 - A line has its own card exactly when it's the last copy or its cookie is still in the jar. So every cookie that's sent or left behind by the answer has its own card, which is Accepted.
 - Any other line is named on its last copy's card, or on the card of a copy that made the same cookie. Choosing between those two is only tested.
+- A card's count takes in every copy of its line, and the cards that it points to are exactly the others that show one.
 - **Where no line is repeated, every line has its own card, in order, and no card names a copy.** That the cards and the answer then read as they would with no sharing is only tested.
 
 ### Chains and trails

@@ -33,11 +33,16 @@ pub fn named_on(played: History, card: Entry) -> List<Entry> {
 
 // How many times a card's line came, whichever cards show its copies.
 pub fn times_it_came(played: History, card: Entry) -> Int {
-  claim if played.entries.has(card) {
-    result == played.entries.count(entry => is_same_line(entry, card))
-  }
+  played.entries.count(entry => are_copies(entry, card))
+}
 
-  named_on(played, card).size + 1
+// The other cards that show copies of this one's line.
+pub fn other_cards(played: History, card: Entry) -> List<Entry> {
+  played.entries.filter(entry => {
+    entry.number != card.number
+      and are_copies(entry, card)
+      and card_of(played, entry) == entry.number
+  })
 }
 
 spec fn is_same_line(a: Entry, b: Entry) -> Bool { a.line.text.trim() == b.line.text.trim() }
@@ -59,6 +64,19 @@ pub proof fn no_line_goes_missing(played: History, entry: Entry) {
   claim every card in cards(played) {
     named_on(played, card).has(entry) == (card == own and own != entry)
   }
+}
+
+// A card counts every copy of its line, and points to just the cards that have those it doesn't.
+pub proof fn a_card_accounts_for_every_copy(played: History, card: Entry, entry: Entry) {
+  require cards(played).has(card) and played.entries.has(entry)
+
+  spec own = played.entry(card_of(played, entry))
+
+  claim times_it_came(played, card) == played.entries.count(one => is_same_line(one, card))
+  claim is_same_line(entry, card) == (own == card or other_cards(played, card).has(own))
+  claim every other in other_cards(played, card) { cards(played).has(other) and other != card }
+
+  no_line_goes_missing(played, entry)
 }
 
 pub proof fn only_the_last_copy_or_a_stored_one_has_a_card(played: History, entry: Entry) {

@@ -80,6 +80,8 @@ test "each line is shown once, on a copy's card, and only a stored cookie keeps 
   var shown = List<Int>()
   for card in cards(played) {
     shown.push(card.number)
+    sharing = [card] + other_cards(played, card)
+    expect times_it_came(played, card) == sharing.sum(one => 1 + named_on(played, one).size)
     for earlier in named_on(played, card) {
       expect arrivals[earlier.number - 1].setting == arrivals[card.number - 1].setting
       shown.push(earlier.number)

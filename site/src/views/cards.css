@@ -47,6 +47,6 @@ pre {
 }
 .copies { padding-top: 0.6rem; border-top: 1px solid var(--border); font-size: 0.83rem; }
 ul { margin: 0; padding: 0; color: var(--muted-foreground); list-style: none; }
-li { margin: 0.15rem 0 0; }
+li, .rest { margin: 0.15rem 0 0; }
 
 footer { margin-top: auto; color: var(--muted-foreground); font-size: 0.75rem; }

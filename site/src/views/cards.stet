@@ -26,7 +26,7 @@ pub view Cards(history: History) {
 
 view Card(history: History, entry: Entry) {
   live fate = history.fate(entry)
-  live earlier = copies.named_on(history, entry)
+  live times = copies.times_it_came(history, entry)
 
   <article
     id="cookie-{entry.number}"
@@ -56,25 +56,29 @@ view Card(history: History, entry: Entry) {
       :offered(made, _) => <Facts line={entry.header} made={made} response_date={entry.line.date}/>
       :refused(_) | :unjudged => <pre>{entry.line.text}</pre>
     }
-    if not @earlier.is_empty() {
-      <Copies history={history} card={entry} earlier={@earlier}/>
-    }
+    if @times > 1 { <Copies history={history} card={entry} times={@times}/> }
     <footer>
       <Prose text="Line {entry.line.number} from {code(entry.sender.address.text())}"/>
     </footer>
   </article>
 }
 
-view Copies(history: History, card: Entry, earlier: [Entry]) {
+view Copies(history: History, card: Entry, times: Int) {
+  live earlier = copies.named_on(history, card)
+  live others = copies.other_cards(history, card)
+
   <div class="copies">
-    <strong>"This line came {copies.times_it_came(history, card).with_commas()} times."</strong>
-    <Foldable summary="The earlier copies" is_long={earlier.size > few_copies}>
-      <ul>
-        for one in earlier {
-          <li><Prose text={verdicts.earlier_copy(history, card, one)}/></li>
-        }
-      </ul>
-    </Foldable>
+    <strong>"This line came {times.with_commas()} times."</strong>
+    if not @earlier.is_empty() {
+      <Foldable summary="The earlier copies" is_long={@earlier.size > few_copies}>
+        <ul>
+          for one in @earlier {
+            <li><Prose text={verdicts.earlier_copy(history, card, one)}/></li>
+          }
+        </ul>
+      </Foldable>
+    }
+    if not @others.is_empty() { <p class="rest">{verdicts.rest_of_copies(@others)}</p> }
   </div>
 }
 
