@@ -56,7 +56,9 @@ view Card(history: History, entry: Entry) {
       :offered(made, _) => <Facts line={entry.header} made={made} response_date={entry.line.date}/>
       :refused(_) | :unjudged => <pre>{entry.line.text}</pre>
     }
-    if @times > 1 { <Copies history={history} card={entry} times={@times}/> }
+    if @times > 1 {
+      <Copies history={history} card={entry} times={@times}/>
+    }
     <footer>
       <Prose text="Line {entry.line.number} from {code(entry.sender.address.text())}"/>
     </footer>

@@ -1,5 +1,5 @@
 import test_tabs { css }
-import ./helpers { tab_with }
+import ./helpers { round_trip, tab_with }
 
 with test_tabs
 
@@ -80,4 +80,13 @@ test "an international Domain isn't judged, unless the line has another fault" {
   expect tab.texts(css("#not-kept .title")) == ["3 c Rejected"]
   expect tab.texts(css("#unjudged .title")) == ["1 a Not judged"]
   expect tab.texts(css("#unjudged .reason")) == [doubt]
+}
+
+test "a backtick is shown as it was pasted" {
+  set_time_limit(120s)
+  tab = round_trip(["a=1; Path=/`x", "b=1; Domain=a`b.test"])
+  expect tab.texts(css(".path strong code")) == ["/`x"]
+  expect tab.texts(css("#left-behind .reason")) == ["/ isn’t under its path, /`x."]
+  expect tab.texts(css(".rejection code")) == ["example.com", "Domain=a`b.test"]
+  expect not tab.screen().contains("\u{02cb}")
 }
