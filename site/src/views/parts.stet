@@ -2,13 +2,14 @@
 import icons { Icon }
 import ../rules/copies
 import ../rules/history { Entry, History }
+import ../words/prose
 import ../words/verdicts
 
 // A name of up to this many bytes fits everywhere without being cut short.
 const short_name = 11
 
 pub view Prose(text: Str) {
-  for index, piece in text.split('`').list() key index {
+  for index, piece in prose.pieces(text) key index {
     if index % 2 == 1 { <code>{piece}</code> } else { {piece} }
   }
 }

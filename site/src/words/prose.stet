@@ -11,6 +11,9 @@ pub fn code(text: Str) -> Text {
   "`{start.replace("`", "\u{02cb}")}{if start.size < text.size { "…" } else { "" }}`"
 }
 
+// What a sentence shows. Every second piece is code.
+pub fn pieces(sentence: Str) -> List<Text> { sentence.split('`').list().map(piece => Text(piece)) }
+
 // Gives the largest unit and the one below it, as in "1 hour 30 minutes".
 pub fn duration(seconds: Int) -> Text {
   largest = units.find_where(unit => unit.0 <= seconds) else return "0 seconds"
