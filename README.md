@@ -190,6 +190,7 @@ The rules are compared with two plain models on generated responses. [One](site/
 - **It doesn't work out which cookies a full jar loses.** When more than 180 Accepted cookies belong to one site, counting its subdomains, the answer has a caution that names the site and the count, wherever and whenever the request goes. It has one that names the site and the total when the names and values of one site's Accepted Partitioned cookies in one partition come to over 10,240 bytes. A host with no site counts by itself. Verdicts and the Cookie header are unchanged.
 - **It doesn't delete what Clear-Site-Data does.** Where a response from a secure address has that header with `"cookies"` or `"*"` in its list, quotes included, the answer has a caution, wherever and whenever the request goes. It names the label's line, the address and the site. Chrome deletes all of that site's cookies there, its subdomains' and that response's own included. A host with no site counts by itself. Verdicts and the Cookie header are unchanged.
 - It doesn't model restored sessions, HSTS, redirects by a script or a Refresh, or cookies that scripts set.
+- **An address's path is shown as a browser sends it,** so a backtick or a space there is percent-encoded. A cookie's own Path and Domain keep the characters that were pasted.
 - **An international host or Domain has to be in its `xn--` form.** Where the Domain that counts has a character outside ASCII, the line is Not judged, and sets, replaces and deletes nothing. If it breaks a rule that it would break whatever its Domain named, it's Rejected for that reason alone. Whether plain http would overwrite a Secure cookie depends on the Domain, so that isn't such a rule.
 
 ## Stet's parts

@@ -5,14 +5,17 @@ import ../rules/cookie_date
 const max_quoted = 80
 const units = [(86_400, "day"), (3600, "hour"), (60, "minute"), (1, "second")]
 
-// Quotes someone's text. Its own backticks become lookalikes, so that they can't end the quote.
+// Quotes someone's text. Its own backticks are escaped, so that they can't end the quote.
 pub fn code(text: Str) -> Text {
   start = text.first_chars(max_quoted)
-  "`{start.replace("`", "\u{02cb}")}{if start.size < text.size { "…" } else { "" }}`"
+  escaped = start.replace("%", "%25").replace("`", "%60")
+  "`{escaped}{if start.size < text.size { "…" } else { "" }}`"
 }
 
-// What a sentence shows. Every second piece is code.
-pub fn pieces(sentence: Str) -> List<Text> { sentence.split('`').list().map(piece => Text(piece)) }
+// What a sentence shows, with the escapes undone. Every second piece is code.
+pub fn pieces(sentence: Str) -> List<Text> {
+  sentence.split('`').list().map(piece => piece.replace("%60", "`").replace("%25", "%"))
+}
 
 // Gives the largest unit and the one below it, as in "1 hour 30 minutes".
 pub fn duration(seconds: Int) -> Text {
@@ -54,7 +57,7 @@ pub fn ranges(numbers: [Int]) -> Text {
   runs.map(((first, last)) => if first == last { "{first}" } else { "{first}–{last}" }).join(", ")
 }
 
-expect code("a`b") == "`a\u{02cb}b`"
+expect pieces(code("a`b%60")) == ["", "a`b%60", ""]
 expect code("é".repeat(81)) == "`{"é".repeat(80)}…`"
 expect duration(1) == "1 second" and duration(3600) == "1 hour"
 expect duration(5430) == "1 hour 30 minutes" and duration(2_592_000) == "30 days"
