@@ -82,7 +82,7 @@ Two rules must always hold:
 
 The proofs have three limits in common:
 
-- **They're about the page's own rules.** That Chrome follows the same rules is only tested, and [REVIEWS.md](REVIEWS.md) lists cases where it doesn't. The page's store of cookies, called the jar below, never drops one for lack of room.
+- **They're about the page's own rules.** That Chrome follows the same rules is only tested, and [Limits](#limits) lists cases where it doesn't. The page's store of cookies, called the jar below, never drops one for lack of room or for Clear-Site-Data.
 - **Telling where each response begins is only tested.** If a status line is missed, as one can be after other text, its redirect isn't followed, and its cookies count as part of the response above. They may then get the wrong address or Date.
 - They don't show that the page always finishes, or that it can't panic.
 
@@ -172,6 +172,7 @@ None of the page's event handlers or background tasks writes to local storage, o
 - The Cookie header's text, and the order of cookies whose paths are equally long.
 - How the tree's rows nest, its made-up subdomains, and that picking a row asks about that row.
 - What a shared card says of its copies, and that picking a copy leads there.
+- That quoted text is shown as it was pasted.
 - Undo, Redo and saving.
 - Everything that's drawn, and all the wording.
 
@@ -187,11 +188,27 @@ The rules are compared with two plain models on generated responses. [One](site/
 - **"Another site" is always the same one,** which matters for Partitioned cookies.
 - **Public suffixes are as of February 2023.** To update them, replace site/src/vendor/public_suffix_list.dat, which is the [Public Suffix List](https://publicsuffix.org), unchanged, under the Mozilla Public License 2.0.
 - **Blocking third parties only affects the request,** and not which cookies a frame could set.
-- **It doesn't work out which cookies a full jar loses.** When more than 180 Accepted cookies belong to one site, counting its subdomains, the answer has a caution that names the site and the count, wherever and whenever the request goes. It has one that names the site and the total when the names and values of one site's Accepted Partitioned cookies in one partition come to over 10,240 bytes. A host with no site counts by itself. Verdicts and the Cookie header are unchanged.
-- **It doesn't delete what Clear-Site-Data does.** Where a response from a secure address has that header with `"cookies"` or `"*"` in its list, quotes included, the answer has a caution, wherever and whenever the request goes. It names the label's line, the address and the site. Chrome deletes all of that site's cookies there, its subdomains' and that response's own included. A host with no site counts by itself. Verdicts and the Cookie header are unchanged.
+- **A caution or a count never changes a verdict or a Cookie header.**
+- **It doesn't work out which cookies a full jar loses.** When more than 180 Accepted cookies belong to one site, counting its subdomains, the answer has a caution that names the site and the count, wherever and whenever the request goes. It has one that names the site and the total when the names and values of one site's Accepted Partitioned cookies in one partition come to over 10,240 bytes. A host with no site counts by itself.
+- **It doesn't delete what Clear-Site-Data does.** Where a response from a secure address has that header with `"cookies"` or `"*"` in its list, quotes included, the answer has a caution, wherever and whenever the request goes. It names the label's line, the address and the site. Chrome deletes all of that site's cookies there, its subdomains' and that response's own included. A host with no site counts by itself.
 - It doesn't model restored sessions, HSTS, redirects by a script or a Refresh, or cookies that scripts set.
 - **An address's path is shown as a browser sends it,** so a backtick or a space there is percent-encoded. A cookie's own Path and Domain keep the characters that were pasted.
 - **An international host or Domain has to be in its `xn--` form.** Where the Domain that counts has a character outside ASCII, the line is Not judged, and sets, replaces and deletes nothing. If it breaks a rule that it would break whatever its Domain named, it's Rejected for that reason alone. Whether plain http would overwrite a Secure cookie depends on the Domain, so that isn't such a rule.
+
+## Limits
+
+In these cases a verdict or a Cookie header differs from Chrome's, with no caution. [REVIEWS.md](REVIEWS.md) has their inputs.
+
+- A cookie in a 1xx response, such as 103 Early Hints, is Accepted and sent, though Chrome ignores it.
+- A Domain that has become a public suffix since February 2023, such as ngrok-free.app, is Accepted, though Chrome rejects it.
+- A body's line that begins with `Set-Cookie:` counts, and can replace a real cookie.
+- A Date's time zone is ignored, so one that isn't in GMT gives an Expires the wrong lifetime.
+- A header that's folded onto a second line loses the attributes that are on that line.
+- In a copy from DevTools, a header with a dot in its name and a `name=value` value becomes a cookie, and can replace a real one.
+- A DevTools copy's Request URL is ignored, so its cookies are credited to the box's address even if that's another.
+- Two DevTools copies in one box share the first's Date, so the second's Expires can get the wrong lifetime.
+- The page's clock can be 30 seconds behind, so a line with no Date that has just expired can be Accepted and sent.
+- Strict-Transport-Security is ignored, so a Secure cookie is left behind at an http address that Chrome would upgrade to https.
 
 ## Stet's parts
 
