@@ -134,6 +134,7 @@ fn find_replies(lines: [Str]) -> List<Reply> {
   var replies = List<Reply>()
   for index in 0..lines.size {
     invariant if replies.last() is some(last) { last.last_line == index }
+    invariant every i in 0..replies.size - 1 { replies[i].last_line < index }
     invariant every one in replies { is_a_response(lines, one, index) }
 
     if status_at(lines, index) is some(code) {
@@ -477,4 +478,10 @@ proof fn the_usual_label_is_never_mistaken(line: Str) {
 proof fn a_labeled_line_is_a_header(line: Str) {
   claim if after_label(line) is not none { begins_as_header(line) }
   claim if after_label(line) is not none { not is_status_line(line) }
+
+  spec name = line.cut_in(ends_name).0.trim()
+  prove not name.has(':')
+  prove if is_label(name) {
+    name.size == 10 and every c in name { in_header_name.has(c) }
+  }
 }

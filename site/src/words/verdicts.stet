@@ -128,7 +128,11 @@ pub fn earlier_copy(history: History, card: Entry, one: Entry) -> Text {
 
 pub fn rest_of_copies(other_cards: [Entry]) -> Text {
   numbers = numbered(other_cards.map(card => card.number))
-  if other_cards.size == 1 { "Card {numbers} has the rest." } else { "Cards {numbers} have the rest." }
+  if other_cards.size == 1 {
+    "Card {numbers} has the rest."
+  } else {
+    "Cards {numbers} have the rest."
+  }
 }
 
 fn missed_deletions(made: Cookie, namesakes: [Cookie]) -> List<Text> {
