@@ -85,6 +85,8 @@ fn read_lines(lines: [Str]) -> Paste {
   for index, line in lines {
     invariant if line_above is some(above) { 0 <= above < index and not lines[above].is_empty() }
     invariant every between in (line_above else -1) + 1..index { lines[between].is_empty() }
+
+    // A cookie's line has a label or is below one, or else the paste has no status line at all.
     invariant every cookie in paste.cookies {
       1 <= cookie.number <= index and not begins_response(lines, cookie.number - 1)
     }
@@ -134,6 +136,8 @@ fn find_replies(lines: [Str]) -> List<Reply> {
   var replies = List<Reply>()
   for index in 0..lines.size {
     invariant if replies.last() is some(last) { last.last_line == index }
+
+    // Only the last response can still grow.
     invariant every i in 0..replies.size - 1 { replies[i].last_line < index }
     invariant every one in replies { is_a_response(lines, one, index) }
 
@@ -479,6 +483,7 @@ proof fn a_labeled_line_is_a_header(line: Str) {
   claim if after_label(line) is not none { begins_as_header(line) }
   claim if after_label(line) is not none { not is_status_line(line) }
 
+  // However it's capitalized, the label has only characters that a header's name may have.
   spec name = line.cut_in(ends_name).0.trim()
   prove not name.has(':')
   prove if is_label(name) {
