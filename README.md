@@ -29,12 +29,12 @@ Each response box is judged by itself.
 - The label may be in any case. Its value follows a colon or a tab, or is on the next line that isn't blank.
 - **A labeled line counts wherever it stands,** even after a blank line, since a double-spaced paste can't be told from a body that quotes a header. So a body's line that begins with `Set-Cookie:` gets a card.
 - Below Vary or a name that ends in `-Headers`, `Set-Cookie` may be that header's value. So a name that follows it isn't a cookie.
-- A server can send an empty `Set-Cookie:`. So it never takes a line such as `Name: value` for its value. In a paste with a status line, nor does it take a status line, one of curl's remarks or the body. Two things can't be told from a value, though: the body's first line in a double-spaced paste, and the next name in a copy from DevTools.
+- A server can send an empty `Set-Cookie:`. So it doesn't take a line such as `Name: value` for its value, unless that name has a dot or other rare punctuation (see [Limits](#limits)). In a paste with a status line, nor does it take a status line, one of curl's remarks or the body. Two things can't be told from a value, though: the body's first line in a double-spaced paste, and the next name in a copy from DevTools.
 - **Each status line begins a new response.** Whatever comes before the first, or a box with none, is one response.
 - **A response's Date is its first that can be read,** above or below its cookies. None borrows another's. The label may take any form that Set-Cookie's may, and the value is read as an Expires date is. An empty Date takes no value from a line below it that looks like a header or a cookie, as a date that begins with its time of day does.
 - A body's line that's labeled Date can't be told from a header, so it counts if no Date came before it.
 - Clear-Site-Data's label is found as Date's is, in a body too, and every one counts.
-- **A response's Location is its first that isn't empty.** The label is found as Date's is, in a body too. An empty one takes no value from a header below it. Below `Location:`, an address such as `mailto:ann`, with a scheme and no `//`, looks like a header and is missed. In a copy from DevTools, the next name can't be told from a relative address, unless it's Location or one of the five above.
+- **A response's Location is its first that isn't empty.** The label is found as Date's is, in a body too. An empty one takes no value from a header below it, with the same exception as an empty Set-Cookie. Below `Location:`, an address such as `mailto:ann`, with a scheme and no `//`, looks like a header and is missed. In a copy from DevTools, the next name can't be told from a relative address, unless it's Location or one of the five above.
 
 One rule must always hold: a status line that counts after other text gives the verdicts, trail and Cookie header that it would on a line of its own, and no labeled cookie line is lost to it.
 
@@ -197,18 +197,26 @@ The rules are compared with two plain models on generated responses. [One](site/
 
 ## Limits
 
-In these cases a verdict or a Cookie header differs from Chrome's, with no caution. [REVIEWS.md](REVIEWS.md) has their inputs.
+In these cases a verdict or a Cookie header differs from Chrome's, with no caution.
 
 - A cookie in a 1xx response, such as 103 Early Hints, is Accepted and sent, though Chrome ignores it.
 - A Domain that has become a public suffix since February 2023, such as ngrok-free.app, is Accepted, though Chrome rejects it.
-- A body's line that begins with `Set-Cookie:` counts, and can replace a real cookie.
-- A Date's time zone is ignored, so one that isn't in GMT gives an Expires the wrong lifetime.
-- A header that's folded onto a second line loses the attributes that are on that line.
-- In a copy from DevTools, a header with a dot in its name and a `name=value` value becomes a cookie, and can replace a real one.
-- A DevTools copy's Request URL is ignored, so its cookies are credited to the box's address even if that's another.
-- Two DevTools copies in one box share the first's Date, so the second's Expires can get the wrong lifetime.
-- The page's clock can be 30 seconds behind, so a line with no Date that has just expired can be Accepted and sent.
+- If a pasted body has a line that begins with `Set-Cookie:`, that line is taken for a header, and can replace a real cookie.
+- A Date's time zone is ignored. So `Date: Mon, 01 Jan 2024 11:00:00 +0100` is read as 11:00 GMT, and an Expires that's counted from it comes an hour early.
+- A header that's folded onto a second line loses the attributes on that line, as `Set-Cookie: a=1;` does with an indented `Path=/app` below it.
+- A header with a dot or other rare punctuation in its name, such as `X-App.debug: 1`, is taken for the value of an empty `Set-Cookie:` or `Location:` above it.
+- In a copy from DevTools, such a name isn't recognized either. So `s=2` on the line below `x-app.debug` becomes a cookie, and can replace a real one.
+- The Request URL in a copy from DevTools is ignored, so its cookies are credited to the box's address even if that's another.
+- Two copies from DevTools in one box share the first's Date, since neither has a status line. So an Expires in the second can get the wrong lifetime.
+- The page reads your clock every 30 seconds, so a line with no Date that has only just expired can be Accepted and sent.
 - Strict-Transport-Security is ignored, so a Secure cookie is left behind at an http address that Chrome would upgrade to https.
+
+In these cases the verdict is right, but its explanation falls short.
+
+- A Domain such as compute-1.amazonaws.com, from a host below it, is rightly Rejected, but for the wrong reason. The card says that it has to be a parent of the host, which it is. The real fault is that it's a public suffix.
+- A failed sign-out's card names only one mismatch, such as the path, even if the domain differs too.
+- A suggested line may not cure the whole trouble. A later line may delete it, or an older cookie with the same name may be sent ahead of it.
+- A step has the two-minute caution, and none of the answer's others, which are for a name that's sent twice, too many or too large cookies, and Clear-Site-Data.
 
 ## Stet's parts
 
