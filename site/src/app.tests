@@ -1,11 +1,7 @@
 import test_tabs { BrowserTab, css, open_tab }
+import ./views/helpers { lines_field, open_example, verdicts }
 
 with test_tabs
-
-fn open_example(tab: BrowserTab, title: Str) {
-  tab.click("Examples")
-  tab.click(title)
-}
 
 test "the first screen shows a session that misses a subdomain" {
   tab = open_tab("/")
@@ -66,7 +62,7 @@ type Step = paste | ask | add_response | remove_response | example | start_blank
 
 fn take_step(tab: BrowserTab, step: Step, index: Int) {
   match step {
-    :paste => tab.type(css("[aria-label='Response 1'] textarea"), "mine={index}")
+    :paste => tab.type(lines_field(1), "mine={index}")
     :ask => tab.type("Request to", "example.com/{index}")
     :add_response => tab.click("Add a later response")
     :remove_response => if tab.count(css(".response")) > 1 { tab.click("Remove response 1") }
@@ -77,9 +73,8 @@ fn take_step(tab: BrowserTab, step: Step, index: Int) {
 
 // The pasted lines and the request's address.
 fn work(tab: BrowserTab) -> List<Text> {
-  boxes = List.filled_by(tab.count(css(".response")), index => {
-    tab.value(css("[aria-label='Response {index + 1}'] textarea"))
-  })
+  boxes =
+    List.filled_by(tab.count(css(".response")), index => { tab.value(lines_field(index + 1)) })
 
   boxes + [tab.value("Request to")]
 }
@@ -150,9 +145,9 @@ test "saved text that can't be read gives the first example" {
 test "an Expires date passes while the page is open" {
   tab = open_tab("/")
   tab.type("Set-Cookie lines", "a=1; Expires=Mon, 01 Mar 2027 09:02:00 GMT")
-  expect tab.texts(css(".cookie .badge")) == ["Accepted"]
+  expect verdicts(tab) == ["Accepted"]
   test_tabs.wait(3m)
-  expect tab.texts(css(".cookie .badge")) == ["Already expired"]
+  expect verdicts(tab) == ["Already expired"]
 }
 
 test "many long cookies don't push the page past a phone's edge" {

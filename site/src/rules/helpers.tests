@@ -2,6 +2,7 @@ import time
 import ./address
 import ./cookie { Cookie, Sender }
 import ./header
+import ./request { Origin, Request }
 
 pub const noon = time.parse("2027-01-08T12:00:00Z") else panic("that's a valid time")
 
@@ -15,6 +16,10 @@ pub fn cookie_from(
   :accepted(made) =
     cookie.admit(number, header.parse(text), sender, noon) else panic("it was refused")
   made
+}
+
+pub fn to(typed: Str, origin: Origin = :same_site, elapsed: Int = 0) -> Request {
+  Request { address: address.parse(typed), origin, elapsed }
 }
 
 // One response as `curl -i` prints it, once it's joined to the next by a newline.

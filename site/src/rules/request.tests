@@ -1,8 +1,4 @@
-import ./helpers { cookie_from }
-
-fn to(typed: Str, origin: Origin = :same_site, elapsed: Int = 0) -> Request {
-  Request { address: address.parse(typed), origin, elapsed }
-}
+import ./helpers { cookie_from, to }
 
 fn origins_that_send(held: Cookie, elapsed: Int = 0) -> List<Origin> {
   Origin.all.filter(origin => obstacles(held, to("example.com", origin, elapsed)).is_empty())

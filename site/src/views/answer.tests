@@ -1,10 +1,7 @@
-import test_tabs { BrowserTab, css }
-import ./helpers { tab_with }
+import test_tabs { css }
+import ./helpers { sent_names, tab_with, why_not }
 
 with test_tabs
-
-fn sent(tab: BrowserTab) -> List<Text> { tab.texts(css("#sent b")) }
-fn why_not(tab: BrowserTab) -> List<Text> { tab.texts(css("#left-behind .reason")) }
 
 test "a subdomain and a lookalike path each get their reason" {
   set_time_limit(120s)
@@ -42,17 +39,17 @@ test "each kind of request from another site carries fewer cookies" {
     "none=1; SameSite=None; Secure",
   ])
   tab.type("Request to", "https://www.example.com/auth")
-  expect sent(tab) == ["strict", "lax", "unset", "none"]
+  expect sent_names(tab) == ["strict", "lax", "unset", "none"]
   expect tab.is_visible(css("#credentials"))
   tab.click("Another site, by a link")
   expect not tab.is_visible(css("#credentials"))
-  expect sent(tab) == ["lax", "unset", "none"]
+  expect sent_names(tab) == ["lax", "unset", "none"]
   tab.click("Another site, by a POST form")
-  expect sent(tab) == ["unset", "none"]
+  expect sent_names(tab) == ["unset", "none"]
   expect tab.is_visible("#3 has no SameSite, so Chrome only sends it here for its first 2 minutes.")
 
   tab.click("Another site, by a fetch, an image or a frame")
-  expect sent(tab) == ["none"]
+  expect sent_names(tab) == ["none"]
   expect why_not(tab) == [
     "SameSite=Strict keeps it off every request from another site.",
     "SameSite=Lax keeps it off other sites’ fetches, images and frames.",
@@ -60,9 +57,9 @@ test "each kind of request from another site carries fewer cookies" {
   ]
 
   tab.click("Third-party cookies are blocked")
-  expect sent(tab) == [] and tab.is_visible("The request has no Cookie header.")
+  expect sent_names(tab) == [] and tab.is_visible("The request has no Cookie header.")
   tab.click("The same site, or the address bar")
-  expect sent(tab).size == 4
+  expect sent_names(tab).size == 4
 }
 
 test "time, a restart and plain http each leave cookies behind" {
@@ -74,7 +71,7 @@ test "time, a restart and plain http each leave cookies behind" {
   ])
   tab.type("Request to", "https://www.example.com/auth")
   tab.type("When it’s made", "30 minutes later")
-  expect sent(tab) == ["hour", "session", "safe"]
+  expect sent_names(tab) == ["hour", "session", "safe"]
 
   tab.type("When it’s made", "1 hour later")
   tab.click("After a browser restart")
@@ -105,7 +102,7 @@ test "a suggested line gets there when it's pasted back" {
   expect tab.copied() == suggested
 
   tab.type("Set-Cookie lines", suggested)
-  expect sent(tab) == ["session"]
+  expect sent_names(tab) == ["session"]
 }
 
 test "an attribute that's ignored gets a warning, and nothing on the page says that it's missing" {

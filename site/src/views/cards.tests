@@ -1,5 +1,5 @@
 import test_tabs { css }
-import ./helpers { round_trip, tab_with }
+import ./helpers { card_titles, round_trip, tab_with, verdicts, why_not }
 
 with test_tabs
 
@@ -11,7 +11,7 @@ test "a card explains the domain, path, lifetime and restrictions" {
       + " Expires=Thu, 01 Jan 1970 00:00:00 GMT",
     "long=3; Path=/app/; Expires=1 Jan 2100 00:00:00; SameSite=None; Secure; Partitioned",
   ])
-  expect tab.texts(css(".cookie h3")) == ["plain=1", "full=2", "long=3"]
+  expect card_titles(tab) == ["plain=1", "full=2", "long=3"]
   expect tab.texts(css(".domain strong"))
     == ["Only www.example.com", "example.com and its subdomains", "Only www.example.com"]
   expect tab.texts(css(".path strong")) == ["/auth and below", "/app and below", "/app/ and below"]
@@ -29,7 +29,7 @@ test "cards say which lines replace, delete and miss each other" {
   tab = tab_with([
     "a=1; Path=/", "a=2; Path=/", "a=3; Path=/app", "a=; Max-Age=0", "b=1", "b=; Max-Age=0",
   ])
-  expect tab.texts(css(".cookie .badge"))
+  expect verdicts(tab)
     == ["Replaced by #2", "Accepted", "Accepted", "Already expired", "Deleted by #6", "Deletes #5"]
   expect tab.texts(css("#cookie-2 .relation")) == [
     "Replaces #1, which has the same name, domain and path.",
@@ -43,7 +43,7 @@ test "cards say which lines replace, delete and miss each other" {
 
 test "a rejected line gives every reason, and a slip is pointed out" {
   tab = tab_with(["a=<b>; Domain=com; SameSite=None", "b=1; MaxAge=60"])
-  expect tab.texts(css(".cookie .badge")) == ["Rejected", "Accepted"]
+  expect verdicts(tab) == ["Rejected", "Accepted"]
   expect tab.texts(css(".cookie .rejection")) == [
     "Domain=com would reach other people’s sites. The widest that’s allowed here is example.com.",
     "SameSite=None is only accepted together with Secure.",
@@ -68,7 +68,7 @@ test "an international Domain isn't judged, unless the line has another fault" {
     from: "https://xn--mnchen-3ya.de/",
   )
   tab.type("Request to", "https://www.xn--mnchen-3ya.de/")
-  expect tab.texts(css(".cookie .badge")) == ["Not judged", "Accepted", "Rejected"]
+  expect verdicts(tab) == ["Not judged", "Accepted", "Rejected"]
   expect tab.texts(css(".cookie .rejection"))
     == ["SameSite=None is only accepted together with Secure."]
   expect tab.is_visible("Cookie: b=2")
@@ -86,7 +86,7 @@ test "a backtick is shown as it was pasted" {
   set_time_limit(120s)
   tab = round_trip(["a=1; Path=/`x", "b=1; Domain=a`b.test"])
   expect tab.texts(css(".path strong code")) == ["/`x"]
-  expect tab.texts(css("#left-behind .reason")) == ["/ isn’t under its path, /`x."]
+  expect why_not(tab) == ["/ isn’t under its path, /`x."]
   expect tab.texts(css(".rejection code")) == ["example.com", "Domain=a`b.test"]
   expect not tab.screen().contains("\u{02cb}")
 }

@@ -1,6 +1,6 @@
 // What the page makes of a response's Date. The tests' own clock is in 2027.
 import test_tabs { BrowserTab, css }
-import ./helpers { add_second_box, round_trip }
+import ./helpers { add_second_box, round_trip, verdicts, why_not }
 
 with test_tabs
 
@@ -9,7 +9,6 @@ const eleven = "Mon, 01 Jan 2024 11:00:00 GMT"
 const by_date = "Expires says 1 Jan 2024, 11:00 UTC. That’s counted from the response’s Date, 1 Jan 2024, 10:00 UTC."
 const by_clock = "Expires says 1 Jan 2024, 11:00 UTC. That’s counted by your clock, since no usable Date header came with it."
 
-fn verdicts(tab: BrowserTab) -> List<Text> { tab.texts(css(".cookie .badge")) }
 fn lifetimes(tab: BrowserTab) -> List<Text> { tab.texts(css(".lifetime strong")) }
 fn sources(tab: BrowserTab) -> List<Text> { tab.texts(css(".lifetime small")) }
 
@@ -24,7 +23,7 @@ test "an old capture of a sign-in replaces the session, which lasts for its hour
   tab.type("When it’s made", "30 minutes later")
   expect tab.is_visible("Cookie: s=new")
   tab.type("When it’s made", "1 hour later")
-  expect tab.texts(css("#left-behind .reason")) == ["It expired 1 hour after it arrived."]
+  expect why_not(tab) == ["It expired 1 hour after it arrived."]
 }
 
 test "a copy from DevTools may have its Date below the cookie" {
@@ -79,7 +78,7 @@ test "the first Date counts, for the cookie and for the line that's suggested" {
   expect verdicts(tab) == ["Accepted"] and lifetimes(tab) == ["1 hour"]
 
   tab.type("Request to", "https://app.example.com/")
-  expect tab.texts(css("#left-behind .reason"))
+  expect why_not(tab)
     == ["It has no Domain, so it stays on example.com and never reaches a subdomain."]
   tab.click("A line that would get there")
   expect tab.is_visible("Set-Cookie: s=new; Expires={eleven}; Domain=example.com")

@@ -1,18 +1,15 @@
 // The cautions for a site that has more cookies, or larger ones, than Chrome keeps.
 import test_tabs { BrowserTab, css }
 import ../rules/history { Response }
-import ./helpers { add_second_box, round_trip, tab_showing }
+import ./helpers {
+  add_second_box, answer_cautions, in_box, lines_field, round_trip, tab_showing, verdicts,
+}
 
 with test_tabs
-
-const first_box = "[aria-label='Response 1'] textarea"
-const second_box = "[aria-label='Response 2'] textarea"
 
 fn cookies(first: Int, last: Int) -> List<Text> {
   List.filled_by(last - first + 1, index => "c{first + index}=1")
 }
-
-fn cautions(tab: BrowserTab) -> List<Text> { tab.texts(css(".answer .caution")) }
 
 fn caution_for(site: Str, count: Int) -> Text {
   "{site} has {count} cookies, which is over Chrome’s limit of 180 for a site. Chrome may have dropped some, though this answer drops none."
@@ -22,17 +19,17 @@ test "a site's 181st cookie brings a caution, and changes nothing else" {
   set_time_limit(120s)
   tab = round_trip([])
   add_second_box(tab, cookies(101, 181), from: "https://app.example.com/")
-  tab.paste(css(first_box), cookies(1, 100).join("\n"))
-  expect cautions(tab) == [caution_for("example.com", 181)]
+  tab.paste(lines_field(1), cookies(1, 100).join("\n"))
+  expect answer_cautions(tab) == [caution_for("example.com", 181)]
   expect tab.is_visible("Cookie: {cookies(1, 100).join("; ")}")
-  expect tab.texts(css(".cookie .badge")).count(verdict => verdict == "Accepted") == 181
+  expect verdicts(tab).count(verdict => verdict == "Accepted") == 181
 
   tab.type(css("#sender-1"), "https://example.org/")
-  expect cautions(tab) == []
+  expect answer_cautions(tab) == []
   tab.type(css("#sender-1"), "https://app.example.com/")
-  for _ in "\nc181=1".chars { tab.press_in(css(second_box), "backspace") }
+  for _ in "\nc181=1".chars { tab.press_in(lines_field(2), "backspace") }
 
-  expect cautions(tab) == [] and tab.is_visible("100 of 180 cookies would be sent")
+  expect answer_cautions(tab) == [] and tab.is_visible("100 of 180 cookies would be sent")
 }
 
 test "each site that has over 180 Accepted cookies is named, whatever the request" {
@@ -54,24 +51,24 @@ test "each site that has over 180 Accepted cookies is named, whatever the reques
   tab.type("When it’s made", "1 hour later")
 
   // None of these three stays Accepted.
-  tab.paste(css(first_box), "c1=old\nbad=1; Partitioned\ngone=; Max-Age=0\n")
-  tab.paste(css(first_box), cookies(1, 180).join("\n"))
+  tab.paste(lines_field(1), "c1=old\nbad=1; Partitioned\ngone=; Max-Age=0\n")
+  tab.paste(lines_field(1), cookies(1, 180).join("\n"))
   for (first, second, shared) in senders {
-    replace_text(tab, "#sender-0", first)
-    replace_text(tab, "#sender-1", second)
+    replace_text(tab, css("#sender-0"), first)
+    replace_text(tab, css("#sender-1"), second)
     expect tab.is_visible("The request has no Cookie header.")
-    expect cautions(tab) == [shared].filter_map(site => caution_for(try site, 181))
+    expect answer_cautions(tab) == [shared].filter_map(site => caution_for(try site, 181))
   }
 
-  replace_text(tab, first_box, cookies(1, 181).join("\n"))
-  replace_text(tab, second_box, cookies(1, 182).join("\n"))
-  expect cautions(tab) == [caution_for("10.0.0.1", 181), caution_for("10.0.0.2", 182)]
+  replace_text(tab, lines_field(1), cookies(1, 181).join("\n"))
+  replace_text(tab, lines_field(2), cookies(1, 182).join("\n"))
+  expect answer_cautions(tab) == [caution_for("10.0.0.1", 181), caution_for("10.0.0.2", 182)]
 }
 
 // Typing would redraw every card for each character.
 fn replace_text(tab: BrowserTab, field: Str, text: Str) {
-  tab.press_in(css(field), "ctrl+a")
-  tab.paste(css(field), text)
+  tab.press_in(field, "ctrl+a")
+  tab.paste(field, text)
 }
 
 fn chunk(name: Str, letters: Int) -> Text {
@@ -84,20 +81,20 @@ test "a partition's 10,241st byte brings a caution, and changes nothing else" {
   set_time_limit(120s)
   lines = [chunk("s0", 3411), chunk("s1", 3412), chunk("s2", 3412)]
   tab = round_trip([])
-  tab.paste(css(first_box), lines.join("\n"))
-  expect cautions(tab) == [too_large] and tab.is_visible("3 of 3 cookies would be sent")
-  expect tab.texts(css(".cookie .badge")) == ["Accepted", "Accepted", "Accepted"]
+  tab.paste(lines_field(1), lines.join("\n"))
+  expect answer_cautions(tab) == [too_large] and tab.is_visible("3 of 3 cookies would be sent")
+  expect verdicts(tab) == ["Accepted", "Accepted", "Accepted"]
 
-  replace_text(tab, first_box, [lines[0], lines[1], chunk("s2", 3411)].join("\n"))
-  expect cautions(tab) == [] and tab.is_visible("3 of 3 cookies would be sent")
-  replace_text(tab, first_box, lines.join("\n").replace("; Partitioned", ""))
-  expect cautions(tab) == [] and tab.is_visible("3 of 3 cookies would be sent")
+  replace_text(tab, lines_field(1), [lines[0], lines[1], chunk("s2", 3411)].join("\n"))
+  expect answer_cautions(tab) == [] and tab.is_visible("3 of 3 cookies would be sent")
+  replace_text(tab, lines_field(1), lines.join("\n").replace("; Partitioned", ""))
+  expect answer_cautions(tab) == [] and tab.is_visible("3 of 3 cookies would be sent")
 
-  replace_text(tab, first_box, lines[..2].join("\n"))
+  replace_text(tab, lines_field(1), lines[..2].join("\n"))
   add_second_box(tab, [lines[2]])
-  expect cautions(tab) == [too_large]
-  tab.click(css(".response + .response [type=checkbox]"))
-  expect cautions(tab) == [] and tab.is_visible("2 of 3 cookies would be sent")
+  expect answer_cautions(tab) == [too_large]
+  tab.click(in_box(2, "[type=checkbox]"))
+  expect answer_cautions(tab) == [] and tab.is_visible("2 of 3 cookies would be sent")
 }
 
 test "subdomains count toward a partition's size" {
@@ -107,5 +104,5 @@ test "subdomains count toward a partition's size" {
     Response { address: "b.example.com", lines: chunk("s1", 3412) },
     Response { address: "c.example.com", lines: chunk("s2", 3412) },
   ])
-  expect cautions(tab) == [too_large]
+  expect answer_cautions(tab) == [too_large]
 }

@@ -1,5 +1,5 @@
 import test_tabs { BrowserTab, css }
-import ./helpers { tab_with }
+import ./helpers { lines_field, tab_with }
 
 with test_tabs
 
@@ -72,6 +72,6 @@ test "the request keeps its row when the cookie that it was picked from changes"
   tab = tab_with(["a=1; Path=/app"])
   tab.click(css(".name", text: "/app"))
   tab.click("Add a later response")
-  tab.paste(css(".response + .response textarea"), "b=1; Path=/\na=; Path=/app; Max-Age=0")
+  tab.paste(lines_field(2), "b=1; Path=/\na=; Path=/app; Max-Age=0")
   expect tab.texts(css(".asked .name")) == ["/app"]
 }

@@ -1,23 +1,12 @@
 // What the page makes of a chain of redirects.
-import test_tabs { BrowserTab, css }
+import test_tabs { css }
 import ../rules/helpers as rule_helpers { reply }
-import ./helpers { add_second_box, round_trip, tab_with }
+import ./helpers {
+  add_second_box, box_cautions, card_titles, round_trip, sign_in, step_addresses, tab_with,
+  verdicts,
+}
 
 with test_tabs
-
-pub fn cautions(tab: BrowserTab) -> List<Text> { tab.texts(css(".response .caution")) }
-
-pub fn sign_in() -> List<Text> {
-  [
-    reply(302, "https://id.example.com/auth/start", ["state=1"]),
-    reply(302, "done", ["sso=2"]),
-    reply(302, "//app.example.com/home", [
-      "session=3; Path=/",
-      "user=4; Domain=example.com; Path=/",
-    ]),
-    reply(200),
-  ]
-}
 
 test "the cards, the tree and the answer credit each cookie to the address that sent it" {
   set_time_limit(120s)
@@ -30,7 +19,7 @@ test "the cards, the tree and the answer credit each cookie to the address that 
     "Line 12 from https://id.example.com/auth/done",
   ]
   expect tab.texts(css(".place:has(.asked) .reached")) == ["2", "3", "4"]
-  expect tab.is_visible("Cookie: sso=2; session=3; user=4") and cautions(tab) == []
+  expect tab.is_visible("Cookie: sso=2; session=3; user=4") and box_cautions(tab) == []
 
   tab.click("Add a later response")
   expect tab.value(css("#sender-1")) == "https://example.com/login"
@@ -47,17 +36,18 @@ test "a Location that can't be read stops the chain, and no other box" {
   ])
   tab.type("Response from", "https://example.com/auth/login")
   add_second_box(tab, ["Set-Cookie: c=3"])
-  expect cautions(tab) == ["{stop} Cookies in later responses get no cards: b on line 6."]
-  expect tab.texts(css(".cookie h3")) == ["a=1", "c=3"] and tab.is_visible("Cookie: a=1; c=3")
+  expect box_cautions(tab) == ["{stop} Cookies in later responses get no cards: b on line 6."]
+  expect card_titles(tab) == ["a=1", "c=3"] and tab.is_visible("Cookie: a=1; c=3")
   expect tab.count(css(".step")) == 1
 }
 
 test "the box's address isn't blamed for lines that are beyond a dead end" {
   tab = round_trip([reply(302, "myapp://done"), reply(200, cookies: ["b=2", "nameless"])])
-  expect cautions(tab)
+  expect box_cautions(tab)
     == ["{stop} Cookies in later responses get no cards: b on line 5, one with no name on line 6."]
   tab.type("Response from", "")
-  expect cautions(tab) == ["These lines are left out until you give the address that sent them."]
+  expect box_cautions(tab)
+    == ["These lines are left out until you give the address that sent them."]
   expect tab.count(css(".trail")) == 0
 }
 
@@ -68,7 +58,7 @@ test "responses that aren't redirects keep the box's address, with a caution" {
     reply(302, cookies: ["b=2"]),
     reply(200, "https://example.org/", ["c=3"]),
   ])
-  expect cautions(tab)
+  expect box_cautions(tab)
     == ["This holds 3 responses. If they came from different addresses, add each as its own."]
   expect tab.is_visible("Cookie: a=1; b=2; c=3") and tab.count(css(".trail")) == 0
 }
@@ -83,9 +73,8 @@ test "a redirect is followed though curl's progress meter runs into it" {
   ]
   tab.paste("Set-Cookie lines", "{meter}{responses.join("\n")}")
   tab.type("Request to", "https://app.example.com/home")
-  expect tab.texts(css(".step h4"))
-    == ["https://login.example.com/", "https://app.example.com/home"]
-  expect tab.is_visible("Cookie: session=abc") and cautions(tab) == []
+  expect step_addresses(tab) == ["https://login.example.com/", "https://app.example.com/home"]
+  expect tab.is_visible("Cookie: session=abc") and box_cautions(tab) == []
 }
 
 test "a response has its own Date though a body runs into it" {
@@ -99,9 +88,9 @@ test "a response has its own Date though a body runs into it" {
     "Date: Mon, 01 Jan 2024 10:05:00 GMT",
     "Set-Cookie: s=; Expires=Mon, 01 Jan 2024 10:04:59 GMT",
   ])
-  expect tab.texts(css(".cookie .badge")) == ["Deleted by #2", "Deletes #1"]
+  expect verdicts(tab) == ["Deleted by #2", "Deletes #1"]
   expect tab.is_visible("The request has no Cookie header.")
-  expect cautions(tab)
+  expect box_cautions(tab)
     == ["This holds 2 responses. If they came from different addresses, add each as its own."]
 }
 

@@ -2,14 +2,13 @@
 import test_tabs { BrowserTab, css }
 import ../rules/helpers as rule_helpers { reply }
 import ../rules/history { Response }
-import ./helpers { add_second_box, round_trip, tab_showing, tab_with }
+import ./helpers { add_second_box, round_trip, tab_showing, tab_with, verdicts }
 
 with test_tabs
 
-// Each card's number and verdict.
-fn cards(tab: BrowserTab) -> List<Text> {
-  (numbers, verdicts) = (tab.texts(css(".cookie .token")), tab.texts(css(".cookie .badge")))
-  List.filled_by(numbers.size, at => "{numbers[at]} {verdicts[at]}")
+fn numbered_verdicts(tab: BrowserTab) -> List<Text> {
+  (numbers, labels) = (tab.texts(css(".cookie .token")), verdicts(tab))
+  List.filled_by(numbers.size, at => "{numbers[at]} {labels[at]}")
 }
 
 fn counts(tab: BrowserTab) -> List<Text> { tab.texts(css(".copies strong")) }
@@ -26,7 +25,8 @@ fn leads_to(tab: BrowserTab, link: Str, card: Int) -> Bool {
 test "a repeated line has its last copy's card, to which the others lead" {
   set_time_limit(120s)
   tab = round_trip(["a=1", "b=2", "a=1", "a=1"])
-  expect cards(tab) == ["2 Accepted", "4 Accepted"] and counts(tab) == ["This line came 3 times."]
+  expect numbered_verdicts(tab) == ["2 Accepted", "4 Accepted"]
+    and counts(tab) == ["This line came 3 times."]
   expect copies_on(tab, 4)
     == ["#1 on line 1 from https://example.com/", "#3 on line 3 from https://example.com/"]
   expect tab.texts(css(".relation")) == []
@@ -42,7 +42,7 @@ test "a sign-in that sends three lines eight times has three cards" {
   responses = List.filled_by(7, i => reply(302, "/s{i + 1}", lines)) + [reply(200, cookies: lines)]
   tab = round_trip([])
   tab.paste("Set-Cookie lines", responses.join("\n"))
-  expect cards(tab) == ["22 Accepted", "23 Accepted", "24 Accepted"]
+  expect numbered_verdicts(tab) == ["22 Accepted", "23 Accepted", "24 Accepted"]
   expect counts(tab) == List.filled(3, Text("This line came 8 times."))
   expect tab.texts(css(".step:nth-child(1) .fates li"))
     == ["1 session Repeated as #22", "2 csrf Repeated as #23", "3 lb Repeated as #24"]
@@ -65,17 +65,17 @@ test "copies in two boxes share a card for as long as both are there" {
   set_time_limit(120s)
   tab = round_trip(["Set-Cookie: s=1; Path=/"])
   add_second_box(tab, ["    s=1; Path=/"])
-  expect cards(tab) == ["2 Accepted"] and counts(tab) == ["This line came 2 times."]
+  expect numbered_verdicts(tab) == ["2 Accepted"] and counts(tab) == ["This line came 2 times."]
   tab.click("Remove response 2")
-  expect cards(tab) == ["1 Accepted"] and counts(tab) == []
+  expect numbered_verdicts(tab) == ["1 Accepted"] and counts(tab) == []
   tab.click("Undo")
-  expect cards(tab) == ["2 Accepted"] and counts(tab) == ["This line came 2 times."]
+  expect numbered_verdicts(tab) == ["2 Accepted"] and counts(tab) == ["This line came 2 times."]
 }
 
 test "a shared card says what its first copy replaced" {
   set_time_limit(120s)
   tab = round_trip(["s=old", "s=new", "s=new", "s=; Max-Age=0"])
-  expect cards(tab) == ["1 Replaced by #2", "3 Deleted by #4", "4 Deletes #3"]
+  expect numbered_verdicts(tab) == ["1 Replaced by #2", "3 Deleted by #4", "4 Deletes #3"]
   expect counts(tab) == ["This line came 2 times."]
   expect copies_on(tab, 3) == ["#2 on line 2 from https://example.com/"]
   expect tab.texts(css("#cookie-3 .relation")) == [
@@ -89,7 +89,7 @@ test "a shared card says what its first copy replaced" {
 test "a line that's left out twice is listed once, with its reason" {
   set_time_limit(120s)
   tab = round_trip(["a=1; SameSite=None", "a=1; SameSite=None"])
-  expect cards(tab) == ["2 Rejected"] and counts(tab) == ["This line came 2 times."]
+  expect numbered_verdicts(tab) == ["2 Rejected"] and counts(tab) == ["This line came 2 times."]
   expect tab.texts(css(".cookie .rejection"))
     == ["SameSite=None is only accepted together with Secure."]
   expect copies_on(tab, 2) == ["#1 on line 1 from https://example.com/"]
@@ -102,7 +102,8 @@ test "a line that's left out twice is listed once, with its reason" {
 test "lines that differ at all keep their cards" {
   set_time_limit(120s)
   tab = round_trip(["a=1; Path=/", "a=1; path=/", "a=2; Path=/"])
-  expect cards(tab) == ["1 Replaced by #2", "2 Replaced by #3", "3 Accepted"] and counts(tab) == []
+  expect numbered_verdicts(tab) == ["1 Replaced by #2", "2 Replaced by #3", "3 Accepted"]
+    and counts(tab) == []
 }
 
 test "a copy that a step left behind leads to the shared card" {
@@ -117,12 +118,12 @@ test "a cookie that's still in the browser keeps its card, though its line came 
   set_time_limit(120s)
   tab = round_trip(["s=1; Secure", "s=1; Secure"])
   add_second_box(tab, ["s=1; Secure"], from: "https://id.example.com/")
-  expect cards(tab) == ["2 Accepted", "3 Accepted"]
+  expect numbered_verdicts(tab) == ["2 Accepted", "3 Accepted"]
   expect counts(tab) == ["This line came 3 times.", "This line came 3 times."]
   expect tab.texts(css("#sent li")) == ["2 s"] and tab.texts(css("#left-behind button")) == ["3 s"]
 
   tab.type(css("#sender-1"), "http://example.com/")
-  expect cards(tab) == ["2 Accepted", "3 Rejected"] and leads_to(tab, "#sent", 2)
+  expect numbered_verdicts(tab) == ["2 Accepted", "3 Rejected"] and leads_to(tab, "#sent", 2)
 }
 
 fn rest_on(tab: BrowserTab, card: Int) -> List<Text> {
@@ -133,7 +134,7 @@ test "a line that two hosts each sent twice came four times, on both of its card
   set_time_limit(120s)
   tab = tab_with(["lb=1", "lb=1"], from: "https://login.example.com/")
   add_second_box(tab, ["lb=1", "lb=1"], from: "https://app.example.com/")
-  expect cards(tab) == ["2 Accepted", "4 Accepted"]
+  expect numbered_verdicts(tab) == ["2 Accepted", "4 Accepted"]
   expect counts(tab) == ["This line came 4 times.", "This line came 4 times."]
   expect copies_on(tab, 2) == ["#1 on line 1 from https://login.example.com/"]
   expect copies_on(tab, 4) == ["#3 on line 1 from https://app.example.com/"]
@@ -145,7 +146,7 @@ test "a card that lists no copy still counts those on other cards" {
   set_time_limit(120s)
   hosts = ["example.com", "id.example.com", "example.com"]
   tab = tab_showing(hosts.map(address => Response { address, lines: "s=1; Path=/" }))
-  expect cards(tab) == ["2 Accepted", "3 Accepted"]
+  expect numbered_verdicts(tab) == ["2 Accepted", "3 Accepted"]
   expect counts(tab) == ["This line came 3 times.", "This line came 3 times."]
   expect copies_on(tab, 2) == [] and copies_on(tab, 3) == ["#1 on line 1 from https://example.com/"]
   expect rest_on(tab, 2) == ["Card #3 has the rest."]

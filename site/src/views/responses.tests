@@ -1,5 +1,5 @@
-import test_tabs { BrowserTab, css }
-import ./helpers { round_trip, tab_with }
+import test_tabs { css }
+import ./helpers { card_titles, lines_field, round_trip, tab_with, verdicts }
 
 with test_tabs
 
@@ -8,13 +8,13 @@ test "a later response replaces a cookie, until the earlier one is removed" {
   tab.click("Add a later response")
   expect tab.is_focused(css("#sender-1"))
   tab.type(css("#sender-1"), "https://app.example.com/")
-  tab.type(css(".response + .response textarea"), "a=2; Domain=example.com")
+  tab.type(lines_field(2), "a=2; Domain=example.com")
   expect tab.texts(css(".fates li")) == ["1 a Replaced by #2", "2 a Accepted"]
 
   tab.click("Remove response 1")
   expect tab.value("Response from") == "https://app.example.com/"
   expect tab.value("Set-Cookie lines") == "a=2; Domain=example.com"
-  expect tab.texts(css(".cookie h3")) == ["a=2"]
+  expect card_titles(tab) == ["a=2"]
   expect not tab.is_visible("Remove response 1")
 }
 
@@ -65,12 +65,10 @@ const login_page: List<Text> = [
   "/>",
 ]
 
-fn cards(tab: BrowserTab) -> List<Text> { tab.texts(css(".cookie h3")) }
-
 test "a response's body isn't taken for cookies" {
   set_time_limit(120s)
   tab = round_trip(login_page)
-  expect cards(tab) == ["s=1"] and tab.texts(css(".cookie .badge")) == ["Accepted"]
+  expect card_titles(tab) == ["s=1"] and verdicts(tab) == ["Accepted"]
   expect tab.is_visible("Cookie: s=1")
   expect tab.is_visible("Found no Set-Cookie on lines 1, 3, 5–12.")
 }
@@ -86,12 +84,12 @@ test "nothing around curl's headers is taken for a cookie" {
   ]
   tab = round_trip([])
   tab.paste("Set-Cookie lines", lines.join(each("\n", "\r\n")))
-  expect cards(tab) == ["session=abc"] and tab.is_visible("Cookie: session=abc")
+  expect card_titles(tab) == ["session=abc"] and tab.is_visible("Cookie: session=abc")
 }
 
 test "a response with no Set-Cookie gets no card" {
   tab = round_trip(["HTTP/1.1 200 OK", "", "session=abc"])
-  expect cards(tab) == []
+  expect card_titles(tab) == []
   expect tab.is_visible("Found no Set-Cookie on lines 1, 3.")
   expect tab.is_visible("The browser has no cookies to send")
 }
@@ -101,7 +99,7 @@ test "a body deletes nothing, and a labeled line counts after a blank one" {
     "HTTP/1.1 302 Found", "Set-Cookie: a=1", "", "a=; Max-Age=0", "HTTP/1.1 200 OK", "",
     "Set-Cookie: b=2",
   ])
-  expect tab.texts(css(".cookie .badge")) == ["Accepted", "Accepted"]
+  expect verdicts(tab) == ["Accepted", "Accepted"]
   expect tab.is_visible("Cookie: a=1; b=2")
   expect tab.has_text(css(".response .caution"), "This holds 2 responses.")
 }
@@ -114,18 +112,18 @@ test "a status line in one box leaves the bare cookies in another" {
   set_time_limit(120s)
   tab = round_trip(login_page)
   tab.click("Add a later response")
-  tab.type(css(".response + .response textarea"), "Set-Cookie: a=1\n\nb=2")
-  expect cards(tab) == ["s=1", "a=1", "b=2"] and tab.is_visible("Cookie: s=1; a=1; b=2")
+  tab.type(lines_field(2), "Set-Cookie: a=1\n\nb=2")
+  expect card_titles(tab) == ["s=1", "a=1", "b=2"] and tab.is_visible("Cookie: s=1; a=1; b=2")
 }
 
 test "a cookie's value isn't a status line" {
   tab = round_trip(["proto=HTTP/1.1 200", "b=2"])
-  expect cards(tab) == ["proto=HTTP/1.1 200", "b=2"]
+  expect card_titles(tab) == ["proto=HTTP/1.1 200", "b=2"]
   expect tab.is_visible("Cookie: proto=HTTP/1.1 200; b=2")
 }
 
 test "the request's own Cookie header, in a copy from DevTools, replaces nothing" {
   tab = round_trip(["set-cookie", "session=new", ":scheme", "https", "cookie", "session=old"])
-  expect cards(tab) == ["session=new"] and tab.is_visible("Cookie: session=new")
+  expect card_titles(tab) == ["session=new"] and tab.is_visible("Cookie: session=new")
   expect tab.is_visible("Found no Set-Cookie on lines 3–6.")
 }

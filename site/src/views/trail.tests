@@ -1,25 +1,20 @@
-import test_tabs { BrowserTab, becomes_true, css }
+import test_tabs { BrowserTab, becomes_true, css, open_tab }
 import ../rules/chain { Start }
 import ../rules/helpers as rule_helpers { reply }
 import ../rules/history { Response }
 import ../rules/question { Question }
 import ../rules/request { Origin }
-import ./helpers { add_second_box, round_trip, tab_showing, tab_with }
-import ./redirects as redirect_tests { cautions, sign_in }
+import ./helpers {
+  add_second_box, answer_cautions, box_cautions, in_box, lines_field, open_example, round_trip,
+  sign_in, step_addresses, step_codes, step_headers, tab_showing, tab_with, verdicts,
+}
 
 with test_tabs
 
 const nothing: Text = "No Cookie header"
 const not_pasted: Text = "Its response wasn’t pasted."
 
-fn addresses(tab: BrowserTab) -> List<Text> { tab.texts(css(".step h4")) }
-fn kinds(tab: BrowserTab) -> List<Text> { tab.texts(css(".step .kind")) }
-fn codes(tab: BrowserTab) -> List<Text> { tab.texts(css(".step .codes")) }
-
-fn sent(tab: BrowserTab) -> List<Text> {
-  tab.texts(css(".sends > .cookie-header, .sends > .muted"))
-    .map(text => text.replace("Cookie: ", ""))
-}
+fn step_kinds(tab: BrowserTab) -> List<Text> { tab.texts(css(".step .kind")) }
 
 fn in_step(tab: BrowserTab, number: Int, selector: Str) -> List<Text> {
   tab.texts(css(".step:nth-child({number}) {selector}"))
@@ -51,17 +46,17 @@ test "each step of a sign-in shows what it sent, left behind and got back" {
   tab = tab_with([], from: "https://example.com/login")
   tab.paste("Set-Cookie lines", sign_in().map(one => respell(one, spelling)).join("\n"))
   tab.type("Request to", "https://id.example.com/auth/x")
-  expect tab.is_visible("Cookie: sso=2; session=3; user=4") and cautions(tab) == []
+  expect tab.is_visible("Cookie: sso=2; session=3; user=4") and box_cautions(tab) == []
   expect tab.texts(css(".step-number")) == ["1", "2", "3", "4"]
-  expect addresses(tab) == [
+  expect step_addresses(tab) == [
     "https://example.com/login",
     "https://id.example.com/auth/start",
     "https://id.example.com/auth/done",
     "https://app.example.com/home",
   ]
-  expect kinds(tab) == ["Same-site", "Same-site", "Same-site", "Same-site"]
-  expect sent(tab) == [nothing, nothing, "sso=2", "user=4"]
-  expect codes(tab) == ["302", "302", "302", "200"]
+  expect step_kinds(tab) == ["Same-site", "Same-site", "Same-site", "Same-site"]
+  expect step_headers(tab) == [nothing, nothing, "sso=2", "user=4"]
+  expect step_codes(tab) == ["302", "302", "302", "200"]
   expect in_step(tab, 3, ".fates li") == ["3 session Accepted", "4 user Accepted"]
   expect tab.texts(css(".leaves summary"))
     == ["#1 state", "#1 state", "#1 state, #2 sso, #3 session"]
@@ -78,8 +73,9 @@ test "a step sees the cookies as they stood then, whatever the request's form sa
   tab = round_trip(["Set-Cookie: s=old"])
   responses = [reply(302, "/b", ["s=new"]), reply(302, "/c", ["s=; Max-Age=0"])]
   add_second_box(tab, responses, from: "https://example.com/a")
-  expect sent(tab) == ["s=old", "s=new", nothing] and codes(tab) == ["302", "302", not_pasted]
-  expect tab.texts(css(".cookie .badge")) == ["Replaced by #2", "Deleted by #3", "Deletes #2"]
+  expect step_headers(tab) == ["s=old", "s=new", nothing]
+    and step_codes(tab) == ["302", "302", not_pasted]
+  expect verdicts(tab) == ["Replaced by #2", "Deleted by #3", "Deletes #2"]
 
   trails = tab.texts(css(".trail"))
   tab.click("After a browser restart")
@@ -103,18 +99,18 @@ test "a step's suggestion goes by the cookies that were there then" {
 test "a relative Location is resolved against the address that redirected" {
   set_time_limit(120s)
   tab = tab_with([reply(302, "../x")], from: "https://example.com/auth/login")
-  expect addresses(tab)[1] == "https://example.com/x"
+  expect step_addresses(tab)[1] == "https://example.com/x"
   tab.type("Set-Cookie lines", reply(302, "app.example.com/home"))
-  expect addresses(tab)[1] == "https://example.com/auth/app.example.com/home"
+  expect step_addresses(tab)[1] == "https://example.com/auth/app.example.com/home"
   tab.type("Set-Cookie lines", reply(302, "?next=https://example.org/"))
-  expect addresses(tab)[1] == "https://example.com/auth/login"
+  expect step_addresses(tab)[1] == "https://example.com/auth/login"
   tab.type("Set-Cookie lines", reply(302, "myapp://done"))
-  expect codes(tab) == ["302"] and tab.texts(css(".caution code")) == ["myapp://done"]
+  expect step_codes(tab) == ["302"] and tab.texts(css(".caution code")) == ["myapp://done"]
 }
 
 test "a 1xx belongs to the step of the response that follows it" {
   tab = round_trip([reply(100), reply(302, "/x"), reply(200)])
-  expect codes(tab) == ["100, 302", "200"] and cautions(tab) == []
+  expect step_codes(tab) == ["100, 302", "200"] and box_cautions(tab) == []
 }
 
 test "a loop is judged to its end, with a caution from 20 redirects on" {
@@ -123,51 +119,46 @@ test "a loop is judged to its end, with a caution from 20 redirects on" {
   tab = round_trip([])
   responses = List.filled_by(count, i => reply(302, "/", ["n={i + 1}"]))
   tab.paste("Set-Cookie lines", responses.join("\n"))
-  expect sent(tab) == [nothing] + List.filled_by(count, i => "n={i + 1}")
+  expect step_headers(tab) == [nothing] + List.filled_by(count, i => "n={i + 1}")
   if count == 19 {
-    expect cautions(tab) == []
+    expect box_cautions(tab) == []
   } else {
-    expect cautions(tab)
+    expect box_cautions(tab)
       == ["Chrome gives up at about 20 redirects, though every step is judged here."]
   }
 }
 
-fn example() -> BrowserTab {
-  tab = test_tabs.open_tab("/")
-  tab.click("Examples")
-  tab.click("A session lost between redirects")
-  tab
-}
-
 test "the example loses its Strict session, unless it's begun from the address bar" {
   set_time_limit(120s)
-  tab = example()
-  expect kinds(tab) == ["Same-site", "Another site’s link", "Another site’s link"]
-  expect sent(tab)[2] == "seen=2" and in_step(tab, 3, "summary") == ["#1 session"]
+  tab = open_tab("/")
+  open_example(tab, "A session lost between redirects")
+  expect step_kinds(tab) == ["Same-site", "Another site’s link", "Another site’s link"]
+  expect step_headers(tab)[2] == "seen=2" and in_step(tab, 3, "summary") == ["#1 session"]
   open_reasons(tab, 3)
   expect in_step(tab, 3, ".reason")
     == ["SameSite=Strict keeps it off every request from another site."]
 
   tab.type("How it began", "The address bar")
-  expect sent(tab)[2] == "session=1; seen=2"
+  expect step_headers(tab)[2] == "session=1; seen=2"
   tab.reload()
-  expect sent(tab)[2] == "session=1; seen=2" and tab.value("How it began") == "address_bar"
+  expect step_headers(tab)[2] == "session=1; seen=2" and tab.value("How it began") == "address_bar"
   tab.click("Start with your own")
   tab.click("Undo")
-  expect sent(tab)[2] == "session=1; seen=2" and tab.value("How it began") == "address_bar"
+  expect step_headers(tab)[2] == "session=1; seen=2" and tab.value("How it began") == "address_bar"
 }
 
 test "a chain is same-site again after a detour, but not with another scheme" {
   set_time_limit(120s)
-  tab = example()
+  tab = open_tab("/")
+  open_example(tab, "A session lost between redirects")
   detour = reply(302, "https://id.example.org/password")
   tab.type("Set-Cookie lines", "{detour}\n{tab.value("Set-Cookie lines")}")
   tab.type("Response from", "http://www.example.com/login")
-  expect sent(tab)[3] == "seen=2"
+  expect step_headers(tab)[3] == "seen=2"
   tab.type("Response from", "https://www.example.com/login")
-  expect sent(tab)[3] == "session=1; seen=2"
+  expect step_headers(tab)[3] == "session=1; seen=2"
   tab.type("How it began", "Another site’s link")
-  expect sent(tab)[3] == "seen=2"
+  expect step_headers(tab)[3] == "seen=2"
 }
 
 test "a POST lasts through a 307 and ends at a 303, and a fetch never ends" {
@@ -181,32 +172,33 @@ test "a POST lasts through a 307 and ends at a 303, and a fetch never ends" {
   responses = [reply(307, "/a"), reply(303, "/b"), reply(307, "/c", ["late=5"])]
   add_second_box(tab, responses, from: "https://example.com/paid")
   tab.type("How it began", "Another site’s POST form")
-  expect kinds(tab)[1] == "Another site’s POST form" and kinds(tab)[2] == "Another site’s link"
+  expect step_kinds(tab)[1] == "Another site’s POST form"
+    and step_kinds(tab)[2] == "Another site’s link"
   posted: List<Text> = [
     "plain=2; none=4",
     "plain=2; none=4",
     "lax=1; plain=2; none=4",
     "lax=1; plain=2; none=4; late=5",
   ]
-  expect sent(tab) == posted
+  expect step_headers(tab) == posted
   tab.type("When it’s made", "1 hour later")
-  expect sent(tab) == posted
+  expect step_headers(tab) == posted
 
-  tab.click(css(".response + .response [type=checkbox]"))
+  tab.click(in_box(2, "[type=checkbox]"))
   tab.click("Another site, by a fetch, an image or a frame")
   tab.click("Third-party cookies are blocked")
-  expect sent(tab) == ["none=4", "none=4", "none=4", "none=4"]
-  expect kinds(tab)[3] == "Another site’s fetch" and not tab.is_visible("How it began")
+  expect step_headers(tab) == ["none=4", "none=4", "none=4", "none=4"]
+  expect step_kinds(tab)[3] == "Another site’s fetch" and not tab.is_visible("How it began")
   expect in_step(tab, 3, ".fates li") == ["5 late Rejected"]
 }
 
 test "a box that was saved before there were trails begins the default way" {
-  tab = test_tabs.open_tab("/")
+  tab = open_tab("/")
   box =
     `{"address":"example.com","lines":"HTTP/2 302\nlocation: //example.org","is_embedded":false}`
   tab.store(:session, "scenario", "\{\"responses\":[{box}]}")
   tab.reload()
-  expect kinds(tab) == ["Same-site", "Another site’s link"]
+  expect step_kinds(tab) == ["Same-site", "Another site’s link"]
 }
 
 test "on a phone, a long token doesn't hide which cookies a step sent" {
@@ -266,16 +258,16 @@ test "a step warns that another site's POST only gets the session for 2 minutes"
   tab = round_trip(["session=1; Secure"])
   add_second_box(tab, [reply(302, "/thanks")], from: "https://example.com/paid")
   tab.type("How it began", "Another site’s POST form")
-  expect sent(tab) == ["session=1", "session=1"] and tab.is_visible(css(".step .caution"))
+  expect step_headers(tab) == ["session=1", "session=1"] and tab.is_visible(css(".step .caution"))
   expect in_step(tab, 1, ".caution") == [caution] and in_step(tab, 2, ".caution") == []
 
-  tab.type(css(".response + .response textarea"), reply(307, "/thanks"))
+  tab.type(lines_field(2), reply(307, "/thanks"))
   expect in_step(tab, 1, ".caution") == [caution] and in_step(tab, 2, ".caution") == [caution]
 
-  tab.type(css("[aria-label='Response 1'] textarea"), "session=1; Secure; SameSite=None")
-  expect sent(tab) == ["session=1", "session=1"] and cautions(tab) == []
+  tab.type(lines_field(1), "session=1; Secure; SameSite=None")
+  expect step_headers(tab) == ["session=1", "session=1"] and box_cautions(tab) == []
 
-  tab.type(css("[aria-label='Response 1'] textarea"), "a=1\nb=1; SameSite=Non\nc=1")
+  tab.type(lines_field(1), "a=1\nb=1; SameSite=Non\nc=1")
   expect in_step(tab, 1, ".caution") == [
     "#1 and #3 have no SameSite, so Chrome only sends them here for their first 2 minutes.",
     "#2 has no usable SameSite, so Chrome only sends it here for its first 2 minutes.",
@@ -308,7 +300,7 @@ test "each step gives the two-minute caution for the same cookies as the answer 
   tab = tab_showing(boxes + [whole])
   for at, (address, response) in hops {
     answer = tab_showing(boxes, question: Question { address, origin: origins[at] })
-    expected = on_borrowed_time(answer.texts(css(".answer .caution")))
+    expected = on_borrowed_time(answer_cautions(answer))
     expect expected.is_empty() == (origins[at] != :form_post)
     expect on_borrowed_time(in_step(tab, at + 1, ".caution")) == expected
     boxes.push(Response { address, lines: response })

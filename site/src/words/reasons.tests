@@ -1,12 +1,7 @@
-import ../rules/address
 import ../rules/header
-import ../rules/helpers { cookie_from, noon }
+import ../rules/helpers { cookie_from, noon, to }
 import ../rules/history { Response, replay }
 import ../rules/request
-
-fn to(typed: Str, origin: Origin = :same_site, elapsed: Int = 0) -> Request {
-  Request { address: address.parse(typed), origin, elapsed }
-}
 
 fn why_not(text: Str, asked: Request, from: Str = "example.com") -> List<Text> {
   held = cookie_from(text, from: from)
