@@ -108,6 +108,17 @@ test "work survives a reload, but isn't shared with another tab" {
   expect open_tab("/").is_visible("Cookie: cart=3; theme=dark")
 }
 
+// Tabs that are open keep this text, so its names have to outlast those in the code.
+const saved: Text = `{"responses":[{"address":"a.test","lines":"a=1","is_embedded":true,"start":"other_form"}],"question":{"address":"b.test","origin":"embedded","delay":"hour","is_after_restart":true,"blocks_third_parties":true}}`
+
+test "a saved tab keeps its format" {
+  expect json.encode(json.decode<Scenario>(saved)) == saved
+  tab = open_tab("/")
+  tab.store(:session, "scenario", saved)
+  tab.reload()
+  expect work(tab) == ["a=1", "b.test"] and verdicts(tab) == ["Rejected"]
+}
+
 const not_saved =
   "This tab’s storage is full or blocked, so a reload would lose your latest changes."
 

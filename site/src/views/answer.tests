@@ -1,5 +1,5 @@
 import test_tabs { css }
-import ./helpers { sent_names, tab_with, why_not }
+import ./helpers { round_trip, sent_names, tab_with, why_not }
 
 with test_tabs
 
@@ -103,6 +103,28 @@ test "a suggested line gets there when it's pasted back" {
 
   tab.type("Set-Cookie lines", suggested)
   expect sent_names(tab) == ["session"]
+}
+
+test "a suggested line comes with what each of its changes would cost" {
+  set_time_limit(120s)
+  tab = round_trip(["a=1; Path=/app; SameSite=Strict"])
+  tab.type("Request to", "https://app.example.com/home")
+  tab.click("Another site, by a link")
+  tab.click("A line that would get there")
+  expect tab.is_visible("Set-Cookie: a=1; Domain=example.com; Path=/; SameSite=Lax")
+  expect tab.texts(css("details small")) == [
+    "Every subdomain of example.com would receive it. Every path under / would receive it. Any site’s links would carry it. It doesn’t replace the old cookie, so expire that one too.",
+  ]
+}
+
+test "a suggested line that only changes SameSite leaves no old cookie to expire" {
+  set_time_limit(120s)
+  tab = round_trip(["a=1; SameSite=Lax"])
+  tab.click("Another site, by a POST form")
+  tab.click("A line that would get there")
+  expect tab.is_visible("Set-Cookie: a=1; SameSite=None; Secure")
+  expect tab.texts(css("details small"))
+    == ["Any site’s requests would carry it, so guard against forged ones."]
 }
 
 test "an attribute that's ignored gets a warning, and nothing on the page says that it's missing" {

@@ -66,6 +66,15 @@ test "a Date that can't be read leaves Expires to the user's clock" {
   expect verdicts(tab) == ["Already expired"] and sources(tab) == [by_clock]
 }
 
+test "a Date that begins with its time of day counts beside its label, but not below it" {
+  set_time_limit(120s)
+  (date, cookie) = ("10:00:00 01 Jan 2024", "Set-Cookie: a=1; Expires={eleven}")
+  tab = round_trip(["HTTP/1.1 200 OK", "Date: {date}", cookie])
+  expect verdicts(tab) == ["Accepted"] and tab.is_visible("Cookie: a=1")
+  tab.type("Set-Cookie lines", "HTTP/1.1 200 OK\nDate:\n{date}\n{cookie}")
+  expect verdicts(tab) == ["Already expired"]
+}
+
 test "the first Date counts, for the cookie and for the line that's suggested" {
   set_time_limit(120s)
   tab = round_trip([

@@ -2,8 +2,8 @@
 import test_tabs { css }
 import ../rules/helpers as rule_helpers { reply }
 import ./helpers {
-  add_second_box, box_cautions, card_titles, round_trip, sign_in, step_addresses, tab_with,
-  verdicts,
+  add_second_box, box_cautions, card_titles, round_trip, sign_in, step_addresses, step_codes,
+  tab_with, verdicts,
 }
 
 with test_tabs
@@ -49,6 +49,17 @@ test "the box's address isn't blamed for lines that are beyond a dead end" {
   expect box_cautions(tab)
     == ["These lines are left out until you give the address that sent them."]
   expect tab.count(css(".trail")) == 0
+}
+
+test "below its label, a Location may look like a cookie, but not like a header" {
+  set_time_limit(120s)
+  tab = round_trip(["HTTP/1.1 302 Found", "Location: mailto:ann"])
+  expect step_addresses(tab) == ["https://example.com/"]
+  expect box_cautions(tab) == [stop.replace("myapp://done", "mailto:ann")]
+  tab.type("Set-Cookie lines", "HTTP/1.1 302 Found\nLocation:\nmailto:ann")
+  expect tab.count(css(".trail")) == 0 and tab.count(css(".caution")) == 0
+  tab.type("Set-Cookie lines", "HTTP/1.1 302 Found\nLocation:\na=1")
+  expect step_addresses(tab) == ["https://example.com/", "https://example.com/a=1"]
 }
 
 test "responses that aren't redirects keep the box's address, with a caution" {
@@ -104,5 +115,16 @@ test "a status line in a header's value begins no response" {
     "Set-Cookie: b=2",
   ])
   expect tab.is_visible("Cookie: a=HTTP/1.1 200 OK; b=2")
+  expect tab.count(css(".trail")) == 0 and tab.count(css(".caution")) == 0
+}
+
+test "a status line in a body begins a response, unless its line begins as a header does" {
+  set_time_limit(120s)
+  tab = round_trip(["HTTP/1.1 200 OK", "", "<pre>HTTP/1.1 302 Found", "Location: /x"])
+  expect box_cautions(tab)
+    == ["This holds 2 responses. If they came from different addresses, add each as its own."]
+  expect step_addresses(tab) == ["https://example.com/", "https://example.com/x"]
+  expect step_codes(tab)[0] == "200, 302"
+  tab.type("Set-Cookie lines", "HTTP/1.1 200 OK\n\nerror: 1HTTP/1.1 302 Found\nLocation: /x")
   expect tab.count(css(".trail")) == 0 and tab.count(css(".caution")) == 0
 }
