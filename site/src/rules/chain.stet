@@ -2,7 +2,8 @@
 // A step is one request, and here they're counted from 0.
 import json { Json }
 import ./address { Address }
-import ./paste { Line, Paste, Reply }
+import ./paste { Line, Paste }
+import ./paste/responses { Reply, are_end_to_end }
 import ./request { Origin }
 
 // Chrome gives up at about this many. A chain here follows them all.
@@ -125,7 +126,7 @@ pub proof fn only_a_redirect_moves_the_sender(
   line: Int,
   earlier_line: Int,
 ) {
-  require paste.are_end_to_end(followed.replies) and 0 <= at < followed.replies.size
+  require are_end_to_end(followed.replies) and 0 <= at < followed.replies.size
   require followed.replies[at].first_line <= line <= followed.replies[at].last_line
   require if at > 0 {
     followed.replies[at - 1].first_line <= earlier_line <= followed.replies[at - 1].last_line
@@ -150,7 +151,7 @@ spec fn redirects_in(replies: [Reply]) -> [Redirect] {
 }
 
 proof fn earlier_redirects_give_the_step(replies: [Reply], at: Int, line: Int) {
-  require paste.are_end_to_end(replies) and 0 <= at < replies.size
+  require are_end_to_end(replies) and 0 <= at < replies.size
   require replies[at].first_line <= line <= replies[at].last_line
 
   spec step = redirects_in(replies[..at]).size
