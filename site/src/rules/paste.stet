@@ -1,12 +1,13 @@
 // Reads pasted text, and picks out its cookies. It may be bare values, a whole response, the
 // output of `curl -v`, or a copy from DevTools that has each name on a line above its value.
 // The modules in paste/ recognize its lines, divide it into responses and read its other headers.
-import ./paste/headers { find_clearing_lines }
+import ./paste/headers { find_clearing_lines, is_surely_no_value }
 import ./paste/lines {
-  a_labeled_line_is_a_header, after_label, could_be_name, has_no_value, is_bare_cookie, is_label,
-  is_next_header, is_pair, is_plain_pair, is_usual_header, the_usual_label_is_never_mistaken,
+  a_labeled_line_is_a_header, after_label, has_no_value, is_bare_cookie, is_label, is_pair,
+  is_plain_pair, is_usual_header, the_usual_label_is_never_mistaken,
 }
 import ./paste/responses { Reply, find_replies, is_first_date_around, response_dates }
+import ./paste/shapes { is_lone_name }
 import ./paste/status_lines { begins_response }
 
 const in_curl_meter = ascii_set("0123456789 -:.kMGdh")
@@ -96,12 +97,12 @@ fn read_lines(lines: [Str]) -> Paste {
     // values aren't counted off in pairs.
     value = match previous {
       some(above) if is_whole_response and has_no_value(lines, above, index) => after_label(line)
-      some(above) if is_label(lines[above]) => if is_next_header(line, lines[..above]) {
+      some(above) if is_label(lines[above]) => if is_surely_no_value(line, lines, above) {
         after_label(line)
       } else {
         some(after_label(line) else line)
       }
-      some(above) if has_names_above and could_be_name(lines[above]) => after_label(line)
+      some(above) if has_names_above and is_lone_name(lines[above]) => after_label(line)
       _ if not is_whole_response and is_bare_cookie(line, has_labels) => some(line)
       else => after_label(line)
     }
@@ -136,7 +137,7 @@ spec fn stands_alone(cookie: Line, lines: [Str]) -> Bool {
     and is_pair(cookie.text)
     and if is_from_devtools(lines) {
       every above in 0..at {
-        if could_be_name(lines[above]) and not lines[above].is_empty() {
+        if is_lone_name(lines[above]) and not lines[above].is_empty() {
           any between in above + 1..at { not lines[between].is_empty() }
         }
       }

@@ -1,10 +1,9 @@
-// Recognizes the kinds of line in a paste. Each has lost its indentation and curl's margin.
+// Recognizes labels, status lines and bare cookies, and where a response's headers end. Each line
+// has lost its indentation and curl's margin.
+import ./shapes { cut_name, is_legal_header, is_lone_name, is_plain_header }
 
-const in_header_name = ascii_set_where(c => c is 'a'..='z' | 'A'..='Z' | '0'..='9' | '-' | '_')
-const rare_in_header_name = ascii_set("!#$%&'*+.^`|~")
 const never_in_bare_name = ascii_set(" \t<>\{}\"?")
 const curl_marks = ascii_set("<>*\{}")
-pub const ends_name = ascii_set(":\t")
 const digits = ascii_set("0123456789")
 
 // Nearly every response has one of these.
@@ -23,18 +22,13 @@ pub fn is_known_name(name: Str) -> Bool {
 }
 
 pub fn after_name(line: Str, name: Str) -> Str? {
-  (start, value) = line.cut_in(ends_name)
-  if is_name(start.trim(), name) and not is_bare_cookie(line, has_labels: false) {
-    value
-  } else {
-    none
-  }
+  (start, value) = cut_name(line)
+  if is_name(start, name) and not is_bare_cookie(line, has_labels: false) { value } else { none }
 }
 
-// A table that's copied from Firefox has a tab in place of the colon.
 pub fn after_label(line: Str) -> Str? {
-  (name, value) = line.cut_in(ends_name)
-  if is_label(name.trim()) { value?.trim() } else { none }
+  (name, value) = cut_name(line)
+  if is_label(name) { value?.trim() } else { none }
 }
 
 fn is_status_line(line: Str) -> Bool { status_code(line) is not none }
@@ -56,38 +50,11 @@ pub fn is_bare_cookie(line: Str, has_labels: Bool) -> Bool {
   name.bytes.find_in(never_in_bare_name) is none and not (has_labels and name.has(':'))
 }
 
-pub fn is_header_name(line: Str) -> Bool {
-  line.trim_suffix(":").bytes.all(c => in_header_name.has(c))
+// The nearest lines that aren't blank.
+pub fn line_above(lines: [Str], at: Int) -> Int? {
+  lines[..at].find_last_where(line => not line.is_empty())
 }
 
-// Beside the headers' names, DevTools has some like "Request URL" and ":path".
-pub fn could_be_name(line: Str) -> Bool {
-  line.trim_prefix(":").trim_suffix(":").bytes.all(c => in_header_name.has(c) or c == ' ')
-}
-
-pub fn begins_as_header(line: Str) -> Bool {
-  (name, some(_)) = line.cut_in(ends_name) else return false
-  not name.is_blank()
-    and name.trim().bytes.all(c => in_header_name.has(c) or rare_in_header_name.has(c))
-}
-
-// Whether the line below a label is another header. Either the label had no value, or it was itself
-// the value of a header that lists names.
-pub fn is_next_header(line: Str, above_label: [Str]) -> Bool {
-  if after_name(line, "date") is some(value) and not value.is_empty() { return true }
-  name = line.cut('\t').0.cut_text(": ").0.trim_suffix(":")
-  if not could_be_name(name) { return false }
-  if name != line { return true }
-  above_label.last_where(one => not one.is_empty()) is some(header) and lists_names(header)
-}
-
-// Such as Access-Control-Expose-Headers.
-fn lists_names(line: Str) -> Bool {
-  name = line.trim_suffix(":").lower_ascii()
-  name == "vary" or name.ends_with("-headers")
-}
-
-// The next line that isn't blank.
 pub fn line_below(lines: [Str], at: Int) -> Int? {
   at + 1 + (try lines[at + 1..].find_where(line => not line.is_empty()))
 }
@@ -95,8 +62,8 @@ pub fn line_below(lines: [Str], at: Int) -> Int? {
 // A server can send an empty "Set-Cookie:". The next line that isn't blank is then no value, but
 // another header, one of curl's remarks, the body or a new response.
 pub fn has_no_value(lines: [Str], name_at: Int, next_at: Int) -> Bool {
-  is_header = lines[next_at].cut(':') is (name, some(_)) and is_header_name(name)
-  is_past_headers(lines, name_at, next_at) or (lines[name_at].ends_with(":") and is_header)
+  is_past_headers(lines, name_at, next_at)
+    or (lines[name_at].ends_with(":") and is_plain_header(lines[next_at]))
 }
 
 pub fn is_past_headers(lines: [Str], name_at: Int, next_at: Int) -> Bool {
@@ -120,18 +87,18 @@ pub spec fn is_plain_pair(line: Str) -> Bool {
 
 pub proof fn the_usual_label_is_never_mistaken(line: Str) {
   claim if line.strip_prefix("Set-Cookie: ") is some(value) { after_label(line) == value.trim() }
-  claim if line.starts_with("Set-Cookie: ") { not is_label(line) and not is_header_name(line) }
+  claim if line.starts_with("Set-Cookie: ") { not is_label(line) and not is_lone_name(line) }
   claim if line.starts_with("Set-Cookie: ") { not is_bare_cookie(line, has_labels: true) }
 }
 
 pub proof fn a_labeled_line_is_a_header(line: Str) {
-  claim if after_label(line) is not none { begins_as_header(line) }
+  claim if after_label(line) is not none { is_legal_header(line) }
   claim if after_label(line) is not none { not is_status_line(line) }
 
   // However it's capitalized, the label has only characters that a header's name may have.
-  spec name = line.cut_in(ends_name).0.trim()
+  spec name = cut_name(line).0
   prove not name.has(':')
   prove if is_label(name) {
-    name.size == 10 and every c in name { in_header_name.has(c) }
+    name.size == 10 and every c in name { c is 'a'..='z' | 'A'..='Z' | '-' }
   }
 }

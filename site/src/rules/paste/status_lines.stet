@@ -1,7 +1,8 @@
 // Finds the status lines in a paste, even where other text runs into one.
 import ./lines {
-  begins_as_header, has_no_value, is_bare_cookie, is_known_name, is_label, line_below, status_code,
+  has_no_value, is_bare_cookie, is_known_name, is_label, line_above, line_below, status_code,
 }
+import ./shapes { is_legal_header }
 
 pub fn begins_response(lines: [Str], at: Int) -> Bool { status_at(lines, at) is not none }
 
@@ -18,11 +19,10 @@ pub fn before_status(lines: [Str], at: Int) -> Str { cut_at_status(lines, at)?.0
 fn cut_at_status(lines: [Str], at: Int) -> (Str, Int)? {
   line = lines[at]
   found = try cut_at_last_status(line)
-  is_quoted = begins_as_header(line)
-    or is_bare_cookie(line, has_labels: false)
-    or is_value_of_label(lines, at)
+  is_quoted =
+    is_legal_header(line) or is_bare_cookie(line, has_labels: false) or is_value_of_label(lines, at)
   next = lines[try line_below(lines, at)]
-  if not is_quoted and (begins_as_header(next) or is_known_name(next)) { found } else { none }
+  if not is_quoted and (is_legal_header(next) or is_known_name(next)) { found } else { none }
 }
 
 // It's the last that has no space before it, since a body may quote others.
@@ -42,6 +42,6 @@ fn cut_at_last_status(line: Str) -> (Str, Int)? {
 }
 
 fn is_value_of_label(lines: [Str], at: Int) -> Bool {
-  above = lines[..at].find_last_where(line => not line.is_empty()) else return false
+  above = line_above(lines, at) else return false
   is_label(lines[above]) and not has_no_value(lines, above, at)
 }
