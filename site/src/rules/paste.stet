@@ -1,13 +1,13 @@
 // Reads pasted text, and picks out its cookies. It may be bare values, a whole response, the
 // output of `curl -v`, or a copy from DevTools that has each name on a line above its value.
 // The modules in paste/ recognize its lines, divide it into responses and read its other headers.
-import ./paste/headers { find_clearing_lines, is_surely_no_value }
+import ./paste/headers { find_clearing_lines, value_below, value_beside }
 import ./paste/lines {
-  a_labeled_line_is_a_header, after_label, has_no_value, is_bare_cookie, is_label, is_pair,
-  is_plain_pair, is_usual_header, the_usual_label_is_never_mistaken,
+  has_no_value, is_bare_cookie, is_cookie_label, is_pair, is_plain_pair, is_status_line,
+  is_usual_name, line_above,
 }
 import ./paste/responses { Reply, find_replies, is_first_date_around, response_dates }
-import ./paste/shapes { is_lone_name }
+import ./paste/shapes { cut_name, is_legal_header, is_lone_name }
 import ./paste/status_lines { begins_response }
 
 const in_curl_meter = ascii_set("0123456789 -:.kMGdh")
@@ -73,15 +73,14 @@ fn read_lines(lines: [Str]) -> Paste {
 
   dates = response_dates(lines)
   replies = find_replies(lines)
-  is_whole_response = not replies.is_empty()
-  has_names_above = lines.any(line => is_label(line) or is_usual_header(line))
-  has_labels = lines.any(line => after_label(line) is not none)
+  clues = Clues {
+    is_whole_response: not replies.is_empty(),
+    has_names_above: lines.any(line => is_cookie_label(line) or is_usual_name(line)),
+    has_labels: lines.any(line => value_beside(line, :set_cookie) is not none),
+  }
 
-  var paste = Paste { replies, clearing_lines: find_clearing_lines(lines) }, line_above: Int? = none
+  var paste = Paste { replies, clearing_lines: find_clearing_lines(lines) }
   for index, line in lines {
-    invariant if line_above is some(above) { 0 <= above < index and not lines[above].is_empty() }
-    invariant every between in (line_above else -1) + 1..index { lines[between].is_empty() }
-
     // A cookie's line has a label or is below one, or else the paste has no status line at all.
     invariant every cookie in paste.cookies {
       1 <= cookie.number <= index and not begins_response(lines, cookie.number - 1)
@@ -89,25 +88,8 @@ fn read_lines(lines: [Str]) -> Paste {
 
     proof the_usual_label_is_never_mistaken(line)
     proof a_labeled_line_is_a_header(line)
-    if line.is_empty() { continue }
-    previous = replace(edit line_above, index)
-    if is_label(line) { continue }
-
-    // A one-word value looks like a name, so a line is judged by the one above it, and names and
-    // values aren't counted off in pairs.
-    value = match previous {
-      some(above) if is_whole_response and has_no_value(lines, above, index) => after_label(line)
-      some(above) if is_label(lines[above]) => if is_surely_no_value(line, lines, above) {
-        after_label(line)
-      } else {
-        some(after_label(line) else line)
-      }
-      some(above) if has_names_above and is_lone_name(lines[above]) => after_label(line)
-      _ if not is_whole_response and is_bare_cookie(line, has_labels) => some(line)
-      else => after_label(line)
-    }
-
-    match value {
+    if line.is_empty() or is_cookie_label(line) { continue }
+    match cookie_on(lines, index, clues) {
       some(text) => paste.cookies.push(Line { number: index + 1, text, date: dates[index] })
       none => paste.skipped.push(index + 1)
     }
@@ -116,18 +98,43 @@ fn read_lines(lines: [Str]) -> Paste {
   paste
 }
 
+// What the paste as a whole tells about a line that has no label of its own.
+data Clues { is_whole_response: Bool, has_names_above: Bool, has_labels: Bool }
+
+// A one-word value looks like a name, so a line is judged by the one above it, and names and values
+// aren't counted off in pairs.
+fn cookie_on(lines: [Str], at: Int, clues: Clues) -> Str? {
+  line = lines[at]
+  labeled = value_beside(line, :set_cookie)
+  match line_above(lines, at) {
+    some(above) if is_cookie_label(lines[above]) => {
+      // Only a whole response has a body or curl's remarks to follow an empty Set-Cookie.
+      is_left_empty = clues.is_whole_response and has_no_value(lines, above, at)
+      if labeled is not none or is_left_empty {
+        labeled
+      } else {
+        value_below(lines, above, :set_cookie)
+      }
+    }
+    some(above) if clues.has_names_above and is_lone_name(lines[above]) => labeled
+    _ if not clues.is_whole_response and is_bare_cookie(line, clues.has_labels) => line
+    else => labeled
+  }
+}
+
 // The cookie's text follows a label on its own line, or on the last line above that isn't blank.
 spec fn is_labeled(cookie: Line, lines: [Str]) -> Bool {
   at = cookie.number - 1
   0 <= at < lines.size
-    and (after_label(lines[at]) == cookie.text
+    and (value_beside(lines[at], :set_cookie) == cookie.text
       or (lines[at] == cookie.text and any above in 0..at {
-        is_label(lines[above]) and every between in above + 1..at { lines[between].is_empty() }
+        is_cookie_label(lines[above])
+          and every between in above + 1..at { lines[between].is_empty() }
       }))
 }
 
 spec fn is_from_devtools(lines: [Str]) -> Bool {
-  any line in lines { is_label(line) or is_usual_header(line) }
+  any line in lines { is_cookie_label(line) or is_usual_name(line) }
 }
 
 spec fn stands_alone(cookie: Line, lines: [Str]) -> Bool {
@@ -151,7 +158,7 @@ spec fn is_found_if_plain(lines: [Str], at: Int, cookies: [Line]) -> Bool {
 }
 
 spec fn is_accounted_for(lines: [Str], at: Int, paste: Paste) -> Bool {
-  if not lines[at].is_empty() and not is_label(lines[at]) {
+  if not lines[at].is_empty() and not is_cookie_label(lines[at]) {
     paste.skipped.has(at + 1) or any cookie in paste.cookies { cookie.number == at + 1 }
   }
 }
@@ -159,4 +166,25 @@ spec fn is_accounted_for(lines: [Str], at: Int, paste: Paste) -> Bool {
 spec fn is_found_if_labeled(lines: [Str], at: Int, cookies: [Line]) -> Bool {
   value = lines[at].strip_prefix("Set-Cookie: ") else return true
   any cookie in cookies { cookie.number == at + 1 and cookie.text == value.trim() }
+}
+
+proof fn the_usual_label_is_never_mistaken(line: Str) {
+  claim if line.strip_prefix("Set-Cookie: ") is some(value) {
+    value_beside(line, :set_cookie) == value.trim()
+  }
+
+  claim if line.starts_with("Set-Cookie: ") { not is_cookie_label(line) and not is_lone_name(line) }
+  claim if line.starts_with("Set-Cookie: ") { not is_bare_cookie(line, has_labels: true) }
+}
+
+proof fn a_labeled_line_is_a_header(line: Str) {
+  claim if value_beside(line, :set_cookie) is not none { is_legal_header(line) }
+  claim if value_beside(line, :set_cookie) is not none { not is_status_line(line) }
+
+  // However it's capitalized, the label has only characters that a header's name may have.
+  spec name = cut_name(line).0
+  prove not name.has(':')
+  prove if is_cookie_label(name) {
+    name.size == 10 and every c in name { c is 'a'..='z' | 'A'..='Z' | '-' }
+  }
 }

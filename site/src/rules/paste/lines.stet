@@ -1,37 +1,36 @@
 // Recognizes labels, status lines and bare cookies, and where a response's headers end. Each line
 // has lost its indentation and curl's margin.
-import ./shapes { cut_name, is_legal_header, is_lone_name, is_plain_header }
+import ./shapes { is_plain_header }
 
 const never_in_bare_name = ascii_set(" \t<>\{}\"?")
 const curl_marks = ascii_set("<>*\{}")
 const digits = ascii_set("0123456789")
 
-// Nearly every response has one of these.
-const usual_headers = ["cache-control", "content-length", "content-type", "date"]
+// Nearly every response has one of these headers.
+const usual_names = ["cache-control", "content-length", "content-type", "date"]
 
-pub fn is_name(line: Str, name: Str) -> Bool { line.trim_suffix(":").equals_no_case_ascii(name) }
-
-pub fn is_label(line: Str) -> Bool { is_name(line, "set-cookie") }
-
-pub fn is_location_name(line: Str) -> Bool { is_name(line, "location") }
-
-pub fn is_usual_header(line: Str) -> Bool { usual_headers.any(name => is_name(line, name)) }
-
-pub fn is_known_name(name: Str) -> Bool {
-  is_label(name) or is_location_name(name) or is_usual_header(name)
+// The headers that the page reads.
+pub table Label | spelling: Str {
+  set_cookie | "set-cookie"
+  location | "location"
+  date | "date"
+  clear_site_data | "clear-site-data"
 }
 
-pub fn after_name(line: Str, name: Str) -> Str? {
-  (start, value) = cut_name(line)
-  if is_name(start, name) and not is_bare_cookie(line, has_labels: false) { value } else { none }
+// Whether the line has just this label, so that any value is below it.
+pub fn Label.is_alone_on(self, line: Str) -> Bool { spells(line, @spelling) }
+
+pub fn is_cookie_label(line: Str) -> Bool { Label.set_cookie.is_alone_on(line) }
+
+pub fn is_usual_name(line: Str) -> Bool { usual_names.any(name => spells(line, name)) }
+
+pub fn is_known_name(line: Str) -> Bool {
+  is_cookie_label(line) or Label.location.is_alone_on(line) or is_usual_name(line)
 }
 
-pub fn after_label(line: Str) -> Str? {
-  (name, value) = cut_name(line)
-  if is_label(name) { value?.trim() } else { none }
-}
+fn spells(line: Str, name: Str) -> Bool { line.trim_suffix(":").equals_no_case_ascii(name) }
 
-fn is_status_line(line: Str) -> Bool { status_code(line) is not none }
+pub fn is_status_line(line: Str) -> Bool { status_code(line) is not none }
 
 pub fn status_code(line: Str) -> Int? {
   (version, some(status)) = (try line.strip_prefix("HTTP/")).cut(' ') else return none
@@ -85,20 +84,3 @@ pub spec fn is_plain_pair(line: Str) -> Bool {
   every c in name { c is 'a'..='z' | 'A'..='Z' | '0'..='9' | '-' | '_' | '.' }
 }
 
-pub proof fn the_usual_label_is_never_mistaken(line: Str) {
-  claim if line.strip_prefix("Set-Cookie: ") is some(value) { after_label(line) == value.trim() }
-  claim if line.starts_with("Set-Cookie: ") { not is_label(line) and not is_lone_name(line) }
-  claim if line.starts_with("Set-Cookie: ") { not is_bare_cookie(line, has_labels: true) }
-}
-
-pub proof fn a_labeled_line_is_a_header(line: Str) {
-  claim if after_label(line) is not none { is_legal_header(line) }
-  claim if after_label(line) is not none { not is_status_line(line) }
-
-  // However it's capitalized, the label has only characters that a header's name may have.
-  spec name = cut_name(line).0
-  prove not name.has(':')
-  prove if is_label(name) {
-    name.size == 10 and every c in name { c is 'a'..='z' | 'A'..='Z' | '-' }
-  }
-}

@@ -1,6 +1,6 @@
 // Finds the status lines in a paste, even where other text runs into one.
 import ./lines {
-  has_no_value, is_bare_cookie, is_known_name, is_label, line_above, line_below, status_code,
+  has_no_value, is_bare_cookie, is_known_name, is_cookie_label, line_above, line_below, status_code,
 }
 import ./shapes { is_legal_header }
 
@@ -43,5 +43,5 @@ fn cut_at_last_status(line: Str) -> (Str, Int)? {
 
 fn is_value_of_label(lines: [Str], at: Int) -> Bool {
   above = line_above(lines, at) else return false
-  is_label(lines[above]) and not has_no_value(lines, above, at)
+  is_cookie_label(lines[above]) and not has_no_value(lines, above, at)
 }
