@@ -11,7 +11,7 @@ import ./views/answer { Answer }
 import ./views/asking { QuestionForm }
 import ./views/cards { Cards }
 import ./views/reach_tree { Reach }
-import ./views/responses { Responses }
+import ./views/boxes { Boxes }
 
 const config = site.Config { base: "./" }
 
@@ -19,8 +19,8 @@ const storage_key = "scenario"
 
 var scenario = saved_scenario() else examples.all[0].scenario
 var now = Clock.now()
-live history = replay(@scenario.responses, @now)
-live clearings = clearing.find_all(@scenario.responses)
+live history = replay(@scenario.boxes, @now)
+live clearings = clearing.find_all(@scenario.boxes)
 live asked = @scenario.question.request()
 
 fn saved_scenario() -> Scenario? {
@@ -56,9 +56,9 @@ fn replace_with(next: Scenario) {
   @scenario = next
 }
 
-fn remove_response(index: Int) {
+fn remove_box(index: Int) {
   var next = copy @scenario
-  _ = next.responses.remove(index)
+  _ = next.boxes.remove(index)
   replace_with(next)
 }
 
@@ -71,11 +71,7 @@ view Page() {
   <div class="page">
     <Masthead/>
     <main>
-      <Responses
-        responses={edit @scenario.responses}
-        history={@history}
-        on.remove={remove_response(value)}
-      />
+      <Boxes boxes={edit @scenario.boxes} history={@history} on.remove={remove_box(value)}/>
       <section id="request" aria-labelledby="request-title">
         <header><h2 id="request-title">"What the browser sends back"</h2></header>
         <QuestionForm question={edit @scenario.question}/>

@@ -58,14 +58,14 @@ test "a paste can be brought back after two examples have been tried" {
   expect tab.value("Set-Cookie lines") == "mine=1"
 }
 
-type Step = paste | ask | add_response | remove_response | example | start_blank
+type Step = paste | ask | add_box | remove_box | example | start_blank
 
 fn take_step(tab: BrowserTab, step: Step, index: Int) {
   match step {
     :paste => tab.type(lines_field(1), "mine={index}")
     :ask => tab.type("Request to", "example.com/{index}")
-    :add_response => tab.click("Add a later response")
-    :remove_response => if tab.count(css(".response")) > 1 { tab.click("Remove response 1") }
+    :add_box => tab.click("Add a later response")
+    :remove_box => if tab.count(css(".response")) > 1 { tab.click("Remove response 1") }
     :example => open_example(tab, "Signing out doesn’t work")
     :start_blank => tab.click("Start with your own")
   }
@@ -88,7 +88,7 @@ test "Undo brings back everything that any button took away" {
   for index, step in steps {
     before = work(tab)
     take_step(tab, step, index)
-    if step is :remove_response | :example | :start_blank and work(tab) != before {
+    if step is :remove_box | :example | :start_blank and work(tab) != before {
       taken_away.push(before)
     }
   }

@@ -1,20 +1,22 @@
 // Situations to start from, each of which is a common way to lose a session.
 import json { Json }
-import ./rules/history { Response }
+import ./rules/history { PasteBox }
 import ./rules/question { Question }
 
 // Everything that's been typed or chosen on the page.
-pub data Scenario { responses: List<Response> = [Response {}], question: Question = Question {} }
-pub Scenario is Json
+pub data Scenario { boxes: List<PasteBox> = [PasteBox {}], question: Question = Question {} }
+
+// Tabs have always saved their boxes under this name.
+pub Scenario is Json { boxes as "responses" }
 
 pub data Example { key title: Text, scenario: Scenario }
 
-fn response(address: Str, lines: [Str], is_embedded: Bool = false) -> Response {
-  Response { address, lines: lines.map(line => "Set-Cookie: {line}").join("\n"), is_embedded }
+fn box(address: Str, lines: [Str], is_embedded: Bool = false) -> PasteBox {
+  PasteBox { address, lines: lines.map(line => "Set-Cookie: {line}").join("\n"), is_embedded }
 }
 
-fn example(title: Str, take question: Question, take responses: List<Response>) -> Example {
-  Example { title, scenario: Scenario { responses, question } }
+fn example(title: Str, take question: Question, take boxes: List<PasteBox>) -> Example {
+  Example { title, scenario: Scenario { boxes, question } }
 }
 
 const sign_in_elsewhere = """
@@ -34,7 +36,7 @@ pub const all: List<Example> = [
     "Signed out on one subdomain",
     Question { address: "https://shop.example.com/app/cart" },
     [
-      response("https://example.com/login", [
+      box("https://example.com/login", [
         "session=8f2c1e; Path=/; Secure; HttpOnly; SameSite=Lax",
         "theme=light; Domain=example.com; Path=/",
         "theme=dark; Domain=example.com; Path=/; Max-Age=2592000",
@@ -45,21 +47,21 @@ pub const all: List<Example> = [
     ],
   ),
   example("Signing out doesn’t work", Question { address: "https://www.example.com/account" }, [
-    response("https://www.example.com/login", [
+    box("https://www.example.com/login", [
       "session=8f2c1e; Domain=example.com; Path=/; Secure; HttpOnly",
     ]),
-    response("https://www.example.com/logout", ["session=; Path=/; Max-Age=0"]),
+    box("https://www.example.com/logout", ["session=; Path=/; Max-Age=0"]),
   ]),
   example(
     "An old session hides the new one",
     Question { address: "https://example.com/app/inbox" },
     [
-      response("https://example.com/app/login", ["session=old; Secure"]),
-      response("https://example.com/login", ["session=new; Path=/; Secure"]),
+      box("https://example.com/app/login", ["session=old; Secure"]),
+      box("https://example.com/login", ["session=new; Path=/; Secure"]),
     ],
   ),
   example("/app isn’t /apple", Question { address: "https://example.com/apple" }, [
-    response("https://example.com/", [
+    box("https://example.com/", [
       "everywhere=1; Path=/",
       "app=1; Path=/app",
       "inbox=1; Path=/app/inbox",
@@ -69,7 +71,7 @@ pub const all: List<Example> = [
     "Signed out after paying",
     Question { address: "https://shop.example.com/paid", origin: :form_post, delay: :five_minutes },
     [
-      response("https://shop.example.com/checkout", [
+      box("https://shop.example.com/checkout", [
         "session=8f2c1e; Path=/; Secure; HttpOnly",
         "csrf=77b0; Path=/; Secure; SameSite=Strict",
         "order=1042; Path=/paid; Secure; SameSite=None; Max-Age=900",
@@ -77,7 +79,7 @@ pub const all: List<Example> = [
     ],
   ),
   example("A session lost between redirects", Question { address: "https://example.com/" }, [
-    Response { address: "https://id.example.org/password", lines: sign_in_elsewhere },
+    PasteBox { address: "https://id.example.org/password", lines: sign_in_elsewhere },
   ]),
   example(
     "A widget on someone else’s site",
@@ -87,8 +89,8 @@ pub const all: List<Example> = [
       blocks_third_parties: true,
     },
     [
-      response("https://chat.example.com/login", ["session=8f2c1e; Path=/; Secure; SameSite=None"]),
-      response(
+      box("https://chat.example.com/login", ["session=8f2c1e; Path=/; Secure; SameSite=None"]),
+      box(
         "https://chat.example.com/widget",
         ["visitor=41; Path=/", "__Host-chat=c7; Path=/; Secure; SameSite=None; Partitioned"],
         is_embedded: true,

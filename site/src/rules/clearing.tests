@@ -35,7 +35,7 @@ type Visits = List<Visit> where it.size <= 3
 test "each header that clears cookies from a secure address is found, and no other" (
   visits: Visits,
 ) {
-  var boxes = List<Response>(), expected = List<(Int, Text)>()
+  var boxes = List<PasteBox>(), expected = List<(Int, Text)>()
   for visit in visits {
     var lines = "", here: Host? = visit.first
     for hop in visit.hops {
@@ -51,7 +51,7 @@ test "each header that clears cookies from a secure address is found, and no oth
       if here is not none { here = hop.next }
     }
 
-    boxes.push(Response { address: visit.first.written, lines })
+    boxes.push(PasteBox { address: visit.first.written, lines })
   }
 
   expect find_all(boxes).map(found => (found.line_number, found.sender.text())) == expected

@@ -1,13 +1,13 @@
 import ./helpers { noon }
-import ./history { Response, replay }
+import ./history { PasteBox, replay }
 
-fn box(lines: Str, from: Str = "https://example.com/") -> Response {
-  Response { address: from, lines }
+fn box(lines: Str, from: Str = "https://example.com/") -> PasteBox {
+  PasteBox { address: from, lines }
 }
 
 // For each line, the number of the card that shows it.
-fn card_numbers(responses: [Response]) -> List<Int> {
-  played = replay(responses, noon)
+fn card_numbers(boxes: [PasteBox]) -> List<Int> {
+  played = replay(boxes, noon)
   played.entries.map(entry => card_of(played, entry))
 }
 
@@ -62,7 +62,7 @@ table Setting | written: Str {
 
 type Arrival { setting: Setting, source: Source, has_date: Bool }
 
-fn Arrival.response(self) -> Response {
+fn Arrival.box(self) -> PasteBox {
   date = if @has_date { "Date: 1 Jan 2024 10:00:00\n" } else { "" }
   box("{date}Set-Cookie: {@setting.written}", from: @source.written)
 }
@@ -70,7 +70,7 @@ fn Arrival.response(self) -> Response {
 test "each line is shown once, on a copy's card, and only a stored cookie keeps an earlier one" (
   arrivals: List<Arrival>,
 ) {
-  played = replay(arrivals.map(arrival => arrival.response()), noon)
+  played = replay(arrivals.map(arrival => arrival.box()), noon)
   numbers = List.filled_by(arrivals.size, at => at + 1)
   expect cards(played).map(card => card.number) == numbers.filter(number => {
     played.jar.cookies.any(held => held.number == number)

@@ -1,4 +1,4 @@
-// Plays the pasted responses into an empty jar, and records what became of each line.
+// Plays the boxes' cookie lines into an empty jar, and records what became of each line.
 import json { Json }
 import ./address
 import ./chain { Chain, Start }
@@ -8,21 +8,21 @@ import ./jar { Effect, Jar }
 import ./paste
 
 // A box as it was typed, which holds a response or a chain of them.
-pub data Response {
+pub data PasteBox {
   address: Text = "",
   lines: Text = "",
   is_embedded: Bool = false,
   start: Start = :own_link,
 }
 
-pub Response is Json
+pub PasteBox is Json
 
 pub type Outcome = refused(List<Refusal>) | unjudged | offered(Cookie, Effect)
 
+// A cookie line, and what came of it. copies.stet decides which entries get a card.
 pub data Entry {
   key number: Int,
-  // The index of its response.
-  response: Int,
+  box_index: Int,
   line: paste.Line,
   header: Header,
   sender: Sender,
@@ -72,21 +72,21 @@ pub type History {
     }
   }
 
-pub fn replay(responses: [Response], now: Moment) -> History {
+pub fn replay(boxes: [PasteBox], now: Moment) -> History {
   claim result.now == now
 
   // Each pasted cookie gets one entry, in order, with the sender of its own response.
-  claim sources(result.entries) == pasted_in(responses, responses.size)
+  claim sources(result.entries) == pasted_in(boxes, boxes.size)
 
   var history = History { now }
-  for index, response in responses {
-    invariant sources(history.entries) == pasted_in(responses, index)
-    invariant every entry in history.entries { entry.response < index }
+  for index, box in boxes {
+    invariant sources(history.entries) == pasted_in(boxes, index)
+    invariant every entry in history.entries { entry.box_index < index }
 
-    lines = response.read()
+    lines = box.read()
     for at, (line, sender) in lines {
       invariant sources(history.entries)
-        == pasted_in(responses, index) + lines[..at].map(one => (index, one.0, one.1))
+        == pasted_in(boxes, index) + lines[..at].map(one => (index, one.0, one.1))
 
       history.receive(index, line, sender)
     }
@@ -96,7 +96,7 @@ pub fn replay(responses: [Response], now: Moment) -> History {
 }
 
 // A box is left out while its address can't be read, and so are its lines beyond a dead end.
-fn Response.read(self) -> List<(paste.Line, Sender)> {
+fn PasteBox.read(self) -> List<(paste.Line, Sender)> {
   claim if paste.read(@lines) returns found {
     if @follow(found) is some(route) {
       result.map(one => one.0)
@@ -126,7 +126,7 @@ fn Response.read(self) -> List<(paste.Line, Sender)> {
   })
 }
 
-pub fn Response.follow(self, pasted: paste.Paste) -> Chain? {
+pub fn PasteBox.follow(self, pasted: paste.Paste) -> Chain? {
   claim if address.parse(@address) returns from {
     result == chain.follow(from, pasted.replies)
   } else {
@@ -137,13 +137,13 @@ pub fn Response.follow(self, pasted: paste.Paste) -> Chain? {
   chain.follow(from, pasted.replies)
 }
 
-fn History.receive(edit self, response: Int, line: paste.Line, sender: Sender) {
-  proved require every entry in @entries { entry.is_above(response, line.number) }
+fn History.receive(edit self, box_index: Int, line: paste.Line, sender: Sender) {
+  proved require every entry in @entries { entry.is_above(box_index, line.number) }
 
   claim @now == old @now
   claim @entries.last() is some(new)
     and @entries == old @entries + [new]
-    and (new.response, new.line, new.sender) == (response, line, sender)
+    and (new.box_index, new.line, new.sender) == (box_index, line, sender)
 
   number = @entries.size + 1
   parsed = header.parse(line.text)
@@ -153,7 +153,7 @@ fn History.receive(edit self, response: Int, line: paste.Line, sender: Sender) {
     :accepted(made) => :offered(made, @jar.store(made, sender.address.is_secure()))
   }
 
-  @entries.push(Entry { number, response, line, header: parsed, sender, outcome })
+  @entries.push(Entry { number, box_index, line, header: parsed, sender, outcome })
 }
 
 pub fn Entry.effect(self) -> Effect? {
@@ -203,13 +203,15 @@ pub spec fn Entry.lands_on(self, held: Cookie) -> Bool {
     and made.partition == held.partition
 }
 
-spec fn Entry.is_above(self, response: Int, line_number: Int) -> Bool {
-  @response < response or (@response == response and @line.number < line_number)
+spec fn Entry.is_above(self, box_index: Int, line_number: Int) -> Bool {
+  @box_index < box_index or (@box_index == box_index and @line.number < line_number)
 }
 
 pub spec fn are_in_order(entries: [Entry]) -> Bool {
   every at, later in entries {
-    every earlier in 0..at { entries[earlier].is_above(later.response, later.line.number) }
+    every earlier in 0..at {
+      entries[earlier].is_above(later.box_index, later.line.number)
+    }
   }
 }
 
@@ -247,15 +249,15 @@ spec fn has_a_true_effect(entry: Entry, entries: [Entry]) -> Bool {
 }
 
 spec fn sources(entries: [Entry]) -> [(Int, paste.Line, Sender)] {
-  entries.map(entry => (entry.response, entry.line, entry.sender))
+  entries.map(entry => (entry.box_index, entry.line, entry.sender))
 }
 
-// The cookie lines of the first `count` responses.
-spec fn pasted_in(responses: [Response], count: Int) -> [(Int, paste.Line, Sender)] {
-  range_list(0, count).flat_map(index => lines_of(responses, index))
+// The cookie lines of the first `count` boxes.
+spec fn pasted_in(boxes: [PasteBox], count: Int) -> [(Int, paste.Line, Sender)] {
+  range_list(0, count).flat_map(index => lines_of(boxes, index))
 }
 
-spec fn lines_of(responses: [Response], index: Int) -> [(Int, paste.Line, Sender)] {
-  response = responses.get(index) else return []
-  response.read().map(one => (index, one.0, one.1))
+spec fn lines_of(boxes: [PasteBox], index: Int) -> [(Int, paste.Line, Sender)] {
+  box = boxes.get(index) else return []
+  box.read().map(one => (index, one.0, one.1))
 }

@@ -2,15 +2,15 @@ import ./helpers { noon }
 import ./request { Request }
 
 test "each line's fate takes later responses into account" {
-  responses = [
-    Response { address: "example.com", lines: "a=1\nb=1\nc=1; Domain=other.test" },
-    Response { address: "not an address", lines: "a=9" },
-    Response { address: "example.com/x", lines: "a=2\nb=; Max-Age=0\nd=; Max-Age=0" },
+  boxes = [
+    PasteBox { address: "example.com", lines: "a=1\nb=1\nc=1; Domain=other.test" },
+    PasteBox { address: "not an address", lines: "a=9" },
+    PasteBox { address: "example.com/x", lines: "a=2\nb=; Max-Age=0\nd=; Max-Age=0" },
   ]
-  history = replay(responses, noon)
+  history = replay(boxes, noon)
   expect history.entries.map(entry => history.fate(entry))
     == [:replaced_by(4), :deleted_by(5), :refused, :stored, :deletes(2), :expired]
-  expect history.entries.map(entry => entry.response) == [0, 0, 0, 2, 2, 2]
+  expect history.entries.map(entry => entry.box_index) == [0, 0, 0, 2, 2, 2]
 }
 
 // The model below is written from the brief alone, with its hosts and paths related by hand.
@@ -52,7 +52,7 @@ type Step {
   expires: When?,
 }
 
-fn Step.response(self, value: Int) -> Response {
+fn Step.box(self, value: Int) -> PasteBox {
   var line = "{@name.name}={value}; Path={@folder.path}"
   if @domain is some(place) { line.add("; Domain={place.host}") }
   if @max_age is some(when) { line.add("; Max-Age={if when == :past { 0 } else { 60 }}") }
@@ -60,7 +60,7 @@ fn Step.response(self, value: Int) -> Response {
     line.add("; Expires=1 Jan {if when == :past { 2020 } else { 2028 }} 00:00:00")
   }
 
-  Response { address: @from.host, lines: line }
+  PasteBox { address: @from.host, lines: line }
 }
 
 fn Step.is_accepted(self) -> Bool { holds_place(@domain else @from, @from) }
@@ -75,7 +75,7 @@ fn Step.goes_to(self, place: Place, folder: Folder) -> Bool {
 }
 
 test "pasted text gives the same cookies as a plain model" (steps: List<Step>) {
-  history = replay(List.filled_by(steps.size, i => steps[i].response(i)), noon)
+  history = replay(List.filled_by(steps.size, i => steps[i].box(i)), noon)
   last_of_each = List.filled_by(steps.size, i => i).filter(i => {
     steps[i].is_accepted()
       and not steps[i + 1..].any(

@@ -2,7 +2,7 @@
 // decides where a cookie goes, and few hosts and paths, so that lines often meet. The model in
 // history.tests has more of those.
 import ./helpers { noon }
-import ./history { Fate, Response, replay }
+import ./history { Fate, PasteBox, replay }
 import ./question { Delay, Question }
 import ./request { Obstacle, Origin }
 
@@ -83,7 +83,7 @@ type Visit {
   blocks_third_parties: Bool,
 }
 
-fn Step.response(self) -> Response {
+fn Step.box(self) -> PasteBox {
   var line = "Set-Cookie: {@pair()}{@policy.written}"
   if @has_domain { line.add("; Domain=example.com") }
   if @path is some(folder) { line.add("; Path={folder.written}") }
@@ -94,7 +94,7 @@ fn Step.response(self) -> Response {
   if @date is some(span) { line.add("\nDate: {span.date}") }
 
   scheme = if @route == :http { "http" } else { "https" }
-  Response {
+  PasteBox {
     address: "{scheme}://{@host.written}{@page.written}",
     lines: line,
     is_embedded: @route == :frame,
@@ -203,7 +203,7 @@ test "the verdicts, the reasons and the Cookie header are a plain browser's" (
 ) {
   var browser = Browser {}
   for step in steps { browser.receive(step) }
-  played = replay(steps.map(step => step.response()), noon)
+  played = replay(steps.map(step => step.box()), noon)
   expect played.entries.map(entry => played.fate(entry)) == browser.fates
 
   for host in Host.all {
@@ -226,7 +226,7 @@ test "responses that have a Date give the same cards and jar on any day" (
   steps: List<(Step, Span)>,
   clock: u32,
 ) {
-  responses = steps.map(((step, date)) => Step { ..step, date }.response())
-  (today, another_day) = (replay(responses, noon), replay(responses, Moment.from_seconds(clock)))
+  boxes = steps.map(((step, date)) => Step { ..step, date }.box())
+  (today, another_day) = (replay(boxes, noon), replay(boxes, Moment.from_seconds(clock)))
   expect today.entries == another_day.entries and today.jar == another_day.jar
 }

@@ -1,5 +1,5 @@
 import ./helpers { cookie_from, noon }
-import ./history { Response, replay }
+import ./history { PasteBox, replay }
 import ./question { Question }
 import ./request
 
@@ -70,16 +70,16 @@ type Settings = List<Setting> where it.size <= 5
 
 fn spelled(path: [Scrap]) -> Text { "/{path.map(scrap => scrap.written).join("")}" }
 
-fn Setting.response(self) -> Response {
+fn Setting.box(self) -> PasteBox {
   var lines = "a=1"
   if @has_domain { lines.add("; Domain={address.parse(@from.written).host}") }
   if @path is some(path) { lines.add("; Path={spelled(path)}") }
-  Response { address: "{@from.written}{spelled(@page)}", lines }
+  PasteBox { address: "{@from.written}{spelled(@page)}", lines }
 }
 
 // Picking a row writes its address into the request's field, from which it's read again.
-fn pick_every_row(responses: [Response], typed: Str) {
-  played = replay(responses, noon)
+fn pick_every_row(boxes: [PasteBox], typed: Str) {
+  played = replay(boxes, noon)
   cookies = played.jar.cookies
   rows = places(cookies, played.entries.map(entry => entry.sender.address), address.parse(typed))
   expect Set.of(rows.map(row => row.id())).size == rows.size
@@ -99,10 +99,10 @@ test "picking a row sends just the cookies whose lanes are lit" (
   to: Host,
   page: Scraps,
 ) {
-  pick_every_row(settings.map(setting => setting.response()), "{to.written}{spelled(page)}")
+  pick_every_row(settings.map(setting => setting.box()), "{to.written}{spelled(page)}")
 }
 
 test "every row can be picked even if the host has all 253 characters" {
   host = "{"{"a".repeat(49)}.".repeat(5)}com"
-  pick_every_row([Response { address: host, lines: "a=1; Domain={host}" }], host)
+  pick_every_row([PasteBox { address: host, lines: "a=1; Domain={host}" }], host)
 }

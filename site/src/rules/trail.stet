@@ -1,6 +1,6 @@
 // The requests that a chain of redirects made, each with the cookies as they stood then.
 import ./chain { Chain }
-import ./history { Entry, History, Response }
+import ./history { Entry, History, PasteBox }
 import ./jar { Jar }
 import ./request { Request }
 
@@ -13,15 +13,15 @@ pub data Step {
   entries: List<Entry>,
 }
 
-// `followed` is the chain in `response`, which is the box with this index.
-pub fn steps(played: History, index: Int, response: Response, followed: Chain) -> List<Step> {
+// `followed` is the chain in `box`, which has this index.
+pub fn steps(played: History, index: Int, box: PasteBox, followed: Chain) -> List<Step> {
   claim result.size == followed.addresses.size
 
   // No time passes, and nothing is restarted or blocked.
   claim every at, one in result {
     one.asked == (Request {
       address: followed.addresses[at],
-      origin: followed.origin(at, response.start, response.is_embedded),
+      origin: followed.origin(at, box.start, box.is_embedded),
       elapsed: 0,
       is_after_restart: false,
       blocks_third_parties: false,
@@ -43,10 +43,7 @@ pub fn steps(played: History, index: Int, response: Response, followed: Chain) -
     catch_up(edit held, played, stored, start)
     stored = start
     found.push(Step {
-      asked: Request {
-        address,
-        origin: followed.origin(step, response.start, response.is_embedded),
-      },
+      asked: Request { address, origin: followed.origin(step, box.start, box.is_embedded) },
       jar: held,
       codes: codes[step],
       entries: played.entries[start..end],
@@ -80,16 +77,16 @@ fn count_before(played: History, index: Int, followed: Chain, step: Int) -> Int 
   }
 
   played.entries.partition_point(entry => {
-    entry.response < index
-      or (entry.response == index and followed.step_of(entry.line.number) < step)
+    entry.box_index < index
+      or (entry.box_index == index and followed.step_of(entry.line.number) < step)
   })
 }
 
 spec fn is_before(entry: Entry, index: Int, followed: Chain, step: Int) -> Bool {
-  if entry.response == index {
+  if entry.box_index == index {
     followed.step_of(entry.line.number) < step
   } else {
-    entry.response < index
+    entry.box_index < index
   }
 }
 
@@ -107,7 +104,7 @@ spec fn are_alike(ours: [Entry], theirs: [Entry]) -> Bool {
 pub proof fn a_step_sees_just_what_came_before(
   played: History,
   index: Int,
-  response: Response,
+  box: PasteBox,
   followed: Chain,
   step: Int,
   shorter: History,
@@ -118,7 +115,7 @@ pub proof fn a_step_sees_just_what_came_before(
     shorter.entries,
   )
 
-  claim steps(played, index, response, followed)[step].jar == shorter.jar
+  claim steps(played, index, box, followed)[step].jar == shorter.jar
 
   spec earlier = played.entries[..count_before(played, index, followed, step)]
   prove earlier == played.entries.filter(entry => is_before(entry, index, followed, step))

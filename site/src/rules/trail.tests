@@ -71,8 +71,8 @@ fn Answer.text(self) -> Text {
 
 type Visit { first: Place, start: Start, is_embedded: Bool, answers: List<Answer> }
 
-fn Visit.whole(self) -> Response {
-  Response {
+fn Visit.whole(self) -> PasteBox {
+  PasteBox {
     address: @first.text(),
     lines: @answers.map(answer => answer.text()).join("\n"),
     is_embedded: @is_embedded,
@@ -95,11 +95,11 @@ fn Visit.question(self, here: Place, is_post: Bool) -> Question {
 type Hop { question: Question, boxes_before: Int, answers: List<Answer> = [] }
 
 // Adds a box for each response, and returns the requests that were made.
-fn Visit.split(self, edit boxes: List<Response>) -> List<Hop> {
+fn Visit.split(self, edit boxes: List<PasteBox>) -> List<Hop> {
   var here = @first, is_post = true
   var hops: List<Hop> = [Hop { question: @question(here, is_post), boxes_before: boxes.size }]
   for answer in @answers {
-    boxes.push(Response { address: here.text(), lines: answer.text(), is_embedded: @is_embedded })
+    boxes.push(PasteBox { address: here.text(), lines: answer.text(), is_embedded: @is_embedded })
     hops[hops.size - 1].answers.push(answer)
     if answer.status.redirects and answer.target is some(target) {
       here = target.seen_from(here) else break
@@ -114,7 +114,7 @@ fn Visit.split(self, edit boxes: List<Response>) -> List<Hop> {
 type Visits = List<Visit> where it.size <= 3
 
 test "a chain gives the same cards and jar as its responses in separate boxes" (visits: Visits) {
-  var boxes = List<Response>()
+  var boxes = List<PasteBox>()
   for visit in visits { _ = visit.split(edit boxes) }
   (whole, apart) = (replay(visits.map(visit => visit.whole()), noon), replay(boxes, noon))
   expect whole.entries.map(entry => (entry.sender, entry.outcome, whole.fate(entry)))
@@ -123,13 +123,13 @@ test "a chain gives the same cards and jar as its responses in separate boxes" (
 }
 
 test "a step is the answer to its request, given only the responses before it" (visits: Visits) {
-  responses = visits.map(visit => visit.whole())
-  played = replay(responses, noon)
-  var boxes = List<Response>()
-  for index, response in responses {
+  chains = visits.map(visit => visit.whole())
+  played = replay(chains, noon)
+  var boxes = List<PasteBox>()
+  for index, box in chains {
     hops = visits[index].split(edit boxes)
-    followed = response.follow(paste.read(response.lines)) else panic("that's a valid address")
-    found = steps(played, index, response, followed)
+    followed = box.follow(paste.read(box.lines)) else panic("that's a valid address")
+    found = steps(played, index, box, followed)
     expect found.size == hops.size
     for at, hop in hops {
       expect hop.question.request() == found[at].asked

@@ -1,6 +1,6 @@
 // Which cautions appear together, where, and in what order.
 import test_tabs { css }
-import ../rules/history { Response }
+import ../rules/history { PasteBox }
 import ../rules/question { Question }
 import ./helpers {
   answer_cautions, box_cautions, round_trip, sent_names, step_headers, tab_showing,
@@ -24,11 +24,11 @@ test "the answer cautions about the jar first, and then about what's sent" {
   logout = "https://example.com/logout"
   tab = tab_showing(
     [
-      Response {
+      PasteBox {
         address: "https://example.com/",
         lines: "s=1; Path=/\ns=2; Domain=example.com\n{large.join("\n")}",
       },
-      Response { address: logout, lines: "HTTP/1.1 200 OK\nClear-Site-Data: \"cookies\"" },
+      PasteBox { address: logout, lines: "HTTP/1.1 200 OK\nClear-Site-Data: \"cookies\"" },
     ],
     question: Question { address: "https://example.com/", origin: :form_post },
   )

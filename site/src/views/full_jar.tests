@@ -1,6 +1,6 @@
 // The cautions for a site that has more cookies, or larger ones, than Chrome keeps.
 import test_tabs { BrowserTab, css }
-import ../rules/history { Response }
+import ../rules/history { PasteBox }
 import ./helpers {
   add_second_box, answer_cautions, in_box, lines_field, round_trip, tab_showing, verdicts,
 }
@@ -100,9 +100,9 @@ test "a partition's 10,241st byte brings a caution, and changes nothing else" {
 test "subdomains count toward a partition's size" {
   set_time_limit(120s)
   tab = tab_showing([
-    Response { address: "a.example.com", lines: chunk("s0", 3411) },
-    Response { address: "b.example.com", lines: chunk("s1", 3412) },
-    Response { address: "c.example.com", lines: chunk("s2", 3412) },
+    PasteBox { address: "a.example.com", lines: chunk("s0", 3411) },
+    PasteBox { address: "b.example.com", lines: chunk("s1", 3412) },
+    PasteBox { address: "c.example.com", lines: chunk("s2", 3412) },
   ])
   expect answer_cautions(tab) == [too_large]
 }

@@ -3,7 +3,7 @@ import json
 import test_tabs { BrowserTab, css, open_tab }
 import ../examples { Scenario }
 import ../rules/helpers as rule_helpers { reply }
-import ../rules/history { Response }
+import ../rules/history { PasteBox }
 import ../rules/question { Question }
 
 pub fn tab_with(lines: [Text], from: Str = "https://www.example.com/auth/login") -> BrowserTab {
@@ -29,11 +29,11 @@ pub fn add_second_box(tab: BrowserTab, lines: [Text], from: Str = "https://examp
 
 // Loads the boxes from storage, which is quicker than typing them.
 pub fn tab_showing(
-  responses: [Response],
+  boxes: [PasteBox],
   question: Question = Question { address: "https://example.com/" },
 ) -> BrowserTab {
   tab = open_tab("/")
-  tab.store(:session, "scenario", json.encode(Scenario { responses, question }))
+  tab.store(:session, "scenario", json.encode(Scenario { boxes, question }))
   tab.reload()
   tab
 }

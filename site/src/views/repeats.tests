@@ -1,7 +1,7 @@
 // What the page makes of a line that comes more than once.
 import test_tabs { BrowserTab, css }
 import ../rules/helpers as rule_helpers { reply }
-import ../rules/history { Response }
+import ../rules/history { PasteBox }
 import ./helpers { add_second_box, round_trip, tab_showing, tab_with, verdicts }
 
 with test_tabs
@@ -145,7 +145,7 @@ test "a line that two hosts each sent twice came four times, on both of its card
 test "a card that lists no copy still counts those on other cards" {
   set_time_limit(120s)
   hosts = ["example.com", "id.example.com", "example.com"]
-  tab = tab_showing(hosts.map(address => Response { address, lines: "s=1; Path=/" }))
+  tab = tab_showing(hosts.map(address => PasteBox { address, lines: "s=1; Path=/" }))
   expect numbered_verdicts(tab) == ["2 Accepted", "3 Accepted"]
   expect counts(tab) == ["This line came 3 times.", "This line came 3 times."]
   expect copies_on(tab, 2) == [] and copies_on(tab, 3) == ["#1 on line 1 from https://example.com/"]

@@ -2,7 +2,7 @@
 import extra/code_view
 import ../rules/chain { Chain, Start }
 import ../rules/cookie { Cookie }
-import ../rules/history { History, Response }
+import ../rules/history { History, PasteBox }
 import ../rules/jar
 import ../rules/request
 import ../rules/trail { Step }
@@ -17,16 +17,16 @@ const short_header = 80
 // About the most that one site's steps can send in Chrome, all told.
 const many_links = chain.max_redirects * jar.max_per_site
 
-pub view Trail(index: Int, edit response: Response, followed: Chain, history: History) {
-  live steps = trail.steps(history, index, @response, followed)
+pub view Trail(index: Int, edit box: PasteBox, followed: Chain, history: History) {
+  live steps = trail.steps(history, index, @box, followed)
 
   <div class="trail">
     <header>
       <h3>"The trail"</h3>
-      if not @response.is_embedded {
+      if not @box.is_embedded {
         <div class="start">
           <label for="start-{index}">"How it began"</label>
-          <select id="start-{index}" value={edit @response.start}>
+          <select id="start-{index}" value={edit @box.start}>
             for start in Start.all {
               <option value={start.name}>{redirects.start_label(start)}</option>
             }

@@ -1,7 +1,7 @@
 import test_tabs { BrowserTab, becomes_true, css, open_tab }
 import ../rules/chain { Start }
 import ../rules/helpers as rule_helpers { reply }
-import ../rules/history { Response }
+import ../rules/history { PasteBox }
 import ../rules/question { Question }
 import ../rules/request { Origin }
 import ./helpers {
@@ -295,14 +295,14 @@ test "each step gives the two-minute caution for the same cookies as the answer 
     ("example.com/c", reply(200, cookies: ["c0=3; SameSite=Lax"])),
   ]
 
-  var boxes: List<Response> = [Response { address: "example.com", lines: lines.join("\n") }]
-  whole = Response { address: hops[0].0, lines: hops.map(hop => hop.1).join("\n"), start }
+  var boxes: List<PasteBox> = [PasteBox { address: "example.com", lines: lines.join("\n") }]
+  whole = PasteBox { address: hops[0].0, lines: hops.map(hop => hop.1).join("\n"), start }
   tab = tab_showing(boxes + [whole])
   for at, (address, response) in hops {
     answer = tab_showing(boxes, question: Question { address, origin: origins[at] })
     expected = on_borrowed_time(answer_cautions(answer))
     expect expected.is_empty() == (origins[at] != :form_post)
     expect on_borrowed_time(in_step(tab, at + 1, ".caution")) == expected
-    boxes.push(Response { address, lines: response })
+    boxes.push(PasteBox { address, lines: response })
   }
 }

@@ -1,6 +1,6 @@
 import ../rules/header
 import ../rules/helpers { cookie_from, noon, to }
-import ../rules/history { Response, replay }
+import ../rules/history { PasteBox, replay }
 import ../rules/request
 
 fn why_not(text: Str, asked: Request, from: Str = "example.com") -> List<Text> {
@@ -87,31 +87,31 @@ type Kind = partitioned | embedded | shared
 type Chunks { host: Host, kind: Kind, lengths: List<Length> }
 
 test "a caution gives each partition's total that's over 10,240 bytes, and no other" (
-  boxes: List<Chunks>,
+  drawn: List<Chunks>,
 ) {
-  var responses = List<Response>(), totals = Map<(Text, Bool?), Int>()
-  for index, box in boxes {
-    flag = if box.kind == :shared { "" } else { "; Partitioned" }
+  var boxes = List<PasteBox>(), totals = Map<(Text, Bool?), Int>()
+  for index, chunks in drawn {
+    flag = if chunks.kind == :shared { "" } else { "; Partitioned" }
     var lines = ""
-    for at, length in box.lengths {
+    for at, length in chunks.lengths {
       pair = "{index.zero_pad(2)}{at.zero_pad(2)}={"é".repeat(length.letters)}"
 
       // A cookie that's replaced counts once.
       lines.add("{pair}; Secure; SameSite=None{flag}\n".repeat(2))
-      if box.kind == :shared or length == :excess { continue }
-      partition = if box.kind == :embedded { none } else { some(box.host.is_encrypted) }
-      totals.get_or_insert((box.host.site, partition), 0) += pair.size - 1
+      if chunks.kind == :shared or length == :excess { continue }
+      partition = if chunks.kind == :embedded { none } else { some(chunks.host.is_encrypted) }
+      totals.get_or_insert((chunks.host.site, partition), 0) += pair.size - 1
     }
 
-    responses.push(Response {
-      address: box.host.written,
+    boxes.push(PasteBox {
+      address: chunks.host.written,
       lines,
-      is_embedded: box.kind == :embedded,
+      is_embedded: chunks.kind == :embedded,
     })
   }
 
   totals.retain((_, total) => total > 10_240)
-  found = overflows(replay(responses, noon).jar).filter_map(text => {
+  found = overflows(replay(boxes, noon).jar).filter_map(text => {
     (start, some(_)) = text.cut_text(" bytes") else return none
     some(Text(start))
   })
@@ -121,8 +121,8 @@ test "a caution gives each partition's total that's over 10,240 bytes, and no ot
 
 test "a site's partitions are told apart" {
   lines = List.filled_by(3, i => "s{i}={"x".repeat(4000)}; Secure; SameSite=None; Partitioned")
-  box = Response { address: "http://localhost", lines: lines.join("\n") }
-  [plain, embedded] = overflows(replay([box, Response { ..box, is_embedded: true }], noon).jar)
+  box = PasteBox { address: "http://localhost", lines: lines.join("\n") }
+  [plain, embedded] = overflows(replay([box, PasteBox { ..box, is_embedded: true }], noon).jar)
     else panic("there are two")
   expect plain.contains("cookies that were set over plain http,")
   expect embedded.contains("cookies that were set inside another site’s page,")

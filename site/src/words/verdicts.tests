@@ -1,8 +1,8 @@
 import ../rules/helpers { noon }
-import ../rules/history { Response, replay }
+import ../rules/history { PasteBox, replay }
 
 fn played(lines: Str, from: Str = "www.example.com") -> History {
-  replay([Response { address: from, lines }], noon)
+  replay([PasteBox { address: from, lines }], noon)
 }
 
 fn why_rejected(line: Str, from: Str = "www.example.com") -> List<Text> {
@@ -33,11 +33,11 @@ test "a rejection gives the line's own size, sender and Domain" {
 }
 
 test "a line from plain http is told which Secure cookie is in its way" {
-  responses = [
-    Response { address: "https://example.com", lines: "b=1; Secure\na=1; Secure" },
-    Response { address: "http://example.com", lines: "a=2" },
+  boxes = [
+    PasteBox { address: "https://example.com", lines: "b=1; Secure\na=1; Secure" },
+    PasteBox { address: "http://example.com", lines: "a=2" },
   ]
-  expect rejections(replay(responses, noon).entry(3))
+  expect rejections(replay(boxes, noon).entry(3))
     == ["It came over plain http, which may not overwrite or hide the Secure cookie #2."]
 }
 
@@ -85,11 +85,11 @@ test "a sign-out that's repeated isn't said to have deleted nothing" {
 }
 
 test "what a copy replaced on another host isn't said to have the card's domain" {
-  responses = [
-    Response { address: "id.example.com", lines: "a=0\na=1\na=2" },
-    Response { address: "example.com", lines: "a=1" },
+  boxes = [
+    PasteBox { address: "id.example.com", lines: "a=0\na=1\na=2" },
+    PasteBox { address: "example.com", lines: "a=1" },
   ]
-  all = replay(responses, noon)
+  all = replay(boxes, noon)
   expect relations(all, all.entry(4)) == [
     "When it came earlier, it replaced #1.",
     "Stays separate from #3, because their domains differ.",
@@ -98,11 +98,11 @@ test "what a copy replaced on another host isn't said to have the card's domain"
 
 test "an earlier copy that was rejected for a reason of its own gives it" {
   line = each("a=1; Secure", "a=1; Secure; Domain=other.test")
-  responses = [
-    Response { address: "http://example.com", lines: line },
-    Response { address: "https://example.com", lines: line },
+  boxes = [
+    PasteBox { address: "http://example.com", lines: line },
+    PasteBox { address: "https://example.com", lines: line },
   ]
-  expect copies_on(replay(responses, noon), 2) == [
+  expect copies_on(replay(boxes, noon), 2) == [
     "#1 on line 1 from `http://example.com/` (Rejected) It’s marked Secure, but came over plain http.",
   ]
 }
@@ -145,8 +145,8 @@ type Trial { host: Host, is_https: Bool, is_embedded: Bool, pair: Pair, extras: 
 // The third line has this Domain, and the first two are there for it to replace or delete.
 fn Trial.play(self, domain: Str) -> History {
   host = @host.written
-  earlier = Response { address: host, lines: "a=0\na=1; Domain={host}" }
-  later = Response {
+  earlier = PasteBox { address: host, lines: "a=0\na=1; Domain={host}" }
+  later = PasteBox {
     address: "{if @is_https { "https" } else { "http" }}://{host}",
     lines: "Set-Cookie: {@pair.written}{@extras.map(one => one.written).join("")}; Domain={domain}",
     is_embedded: @is_embedded,

@@ -1,10 +1,14 @@
 // Reads a header's value, which is beside its label or on the next line that isn't blank.
 import ../cookie_date
-import ./lines { Label, has_no_value, is_bare_cookie, is_known_name, is_past_headers, line_above, line_below }
+import ./lines {
+  Label, has_no_value, is_bare_cookie, is_known_name, is_past_headers, line_above, line_below,
+}
 import ./shapes { cut_name, is_lone_name, is_spaced_header, starts_with_plain_name }
 import ./status_lines { before_status }
 
-pub fn location_named_at(lines: [Str], at: Int) -> Text? { try value_named_at(lines, at, :location) }
+pub fn location_named_at(lines: [Str], at: Int) -> Text? {
+  try value_named_at(lines, at, :location)
+}
 
 pub fn date_named_at(lines: [Str], at: Int) -> Moment? {
   cookie_date.parse(try value_named_at(lines, at, :date))
@@ -24,7 +28,11 @@ pub fn find_clearing_lines(lines: [Str]) -> List<Int> {
 }
 
 fn value_named_at(lines: [Str], at: Int, label: Label) -> Str? {
-  if label.is_alone_on(lines[at]) { value_below(lines, at, label) } else { value_beside(lines[at], label) }
+  if label.is_alone_on(lines[at]) {
+    value_below(lines, at, label)
+  } else {
+    value_beside(lines[at], label)
+  }
 }
 
 pub fn value_beside(line: Str, label: Label) -> Str? {
@@ -57,10 +65,9 @@ pub fn value_below(lines: [Str], at: Int, label: Label) -> Str? {
         or is_known_name(start)
     }
     // Last-Modified, or a cookie with an Expires, would pass for a date.
-    :date | :clear_site_data =>
-      has_no_value(lines, at, next_at)
-        or starts_with_plain_name(next)
-        or is_bare_cookie(next, has_labels: false)
+    :date | :clear_site_data => has_no_value(lines, at, next_at)
+      or starts_with_plain_name(next)
+      or is_bare_cookie(next, has_labels: false)
   }
 
   if is_something_else { none } else { next }

@@ -10,10 +10,10 @@ const digits = ascii_set("0123456789")
 const usual_names = ["cache-control", "content-length", "content-type", "date"]
 
 // The headers that the page reads.
-pub table Label | spelling: Str {
-  set_cookie | "set-cookie"
-  location | "location"
-  date | "date"
+pub table Label   | spelling: Str {
+  set_cookie      | "set-cookie"
+  location        | "location"
+  date            | "date"
   clear_site_data | "clear-site-data"
 }
 
@@ -83,4 +83,3 @@ pub spec fn is_plain_pair(line: Str) -> Bool {
   (name, some(_)) = line.cut('=') else return false
   every c in name { c is 'a'..='z' | 'A'..='Z' | '0'..='9' | '-' | '_' | '.' }
 }
-

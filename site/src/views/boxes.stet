@@ -1,8 +1,8 @@
-// Where the responses are pasted, in the order that they arrived.
+// The boxes that responses are pasted into, in the order that they arrived.
 import icons { Icon }
 import extra/code_view { CodeField, Mark }
 import ../rules/chain
-import ../rules/history { History, Response }
+import ../rules/history { History, PasteBox }
 import ../rules/paste
 import ../words/prose
 import ../words/redirects
@@ -10,10 +10,10 @@ import ./address_field { AddressField }
 import ./parts { Caution, Fates }
 import ./trail { Trail }
 
-pub view Responses(edit responses: List<Response>, history: History, on.remove: Int) {
+pub view Boxes(edit boxes: List<PasteBox>, history: History, on.remove: Int) {
   fn add() {
-    @responses.push(Response { address: @responses.last()?.address else "" })
-    Window.focus("sender-{@responses.size - 1}")
+    @boxes.push(PasteBox { address: @boxes.last()?.address else "" })
+    Window.focus("sender-{@boxes.size - 1}")
   }
 
   <section id="responses" aria-labelledby="responses-title" tabindex="-1">
@@ -23,10 +23,10 @@ pub view Responses(edit responses: List<Response>, history: History, on.remove: 
         <Icon name={icons.plus}/>"Add a later response"
       </button>
     </header>
-    for index in 0..@responses.size {
+    for index in 0..@boxes.size {
       <div class="response panel" role="group" aria-label="Response {index + 1}">
-        <Editor index={index} response={edit @responses[index]} history={history}/>
-        if @responses.size > 1 {
+        <Editor index={index} box={edit @boxes[index]} history={history}/>
+        if @boxes.size > 1 {
           <button
             class="remove ghost icon small"
             aria-label="Remove response {index + 1}"
@@ -40,19 +40,19 @@ pub view Responses(edit responses: List<Response>, history: History, on.remove: 
   </section>
 }
 
-view Editor(index: Int, edit response: Response, history: History) {
-  live pasted = paste.read(@response.lines)
-  live followed = @response.follow(@pasted)
-  live entries = history.entries.filter(entry => entry.response == index)
+view Editor(index: Int, edit box: PasteBox, history: History) {
+  live pasted = paste.read(@box.lines)
+  live followed = @box.follow(@pasted)
+  live entries = history.entries.filter(entry => entry.box_index == index)
 
-  <AddressField label="Response from" id="sender-{index}" typed={edit @response.address}/>
+  <AddressField label="Response from" id="sender-{index}" typed={edit @box.address}/>
   <CodeField
     aria-label="Set-Cookie lines"
     placeholder="Paste Set-Cookie lines, or all the headers"
-    value={edit @response.lines}
+    value={edit @box.lines}
   />
   <label class="option">
-    <input type="checkbox" checked={edit @response.is_embedded}/>
+    <input type="checkbox" checked={edit @box.is_embedded}/>
     "This answered a fetch or a frame on another site"
   </label>
   if @followed is none and not @pasted.cookies.is_empty() {
@@ -74,7 +74,7 @@ view Editor(index: Int, edit response: Response, history: History) {
   }
   if @followed is some(followed) and not followed.redirects.is_empty() {
     <div class="outcome">
-      <Trail index={index} response={edit @response} followed={followed} history={history}/>
+      <Trail index={index} box={edit @box} followed={followed} history={history}/>
     </div>
   } else if not @entries.is_empty() {
     <div class="outcome"><Fates entries={@entries} history={history}/></div>
