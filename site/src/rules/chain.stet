@@ -3,7 +3,7 @@
 import json { Json }
 import ./address { Address }
 import ./paste { Line, Paste }
-import ./paste/responses { Reply, are_end_to_end }
+import ./paste/responses { Response, are_end_to_end }
 import ./request { Origin }
 
 // Chrome gives up at about this many. A chain here follows them all.
@@ -17,11 +17,11 @@ pub data Redirect { code: Int, location: Text, last_line: Int }
 
 // Each step has an address, and ends with the redirect that has its index.
 pub type Chain {
-  pub readonly replies: List<Reply>,
+  pub readonly responses: List<Response>,
   pub readonly redirects: List<Redirect>,
   pub readonly addresses: List<Address>,
 }
-  claim @redirects == redirects_in(@replies)
+  claim @redirects == redirects_in(@responses)
   claim 1 <= @addresses.size <= @redirects.size + 1
   // Each Location is resolved against the address that redirected. The chain goes on until one
   // can't be read.
@@ -31,30 +31,30 @@ pub type Chain {
     }
   }
 
-pub fn follow(first: Address, replies: [Reply]) -> Chain {
-  claim result.addresses[0] == first and result.replies == replies
+pub fn follow(first: Address, responses: [Response]) -> Chain {
+  claim result.addresses[0] == first and result.responses == responses
 
-  redirects = replies.filter_map(reply => as_redirect(reply))
+  redirects = responses.filter_map(response => as_redirect(response))
   var addresses: List<Address> = [first]
   for step, redirect in redirects {
     next = addresses[step].resolve(redirect.location) else break
     addresses.push(next)
   }
 
-  Chain { replies, redirects, addresses }
+  Chain { responses, redirects, addresses }
 }
 
-fn as_redirect(reply: Reply) -> Redirect? {
+fn as_redirect(response: Response) -> Redirect? {
   claim (result is not none)
-    == ([301, 302, 303, 307, 308].has(reply.code) and reply.location is not none)
+    == ([301, 302, 303, 307, 308].has(response.code) and response.location is not none)
   claim if result is some(found) {
-    found.code == reply.code
-      and found.location == reply.location
-      and found.last_line == reply.last_line
+    found.code == response.code
+      and found.location == response.location
+      and found.last_line == response.last_line
   }
 
-  if reply.code is not 301 | 302 | 303 | 307 | 308 { return none }
-  Redirect { code: reply.code, location: try reply.location, last_line: reply.last_line }
+  if response.code is not 301 | 302 | 303 | 307 | 308 { return none }
+  Redirect { code: response.code, location: try response.location, last_line: response.last_line }
 }
 
 pub fn Chain.step_of(self, line_number: Int) -> Int {
@@ -77,8 +77,8 @@ pub fn Chain.is_too_long(self) -> Bool { min(@redirects.size, @addresses.size) >
 // The status codes that answered each step.
 pub fn Chain.codes(self) -> List<List<Int>> {
   var codes = List.filled(@addresses.size, List<Int>())
-  for reply in @replies {
-    if edit codes.get(@step_of(reply.first_line)) is some(own) { own.push(reply.code) }
+  for response in @responses {
+    if edit codes.get(@step_of(response.first_line)) is some(own) { own.push(response.code) }
   }
 
   codes
@@ -110,10 +110,10 @@ pub fn Chain.origin(self, step: Int, start: Start, is_embedded: Bool) -> Origin 
 
 // Whether a response follows one that doesn't lead to it, so that it may be from anywhere.
 pub fn has_gap(pasted: Paste) -> Bool {
-  replies = pasted.replies
-  if replies.size < 2 { return false }
-  pasted.cookies.any(line => line.number < replies[0].first_line)
-    or replies[..replies.size - 1].any(
+  responses = pasted.responses
+  if responses.size < 2 { return false }
+  pasted.cookies.any(line => line.number < responses[0].first_line)
+    or responses[..responses.size - 1].any(
       one => as_redirect(one) is none and one.code is not 100..=199
     )
 }
@@ -126,44 +126,44 @@ pub proof fn only_a_redirect_moves_the_sender(
   line: Int,
   earlier_line: Int,
 ) {
-  require are_end_to_end(followed.replies) and 0 <= at < followed.replies.size
-  require followed.replies[at].first_line <= line <= followed.replies[at].last_line
+  require are_end_to_end(followed.responses) and 0 <= at < followed.responses.size
+  require followed.responses[at].first_line <= line <= followed.responses[at].last_line
   require if at > 0 {
-    followed.replies[at - 1].first_line <= earlier_line <= followed.replies[at - 1].last_line
+    followed.responses[at - 1].first_line <= earlier_line <= followed.responses[at - 1].last_line
   }
 
   claim if at == 0 { followed.sender_of(line) == followed.addresses[0] }
   claim if at > 0 {
-    match (followed.sender_of(earlier_line), as_redirect(followed.replies[at - 1])) {
+    match (followed.sender_of(earlier_line), as_redirect(followed.responses[at - 1])) {
       (some(from), some(redirect)) => followed.sender_of(line) == from.resolve(redirect.location)
       else => followed.sender_of(line) == followed.sender_of(earlier_line)
     }
   }
 
-  earlier_redirects_give_the_step(followed.replies, at, line)
+  earlier_redirects_give_the_step(followed.responses, at, line)
   if at > 0 {
-    earlier_redirects_give_the_step(followed.replies, at - 1, earlier_line)
+    earlier_redirects_give_the_step(followed.responses, at - 1, earlier_line)
   }
 }
 
-spec fn redirects_in(replies: [Reply]) -> [Redirect] {
-  replies.filter_map(reply => as_redirect(reply))
+spec fn redirects_in(responses: [Response]) -> [Redirect] {
+  responses.filter_map(response => as_redirect(response))
 }
 
-proof fn earlier_redirects_give_the_step(replies: [Reply], at: Int, line: Int) {
-  require are_end_to_end(replies) and 0 <= at < replies.size
-  require replies[at].first_line <= line <= replies[at].last_line
+proof fn earlier_redirects_give_the_step(responses: [Response], at: Int, line: Int) {
+  require are_end_to_end(responses) and 0 <= at < responses.size
+  require responses[at].first_line <= line <= responses[at].last_line
 
-  spec step = redirects_in(replies[..at]).size
+  spec step = redirects_in(responses[..at]).size
 
-  claim redirects_in(replies).count(redirect => redirect.last_line < line) == step
-  claim if as_redirect(replies[at]) is some(own) {
-    redirects_in(replies).get(step) == own and redirects_in(replies[..at + 1]).size == step + 1
+  claim redirects_in(responses).count(redirect => redirect.last_line < line) == step
+  claim if as_redirect(responses[at]) is some(own) {
+    redirects_in(responses).get(step) == own and redirects_in(responses[..at + 1]).size == step + 1
   } else {
-    redirects_in(replies[..at + 1]).size == step
+    redirects_in(responses[..at + 1]).size == step
   }
 
-  prove every reply in replies[..at] { reply.last_line < line }
-  prove every reply in replies[at..] { reply.last_line >= line }
-  prove redirects_in(replies) == redirects_in(replies[..at]) + redirects_in(replies[at..])
+  prove every response in responses[..at] { response.last_line < line }
+  prove every response in responses[at..] { response.last_line >= line }
+  prove redirects_in(responses) == redirects_in(responses[..at]) + redirects_in(responses[at..])
 }

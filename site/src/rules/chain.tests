@@ -1,28 +1,28 @@
-import ./helpers { reply }
+import ./helpers { response }
 
 fn senders(responses: [Text]) -> List<Text> {
   pasted = paste.read(responses.join("\n"))
-  followed = follow(address.parse("a.test/"), pasted.replies)
+  followed = follow(address.parse("a.test/"), pasted.responses)
   pasted.cookies.map(line => followed.sender_of(line.number)?.text() else "cut off")
 }
 
 test "only five codes redirect" {
   code = each(100..600)
   to: Text = if [301, 302, 303, 307, 308].has(code) { "https://b.test/" } else { "https://a.test/" }
-  expect senders([reply(code, "//b.test", ["a=1"]), reply(200, cookies: ["b=2"])])
+  expect senders([response(code, "//b.test", ["a=1"]), response(200, cookies: ["b=2"])])
     == ["https://a.test/", to]
 }
 
 test "a response that no redirect leads to keeps the address before it, and not the box's" {
   expect senders([
     "Set-Cookie: a=1",
-    reply(302, "//b.test/x/"),
-    reply(103, cookies: ["b=2"]),
-    reply(401, cookies: ["c=3"]),
-    reply(302, "y", ["d=4"]),
-    reply(302, "myapp://done", ["e=5"]),
-    reply(302, "https://c.test/", ["f=6"]),
-    reply(200, cookies: ["g=7"]),
+    response(302, "//b.test/x/"),
+    response(103, cookies: ["b=2"]),
+    response(401, cookies: ["c=3"]),
+    response(302, "y", ["d=4"]),
+    response(302, "myapp://done", ["e=5"]),
+    response(302, "https://c.test/", ["f=6"]),
+    response(200, cookies: ["g=7"]),
   ])
     == [
       "https://a.test/", "https://b.test/x/", "https://b.test/x/", "https://b.test/x/",
@@ -31,19 +31,19 @@ test "a response that no redirect leads to keeps the address before it, and not 
 }
 
 fn is_gap_after(first: Str) -> Bool {
-  has_gap(paste.read("{first}\n{reply(302, "/x")}\n{reply(200)}"))
+  has_gap(paste.read("{first}\n{response(302, "/x")}\n{response(200)}"))
 }
 
 test "there's a gap after any response but a redirect or a 1xx" {
-  expect is_gap_after(each(reply(200), reply(302), reply(304, "/x"), "Set-Cookie: a=1"))
+  expect is_gap_after(each(response(200), response(302), response(304, "/x"), "Set-Cookie: a=1"))
   expect not is_gap_after(
-    each(reply(100), reply(199), reply(308, "myapp://done"), "> GET / HTTP/2")
+    each(response(100), response(199), response(308, "myapp://done"), "> GET / HTTP/2")
   )
-  expect not has_gap(paste.read("Set-Cookie: a=1\n{reply(200)}"))
+  expect not has_gap(paste.read("Set-Cookie: a=1\n{response(200)}"))
 }
 
 fn origin_of_second_step(first: Str, location: Str) -> Origin {
-  followed = follow(address.parse(first), paste.read(reply(302, location)).replies)
+  followed = follow(address.parse(first), paste.read(response(302, location)).responses)
   followed.origin(1, :own_link, is_embedded: false)
 }
 
@@ -59,8 +59,8 @@ test "a site takes in its subdomains and ports, and a host with no site stands a
 }
 
 fn is_too_long_with_dead_end(at: Int) -> Bool {
-  responses = List.filled_by(25, i => reply(302, if i == at { "myapp://done" } else { "/" }))
-  follow(address.parse("a.test"), paste.read(responses.join("\n")).replies).is_too_long()
+  responses = List.filled_by(25, i => response(302, if i == at { "myapp://done" } else { "/" }))
+  follow(address.parse("a.test"), paste.read(responses.join("\n")).responses).is_too_long()
 }
 
 test "a dead end counts toward the 20 redirects, and those beyond it don't" {

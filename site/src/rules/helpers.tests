@@ -23,7 +23,7 @@ pub fn to(typed: Str, origin: Origin = :same_site, elapsed: Int = 0) -> Request 
 }
 
 // One response as `curl -i` prints it, once it's joined to the next by a newline.
-pub fn reply(code: Int, location: Str = "", cookies: [Text] = []) -> Text {
+pub fn response(code: Int, location: Str = "", cookies: [Text] = []) -> Text {
   var text = "HTTP/1.1 {code} Reason\n"
   if not location.is_empty() { text.add("Location: {location}\n") }
   for line in cookies { text.add("Set-Cookie: {line}\n") }

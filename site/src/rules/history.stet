@@ -128,13 +128,13 @@ fn PasteBox.read(self) -> List<(paste.Line, Sender)> {
 
 pub fn PasteBox.follow(self, pasted: paste.Paste) -> Chain? {
   claim if address.parse(@address) returns from {
-    result == chain.follow(from, pasted.replies)
+    result == chain.follow(from, pasted.responses)
   } else {
     result is none
   }
 
   from = address.parse(@address) catch _ { return none }
-  chain.follow(from, pasted.replies)
+  chain.follow(from, pasted.responses)
 }
 
 fn History.receive(edit self, box_index: Int, line: paste.Line, sender: Sender) {

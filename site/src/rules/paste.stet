@@ -6,7 +6,7 @@ import ./paste/lines {
   has_no_value, is_bare_cookie, is_cookie_label, is_pair, is_plain_pair, is_status_line,
   is_usual_name, line_above,
 }
-import ./paste/responses { Reply, find_replies, is_first_date_around, response_dates }
+import ./paste/responses { Response, find_responses, is_first_date_around, response_dates }
 import ./paste/shapes { cut_name, is_legal_header, is_lone_name }
 import ./paste/status_lines { begins_response }
 
@@ -21,7 +21,7 @@ pub fn Line.sent_at(self, now: Moment) -> Moment { @date else now }
 pub data Paste {
   cookies: List<Line> = [],
   skipped: List<Int> = [],
-  replies: List<Reply> = [],
+  responses: List<Response> = [],
   // The lines with a Clear-Site-Data label whose list takes in cookies.
   clearing_lines: List<Int> = [],
 }
@@ -39,7 +39,7 @@ fn without_curl_margin(line: Str) -> Str {
 
 fn read_lines(lines: [Str]) -> Paste {
   // A whole response has no cookie without a label.
-  claim if result.replies.size > 0 {
+  claim if result.responses.size > 0 {
     every cookie in result.cookies { is_labeled(cookie, lines) }
   }
 
@@ -48,7 +48,7 @@ fn read_lines(lines: [Str]) -> Paste {
   claim every cookie in result.cookies { is_labeled(cookie, lines) or stands_alone(cookie, lines) }
 
   // A list of bare cookies loses none.
-  claim if result.replies.size == 0 and not is_from_devtools(lines) {
+  claim if result.responses.size == 0 and not is_from_devtools(lines) {
     every at in 0..lines.size { is_found_if_plain(lines, at, result.cookies) }
   }
 
@@ -69,17 +69,17 @@ fn read_lines(lines: [Str]) -> Paste {
   // No cookie's line is also taken for a status line.
   claim every cookie in result.cookies { not begins_response(lines, cookie.number - 1) }
 
-  claim result.replies == find_replies(lines)
+  claim result.responses == find_responses(lines)
 
   dates = response_dates(lines)
-  replies = find_replies(lines)
+  responses = find_responses(lines)
   clues = Clues {
-    is_whole_response: not replies.is_empty(),
+    is_whole_response: not responses.is_empty(),
     has_names_above: lines.any(line => is_cookie_label(line) or is_usual_name(line)),
     has_labels: lines.any(line => value_beside(line, :set_cookie) is not none),
   }
 
-  var paste = Paste { replies, clearing_lines: find_clearing_lines(lines) }
+  var paste = Paste { responses, clearing_lines: find_clearing_lines(lines) }
   for index, line in lines {
     // A cookie's line has a label or is below one, or else the paste has no status line at all.
     invariant every cookie in paste.cookies {

@@ -21,7 +21,7 @@ test "the rest of a response is skipped" {
   expect read(lines.join("\r\n")) == Paste {
     cookies: [Line { number: 5, text: "a=1" }],
     skipped: [1, 2, 3, 4, 6],
-    replies: [Reply { first_line: 2, last_line: 6, code: 200 }],
+    responses: [Response { first_line: 2, last_line: 6, code: 200 }],
   }
 }
 
@@ -75,7 +75,7 @@ test "a status line rules out bare cookies, even those above it" {
     (" \t< HTTP/1.1 200 OK", 200),
   )
   expect read("a=1\n{status}\nb=2")
-    == Paste { skipped: [1, 2, 3], replies: [Reply { first_line: 2, last_line: 3, code }] }
+    == Paste { skipped: [1, 2, 3], responses: [Response { first_line: 2, last_line: 3, code }] }
 }
 
 test "a line that's only like a status line leaves bare cookies alone" {
@@ -157,7 +157,7 @@ test "a whole response gives just its labeled cookies, in order" (
   lines.insert(before.size, "HTTP/1.1 200 OK")
   paste = read(layout.apply(lines.join("\n")))
   expect paste.cookies.map(line => line.text) == labeled
-  expect paste.replies.size == 1
+  expect paste.responses.size == 1
 }
 
 test "a one-word value doesn't put a copy from DevTools out of step" {
@@ -336,7 +336,7 @@ test "each cookie has its own response's first Date, however that's labeled" (
 }
 
 fn locations(lines: [Text]) -> List<Text?> {
-  read(lines.join("\n")).replies.map(reply => reply.location)
+  read(lines.join("\n")).responses.map(response => response.location)
 }
 
 test "a Location may look like a header, a name or a cookie, however it's labeled" {
@@ -397,7 +397,7 @@ test "each response has its code, and its own first Location that isn't empty" (
   }
 
   paste = read(layout.apply(lines.join("\n")))
-  expect paste.replies.map(reply => (reply.code, reply.location)) == expected
+  expect paste.responses.map(response => (response.code, response.location)) == expected
   expect paste.cookies.size == cookies
 }
 
@@ -439,11 +439,11 @@ fn print_all(responses: [Printed], joint: Str) -> Text {
 // All that the verdicts, the trail and the Cookie header take from a paste: each response's code
 // and Location, and each cookie's text, Date and response.
 fn meaning(pasted: Str) -> (List<(Int, Text?)>, List<(Text, Moment?, Int)>) {
-  Paste { cookies, replies, .. } = read(pasted)
+  Paste { cookies, responses, .. } = read(pasted)
   (
-    replies.map(reply => (reply.code, reply.location)),
+    responses.map(response => (response.code, response.location)),
     cookies.map(line => {
-      (line.text, line.date, replies.count(reply => reply.first_line <= line.number))
+      (line.text, line.date, responses.count(response => response.first_line <= line.number))
     }),
   )
 }
@@ -460,12 +460,14 @@ test "a status line means the same after other text as on a line of its own" (
 test "no labeled cookie is lost to a status line that's in it" {
   label = Label.all[each(0..Label.all.size)].written
   value = "{each("a=", "a=1; b", "nameless", "my name=", "[1]", "é")}HTTP/1.1 302 Found"
-  (above, replies) = each(("", 0), ("HTTP/1.1 200 OK\n", 1))
+  (above, responses) = each(("", 0), ("HTTP/1.1 200 OK\n", 1))
   paste = read("{above}{label}{value}\nLocation: /x")
-  expect paste.cookies.map(line => line.text) == [value] and paste.replies.size == replies
+  expect paste.cookies.map(line => line.text) == [value] and paste.responses.size == responses
 }
 
-fn codes(lines: [Text]) -> List<Int> { read(lines.join("\n")).replies.map(reply => reply.code) }
+fn codes(lines: [Text]) -> List<Int> {
+  read(lines.join("\n")).responses.map(response => response.code)
+}
 
 test "a status line after other text needs a header below it" {
   header = each("Server: nginx", "\n\nvary:", "X-App.via:1", "age\t0", "< Age : 0", "date")
@@ -493,7 +495,7 @@ test "a value that's below its name may run into a status line" {
 
 test "the body after an empty Set-Cookie may run into a status line" {
   paste = read("HTTP/2 200\nSet-Cookie:\n\nokHTTP/2 404\nAge: 0")
-  expect paste.cookies == [] and paste.replies.map(reply => reply.code) == [200, 404]
+  expect paste.cookies == [] and paste.responses.map(response => response.code) == [200, 404]
 }
 
 test "Clear-Site-Data's label is found as Date's is, and changes no cookie" (

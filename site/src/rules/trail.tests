@@ -1,7 +1,7 @@
 // A chain is compared with its responses in separate boxes. Their addresses, and each step's kind
 // of request, are worked out here by hand.
 import ./chain { Start }
-import ./helpers { noon, reply }
+import ./helpers { noon, response }
 import ./history { replay }
 import ./question { Question }
 import ./request { Origin }
@@ -62,19 +62,19 @@ table Setting | written: Str {
   dated       | "b=4; Expires=1 Jan 2024 11:00:00"
 }
 
-type Answer { status: Status, target: Target?, settings: List<Setting>, has_date: Bool }
+type Served { status: Status, target: Target?, settings: List<Setting>, has_date: Bool }
 
-fn Answer.text(self) -> Text {
-  headers = reply(@status.code, @target?.location() else "", @settings.map(one => one.written))
+fn Served.text(self) -> Text {
+  headers = response(@status.code, @target?.location() else "", @settings.map(one => one.written))
   if @has_date { "{headers}Date: 1 Jan 2024 10:00:00\n" } else { headers }
 }
 
-type Visit { first: Place, start: Start, is_embedded: Bool, answers: List<Answer> }
+type Visit { first: Place, start: Start, is_embedded: Bool, served: List<Served> }
 
 fn Visit.whole(self) -> PasteBox {
   PasteBox {
     address: @first.text(),
-    lines: @answers.map(answer => answer.text()).join("\n"),
+    lines: @served.map(one => one.text()).join("\n"),
     is_embedded: @is_embedded,
     start: @start,
   }
@@ -92,18 +92,18 @@ fn Visit.question(self, here: Place, is_post: Bool) -> Question {
   Question { address: here.text(), origin }
 }
 
-type Hop { question: Question, boxes_before: Int, answers: List<Answer> = [] }
+type Hop { question: Question, boxes_before: Int, served: List<Served> = [] }
 
 // Adds a box for each response, and returns the requests that were made.
 fn Visit.split(self, edit boxes: List<PasteBox>) -> List<Hop> {
   var here = @first, is_post = true
   var hops: List<Hop> = [Hop { question: @question(here, is_post), boxes_before: boxes.size }]
-  for answer in @answers {
-    boxes.push(PasteBox { address: here.text(), lines: answer.text(), is_embedded: @is_embedded })
-    hops[hops.size - 1].answers.push(answer)
-    if answer.status.redirects and answer.target is some(target) {
+  for one in @served {
+    boxes.push(PasteBox { address: here.text(), lines: one.text(), is_embedded: @is_embedded })
+    hops[hops.size - 1].served.push(one)
+    if one.status.redirects and one.target is some(target) {
       here = target.seen_from(here) else break
-      is_post = is_post and answer.status.keeps_post
+      is_post = is_post and one.status.keeps_post
       hops.push(Hop { question: @question(here, is_post), boxes_before: boxes.size })
     }
   }
@@ -134,9 +134,9 @@ test "a step is the answer to its request, given only the responses before it" (
     for at, hop in hops {
       expect hop.question.request() == found[at].asked
       expect found[at].jar == replay(boxes[..hop.boxes_before], noon).jar
-      expect found[at].codes == hop.answers.map(answer => answer.status.code)
+      expect found[at].codes == hop.served.map(one => one.status.code)
       expect found[at].entries.map(entry => entry.line.text[..])
-        == hop.answers.flat_map(answer => answer.settings).map(one => one.written)
+        == hop.served.flat_map(one => one.settings).map(one => one.written)
     }
   }
 }

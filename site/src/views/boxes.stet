@@ -62,7 +62,7 @@ view Editor(index: Int, edit box: PasteBox, history: History) {
   }
   if chain.has_gap(@pasted) {
     <p class="note caution">
-      "This holds {@pasted.replies.size} responses. If they came from different addresses, add each as its own."
+      "This holds {@pasted.responses.size} responses. If they came from different addresses, add each as its own."
     </p>
   }
   if @followed is some(followed) and followed.dead_end() is some(last) {

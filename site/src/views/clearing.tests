@@ -1,6 +1,6 @@
 // The caution for a Clear-Site-Data header that makes Chrome delete cookies.
 import test_tabs { css }
-import ../rules/helpers as rule_helpers { reply }
+import ../rules/helpers as rule_helpers { response }
 import ../rules/history { PasteBox }
 import ./helpers { add_second_box, answer_cautions, lines_field, tab_showing, tab_with, verdicts }
 
@@ -31,7 +31,7 @@ test "a sign-out that clears the site's cookies brings a caution, and changes no
 test "each clearing in a chain has its own address, though there's no cookie to send" {
   set_time_limit(120s)
   header = `Clear-Site-Data: "cookies"`
-  lines = [reply(302, "http://localhost:3000/out"), header, reply(200), header].join("\n")
+  lines = [response(302, "http://localhost:3000/out"), header, response(200), header].join("\n")
   expect answer_cautions(tab_showing([PasteBox { address: "a.ada.github.io", lines }])) == [
     caution_for(4, "https://a.ada.github.io/", "ada.github.io"),
     "Line 7 from http://localhost:3000/out has Clear-Site-Data, so Chrome deletes all of localhost’s cookies there, including that response’s own. This page still shows them.",

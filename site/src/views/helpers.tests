@@ -2,7 +2,7 @@
 import json
 import test_tabs { BrowserTab, css, open_tab }
 import ../examples { Scenario }
-import ../rules/helpers as rule_helpers { reply }
+import ../rules/helpers as rule_helpers { response }
 import ../rules/history { PasteBox }
 import ../rules/question { Question }
 
@@ -46,13 +46,13 @@ pub fn open_example(tab: BrowserTab, title: Str) {
 // Four responses, which lead from example.com through id.example.com to app.example.com.
 pub fn sign_in() -> List<Text> {
   [
-    reply(302, "https://id.example.com/auth/start", ["state=1"]),
-    reply(302, "done", ["sso=2"]),
-    reply(302, "//app.example.com/home", [
+    response(302, "https://id.example.com/auth/start", ["state=1"]),
+    response(302, "done", ["sso=2"]),
+    response(302, "//app.example.com/home", [
       "session=3; Path=/",
       "user=4; Domain=example.com; Path=/",
     ]),
-    reply(200),
+    response(200),
   ]
 }
 

@@ -1,6 +1,6 @@
 // What the page makes of a chain of redirects.
 import test_tabs { css }
-import ../rules/helpers as rule_helpers { reply }
+import ../rules/helpers as rule_helpers { response }
 import ./helpers {
   add_second_box, box_cautions, card_titles, round_trip, sign_in, step_addresses, step_codes,
   tab_with, verdicts,
@@ -31,8 +31,8 @@ const stop =
 test "a Location that can't be read stops the chain, and no other box" {
   set_time_limit(120s)
   tab = round_trip([
-    reply(302, "myapp://done", ["a=1; Path=/"]),
-    reply(200, cookies: ["b=2; Path=/"]),
+    response(302, "myapp://done", ["a=1; Path=/"]),
+    response(200, cookies: ["b=2; Path=/"]),
   ])
   tab.type("Response from", "https://example.com/auth/login")
   add_second_box(tab, ["Set-Cookie: c=3"])
@@ -42,7 +42,7 @@ test "a Location that can't be read stops the chain, and no other box" {
 }
 
 test "the box's address isn't blamed for lines that are beyond a dead end" {
-  tab = round_trip([reply(302, "myapp://done"), reply(200, cookies: ["b=2", "nameless"])])
+  tab = round_trip([response(302, "myapp://done"), response(200, cookies: ["b=2", "nameless"])])
   expect box_cautions(tab)
     == ["{stop} Cookies in later responses get no cards: b on line 5, one with no name on line 6."]
   tab.type("Response from", "")
@@ -65,9 +65,9 @@ test "below its label, a Location may look like a cookie, but not like a header"
 test "responses that aren't redirects keep the box's address, with a caution" {
   set_time_limit(120s)
   tab = round_trip([
-    reply(201, "https://example.org/", ["a=1"]),
-    reply(302, cookies: ["b=2"]),
-    reply(200, "https://example.org/", ["c=3"]),
+    response(201, "https://example.org/", ["a=1"]),
+    response(302, cookies: ["b=2"]),
+    response(200, "https://example.org/", ["c=3"]),
   ])
   expect box_cautions(tab)
     == ["This holds 3 responses. If they came from different addresses, add each as its own."]
@@ -79,8 +79,8 @@ test "a redirect is followed though curl's progress meter runs into it" {
   tab = tab_with([], from: "https://login.example.com/")
   meter = "  0     0    0     0    0     0      0      0 --:--:-- --:--:-- --:--:--     0"
   responses = [
-    reply(302, "https://app.example.com/home"),
-    reply(200, cookies: ["session=abc; Path=/"]),
+    response(302, "https://app.example.com/home"),
+    response(200, cookies: ["session=abc; Path=/"]),
   ]
   tab.paste("Set-Cookie lines", "{meter}{responses.join("\n")}")
   tab.type("Request to", "https://app.example.com/home")

@@ -1,6 +1,6 @@
 // What the page makes of a line that comes more than once.
 import test_tabs { BrowserTab, css }
-import ../rules/helpers as rule_helpers { reply }
+import ../rules/helpers as rule_helpers { response }
 import ../rules/history { PasteBox }
 import ./helpers { add_second_box, round_trip, tab_showing, tab_with, verdicts }
 
@@ -39,7 +39,8 @@ test "a repeated line has its last copy's card, to which the others lead" {
 test "a sign-in that sends three lines eight times has three cards" {
   set_time_limit(120s)
   lines: List<Text> = ["session=abc; Path=/", "csrf=9f2; Path=/", "lb=node3; Path=/"]
-  responses = List.filled_by(7, i => reply(302, "/s{i + 1}", lines)) + [reply(200, cookies: lines)]
+  responses =
+    List.filled_by(7, i => response(302, "/s{i + 1}", lines)) + [response(200, cookies: lines)]
   tab = round_trip([])
   tab.paste("Set-Cookie lines", responses.join("\n"))
   expect numbered_verdicts(tab) == ["22 Accepted", "23 Accepted", "24 Accepted"]
@@ -108,7 +109,10 @@ test "lines that differ at all keep their cards" {
 
 test "a copy that a step left behind leads to the shared card" {
   set_time_limit(120s)
-  tab = round_trip([reply(302, "/x", ["a=1; Path=/app"]), reply(200, cookies: ["a=1; Path=/app"])])
+  tab = round_trip([
+    response(302, "/x", ["a=1; Path=/app"]),
+    response(200, cookies: ["a=1; Path=/app"]),
+  ])
   tab.click(css(".leaves summary"))
   expect test_tabs.becomes_true(5s, () => tab.texts(css(".leaves .cookie-link")) == ["1 a"])
   expect leads_to(tab, ".leaves", 2)

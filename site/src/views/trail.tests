@@ -1,6 +1,6 @@
 import test_tabs { BrowserTab, becomes_true, css, open_tab }
 import ../rules/chain { Start }
-import ../rules/helpers as rule_helpers { reply }
+import ../rules/helpers as rule_helpers { response }
 import ../rules/history { PasteBox }
 import ../rules/question { Question }
 import ../rules/request { Origin }
@@ -27,10 +27,10 @@ fn open_reasons(tab: BrowserTab, number: Int) {
 
 type Spelling = plain | location_last | verbose
 
-fn respell(response: Text, spelling: Spelling) -> Text {
-  lines = response.lines()
+fn respell(text: Text, spelling: Spelling) -> Text {
+  lines = text.lines()
   match spelling {
-    :plain => response
+    :plain => text
     :location_last => "{lines.sorted_by(line => line.starts_with("Location")).join("\n")}\n"
     :verbose => lines
       .map(line => "< {line}\n")
@@ -71,7 +71,7 @@ test "each step of a sign-in shows what it sent, left behind and got back" {
 test "a step sees the cookies as they stood then, whatever the request's form says" {
   set_time_limit(120s)
   tab = round_trip(["Set-Cookie: s=old"])
-  responses = [reply(302, "/b", ["s=new"]), reply(302, "/c", ["s=; Max-Age=0"])]
+  responses = [response(302, "/b", ["s=new"]), response(302, "/c", ["s=; Max-Age=0"])]
   add_second_box(tab, responses, from: "https://example.com/a")
   expect step_headers(tab) == ["s=old", "s=new", nothing]
     and step_codes(tab) == ["302", "302", not_pasted]
@@ -85,9 +85,9 @@ test "a step sees the cookies as they stood then, whatever the request's form sa
 test "a step's suggestion goes by the cookies that were there then" {
   set_time_limit(120s)
   tab = round_trip([
-    reply(302, "/x", ["id=admin; Path=/admin"]),
-    reply(302, "/y", ["id=user"]),
-    reply(200, cookies: ["id=; Path=/admin; Max-Age=0"]),
+    response(302, "/x", ["id=admin; Path=/admin"]),
+    response(302, "/y", ["id=user"]),
+    response(200, cookies: ["id=; Path=/admin; Max-Age=0"]),
   ])
   open_reasons(tab, 2)
   open_reasons(tab, 3)
@@ -98,18 +98,18 @@ test "a step's suggestion goes by the cookies that were there then" {
 
 test "a relative Location is resolved against the address that redirected" {
   set_time_limit(120s)
-  tab = tab_with([reply(302, "../x")], from: "https://example.com/auth/login")
+  tab = tab_with([response(302, "../x")], from: "https://example.com/auth/login")
   expect step_addresses(tab)[1] == "https://example.com/x"
-  tab.type("Set-Cookie lines", reply(302, "app.example.com/home"))
+  tab.type("Set-Cookie lines", response(302, "app.example.com/home"))
   expect step_addresses(tab)[1] == "https://example.com/auth/app.example.com/home"
-  tab.type("Set-Cookie lines", reply(302, "?next=https://example.org/"))
+  tab.type("Set-Cookie lines", response(302, "?next=https://example.org/"))
   expect step_addresses(tab)[1] == "https://example.com/auth/login"
-  tab.type("Set-Cookie lines", reply(302, "myapp://done"))
+  tab.type("Set-Cookie lines", response(302, "myapp://done"))
   expect step_codes(tab) == ["302"] and tab.texts(css(".caution code")) == ["myapp://done"]
 }
 
 test "a 1xx belongs to the step of the response that follows it" {
-  tab = round_trip([reply(100), reply(302, "/x"), reply(200)])
+  tab = round_trip([response(100), response(302, "/x"), response(200)])
   expect step_codes(tab) == ["100, 302", "200"] and box_cautions(tab) == []
 }
 
@@ -117,7 +117,7 @@ test "a loop is judged to its end, with a caution from 20 redirects on" {
   set_time_limit(120s)
   count = each(19, 20, 50)
   tab = round_trip([])
-  responses = List.filled_by(count, i => reply(302, "/", ["n={i + 1}"]))
+  responses = List.filled_by(count, i => response(302, "/", ["n={i + 1}"]))
   tab.paste("Set-Cookie lines", responses.join("\n"))
   expect step_headers(tab) == [nothing] + List.filled_by(count, i => "n={i + 1}")
   if count == 19 {
@@ -151,7 +151,7 @@ test "a chain is same-site again after a detour, but not with another scheme" {
   set_time_limit(120s)
   tab = open_tab("/")
   open_example(tab, "A session lost between redirects")
-  detour = reply(302, "https://id.example.org/password")
+  detour = response(302, "https://id.example.org/password")
   tab.type("Set-Cookie lines", "{detour}\n{tab.value("Set-Cookie lines")}")
   tab.type("Response from", "http://www.example.com/login")
   expect step_headers(tab)[3] == "seen=2"
@@ -169,7 +169,7 @@ test "a POST lasts through a 307 and ends at a 303, and a fetch never ends" {
     "Set-Cookie: strict=3; SameSite=Strict",
     "Set-Cookie: none=4; SameSite=None; Secure",
   ])
-  responses = [reply(307, "/a"), reply(303, "/b"), reply(307, "/c", ["late=5"])]
+  responses = [response(307, "/a"), response(303, "/b"), response(307, "/c", ["late=5"])]
   add_second_box(tab, responses, from: "https://example.com/paid")
   tab.type("How it began", "Another site’s POST form")
   expect step_kinds(tab)[1] == "Another site’s POST form"
@@ -206,7 +206,7 @@ test "on a phone, a long token doesn't hide which cookies a step sent" {
   token = "t".repeat(600)
   tab = round_trip([])
   tab.resize(390, 800)
-  tab.paste("Set-Cookie lines", reply(302, "/app/home", [
+  tab.paste("Set-Cookie lines", response(302, "/app/home", [
     "token={token}",
     "csrf=9f2",
     "tab=1; Path=/app",
@@ -225,7 +225,7 @@ test "on a phone, a long token doesn't hide which cookies a step sent" {
 test "a step that's far into a huge chain still names its cookies, and has links once it's opened" {
   set_time_limit(120s)
   tab = round_trip([])
-  responses = List.filled_by(60, i => reply(302, "/", ["c{i + 1}=1"]))
+  responses = List.filled_by(60, i => response(302, "/", ["c{i + 1}=1"]))
   tab.paste("Set-Cookie lines", responses.join("\n"))
   expect in_step(tab, 60, ".going li") == List.filled_by(59, i => "{i + 1} c{i + 1}")
   expect in_step(tab, 61, ".going li") == []
@@ -244,7 +244,7 @@ test "ten long steps don't push the page past a phone's edge" {
   tab.resize(320, 800)
   long = "x".repeat(60)
   responses =
-    List.filled_by(9, i => reply(302, "//{long}.example.com/{long}{i}", ["{long}{i}={long}"]))
+    List.filled_by(9, i => response(302, "//{long}.example.com/{long}{i}", ["{long}{i}={long}"]))
   tab.paste("Set-Cookie lines", responses.join("\n"))
   open_reasons(tab, 10)
   tab.click(css(".step li summary"))
@@ -256,12 +256,12 @@ test "a step warns that another site's POST only gets the session for 2 minutes"
   set_time_limit(120s)
   caution: Text = "#1 has no SameSite, so Chrome only sends it here for its first 2 minutes."
   tab = round_trip(["session=1; Secure"])
-  add_second_box(tab, [reply(302, "/thanks")], from: "https://example.com/paid")
+  add_second_box(tab, [response(302, "/thanks")], from: "https://example.com/paid")
   tab.type("How it began", "Another site’s POST form")
   expect step_headers(tab) == ["session=1", "session=1"] and tab.is_visible(css(".step .caution"))
   expect in_step(tab, 1, ".caution") == [caution] and in_step(tab, 2, ".caution") == []
 
-  tab.type(lines_field(2), reply(307, "/thanks"))
+  tab.type(lines_field(2), response(307, "/thanks"))
   expect in_step(tab, 1, ".caution") == [caution] and in_step(tab, 2, ".caution") == [caution]
 
   tab.type(lines_field(1), "session=1; Secure; SameSite=None")
@@ -290,19 +290,19 @@ test "each step gives the two-minute caution for the same cookies as the answer 
   rules = ["", "SameSite=Non", "SameSite=Lax", "SameSite=Strict", "SameSite=None; Secure"]
   lines = List.filled_by(10, i => "c{i}=1; Path={["/", "/b"][i / 5]}; {rules[i % 5]}")
   hops = [
-    ("example.com/a", reply(307, "/b", ["c0=2", "new=1"])),
-    ("example.com/b", reply(303, "/c", ["c1=; Max-Age=0"])),
-    ("example.com/c", reply(200, cookies: ["c0=3; SameSite=Lax"])),
+    ("example.com/a", response(307, "/b", ["c0=2", "new=1"])),
+    ("example.com/b", response(303, "/c", ["c1=; Max-Age=0"])),
+    ("example.com/c", response(200, cookies: ["c0=3; SameSite=Lax"])),
   ]
 
   var boxes: List<PasteBox> = [PasteBox { address: "example.com", lines: lines.join("\n") }]
   whole = PasteBox { address: hops[0].0, lines: hops.map(hop => hop.1).join("\n"), start }
   tab = tab_showing(boxes + [whole])
-  for at, (address, response) in hops {
+  for at, (address, text) in hops {
     answer = tab_showing(boxes, question: Question { address, origin: origins[at] })
     expected = on_borrowed_time(answer_cautions(answer))
     expect expected.is_empty() == (origins[at] != :form_post)
     expect on_borrowed_time(in_step(tab, at + 1, ".caution")) == expected
-    boxes.push(PasteBox { address, lines: response })
+    boxes.push(PasteBox { address, lines: text })
   }
 }

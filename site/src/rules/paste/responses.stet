@@ -2,39 +2,39 @@
 import ./headers { date_named_at, location_named_at }
 import ./status_lines { begins_response, status_at }
 
-// A response that begins with a status line. Its lines run up to the next one's.
-pub data Reply { first_line: Int, last_line: Int, code: Int, location: Text? = none }
+// It begins with a status line, and its lines run up to the next one's.
+pub data Response { first_line: Int, last_line: Int, code: Int, location: Text? = none }
 
-pub fn find_replies(lines: [Str]) -> List<Reply> {
+pub fn find_responses(lines: [Str]) -> List<Response> {
   // Each status line begins one response, in order.
-  claim every reply in result { is_a_response(lines, reply, lines.size) }
+  claim every response in result { is_a_response(lines, response, lines.size) }
   claim are_end_to_end(result)
   claim every at in 0..lines.size {
     if begins_response(lines, at) {
-      any reply in result { reply.first_line == at + 1 }
+      any response in result { response.first_line == at + 1 }
     }
   }
 
   // A response has its own first Location, and never another's.
-  claim every reply in result { has_its_first_location(lines, reply) }
+  claim every response in result { has_its_first_location(lines, response) }
 
-  var replies = List<Reply>()
+  var responses = List<Response>()
   for index in 0..lines.size {
-    invariant if replies.last() is some(last) { last.last_line == index }
+    invariant if responses.last() is some(last) { last.last_line == index }
 
     // Only the last response can still grow.
-    invariant every i in 0..replies.size - 1 { replies[i].last_line < index }
-    invariant every one in replies { is_a_response(lines, one, index) }
+    invariant every i in 0..responses.size - 1 { responses[i].last_line < index }
+    invariant every one in responses { is_a_response(lines, one, index) }
 
     if status_at(lines, index) is some(code) {
-      replies.push(Reply { first_line: index + 1, last_line: index + 1, code })
-    } else if edit replies.last() is some(reply) {
-      reply.last_line = index + 1
-      if reply.location is none { reply.location = location_named_at(lines, index) }
+      responses.push(Response { first_line: index + 1, last_line: index + 1, code })
+    } else if edit responses.last() is some(response) {
+      response.last_line = index + 1
+      if response.location is none { response.location = location_named_at(lines, index) }
     }
   }
 
-  replies
+  responses
 }
 
 // For each line, the Date of the response that it's in. A status line begins a new response.
@@ -84,28 +84,28 @@ spec fn has_no_date_before(lines: [Str], own: Int, end: Int) -> Bool {
   }
 }
 
-pub spec fn are_end_to_end(replies: [Reply]) -> Bool {
-  (every reply in replies { reply.first_line <= reply.last_line })
-    and every i in 1..replies.size { replies[i].first_line == replies[i - 1].last_line + 1 }
+pub spec fn are_end_to_end(responses: [Response]) -> Bool {
+  (every response in responses { response.first_line <= response.last_line })
+    and every i in 1..responses.size { responses[i].first_line == responses[i - 1].last_line + 1 }
 }
 
 // It runs from a status line with its code up to the next status line, or to `end`.
-spec fn is_a_response(lines: [Str], reply: Reply, end: Int) -> Bool {
-  1 <= reply.first_line <= reply.last_line <= end <= lines.size
-    and status_at(lines, reply.first_line - 1) == reply.code
-    and (every at in reply.first_line..reply.last_line { not begins_response(lines, at) })
-    and (reply.last_line == end or begins_response(lines, reply.last_line))
+spec fn is_a_response(lines: [Str], response: Response, end: Int) -> Bool {
+  1 <= response.first_line <= response.last_line <= end <= lines.size
+    and status_at(lines, response.first_line - 1) == response.code
+    and (every at in response.first_line..response.last_line { not begins_response(lines, at) })
+    and (response.last_line == end or begins_response(lines, response.last_line))
 }
 
-spec fn has_its_first_location(lines: [Str], reply: Reply) -> Bool {
-  if reply.location is none {
-    return has_no_location(lines, reply.first_line, reply.last_line)
+spec fn has_its_first_location(lines: [Str], response: Response) -> Bool {
+  if response.location is none {
+    return has_no_location(lines, response.first_line, response.last_line)
   }
 
   any at in 0..lines.size {
-    reply.first_line <= at < reply.last_line
-      and location_named_at(lines, at) == reply.location
-      and has_no_location(lines, reply.first_line, at)
+    response.first_line <= at < response.last_line
+      and location_named_at(lines, at) == response.location
+      and has_no_location(lines, response.first_line, at)
   }
 }
 
