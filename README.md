@@ -104,16 +104,16 @@ These hold for every header and address, once they've been read from text. Most 
 - Of the cookies that are sent, those picked for the two-minute caution are exactly those that SameSite would leave behind at 2 minutes. Showing it, in the answer and in a trail, is only tested.
 - A stored cookie is sent if there's no such reason, and is otherwise left behind. Longer paths are sent first.
 
-### Cards and the jar
+### Verdicts and the jar
 
-These hold for any list of responses. They rest on the claims in [history.stet](site/src/rules/history.stet) and [jar.stet](site/src/rules/jar.stet). Here a line's card means its own verdict and cookie, before any cards are shared.
+These hold for any list of responses. They rest on the claims in [history.stet](site/src/rules/history.stet) and [jar.stet](site/src/rules/jar.stet).
 
-- Each cookie line that's found gets one card, in order, and is judged by its own response's address. A box whose address can't be read gets none, and nor does a line beyond where its chain stops.
-- A card's lifetime is its Max-Age, whatever the Date. Otherwise it's Expires less the Date that was found for its line, or with none, less your clock. Either is cut to 400 days.
+- Each cookie line that's found gets one verdict, in order, and is judged by its own response's address. A box whose address can't be read gets none, and nor does a line beyond where its chain stops.
+- A line's lifetime is its Max-Age, whatever the Date. Otherwise it's Expires less the Date that was found for its line, or with none, less your clock. Either is cut to 400 days.
 - **A line with a Date makes the same cookie, or breaks the same rules, on any day.** Its verdict also depends on the other lines, and that the verdicts are the same on any day is only tested. A response with no Date still goes by your clock, even where it replaces or deletes such a cookie.
-- **A card's verdict is Accepted exactly when its cookie is in the jar,** from which it's sent or left behind as above. No other card's cookie is sent, and none is sent without a card.
+- **A line's verdict is Accepted exactly when its cookie is in the jar,** from which it's sent or left behind as above. No other line's cookie is sent, and none is sent without a line.
 - A cookie stays Accepted until a later line with the same name, domain, path and partition gets through. So cookies with the same name and different paths stay separate, and so do one for a host alone and one for its subdomains too.
-- That later line deletes the cookie if it has itself expired, and otherwise replaces it. The two cards name each other.
+- That later line deletes the cookie if it has itself expired, and otherwise replaces it. The two lines name each other.
 - A line that the rules refuse is Rejected, and a sound one from a secure address never is. One from an insecure address never replaces or deletes a Secure cookie, and may be Rejected for having the name of one.
 - **A line whose Domain isn't ASCII sets, replaces and deletes nothing,** and is never Rejected for what that Domain names. It's Not judged if it's otherwise sound, and no line without such a Domain ever is.
 - A site, or a host that has none, is found to be too full exactly when it has over 180 cookies in the jar, and its count is right. Likewise, its Partitioned cookies in one partition are found to be too large exactly when their names and values come to over 10,240 bytes, and that total is right. Showing the cautions is only tested.

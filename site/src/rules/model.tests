@@ -222,7 +222,7 @@ test "the verdicts, the reasons and the Cookie header are a plain browser's" (
   }
 }
 
-test "responses that have a Date give the same cards and jar on any day" (
+test "responses that have a Date give the same verdicts and jar on any day" (
   steps: List<(Step, Span)>,
   clock: u32,
 ) {

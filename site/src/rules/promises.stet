@@ -32,9 +32,9 @@ spec fn has_expired(line: Header, sent_at: Moment, elapsed: Int) -> Bool {
   }
 }
 
-// When a card's line was sent: at its response's Date, or with none, now by the user's clock.
-spec fn time_of(card: Entry, played: History) -> Moment {
-  if card.line.date is some(date) { date } else { played.now }
+// When an entry's line was sent: at its response's Date, or with none, now by the user's clock.
+spec fn time_of(entry: Entry, played: History) -> Moment {
+  if entry.line.date is some(date) { date } else { played.now }
 }
 
 spec fn has_international_domain(line: Header) -> Bool {
@@ -218,100 +218,101 @@ pub proof fn each_reason_for_staying_is_true(
     == (asked.blocks_third_parties and asked.origin == :embedded and not line.is_partitioned)
 }
 
-// A card that says Accepted has its cookie sent, unless there's a reason to leave it behind. Any
-// other card has no cookie in the jar, from which both lists come, and every cookie has a card.
-pub proof fn the_cards_agree_with_the_answer(played: History, card: Entry, asked: Request) {
-  require played.entries.has(card)
+// An entry that's Accepted has its cookie sent, unless there's a reason to leave it behind. No
+// other entry has a cookie in the jar, from which both lists come, and every cookie has an entry.
+pub proof fn the_verdicts_agree_with_the_answer(played: History, entry: Entry, asked: Request) {
+  require played.entries.has(entry)
 
   spec cookies = played.jar.cookies
 
-  claim if played.fate(card) == :stored {
-    admit(card.number, card.header, card.sender, time_of(card, played)) is :accepted(held)
+  claim if played.fate(entry) == :stored {
+    admit(entry.number, entry.header, entry.sender, time_of(entry, played)) is :accepted(held)
       and sent(cookies, asked).has(held) == goes(held, asked)
       and left_behind(cookies, asked).has(held) == not goes(held, asked)
   }
 
-  claim if played.fate(card) != :stored {
-    every held in cookies { held.number != card.number }
+  claim if played.fate(entry) != :stored {
+    every held in cookies { held.number != entry.number }
   }
 
   claim every held in cookies {
-    any entry in played.entries { entry.put_in() == held }
+    any other in played.entries { other.put_in() == held }
   }
 }
 
-pub proof fn each_verdict_is_true(played: History, card: Entry) {
-  require played.entries.has(card)
+pub proof fn each_verdict_is_true(played: History, entry: Entry) {
+  require played.entries.has(entry)
 
   // Accepted means that no later line landed on it.
-  claim (played.fate(card) == :stored)
-    == (card.put_in() is some(held) and every later in played.entries {
-      if later.number > card.number { not later.lands_on(held) }
+  claim (played.fate(entry) == :stored)
+    == (entry.put_in() is some(held) and every later in played.entries {
+      if later.number > entry.number { not later.lands_on(held) }
     })
 
   // Only a later line with the same name, domain and path replaces or deletes it.
-  claim if played.fate(card) is :replaced_by(other) | :deleted_by(other) {
-    card.number < other <= played.entries.size
-      and card.put_in() is some(held)
+  claim if played.fate(entry) is :replaced_by(other) | :deleted_by(other) {
+    entry.number < other <= played.entries.size
+      and entry.put_in() is some(held)
       and played.entries[other - 1].lands_on(held)
   }
 
   // Only a line from a secure address replaces or deletes a Secure cookie.
-  claim if card.header.is_secure and played.fate(card) is :replaced_by(other) | :deleted_by(other) {
+  claim if entry.header.is_secure
+      and played.fate(entry) is :replaced_by(other) | :deleted_by(other) {
     1 <= other <= played.entries.size and played.entries[other - 1].sender.address.is_secure()
   }
 
-  // The two cards of a replacement or a deletion name each other.
+  // The two entries of a replacement or a deletion name each other.
   claim every other in played.entries {
-    (played.fate(card) == :replaced_by(other.number))
-      == (other.effect() == some(:replaced(card.number)))
+    (played.fate(entry) == :replaced_by(other.number))
+      == (other.effect() == some(:replaced(entry.number)))
   }
 
   claim every other in played.entries {
-    (played.fate(card) == :deleted_by(other.number))
-      == (played.fate(other) == :deletes(card.number))
+    (played.fate(entry) == :deleted_by(other.number))
+      == (played.fate(other) == :deletes(entry.number))
   }
 
   // A line deletes, or tries to, just if it has expired when it arrives.
-  claim if played.fate(card) is not :refused | :unjudged {
-    (played.fate(card) is :deletes(_) | :expired)
-      == has_expired(card.header, time_of(card, played), 0)
+  claim if played.fate(entry) is not :refused | :unjudged {
+    (played.fate(entry) is :deletes(_) | :expired)
+      == has_expired(entry.header, time_of(entry, played), 0)
   }
 
   // A line that the rules refuse says Rejected, and a sound one from a secure address never does.
-  claim if admit(card.number, card.header, card.sender, time_of(card, played)) is :refused(_) {
-    played.fate(card) == :refused
+  claim if admit(entry.number, entry.header, entry.sender, time_of(entry, played)) is :refused(_) {
+    played.fate(entry) == :refused
   }
 
-  claim if is_sound(card.header, card.sender) and card.sender.address.is_secure() {
-    played.fate(card) is not :refused | :unjudged
+  claim if is_sound(entry.header, entry.sender) and entry.sender.address.is_secure() {
+    played.fate(entry) is not :refused | :unjudged
   }
 
   // Without this step, the last claim takes a long search.
-  if is_sound(card.header, card.sender) {
-    a_sound_line_is_accepted(card.number, card.header, card.sender, time_of(card, played))
+  if is_sound(entry.header, entry.sender) {
+    a_sound_line_is_accepted(entry.number, entry.header, entry.sender, time_of(entry, played))
   }
 }
 
-pub proof fn an_international_domain_is_not_judged(played: History, card: Entry) {
-  require played.entries.has(card)
+pub proof fn an_international_domain_is_not_judged(played: History, entry: Entry) {
+  require played.entries.has(entry)
 
-  spec is_international = has_international_domain(card.header)
+  spec is_international = has_international_domain(entry.header)
 
-  claim if played.fate(card) == :unjudged { is_international }
-  claim if is_international and is_sound_but_for_domain(card.header, card.sender) {
-    played.fate(card) == :unjudged
+  claim if played.fate(entry) == :unjudged { is_international }
+  claim if is_international and is_sound_but_for_domain(entry.header, entry.sender) {
+    played.fate(entry) == :unjudged
   }
 
   // It sets, replaces and deletes nothing.
-  claim if is_international { card.put_in() is none and card.took_out() is none }
+  claim if is_international { entry.put_in() is none and entry.took_out() is none }
 
   // Its sender is never blamed for what the Domain names.
-  claim if is_international and card.outcome is :refused(reasons) {
+  claim if is_international and entry.outcome is :refused(reasons) {
     not reasons.has(:foreign_domain) and not reasons.has(:public_domain)
   }
 
-  only_its_domain_is_in_doubt(card.number, card.header, card.sender, time_of(card, played))
+  only_its_domain_is_in_doubt(entry.number, entry.header, entry.sender, time_of(entry, played))
 }
 
 proof fn only_its_domain_is_in_doubt(number: Int, line: Header, sender: Sender, sent_at: Moment) {
@@ -320,16 +321,16 @@ proof fn only_its_domain_is_in_doubt(number: Int, line: Header, sender: Sender, 
   }
 }
 
-pub proof fn each_lifetime_is_true(played: History, card: Entry, held: Cookie) {
-  require played.entries.has(card) and card.outcome is :offered(made, _) and made == held
+pub proof fn each_lifetime_is_true(played: History, entry: Entry, held: Cookie) {
+  require played.entries.has(entry) and entry.outcome is :offered(made, _) and made == held
 
   // Max-Age beats Expires, whatever the Date.
-  claim if card.header.max_age is some(age) { held.lifetime == :seconds(min(age, 34_560_000)) }
+  claim if entry.header.max_age is some(age) { held.lifetime == :seconds(min(age, 34_560_000)) }
 
   // Otherwise it's Expires less Date, up to 400 days.
-  claim if card.header.max_age is none and card.header.expires is some(end) {
+  claim if entry.header.max_age is none and entry.header.expires is some(end) {
     held.lifetime is :seconds(limit)
-      and limit == min(end.seconds() - time_of(card, played).seconds(), 34_560_000)
+      and limit == min(end.seconds() - time_of(entry, played).seconds(), 34_560_000)
   }
 }
 
@@ -337,16 +338,16 @@ pub proof fn each_lifetime_is_true(played: History, card: Entry, held: Cookie) {
 // page is opened and whatever other responses are pasted.
 pub proof fn a_dated_line_means_the_same_on_any_day(
   today: History,
-  card: Entry,
+  entry: Entry,
   another_day: History,
   twin: Entry,
 ) {
-  require today.entries.has(card) and another_day.entries.has(twin)
-  require card.line.date is not none and card.line == twin.line and card.sender == twin.sender
+  require today.entries.has(entry) and another_day.entries.has(twin)
+  require entry.line.date is not none and entry.line == twin.line and entry.sender == twin.sender
 
-  claim match (card.outcome, twin.outcome) {
+  claim match (entry.outcome, twin.outcome) {
     (:offered(one, _), :offered(other, _)) => one == Cookie { ..other, number: one.number }
-    else => card.outcome == twin.outcome
+    else => entry.outcome == twin.outcome
   }
 }
 

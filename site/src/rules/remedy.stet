@@ -14,8 +14,8 @@ pub data Remedy { line: Text, changes: List<Change> }
 pub fn suggest(history: History, stored: Jar, held: Cookie, asked: Request) -> Remedy? {
   // The line gets there, and takes the place of no cookie but the one that it's for.
   claim if result is some(wider) {
-    card = history.entry(held.number)
-    cookie.admit(0, header.parse(wider.line), card.sender, card.line.date else history.now)
+    entry = history.entry(held.number)
+    cookie.admit(0, header.parse(wider.line), entry.sender, entry.line.date else history.now)
         is :accepted(made)
       and request.obstacles(made, asked).is_empty()
       and every other in stored.cookies {

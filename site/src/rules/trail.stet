@@ -127,8 +127,9 @@ pub proof fn a_chain_is_as_separate_boxes(whole: History, apart: History) {
   require whole.now == apart.now and are_alike(whole.entries, apart.entries)
 
   claim whole.jar == apart.jar
-  claim every at, card in whole.entries {
-    card.outcome == apart.entries[at].outcome and whole.fate(card) == apart.fate(apart.entries[at])
+  claim every at, entry in whole.entries {
+    entry.outcome == apart.entries[at].outcome
+      and whole.fate(entry) == apart.fate(apart.entries[at])
   }
 
   like_lines_end_alike(whole.entries, apart.entries, whole.now)

@@ -113,7 +113,7 @@ fn Visit.split(self, edit boxes: List<PasteBox>) -> List<Hop> {
 
 type Visits = List<Visit> where it.size <= 3
 
-test "a chain gives the same cards and jar as its responses in separate boxes" (visits: Visits) {
+test "a chain gives the same verdicts and jar as its responses in separate boxes" (visits: Visits) {
   var boxes = List<PasteBox>()
   for visit in visits { _ = visit.split(edit boxes) }
   (whole, apart) = (replay(visits.map(visit => visit.whole()), noon), replay(boxes, noon))
