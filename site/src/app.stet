@@ -9,9 +9,9 @@ import ./rules/clearing
 import ./rules/history { replay }
 import ./views/answer { Answer }
 import ./views/asking { QuestionForm }
+import ./views/boxes { Boxes }
 import ./views/cards { Cards }
 import ./views/reach_tree { Reach }
-import ./views/boxes { Boxes }
 
 const config = site.Config { base: "./" }
 
@@ -19,8 +19,11 @@ const storage_key = "scenario"
 
 var scenario = saved_scenario() else examples.all[0].scenario
 var now = Clock.now()
-live history = replay(@scenario.boxes, @now)
-live clearings = clearing.find_all(@scenario.boxes)
+
+// The history doesn't hold the readings, so an edit that changes no cookie redraws only its box.
+live readings = @scenario.boxes.map(box => box.read())
+live history = replay(@readings, @now)
+live clearings = clearing.find_all(@readings)
 live asked = @scenario.question.request()
 
 fn saved_scenario() -> Scenario? {
@@ -71,7 +74,12 @@ view Page() {
   <div class="page">
     <Masthead/>
     <main>
-      <Boxes boxes={edit @scenario.boxes} history={@history} on.remove={remove_box(value)}/>
+      <Boxes
+        boxes={edit @scenario.boxes}
+        readings={@readings}
+        history={@history}
+        on.remove={remove_box(value)}
+      />
       <section id="request" aria-labelledby="request-title">
         <header><h2 id="request-title">"What the browser sends back"</h2></header>
         <QuestionForm question={edit @scenario.question}/>

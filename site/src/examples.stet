@@ -1,6 +1,6 @@
 // Situations to start from, each of which is a common way to lose a session.
 import json { Json }
-import ./rules/history { PasteBox }
+import ./rules/paste_box { PasteBox }
 import ./rules/question { Question }
 
 // Everything that's been typed or chosen on the page.

@@ -1,3 +1,5 @@
+import ./paste_box { PasteBox }
+
 table Host | written: Str                  | is_secure: Bool {
   www      | "https://www.example.com/out" | true
   plain    | "http://example.com/"         | false
@@ -54,5 +56,6 @@ test "each header that clears cookies from a secure address is found, and no oth
     boxes.push(PasteBox { address: visit.first.written, lines })
   }
 
-  expect find_all(boxes).map(found => (found.line_number, found.sender.text())) == expected
+  found = find_all(boxes.map(box => box.read()))
+  expect found.map(one => (one.line_number, one.sender.text())) == expected
 }

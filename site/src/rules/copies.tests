@@ -1,5 +1,5 @@
-import ./helpers { noon }
-import ./history { PasteBox, replay }
+import ./helpers { play }
+import ./paste_box { PasteBox }
 
 fn box(lines: Str, from: Str = "https://example.com/") -> PasteBox {
   PasteBox { address: from, lines }
@@ -7,7 +7,7 @@ fn box(lines: Str, from: Str = "https://example.com/") -> PasteBox {
 
 // For each line, the number of the card that shows it.
 fn card_numbers(boxes: [PasteBox]) -> List<Int> {
-  played = replay(boxes, noon)
+  played = play(boxes)
   played.entries.map(entry => card_of(played, entry))
 }
 
@@ -70,7 +70,7 @@ fn Arrival.box(self) -> PasteBox {
 test "each line is shown once, on a copy's card, and only a stored cookie keeps an earlier one" (
   arrivals: List<Arrival>,
 ) {
-  played = replay(arrivals.map(arrival => arrival.box()), noon)
+  played = play(arrivals.map(arrival => arrival.box()))
   numbers = List.filled_by(arrivals.size, at => at + 1)
   expect cards(played).map(card => card.number) == numbers.filter(number => {
     played.jar.cookies.any(held => held.number == number)

@@ -2,6 +2,8 @@ import time
 import ./address
 import ./cookie { Cookie, Sender }
 import ./header
+import ./history { History, replay }
+import ./paste_box { PasteBox }
 import ./request { Origin, Request }
 
 pub const noon = time.parse("2027-01-08T12:00:00Z") else panic("that's a valid time")
@@ -16,6 +18,10 @@ pub fn cookie_from(
   :accepted(made) =
     cookie.admit(number, header.parse(text), sender, noon) else panic("it was refused")
   made
+}
+
+pub fn play(boxes: [PasteBox], now: Moment = noon) -> History {
+  replay(boxes.map(box => box.read()), now)
 }
 
 pub fn to(typed: Str, origin: Origin = :same_site, elapsed: Int = 0) -> Request {

@@ -1,21 +1,9 @@
 // Plays the boxes' cookie lines into an empty jar, and records what became of each line.
-import json { Json }
-import ./address
-import ./chain { Chain, Start }
 import ./cookie { Cookie, Refusal, Sender }
 import ./header { Header }
 import ./jar { Effect, Jar }
 import ./paste
-
-// A box as it was typed, which holds a response or a chain of them.
-pub data PasteBox {
-  address: Text = "",
-  lines: Text = "",
-  is_embedded: Bool = false,
-  start: Start = :own_link,
-}
-
-pub PasteBox is Json
+import ./paste_box { Reading }
 
 pub type Outcome = refused(List<Refusal>) | unjudged | offered(Cookie, Effect)
 
@@ -72,69 +60,28 @@ pub type History {
     }
   }
 
-pub fn replay(boxes: [PasteBox], now: Moment) -> History {
+// There's one reading for each box.
+pub fn replay(readings: [Reading], now: Moment) -> History {
   claim result.now == now
 
   // Each pasted cookie gets one entry, in order, with the sender of its own response.
-  claim sources(result.entries) == pasted_in(boxes, boxes.size)
+  claim sources(result.entries) == pasted_in(readings, readings.size)
 
   var history = History { now }
-  for index, box in boxes {
-    invariant sources(history.entries) == pasted_in(boxes, index)
+  for index, reading in readings {
+    invariant sources(history.entries) == pasted_in(readings, index)
     invariant every entry in history.entries { entry.box_index < index }
 
-    lines = box.read()
+    lines = reading.cookie_lines()
     for at, (line, sender) in lines {
       invariant sources(history.entries)
-        == pasted_in(boxes, index) + lines[..at].map(one => (index, one.0, one.1))
+        == pasted_in(readings, index) + lines[..at].map(one => (index, one.0, one.1))
 
       history.receive(index, line, sender)
     }
   }
 
   history
-}
-
-// A box is left out while its address can't be read, and so are its lines beyond a dead end.
-fn PasteBox.read(self) -> List<(paste.Line, Sender)> {
-  claim if paste.read(@lines) returns found {
-    if @follow(found) is some(route) {
-      result.map(one => one.0)
-          == found.cookies.filter(line => route.sender_of(line.number) is not none)
-        and every one in result {
-          route.sender_of(one.0.number) == one.1.address and one.1.is_embedded == @is_embedded
-        }
-    } else {
-      result.is_empty()
-    }
-  }
-
-  claim every later in 0..result.size {
-    every earlier in 0..later { result[earlier].0.number < result[later].0.number }
-  }
-
-  pasted = paste.read(@lines)
-  prove every later in 0..pasted.cookies.size {
-    every earlier in 0..later {
-      pasted.cookies[earlier].number < pasted.cookies[later].number
-    }
-  }
-
-  followed = @follow(pasted) else return []
-  pasted.cookies.filter_map(line => {
-    (line, Sender { address: try followed.sender_of(line.number), is_embedded: @is_embedded })
-  })
-}
-
-pub fn PasteBox.follow(self, pasted: paste.Paste) -> Chain? {
-  claim if address.parse(@address) returns from {
-    result == chain.follow(from, pasted.responses)
-  } else {
-    result is none
-  }
-
-  from = address.parse(@address) catch _ { return none }
-  chain.follow(from, pasted.responses)
 }
 
 fn History.receive(edit self, box_index: Int, line: paste.Line, sender: Sender) {
@@ -253,11 +200,11 @@ spec fn sources(entries: [Entry]) -> [(Int, paste.Line, Sender)] {
 }
 
 // The cookie lines of the first `count` boxes.
-spec fn pasted_in(boxes: [PasteBox], count: Int) -> [(Int, paste.Line, Sender)] {
-  range_list(0, count).flat_map(index => lines_of(boxes, index))
+spec fn pasted_in(readings: [Reading], count: Int) -> [(Int, paste.Line, Sender)] {
+  range_list(0, count).flat_map(index => lines_of(readings, index))
 }
 
-spec fn lines_of(boxes: [PasteBox], index: Int) -> [(Int, paste.Line, Sender)] {
-  box = boxes.get(index) else return []
-  box.read().map(one => (index, one.0, one.1))
+spec fn lines_of(readings: [Reading], index: Int) -> [(Int, paste.Line, Sender)] {
+  reading = readings.get(index) else return []
+  reading.cookie_lines().map(one => (index, one.0, one.1))
 }

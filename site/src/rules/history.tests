@@ -1,4 +1,6 @@
-import ./helpers { noon }
+import ./address
+import ./helpers { play }
+import ./paste_box { PasteBox }
 import ./request { Request }
 
 test "each line's fate takes later responses into account" {
@@ -7,7 +9,7 @@ test "each line's fate takes later responses into account" {
     PasteBox { address: "not an address", lines: "a=9" },
     PasteBox { address: "example.com/x", lines: "a=2\nb=; Max-Age=0\nd=; Max-Age=0" },
   ]
-  history = replay(boxes, noon)
+  history = play(boxes)
   expect history.entries.map(entry => history.fate(entry))
     == [:replaced_by(4), :deleted_by(5), :refused, :stored, :deletes(2), :expired]
   expect history.entries.map(entry => entry.box_index) == [0, 0, 0, 2, 2, 2]
@@ -75,7 +77,7 @@ fn Step.goes_to(self, place: Place, folder: Folder) -> Bool {
 }
 
 test "pasted text gives the same cookies as a plain model" (steps: List<Step>) {
-  history = replay(List.filled_by(steps.size, i => steps[i].box(i)), noon)
+  history = play(List.filled_by(steps.size, i => steps[i].box(i)))
   last_of_each = List.filled_by(steps.size, i => i).filter(i => {
     steps[i].is_accepted()
       and not steps[i + 1..].any(

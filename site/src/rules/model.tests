@@ -1,8 +1,9 @@
 // A plain model of a browser, which shares no helper with the rules. It has every attribute that
 // decides where a cookie goes, and few hosts and paths, so that lines often meet. The model in
 // history.tests has more of those.
-import ./helpers { noon }
-import ./history { Fate, PasteBox, replay }
+import ./helpers { play }
+import ./history { Fate }
+import ./paste_box { PasteBox }
 import ./question { Delay, Question }
 import ./request { Obstacle, Origin }
 
@@ -203,7 +204,7 @@ test "the verdicts, the reasons and the Cookie header are a plain browser's" (
 ) {
   var browser = Browser {}
   for step in steps { browser.receive(step) }
-  played = replay(steps.map(step => step.box()), noon)
+  played = play(steps.map(step => step.box()))
   expect played.entries.map(entry => played.fate(entry)) == browser.fates
 
   for host in Host.all {
@@ -227,6 +228,6 @@ test "responses that have a Date give the same verdicts and jar on any day" (
   clock: u32,
 ) {
   boxes = steps.map(((step, date)) => Step { ..step, date }.box())
-  (today, another_day) = (replay(boxes, noon), replay(boxes, Moment.from_seconds(clock)))
+  (today, another_day) = (play(boxes), play(boxes, now: Moment.from_seconds(clock)))
   expect today.entries == another_day.entries and today.jar == another_day.jar
 }

@@ -1,5 +1,5 @@
-import ./helpers { cookie_from, noon }
-import ./history { PasteBox, replay }
+import ./helpers { cookie_from, play }
+import ./paste_box { PasteBox }
 import ./question { Question }
 import ./request
 
@@ -79,7 +79,7 @@ fn Setting.box(self) -> PasteBox {
 
 // Picking a row writes its address into the request's field, from which it's read again.
 fn pick_every_row(boxes: [PasteBox], typed: Str) {
-  played = replay(boxes, noon)
+  played = play(boxes)
   cookies = played.jar.cookies
   rows = places(cookies, played.entries.map(entry => entry.sender.address), address.parse(typed))
   expect Set.of(rows.map(row => row.id())).size == rows.size

@@ -1,6 +1,6 @@
 import ./address
-import ./helpers { noon }
-import ./history { PasteBox }
+import ./helpers { play }
+import ./paste_box { PasteBox }
 import ./request { Origin, Request }
 
 const recorded: Str = embed "recorded.txt"
@@ -12,7 +12,7 @@ fn header_for(question: Str, boxes: [PasteBox]) -> Text {
     origin: Origin.from_name(origin) else panic("that isn't an origin"),
   }
 
-  request.header_value(request.sent(history.replay(boxes, noon).jar.cookies, asked))
+  request.header_value(request.sent(play(boxes).jar.cookies, asked))
 }
 
 test "the rules give the Cookie headers that Chromium sent" {

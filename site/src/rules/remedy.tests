@@ -1,6 +1,6 @@
 import ./address
-import ./helpers { noon }
-import ./history { PasteBox, replay }
+import ./helpers { play }
+import ./paste_box { PasteBox }
 import ./request { Origin }
 
 fn suggestion(
@@ -9,7 +9,7 @@ fn suggestion(
   from: Str = "a.eu.example.com",
   origin: Origin = :same_site,
 ) -> Text? {
-  played = replay([PasteBox { address: from, lines: line }], noon)
+  played = play([PasteBox { address: from, lines: line }])
   asked = Request { address: address.parse(to), origin }
   suggest(played, played.jar, played.jar.cookies[0], asked)?.line
 }

@@ -1,7 +1,8 @@
 // The requests that a chain of redirects made, each with the cookies as they stood then.
 import ./chain { Chain }
-import ./history { Entry, History, PasteBox }
+import ./history { Entry, History }
 import ./jar { Jar }
+import ./paste_box { PasteBox }
 import ./request { Request }
 
 pub data Step {

@@ -1,11 +1,10 @@
 // A chain is compared with its responses in separate boxes. Their addresses, and each step's kind
 // of request, are worked out here by hand.
 import ./chain { Start }
-import ./helpers { noon, response }
-import ./history { replay }
+import ./helpers { play, response }
+import ./paste_box { PasteBox }
 import ./question { Question }
 import ./request { Origin }
-import ./paste
 
 // Two roots are same-site just if they have the same `site`.
 table Root | written: Str             | site: Int {
@@ -116,7 +115,7 @@ type Visits = List<Visit> where it.size <= 3
 test "a chain gives the same verdicts and jar as its responses in separate boxes" (visits: Visits) {
   var boxes = List<PasteBox>()
   for visit in visits { _ = visit.split(edit boxes) }
-  (whole, apart) = (replay(visits.map(visit => visit.whole()), noon), replay(boxes, noon))
+  (whole, apart) = (play(visits.map(visit => visit.whole())), play(boxes))
   expect whole.entries.map(entry => (entry.sender, entry.outcome, whole.fate(entry)))
     == apart.entries.map(entry => (entry.sender, entry.outcome, apart.fate(entry)))
   expect whole.jar == apart.jar
@@ -124,16 +123,16 @@ test "a chain gives the same verdicts and jar as its responses in separate boxes
 
 test "a step is the answer to its request, given only the responses before it" (visits: Visits) {
   chains = visits.map(visit => visit.whole())
-  played = replay(chains, noon)
+  played = play(chains)
   var boxes = List<PasteBox>()
   for index, box in chains {
     hops = visits[index].split(edit boxes)
-    followed = box.follow(paste.read(box.lines)) else panic("that's a valid address")
+    followed = box.read().followed else panic("that's a valid address")
     found = steps(played, index, box, followed)
     expect found.size == hops.size
     for at, hop in hops {
       expect hop.question.request() == found[at].asked
-      expect found[at].jar == replay(boxes[..hop.boxes_before], noon).jar
+      expect found[at].jar == play(boxes[..hop.boxes_before]).jar
       expect found[at].codes == hop.served.map(one => one.status.code)
       expect found[at].entries.map(entry => entry.line.text[..])
         == hop.served.flat_map(one => one.settings).map(one => one.written)

@@ -1,16 +1,16 @@
 // The boxes that responses are pasted into, in the order that they arrived.
 import icons { Icon }
-import extra/code_view { CodeField, Mark }
+import extra/code_view { CodeField }
 import ../rules/chain
-import ../rules/history { History, PasteBox }
-import ../rules/paste
+import ../rules/history { History }
+import ../rules/paste_box { PasteBox, Reading }
 import ../words/prose
 import ../words/redirects
 import ./address_field { AddressField }
 import ./parts { Caution, Fates }
 import ./trail { Trail }
 
-pub view Boxes(edit boxes: List<PasteBox>, history: History, on.remove: Int) {
+pub view Boxes(edit boxes: List<PasteBox>, readings: [Reading], history: History, on.remove: Int) {
   fn add() {
     @boxes.push(PasteBox { address: @boxes.last()?.address else "" })
     Window.focus("sender-{@boxes.size - 1}")
@@ -25,7 +25,7 @@ pub view Boxes(edit boxes: List<PasteBox>, history: History, on.remove: Int) {
     </header>
     for index in 0..@boxes.size {
       <div class="response panel" role="group" aria-label="Response {index + 1}">
-        <Editor index={index} box={edit @boxes[index]} history={history}/>
+        <Editor index={index} box={edit @boxes[index]} reading={readings[index]} history={history}/>
         if @boxes.size > 1 {
           <button
             class="remove ghost icon small"
@@ -40,9 +40,9 @@ pub view Boxes(edit boxes: List<PasteBox>, history: History, on.remove: Int) {
   </section>
 }
 
-view Editor(index: Int, edit box: PasteBox, history: History) {
-  live pasted = paste.read(@box.lines)
-  live followed = @box.follow(@pasted)
+view Editor(index: Int, edit box: PasteBox, reading: Reading, history: History) {
+  live pasted = reading.pasted
+  live followed = reading.followed
   live entries = history.entries.filter(entry => entry.box_index == index)
 
   <AddressField label="Response from" id="sender-{index}" typed={edit @box.address}/>

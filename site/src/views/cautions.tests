@@ -1,6 +1,6 @@
 // Which cautions appear together, where, and in what order.
 import test_tabs { css }
-import ../rules/history { PasteBox }
+import ../rules/paste_box { PasteBox }
 import ../rules/question { Question }
 import ./helpers {
   answer_cautions, box_cautions, round_trip, sent_names, step_headers, tab_showing,

@@ -1,7 +1,7 @@
 // The caution for a Clear-Site-Data header that makes Chrome delete cookies.
 import test_tabs { css }
 import ../rules/helpers as rule_helpers { response }
-import ../rules/history { PasteBox }
+import ../rules/paste_box { PasteBox }
 import ./helpers { add_second_box, answer_cautions, lines_field, tab_showing, tab_with, verdicts }
 
 with test_tabs

@@ -1,6 +1,6 @@
 // The cautions for a site that has more cookies, or larger ones, than Chrome keeps.
 import test_tabs { BrowserTab, css }
-import ../rules/history { PasteBox }
+import ../rules/paste_box { PasteBox }
 import ./helpers {
   add_second_box, answer_cautions, in_box, lines_field, round_trip, tab_showing, verdicts,
 }

@@ -3,7 +3,7 @@ import json
 import test_tabs { BrowserTab, css, open_tab }
 import ../examples { Scenario }
 import ../rules/helpers as rule_helpers { response }
-import ../rules/history { PasteBox }
+import ../rules/paste_box { PasteBox }
 import ../rules/question { Question }
 
 pub fn tab_with(lines: [Text], from: Str = "https://www.example.com/auth/login") -> BrowserTab {

@@ -1,7 +1,7 @@
 // What the page makes of a line that comes more than once.
 import test_tabs { BrowserTab, css }
 import ../rules/helpers as rule_helpers { response }
-import ../rules/history { PasteBox }
+import ../rules/paste_box { PasteBox }
 import ./helpers { add_second_box, round_trip, tab_showing, tab_with, verdicts }
 
 with test_tabs

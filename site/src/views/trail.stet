@@ -2,8 +2,9 @@
 import extra/code_view
 import ../rules/chain { Chain, Start }
 import ../rules/cookie { Cookie }
-import ../rules/history { History, PasteBox }
+import ../rules/history { History }
 import ../rules/jar
+import ../rules/paste_box { PasteBox }
 import ../rules/request
 import ../rules/trail { Step }
 import ../words/reasons

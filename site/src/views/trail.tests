@@ -1,7 +1,7 @@
 import test_tabs { BrowserTab, becomes_true, css, open_tab }
 import ../rules/chain { Start }
 import ../rules/helpers as rule_helpers { response }
-import ../rules/history { PasteBox }
+import ../rules/paste_box { PasteBox }
 import ../rules/question { Question }
 import ../rules/request { Origin }
 import ./helpers {

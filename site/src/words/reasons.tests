@@ -1,6 +1,6 @@
 import ../rules/header
-import ../rules/helpers { cookie_from, noon, to }
-import ../rules/history { PasteBox, replay }
+import ../rules/helpers { cookie_from, play, to }
+import ../rules/paste_box { PasteBox }
 import ../rules/request
 
 fn why_not(text: Str, asked: Request, from: Str = "example.com") -> List<Text> {
@@ -111,7 +111,7 @@ test "a caution gives each partition's total that's over 10,240 bytes, and no ot
   }
 
   totals.retain((_, total) => total > 10_240)
-  found = overflows(replay(boxes, noon).jar).filter_map(text => {
+  found = overflows(play(boxes).jar).filter_map(text => {
     (start, some(_)) = text.cut_text(" bytes") else return none
     some(Text(start))
   })
@@ -122,8 +122,8 @@ test "a caution gives each partition's total that's over 10,240 bytes, and no ot
 test "a site's partitions are told apart" {
   lines = List.filled_by(3, i => "s{i}={"x".repeat(4000)}; Secure; SameSite=None; Partitioned")
   box = PasteBox { address: "http://localhost", lines: lines.join("\n") }
-  [plain, embedded] = overflows(replay([box, PasteBox { ..box, is_embedded: true }], noon).jar)
-    else panic("there are two")
+  [plain, embedded] =
+    overflows(play([box, PasteBox { ..box, is_embedded: true }]).jar) else panic("there are two")
   expect plain.contains("cookies that were set over plain http,")
   expect embedded.contains("cookies that were set inside another site’s page,")
 }

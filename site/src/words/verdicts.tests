@@ -1,8 +1,8 @@
-import ../rules/helpers { noon }
-import ../rules/history { PasteBox, replay }
+import ../rules/helpers { play }
+import ../rules/paste_box { PasteBox }
 
 fn played(lines: Str, from: Str = "www.example.com") -> History {
-  replay([PasteBox { address: from, lines }], noon)
+  play([PasteBox { address: from, lines }])
 }
 
 fn why_rejected(line: Str, from: Str = "www.example.com") -> List<Text> {
@@ -37,7 +37,7 @@ test "a line from plain http is told which Secure cookie is in its way" {
     PasteBox { address: "https://example.com", lines: "b=1; Secure\na=1; Secure" },
     PasteBox { address: "http://example.com", lines: "a=2" },
   ]
-  expect rejections(replay(boxes, noon).entry(3))
+  expect rejections(play(boxes).entry(3))
     == ["It came over plain http, which may not overwrite or hide the Secure cookie #2."]
 }
 
@@ -89,7 +89,7 @@ test "what a copy replaced on another host isn't said to have the card's domain"
     PasteBox { address: "id.example.com", lines: "a=0\na=1\na=2" },
     PasteBox { address: "example.com", lines: "a=1" },
   ]
-  all = replay(boxes, noon)
+  all = play(boxes)
   expect relations(all, all.entry(4)) == [
     "When it came earlier, it replaced #1.",
     "Stays separate from #3, because their domains differ.",
@@ -102,7 +102,7 @@ test "an earlier copy that was rejected for a reason of its own gives it" {
     PasteBox { address: "http://example.com", lines: line },
     PasteBox { address: "https://example.com", lines: line },
   ]
-  expect copies_on(replay(boxes, noon), 2) == [
+  expect copies_on(play(boxes), 2) == [
     "#1 on line 1 from `http://example.com/` (Rejected) It’s marked Secure, but came over plain http.",
   ]
 }
@@ -152,7 +152,7 @@ fn Trial.play(self, domain: Str) -> History {
     is_embedded: @is_embedded,
   }
 
-  replay([earlier, later], noon)
+  play([earlier, later])
 }
 
 test "a Domain outside ASCII gets only the blame that every Domain would, and changes nothing" (
