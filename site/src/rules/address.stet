@@ -113,6 +113,9 @@ pub fn site_of(host: Str) -> Text? {
   if host.ends_with(".") { "{site}." } else { site }
 }
 
+// What a host's cookies are counted and cleared under. A host with no site counts by itself.
+pub fn site_or_host(site: Text?, host: Str) -> Text { site else host }
+
 // Chrome and Firefox trust the machine that they run on, even without encryption.
 pub fn Address.is_secure(self) -> Bool {
   claim if @scheme is :https | :wss or @host == "localhost" { result }

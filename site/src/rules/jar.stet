@@ -1,5 +1,5 @@
 // The cookies that a browser holds, and what a new one does to them.
-import ./address { site_of }
+import ./address { site_of, site_or_host }
 import ./cookie { Cookie, Partition }
 import ./scope { is_under, is_within }
 
@@ -106,7 +106,7 @@ pub fn Jar.after_storing(self, new: Cookie, is_sender_secure: Bool) -> (Jar, Eff
   (next, effect)
 }
 
-// The sites that have too many cookies, each with its count. A host with no site counts by itself.
+// The sites that have too many cookies, each with its count.
 pub fn Jar.crowded_sites(self) -> Map<Text, Int> {
   claim every site: Text {
     count = @cookies.count(held => belongs_to(held, site))
@@ -119,7 +119,7 @@ pub fn Jar.crowded_sites(self) -> Map<Text, Int> {
       (counts.get(site) else 0) == @cookies[..at].count(done => belongs_to(done, site))
     }
 
-    counts.get_or_insert(held.site else held.scope.domain, 0) += 1
+    counts.get_or_insert(site_or_host(held.site, held.scope.domain), 0) += 1
   }
 
   counts.retain((_, count) => count > max_per_site)
@@ -148,7 +148,7 @@ pub fn Jar.oversized_partitions(self) -> Map<(Text, Partition), Int> {
       }
     }
 
-    place = (held.site else held.scope.domain, held.partition)
+    place = (site_or_host(held.site, held.scope.domain), held.partition)
     totals.get_or_insert(place, 0) += held.name.size + held.value.size
   }
 

@@ -7,9 +7,11 @@ import ../rules/history { Entry, History }
 import ../rules/jar { Jar }
 import ../rules/remedy
 import ../rules/request { Request }
+import ../words/cautions
+import ../words/costs { costs }
 import ../words/reasons
 import ../words/verdicts
-import ./parts { Caution, CookieLink, Prose }
+import ./parts { Cautions, CookieLink, Prose }
 
 pub view Answer(history: History, clearings: [Clearing], asked: Request) {
   live going = request.sent(history.jar.cookies, asked)
@@ -20,8 +22,7 @@ pub view Answer(history: History, clearings: [Clearing], asked: Request) {
 
   <div class="answer panel">
     <h3 role="status">{headline(@going.size, history.jar.cookies.size)}</h3>
-    for index, found in clearings key index { <Caution text={reasons.cleared(found)}/> }
-    for index, text in reasons.overflows(history.jar) key index { <Caution text={text}/> }
+    <Cautions texts={cautions.about_jar(history.jar, clearings)}/>
     <Sent history={history} going={@going} asked={asked}/>
     if not @staying.is_empty() {
       <h4>"Left behind"</h4>
@@ -61,11 +62,9 @@ view Sent(history: History, going: [Cookie], asked: Request) {
     />
   </div>
   if asked.origin is :same_site | :embedded {
-    <small id="credentials" class="muted"><Prose text={reasons.credentials_reminder}/></small>
+    <small id="credentials" class="muted"><Prose text={cautions.credentials_reminder}/></small>
   }
-  for index, text in reasons.cautions(history, going, asked) key index {
-    <Caution text={text}/>
-  }
+  <Cautions texts={cautions.about_sent(history, going, asked)}/>
 }
 
 pub view LeftBehind(history: History, stored: Jar, held: Cookie, asked: Request) {
@@ -80,7 +79,7 @@ pub view LeftBehind(history: History, stored: Jar, held: Cookie, asked: Request)
       <details>
         <summary>"A line that would get there"</summary>
         <Code title="Response header" text="Set-Cookie: {wider.line}" line_numbers={false} wrap/>
-        <small><Prose text={reasons.costs(wider.changes)}/></small>
+        <small><Prose text={costs(wider.changes)}/></small>
       </details>
     }
   </li>

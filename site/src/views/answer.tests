@@ -1,4 +1,5 @@
 import test_tabs { css }
+import ../words/labels
 import ./helpers { round_trip, sent_names, tab_with, why_not }
 
 with test_tabs
@@ -138,7 +139,7 @@ test "an attribute that's ignored gets a warning, and nothing on the page says t
   for host in ["www", "shop"] {
     tab.type("Request to", "https://{host}.example.com/auth")
     for origin in request.Origin.all {
-      tab.click(reasons.origin_label(origin))
+      tab.click(labels.origin_label(origin))
       said = tab.screen().lower_ascii()
       expect names.filter(name => said.contains("no {name.lower_ascii()}")) == []
     }

@@ -2,8 +2,8 @@
 import ../rules/address { Address }
 import ../rules/question { Delay, Question }
 import ../rules/request { Origin }
+import ../words/labels
 import ../words/prose { code, duration }
-import ../words/reasons
 import ./address_field { AddressField }
 import ./parts { Prose }
 
@@ -20,7 +20,7 @@ pub view QuestionForm(edit question: Question) {
             checked={@question.origin == origin}
             on.change={@question.origin = origin}
           />
-          {reasons.origin_label(origin)}
+          {labels.origin_label(origin)}
         </label>
       }
       if @question.origin == :embedded {

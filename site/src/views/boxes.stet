@@ -1,11 +1,10 @@
 // The boxes that responses are pasted into, in the order that they arrived.
 import icons { Icon }
 import extra/code_view { CodeField }
-import ../rules/chain
 import ../rules/history { History }
 import ../rules/paste_box { PasteBox, Reading }
+import ../words/cautions
 import ../words/prose
-import ../words/redirects
 import ./address_field { AddressField }
 import ./parts { Caution, Fates }
 import ./trail { Trail }
@@ -41,7 +40,7 @@ pub view Boxes(edit boxes: List<PasteBox>, readings: [Reading], history: History
 }
 
 view Editor(index: Int, edit box: PasteBox, reading: Reading, history: History) {
-  live pasted = reading.pasted
+  live skipped = reading.pasted.skipped
   live followed = reading.followed
   live entries = history.entries.filter(entry => entry.box_index == index)
 
@@ -55,22 +54,11 @@ view Editor(index: Int, edit box: PasteBox, reading: Reading, history: History) 
     <input type="checkbox" checked={edit @box.is_embedded}/>
     "This answered a fetch or a frame on another site"
   </label>
-  if @followed is none and not @pasted.cookies.is_empty() {
-    <p class="note caution">
-      "These lines are left out until you give the address that sent them."
-    </p>
-  }
-  if chain.has_gap(@pasted) {
-    <p class="note caution">
-      "This holds {@pasted.responses.size} responses. If they came from different addresses, add each as its own."
-    </p>
-  }
-  if @followed is some(followed) and followed.dead_end() is some(last) {
-    <Caution text={redirects.dead_end(last.location, followed.cut_off(@pasted.cookies))}/>
-  }
-  if not @pasted.skipped.is_empty() {
-    noun = if @pasted.skipped.size == 1 { "line" } else { "lines" }
-    <small class="skipped">"Found no Set-Cookie on {noun} {prose.ranges(@pasted.skipped)}."</small>
+  for text in cautions.about_box(reading) { <p class="note caution">{text}</p> }
+  if cautions.about_dead_end(reading) is some(text) { <Caution text={text}/> }
+  if not @skipped.is_empty() {
+    noun = if @skipped.size == 1 { "line" } else { "lines" }
+    <small class="skipped">"Found no Set-Cookie on {noun} {prose.ranges(@skipped)}."</small>
   }
   if @followed is some(followed) and not followed.redirects.is_empty() {
     <div class="outcome">

@@ -18,6 +18,10 @@ pub view Caution(text: Str) {
   <p class="note caution"><Icon name={icons.triangle_alert}/><span><Prose text={text}/></span></p>
 }
 
+pub view Cautions(texts: [Text]) {
+  for index, text in texts key index { <Caution text={text}/> }
+}
+
 // If it's long, only the summary shows until that's opened.
 pub view Foldable(summary: Str, is_long: Bool, children: view()) {
   if is_long {

@@ -7,10 +7,10 @@ import ../rules/jar
 import ../rules/paste_box { PasteBox }
 import ../rules/request
 import ../rules/trail { Step }
-import ../words/reasons
-import ../words/redirects
+import ../words/cautions
+import ../words/labels
 import ./answer { LeftBehind }
-import ./parts { Caution, CookieLink, Fates, Foldable, name_of }
+import ./parts { Caution, Cautions, CookieLink, Fates, Foldable, name_of }
 
 // A Cookie header of more bytes than this is folded.
 const short_header = 80
@@ -29,13 +29,13 @@ pub view Trail(index: Int, edit box: PasteBox, followed: Chain, history: History
           <label for="start-{index}">"How it began"</label>
           <select id="start-{index}" value={edit @box.start}>
             for start in Start.all {
-              <option value={start.name}>{redirects.start_label(start)}</option>
+              <option value={start.name}>{labels.start_label(start)}</option>
             }
           </select>
         </div>
       }
     </header>
-    if followed.is_too_long() { <Caution text={redirects.too_long}/> }
+    if cautions.about_trail(followed) is some(text) { <Caution text={text}/> }
     <ol>
       for at, step in @steps key at {
         <TrailStep number={at + 1} step={step} history={history}/>
@@ -50,7 +50,7 @@ view TrailStep(number: Int, step: Step, history: History) {
     <div class="asked">
       <h4>{step.asked.address.text()}</h4>
       <span class="badge kind" class.primary={step.asked.origin != :same_site}>
-        {redirects.kind_label(step.asked.origin)}
+        {labels.kind_label(step.asked.origin)}
       </span>
     </div>
     <dl>
@@ -94,9 +94,7 @@ view Sends(number: Int, step: Step, history: History) {
       <code_view.Lines text="Cookie: {@header}" line_numbers={false} wrap/>
     </div>
   </Foldable>
-  for text in reasons.grace_cautions(history, request.in_grace(@going, step.asked)) {
-    <Caution text={text}/>
-  }
+  <Cautions texts={cautions.about_step(history, @going, step.asked)}/>
 }
 
 view Links(cookies: [Cookie], history: History) {

@@ -1,6 +1,5 @@
 import ../rules/header
-import ../rules/helpers { cookie_from, play, to }
-import ../rules/paste_box { PasteBox }
+import ../rules/helpers { cookie_from, to }
 import ../rules/request
 
 fn why_not(text: Str, asked: Request, from: Str = "example.com") -> List<Text> {
@@ -66,64 +65,4 @@ test "a frame's reason tells a partition from a blocked third party" {
 test "a Partitioned cookie's reason says when only the scheme differs" {
   expect why_not("a=1; Secure; Partitioned", to("https://localhost"), from: "http://localhost")
     == ["It’s Partitioned, which keeps a site’s http and https pages apart."]
-}
-
-// Over plain http, this machine has a partition of its own.
-table Host | written: Str            | site: Str     | is_encrypted: Bool {
-  apex     | "https://example.com"   | "example.com" | true
-  app      | "https://a.example.com" | "example.com" | true
-  local    | "https://localhost"     | "localhost"   | true
-  plain    | "http://localhost"      | "localhost"   | false
-}
-
-// The last is over the limit for one cookie, and so is rejected.
-table Length | letters: Int {
-  third      | 1705
-  full       | 2045
-  excess     | 2048
-}
-
-type Kind = partitioned | embedded | shared
-type Chunks { host: Host, kind: Kind, lengths: List<Length> }
-
-test "a caution gives each partition's total that's over 10,240 bytes, and no other" (
-  drawn: List<Chunks>,
-) {
-  var boxes = List<PasteBox>(), totals = Map<(Text, Bool?), Int>()
-  for index, chunks in drawn {
-    flag = if chunks.kind == :shared { "" } else { "; Partitioned" }
-    var lines = ""
-    for at, length in chunks.lengths {
-      pair = "{index.zero_pad(2)}{at.zero_pad(2)}={"é".repeat(length.letters)}"
-
-      // A cookie that's replaced counts once.
-      lines.add("{pair}; Secure; SameSite=None{flag}\n".repeat(2))
-      if chunks.kind == :shared or length == :excess { continue }
-      partition = if chunks.kind == :embedded { none } else { some(chunks.host.is_encrypted) }
-      totals.get_or_insert((chunks.host.site, partition), 0) += pair.size - 1
-    }
-
-    boxes.push(PasteBox {
-      address: chunks.host.written,
-      lines,
-      is_embedded: chunks.kind == :embedded,
-    })
-  }
-
-  totals.retain((_, total) => total > 10_240)
-  found = overflows(play(boxes).jar).filter_map(text => {
-    (start, some(_)) = text.cut_text(" bytes") else return none
-    some(Text(start))
-  })
-
-  expect found == totals.map((key, total) => "`{key.0}` has {total.with_commas()}")
-}
-
-test "a site's partitions are told apart" {
-  lines = List.filled_by(3, i => "s{i}={"x".repeat(4000)}; Secure; SameSite=None; Partitioned")
-  box = PasteBox { address: "http://localhost", lines: lines.join("\n") }
-  [plain, embedded] =
-    overflows(play([box, PasteBox { ..box, is_embedded: true }]).jar) else panic("there are two")
-  expect plain.contains("cookies that were set over plain http,")
-  expect embedded.contains("cookies that were set inside another site’s page,")
 }
