@@ -68,14 +68,7 @@ pub proof fn a_cookie_goes_no_further_than_its_header_says(
   claim asked.address.host == sender.address.host
     or (sender.address.site is some(site) and is_in_domain(asked.address.host, site))
 
-  // A path only matches at a slash.
-  claim if line.path is some(path) {
-    asked.address.path == path
-      or asked.address.path.starts_with("{path}/")
-      or (path.ends_with("/") and asked.address.path.starts_with(path))
-  }
-
-  // Without a Path, it stays in the folder of the address that set it.
+  // It stays under its Path, which only matches at a slash, or with none, in its sender's folder.
   claim is_in_path(asked.address.path, path_of(line, sender.address))
 
   // No Expires date keeps it alive past its Max-Age.
@@ -100,25 +93,6 @@ pub proof fn a_cookie_goes_no_further_than_its_header_says(
     asked.origin != :embedded
       and asked.address.scheme.is_encrypted == sender.address.scheme.is_encrypted
   }
-}
-
-// Rules that refused everything would keep the promises above, but not this one. It holds
-// whatever the Expires date is.
-pub proof fn an_ordinary_cookie_comes_back(
-  line: Header,
-  sender: Sender,
-  sent_at: Moment,
-  asked: Request,
-) {
-  require 0 < line.name.size <= 4096 - line.value.size and line.name[0] != '_'
-  require not line.has_control_character and not line.is_partitioned
-  require line.domain is none and line.path == "/" and line.is_secure
-  require line.max_age is some(age) and asked.elapsed < min(age, 34_560_000)
-  require sender.address.scheme == :https and not sender.is_embedded
-  require asked.address.scheme == :https and asked.address.host == sender.address.host
-  require asked.address.path.starts_with("/") and asked.origin == :same_site
-
-  claim admit(1, line, sender, sent_at) is :accepted(held) and goes(held, asked)
 }
 
 spec fn is_sound_but_for_domain(line: Header, sender: Sender) -> Bool {
@@ -149,7 +123,8 @@ pub proof fn a_sound_line_is_accepted(number: Int, line: Header, sender: Sender,
 }
 
 // The brief's main story: a Domain takes a cookie to every subdomain in its site, and one for /app
-// goes to /app/x. The Path, Max-Age and Expires may each be missing.
+// goes to /app/x. The Path, Max-Age and Expires may each be missing. Rules that refused everything
+// would keep `a_cookie_goes_no_further_than_its_header_says`, but not this.
 pub proof fn a_cookie_goes_as_far_as_its_header_says(
   number: Int,
   line: Header,
