@@ -7,6 +7,7 @@ import widgets/tooltips
 import ./examples { Scenario }
 import ./rules/clearing
 import ./rules/history { replay }
+import ./rules/paste_box { read_all }
 import ./views/answer { Answer }
 import ./views/asking { QuestionForm }
 import ./views/boxes { Boxes }
@@ -21,7 +22,7 @@ var scenario = saved_scenario() else examples.all[0].scenario
 var now = Clock.now()
 
 // The history doesn't hold the readings, so an edit that changes no cookie redraws only its box.
-live readings = @scenario.boxes.map(box => box.read())
+live readings = read_all(@scenario.boxes)
 live history = replay(@readings, @now)
 live clearings = clearing.find_all(@readings)
 live asked = @scenario.question.request()

@@ -1,4 +1,4 @@
-import ./paste_box { PasteBox }
+import ./paste_box { PasteBox, read_all }
 
 table Host | written: Str                  | is_secure: Bool {
   www      | "https://www.example.com/out" | true
@@ -56,6 +56,6 @@ test "each header that clears cookies from a secure address is found, and no oth
     boxes.push(PasteBox { address: visit.first.written, lines })
   }
 
-  found = find_all(boxes.map(box => box.read()))
+  found = find_all(read_all(boxes))
   expect found.map(one => (one.line_number, one.sender.text())) == expected
 }

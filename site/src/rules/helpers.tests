@@ -3,7 +3,7 @@ import ./address
 import ./cookie { Cookie, Sender }
 import ./header
 import ./history { History, replay }
-import ./paste_box { PasteBox }
+import ./paste_box { PasteBox, read_all }
 import ./request { Origin, Request }
 
 pub const noon = time.parse("2027-01-08T12:00:00Z") else panic("that's a valid time")
@@ -20,9 +20,7 @@ pub fn cookie_from(
   made
 }
 
-pub fn play(boxes: [PasteBox], now: Moment = noon) -> History {
-  replay(boxes.map(box => box.read()), now)
-}
+pub fn play(boxes: [PasteBox], now: Moment = noon) -> History { replay(read_all(boxes), now) }
 
 pub fn to(typed: Str, origin: Origin = :same_site, elapsed: Int = 0) -> Request {
   Request { address: address.parse(typed), origin, elapsed }

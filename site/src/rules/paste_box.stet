@@ -29,6 +29,13 @@ pub type Reading {
     }
   }
 
+pub fn read_all(boxes: [PasteBox]) -> List<Reading> {
+  // No box is left out or moved, so a reading's index is its box's.
+  claim result.size == boxes.size and every at, box in boxes { result[at] == box.read() }
+
+  boxes.map(box => box.read())
+}
+
 pub fn PasteBox.read(self) -> Reading {
   claim result.pasted == paste.read(@lines) and result.is_embedded == @is_embedded
   claim if address.parse(@address) returns from {

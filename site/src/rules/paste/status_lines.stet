@@ -1,6 +1,6 @@
 // Finds the status lines in a paste, even where other text runs into one.
 import ./lines {
-  has_no_value, is_bare_cookie, is_known_name, is_cookie_label, line_above, line_below, status_code,
+  has_no_value, is_bare_cookie, is_cookie_label, is_known_name, line_above, line_below, status_code,
 }
 import ./shapes { is_legal_header }
 
