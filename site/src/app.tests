@@ -1,5 +1,5 @@
 import test_tabs { BrowserTab, css, open_tab }
-import ./views/helpers { lines_field, open_example, verdicts }
+import ./views/helpers { lines_field, open_example, tab_with, verdicts, why_not }
 
 with test_tabs
 
@@ -7,6 +7,24 @@ test "the first screen shows a session that misses a subdomain" {
   tab = open_tab("/")
   expect tab.is_visible("Cookie: cart=3; theme=dark")
   expect tab.texts(css("#left-behind b")) == ["session", "cart"]
+}
+
+test "the example in README.md works as it's shown" {
+  set_time_limit(120s)
+  tab = tab_with(
+    [
+      "Set-Cookie: session=abc; Path=/; Secure",
+      "Set-Cookie: theme=dark; Domain=example.com; Path=/",
+    ],
+    from: "https://example.com/login",
+  )
+  tab.type("Request to", "https://shop.example.com/cart")
+  expect tab.is_visible("1 of 2 cookies would be sent") and tab.is_visible("Cookie: theme=dark")
+  expect tab.texts(css("#left-behind b")) == ["session"]
+  expect why_not(tab)
+    == ["It has no Domain, so it stays on example.com and never reaches a subdomain."]
+  tab.click("A line that would get there")
+  expect tab.is_visible("Set-Cookie: session=abc; Path=/; Secure; Domain=example.com")
 }
 
 test "each example shows the trouble that its title names" {
